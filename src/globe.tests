@@ -1,0 +1,14 @@
+test "the short way between two longitudes may cross the date line" {
+  expect eastward(179 * degree, -179 * degree) == 2 * degree
+  expect eastward(-179 * degree, 179 * degree) == -2 * degree
+  expect eastward(-degree, degree) == 2 * degree
+  expect wrap(180 * degree) == -180 * degree
+}
+
+test "a degree of longitude is 60 miles at the equator and 30 at 60 north" (lon: Longitude) {
+  for (lat, miles) in [(0, 60.0), (60 * degree, 30.0)] {
+    start = Fix { at: 0, place: Place { lat, lon } }
+    end = Fix { at: hour, place: Place { lat, lon: wrap(lon + degree) } }
+    expect (Leg { start, end }.miles() - miles).abs() < 0.001
+  }
+}

@@ -1,0 +1,56 @@
+import ./globe { Place, degree }
+
+// A ship that sails east along the equator at 6 knots, and crosses the date line at hour 10.
+fn fix_at(hours: Int) -> Fix {
+  Fix { at: hours * hour, place: Place { lat: 0, lon: globe.wrap(179 * degree + hours * 100_000) } }
+}
+
+// The hours at which each leg starts and ends, after these uploads.
+fn hours_after(uploads: [List<Int>]) -> List<(Int, Int)> {
+  var state = State {}
+  for hours in uploads {
+    _ = add_fixes(edit state, "ann", hours.map(at => fix_at(at)), 0)
+  }
+
+  state.tracks.all().keys().map(((_, start, end)) => (start / hour, end / hour))
+}
+
+test "fixes are joined in order of time, across uploads and across the date line" {
+  expect hours_after([[11, 9], [12]]) == [(9, 9), (9, 11), (11, 12)]
+}
+
+test "a late upload fills a gap, but doesn't change a saved leg" {
+  expect hours_after([[0], [100], [40, 60, 80]])
+    == [(0, 0), (0, 40), (40, 60), (60, 80), (80, 100), (100, 100)]
+  expect hours_after([[0, 4], [0, 2, 4, 6]]) == [(0, 0), (0, 4), (4, 6)]
+}
+
+test "fixes aren't joined over more than 48 hours" {
+  expect hours_after([[0, 48, 97]]) == [(0, 0), (0, 48), (97, 97)]
+}
+
+test "fixes aren't joined at more than 60 knots" {
+  start = Fix { at: 0, place: Place { lat: 0, lon: 0 } }
+  expect can_sail(Leg { start, end: Fix { at: hour, place: Place { lat: degree, lon: 0 } } })
+  expect not can_sail(Leg {
+    start,
+    end: Fix { at: hour - 1, place: Place { lat: degree, lon: 0 } },
+  })
+}
+
+test "a moored ship's uploads make one unbroken track, with a fix a minute at most" (
+  uploads: List<List<u8>>,
+) {
+  var state = State {}
+  for seconds in uploads {
+    fixes = seconds.map(at => Fix { at: Int(at) * 7, place: Place { lat: 0, lon: 0 } })
+    _ = add_fixes(edit state, "ann", fixes, 0)
+    expect add_fixes(edit state, "ann", fixes, 0) == Added {}
+  }
+
+  legs = state.tracks.all().values().map(row => row.leg)
+  for index, leg in legs {
+    expect leg.duration() == 0 or leg.duration() >= minute
+    if index > 0 { expect legs[index - 1].end == leg.start }
+  }
+}
