@@ -56,3 +56,32 @@ pub fn Leg.miles(self) -> F64 {
   east = degrees(@east()) * miles_per_degree_east(nearest_equator)
   east.hypot(degrees(@north()) * miles_per_degree)
 }
+
+// Where the leg is at a time between its ends.
+pub fn Leg.place_at(self, at: Time) -> Place {
+  require @start.at <= at <= @end.at
+
+  // It begins and ends at its fixes, and stays on the short way between them.
+  claim if at == @start.at { result == @start.place }
+  claim if at == @end.at and at > @start.at { result == @end.place }
+  claim is_between(0, eastward(@start.place.lon, result.lon), @east())
+  claim is_between(@start.place.lat, result.lat, @end.place.lat)
+
+  if at == @start.at { return @start.place }
+
+  elapsed = at - @start.at
+  Place {
+    lat: @start.place.lat + share(@north(), elapsed, @duration()),
+    lon: wrap(@start.place.lon + share(@east(), elapsed, @duration())),
+  }
+}
+
+spec fn is_between(a: Int, x: Int, b: Int) -> Bool { a <= x <= b or b <= x <= a }
+
+fn share(angle: Int, part: Int, whole: Int) -> Int {
+  require 0 < part <= whole
+  claim is_between(0, result, angle)
+  claim if part == whole { result == angle }
+
+  angle * part / whole
+}

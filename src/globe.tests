@@ -12,3 +12,10 @@ test "a degree of longitude is 60 miles at the equator and 30 at 60 north" (lon:
     expect (Leg { start, end }.miles() - miles).abs() < 0.001
   }
 }
+
+test "a leg over the date line is on it halfway" {
+  start = Fix { at: 0, place: Place { lat: 0, lon: 179 * degree } }
+  end = Fix { at: 4 * hour, place: Place { lat: 4 * degree, lon: -179 * degree } }
+  expect Leg { start, end }.place_at(2 * hour) == Place { lat: 2 * degree, lon: -180 * degree }
+  expect Leg { start, end }.place_at(3 * hour) == Place { lat: 3 * degree, lon: -179_500_000 }
+}
