@@ -6,32 +6,77 @@ import system
 import server/auth
 import server/config
 import server/http
+import server/jobs
 import server/members
+import server/rules
 import server/saved_state
 import server/saved_state_disk
 import ./accounts
-import ./state { database }
+import ./bottle_routes
+import ./globe { day }
+import ./sea
+import ./state { Grace, Sea, database }
 import ./track_routes
 
 fn add_routes(edit router: http.Router<Text>) {
   accounts.add_routes(edit router)
   track_routes.add_routes(edit router)
+  bottle_routes.add_routes(edit router)
   router.health("/healthz", () => true)
+  router.background(() => {
+    jobs.when_due(
+      database,
+      state => state.bottles.times(it => it.due),
+      (state, tx, id) => { sea.advance(edit state, id, tx.now.seconds()) },
+    )
+  })
 }
 
 fn sign_in(request: http.SignInRequest) -> auth.SignIn<Text> {
   members.identify_caller(request, database.members())
 }
 
+const default_grace = 7 * day
+
+fn grace_setting() -> Grace? {
+  duration = try settings.duration("GRACE")
+  Grace.of(duration.seconds()) else fail settings.invalid("GRACE", "it must be from 1s to 2160h")
+}
+
+// The first start saves the seed and the grace period. Bottles at sea depend on both, so a later
+// start that asks for others is refused.
+fn choose_sea(seed: Int?, grace: Grace?) {
+  chosen = database.change(rules.no_caller(), (state, _) => {
+    if state.chosen_sea is none {
+      state.chosen_sea = Sea {
+        seed: seed else Random.below(1 << 53),
+        grace: grace else default_grace,
+      }
+    }
+
+    state.sea()
+  })
+
+  if seed is some(asked) and asked != chosen.seed {
+    fail settings.invalid("SEED", "this data was begun with {chosen.seed}")
+  }
+
+  if grace is some(asked) and asked != chosen.grace {
+    fail settings.invalid("GRACE", "this data was begun with {chosen.grace}s")
+  }
+}
+
 fn main() {
   system.private_file_modes()  // so that this machine's other users can't read what it saves
   host = settings.host("HOST") else "127.0.0.1"
   port = settings.port("PORT") else 8080
+  (seed, grace) = (settings.int("SEED", 0), grace_setting())
   http_config = http.Config { max_body: 65_536, logged_params: ["id"] }
 
   // Check the settings first, since opening the data may upgrade it, and that can't be undone.
   http_config.validate(host)
   with saved_state.Store = saved_state_disk.open(database) {
+    choose_sea(seed, grace)
     cores.each(config.core_count(port), _ => {
       http.serve(
         host,

@@ -1,29 +1,92 @@
 // The stored data, and the rules that every change to it has to pass.
 import server/saved_state { Tx }
 import server/store
-import ./globe { Leg, Time }
+import ./bottle { Bottle }
+import ./globe { Fix, Leg, Time, day }
+
+pub type Grace = Int where 1 <= it <= 90 * day  // in seconds
+
+// What the operator chose at the first start.
+pub data Sea { seed: Int, grace: Grace }
 
 pub data TrackLeg { leg: Leg, received: Time }
+pub data Voyage { ship: Text, thrown: Fix }
+
+pub type LineText = Text
+  where 1 <= it.char_count() <= 500 and not it.is_blank(),
+    "must have 1 to 500 characters, and not be blank"
+
+// A bottle's first line is its author's note.
+pub data Line { text: LineText, written: Time }
+
+pub data BottleIndexes { author: store.Index<Text>, due: store.Due }
+
+pub BottleIndexes is store.Indexes<Text, Bottle> {
+  fn add_keys(edit self, _id: Text, bottle: Bottle) {
+    @author.add(bottle.author)
+    @due.add(bottle.due().map(at => Moment.from_seconds(at)))
+  }
+}
 
 pub type State {
+  pub chosen_sea: Sea? = none,
+
   // The key is the ship, and the leg's start and end. One ship's legs never overlap in time.
   pub tracks: store.Table<(Text, Int, Int), TrackLeg, store.OnDisk> = store.Table(),
+
+  pub bottles: store.Table<Text, Bottle, store.InMemory, BottleIndexes> = store.Table(),
+
+  // These are kept by bottle and voyage.
+  pub voyages: store.Table<(Text, Int), Voyage> = store.Table(),
+  pub lines: store.Table<(Text, Int), Line> = store.Table(),
+
+  // The legs of each voyage, by bottle, voyage and start.
+  pub paths: store.Table<(Text, Int, Int), Leg, store.OnDisk> = store.Table(),
+
+  // The bottles that each ship may read, by ship and bottle.
+  pub readers: store.Table<(Text, Text), Reader> = store.Table(),
 }
+
+pub type Reader = author
 
 pub State is store.Tables
 
 pub const database = saved_state.Database<State>.new()
 
+pub fn State.sea(self) -> Sea {
+  @chosen_sea else panic("main chooses the sea before it serves")
+}
+
+pub fn State.bottle(self, id: Str) -> Bottle {
+  @bottles.get(id) else panic("a bottle is never removed")
+}
+
+pub fn State.voyage(self, id: Str, number: Int) -> Voyage {
+  @voyages.get((id, number)) else panic("each of a bottle's voyages is saved")
+}
+
 pub State is saved_state.Stored {
   keeps_members = true
 
   fn rules(before: State, after: State, edit tx: Tx) {
-    State { tracks } = after
+    State { chosen_sea, tracks, bottles, voyages, lines: _, paths, readers } = after
+
+    same_sea = before.chosen_sea is none or chosen_sea == before.chosen_sea
+    tx.guard_rule("the seed and the grace period never change", same_sea)
 
     only_adds_own = tracks.all_changes(before.tracks, ((ship, _, _), was, _) => {
       ship == tx.user_id and was is none
     })
 
     tx.guard_rule("a track only grows, and only by its own ship's uploads", only_adds_own)
+
+    same_past = voyages.all_old_rows(before.voyages, _ => false)
+      and paths.all_old_rows(before.paths, _ => false)
+    tx.guard_rule("a bottle's travels are never rewritten", same_past)
+
+    rightful_readers =
+      readers.all_changes(before.readers, ((ship, id), _, _) => { bottles.get(id)?.author == ship })
+
+    tx.guard_rule("a ship may read only a bottle that it wrote", rightful_readers)
   }
 }

@@ -60,3 +60,16 @@ pub fn add_fixes(edit state: State, ship: Str, uploaded: [Fix], now: Time) -> Ad
 
   added
 }
+
+pub fn last_fix(state: State, ship: Str) -> Fix? {
+  state.tracks.all().under(ship).reversed().limit(1).values().first()?.leg.end
+}
+
+// Where the ship was at that time, or none if its track doesn't say.
+pub fn fix_at_time(state: State, ship: Str, at: Time) -> Fix? {
+  leg = try leg_before(state, ship, at)
+  if at <= leg.end.at { return Fix { at, place: leg.place_at(at) } }
+
+  // A fix at this very time may have been skipped, for being so close to the last one.
+  if at - leg.end.at < min_spacing { Fix { at, place: leg.end.place } } else { none }
+}

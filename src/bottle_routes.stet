@@ -1,0 +1,78 @@
+// The routes for dropping bottles and following them.
+import error
+import json { Json }
+import time { Timestamp }
+import server/http { Request, Response, SignedIn }
+import server/verbs { Verbs }
+import ./access
+import ./coasts
+import ./globe { Fix }
+import ./sea
+import ./state { LineText, State, database }
+import ./tracks
+import ./views { Story, Summary }
+import ./wire { Paging }
+
+pub fn add_routes(edit router: http.Router<Text>) {
+  router.write("POST /bottles", drop_bottle)
+  router.read("GET /bottles", list_bottles)
+  router.read("GET /bottles/:id", show_bottle)
+}
+
+const max_bottles_per_ship = 1_000
+
+// A bottle goes overboard from its ship's track, at the latest fix unless the crew say when.
+fn overboard(state: State, ship: Str, wanted: Timestamp?) -> Fix {
+  on_track = match wanted {
+    none => tracks.last_fix(state, ship)
+    some(stamp) => if wire.time_of(stamp) is some(at) {
+      tracks.fix_at_time(state, ship, at)
+    } else {
+      none
+    }
+  }
+
+  fix = on_track
+    else fail error.conflict("upload a track that covers that time first", code: "no_track")
+  if coasts.land_at(fix.place) is not none {
+    fail error.conflict("the game's chart has land there, so wait for open water", code: "on_land")
+  }
+
+  fix
+}
+
+data Drop is Json { note: LineText, at: Timestamp? }
+
+// A write's reply may be stored for a retry, so it has none of the bottle's text.
+fn drop_bottle(caller: SignedIn<Text>, request: Request, sent: Drop) -> Response {
+  database.write(request, caller, (state, tx) => {
+    (id, ship, now) = (tx.new_id(), tx.user_id, tx.now.seconds())
+    if state.bottles.count_by(it => it.author, ship) >= max_bottles_per_ship {
+      fail error.conflict("a ship has 1000 bottles, and yours are used up", code: "no_bottles_left")
+    }
+
+    sea.drop_bottle(edit state, id, ship, sent.note, overboard(state, ship, sent.at), now)
+    http.json_of(201, views.summary(state, access.for_ship(state, ship, id), now))
+  })
+}
+
+data BottleList is Json { bottles: List<Summary>, next: Text? }
+
+fn list_bottles(caller: SignedIn<Text>, request: Request, paging: Paging) -> BottleList {
+  now = Clock.now().seconds()
+  database.read(request, state => {
+    newest_first = state.readers.all().under(caller.id).reversed()
+    page = newest_first.page(paging.from, paging.limit, ((_, id), _) => {
+      views.summary(state, access.for_ship(state, caller.id, id), now)
+    })
+
+    BottleList { bottles: page.items, next: page.next }
+  })
+}
+
+fn show_bottle(caller: SignedIn<Text>, request: Request, id: Str) -> Story {
+  (now, members) = (Clock.now().seconds(), database.members())
+  database.read(request, state => {
+    views.story(state, members, access.for_ship(state, caller.id, id), now)
+  })
+}

@@ -1,0 +1,20 @@
+// Where a bottle has been. Its saved path runs ahead of the clock, and is cut short here.
+import ./access { Readable }
+import ./globe { Fix, Time }
+import ./state { State }
+
+// The last fix of a voyage, which for one that's under way is where the bottle is now.
+pub fn end_of(state: State, readable: Readable, voyage: Int, now: Time) -> Fix {
+  match readable.bottle.stage {
+    :drifting(_) => fix_by(state, readable.id, voyage, now)
+    :stranded(fix, _) => fix
+  }
+}
+
+// Where a voyage was at that time, or as near to that time as its path goes.
+fn fix_by(state: State, id: Str, voyage: Int, time: Time) -> Fix {
+  legs = state.paths.all().under((id, voyage)).through((id, voyage, time))
+  leg = legs.reversed().limit(1).values().first() else return state.voyage(id, voyage).thrown
+  at = min(time, leg.end.at)
+  Fix { at, place: leg.place_at(at) }
+}
