@@ -14,8 +14,9 @@ import server/saved_state_disk
 import ./accounts
 import ./bottle_routes
 import ./globe { day }
+import ./passing { Grace }
 import ./sea
-import ./state { Grace, Sea, database }
+import ./state { Sea, database }
 import ./track_routes
 
 fn add_routes(edit router: http.Router<Text>) {

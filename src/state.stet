@@ -2,14 +2,12 @@
 import server/saved_state { Tx }
 import server/store
 import ./bottle { Bottle }
-import ./globe { Fix, Leg, Time, day }
-
-pub type Grace = Int where 1 <= it <= 90 * day  // in seconds
+import ./globe { Fix, Leg, Time }
+import ./passing { Grace, TrackLeg }
 
 // What the operator chose at the first start.
 pub data Sea { seed: Int, grace: Grace }
 
-pub data TrackLeg { leg: Leg, received: Time }
 pub data Voyage { ship: Text, thrown: Fix }
 
 pub type LineText = Text

@@ -2,7 +2,8 @@
 // order. They only fill in times that the track doesn't cover yet, since a saved leg may already
 // have found a bottle.
 import ./globe { Fix, Leg, Time, hour, minute }
-import ./state { State, TrackLeg }
+import ./passing { TrackLeg }
+import ./state { State }
 
 // Closer fixes add nothing to a track but its size.
 const min_spacing = minute
