@@ -1,18 +1,105 @@
-// A bottle, and the stages that it goes through.
-import ./globe { Fix, Time }
+// A bottle, and the stages that it goes through. This is where it's decided who gets one.
+import ./globe { Fix, Leg, Time }
+import ./passing { Grace, Passing, TrackLeg, first_passing }
 
 pub type Stage =
   // Its path has been worked out as far as this fix, which may be up to a watch ahead of the clock.
   | drifting(Fix)
   | stranded(Fix, Text)
+  // This is the best passing so far. Only an earlier one can matter, so the bottle drifts no
+  // further.
+  | sighted(Passing)
+  | held(Passing)
 
-// Each throw begins a voyage. They're numbered from 0, and `voyage` is the latest.
-pub data Bottle { author: Text, number: Int, voyage: Int = 0, stage: Stage }
+// Each throw begins a voyage. They're numbered from 0, and `voyage` and `thrower` are the latest's.
+pub data Bottle { author: Text, number: Int, voyage: Int = 0, thrower: Text, stage: Stage }
 
 // When the sea next has something to do with it.
-pub fn Bottle.due(self) -> Time? {
+pub fn Bottle.due(self) -> Int? {
   match @stage {
     :drifting(reached) => reached.at
-    :stranded(_, _) => none
+    :sighted(leader) => leader.grace_ends + 1
+    :stranded(_, _) | :held(_) => none
+  }
+}
+
+pub fn Bottle.leader(self) -> Passing? {
+  if @stage is :sighted(leader) { leader } else { none }
+}
+
+// A stranded bottle is still open, since a late track may have passed it on its way to the beach.
+pub fn Bottle.is_open_to(self, ship: Str) -> Bool {
+  match @stage {
+    :drifting(_) | :stranded(_, _) | :sighted(_) => ship != @thrower
+    :held(_) => false
+  }
+}
+
+// Enters a passing in the contest for this voyage.
+pub fn Bottle.sight(edit self, passing: Passing) {
+  claim self == old self or self == Bottle { ..old self, stage: :sighted(passing) }
+  claim if old @stage is :held(_) or passing.ship == @thrower { self == old self }
+
+  // The lead is no later than this passing, nor than the lead before it.
+  claim if (old self).is_open_to(passing.ship) {
+    @stage is :sighted(leader) and leader.fix.at <= passing.fix.at
+  }
+
+  claim if old @stage is :sighted(earlier) {
+    @stage is :sighted(leader) and leader.fix.at <= earlier.fix.at
+  }
+
+  if not @is_open_to(passing.ship) { return }
+  if @stage is :sighted(leader) and not passing.beats(leader) { return }
+  @stage = :sighted(passing)
+}
+
+// The passing that has won, once its grace period is over.
+pub fn Bottle.winner(self, now: Time) -> Passing? {
+  claim (result is not none) == (@stage is :sighted(leader) and now > leader.grace_ends)
+  claim if result is some(won) { @stage == :sighted(won) }
+
+  leader = try @leader()
+  if now > leader.grace_ends { leader } else { none }
+}
+
+// The steps that any change to a stored bottle has to keep to.
+pub fn Bottle.may_become(self, next: Bottle) -> Bool {
+  if next.author != @author { return false }
+
+  next.voyage == @voyage and match (@stage, next.stage) {
+    (:drifting(_), :drifting(_) | :stranded(_, _) | :sighted(_)) => true
+    (:stranded(_, _), :sighted(_)) => true
+    (:sighted(leader), :sighted(rival)) => rival.fix.at <= leader.fix.at
+    (:sighted(leader), :held(find)) => find == leader
+    (was, now) => was == now
+  }
+}
+
+fn after_both(take bottle: Bottle, first: Passing, second: Passing) -> Bottle {
+  bottle.sight(first)
+  bottle.sight(second)
+  bottle
+}
+
+pub proof fn upload_order_never_decides(bottle: Bottle, a: Passing, b: Passing) {
+  claim after_both(bottle, a, b).leader()?.ship == after_both(bottle, b, a).leader()?.ship
+  claim after_both(bottle, a, b).leader()?.fix.at == after_both(bottle, b, a).leader()?.fix.at
+}
+
+// Once a passing has won, no track that arrives from then on could have beaten it, or even tied.
+pub proof fn a_winner_is_never_too_early(
+  bottle: Bottle,
+  now: Time,
+  drift: Leg,
+  ship: Str,
+  late: TrackLeg,
+  grace: Grace,
+) {
+  require late.received >= now
+  require bottle.stage is :sighted(leader) and leader.grace_ends == leader.fix.at + grace
+  claim if bottle.winner(now) is some(won)
+      and first_passing(drift, ship, late, grace) is some(rival) {
+    won.fix.at < rival.fix.at
   }
 }

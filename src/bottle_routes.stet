@@ -10,13 +10,14 @@ import ./globe { Fix }
 import ./sea
 import ./state { LineText, State, database }
 import ./tracks
-import ./views { Story, Summary }
+import ./views { Sighting, Story, Summary }
 import ./wire { Paging }
 
 pub fn add_routes(edit router: http.Router<Text>) {
   router.write("POST /bottles", drop_bottle)
   router.read("GET /bottles", list_bottles)
   router.read("GET /bottles/:id", show_bottle)
+  router.read("GET /sightings", list_sightings)
 }
 
 const max_bottles_per_ship = 1_000
@@ -74,5 +75,19 @@ fn show_bottle(caller: SignedIn<Text>, request: Request, id: Str) -> Story {
   (now, members) = (Clock.now().seconds(), database.members())
   database.read(request, state => {
     views.story(state, members, access.for_ship(state, caller.id, id), now)
+  })
+}
+
+data SightingList is Json { sightings: List<Sighting>, next: Text? }
+
+fn list_sightings(caller: SignedIn<Text>, request: Request, paging: Paging) -> SightingList {
+  database.read(request, state => {
+    leading = state.bottles.all_with_key(it => it.leader, caller.id)
+    page = leading.page(
+      paging.from,
+      paging.limit,
+      (id, bottle) => views.sighting(id, try bottle.leader()),
+    )
+    SightingList { sightings: page.items, next: page.next }
   })
 }

@@ -1,5 +1,6 @@
 // These tests run the real server on a simulated network, disk and clock.
 import json
+import tasks
 import time
 import server/scenarios {
   Reply, TestClient, anonymous, as_user, checkpoint, kill, move_clock, start, wait,
@@ -116,5 +117,80 @@ test "a bottle that was dropped off a lee shore months ago has stranded" with sc
     wait(5s)
     expect ann.get(bottle).text_at("status") == "stranded"
     expect ann.get(bottle).text_at("coast") == "South America"
+  })
+}
+
+// Ann drops a bottle on the date line, and an hour passes. It's still within 4 miles of there.
+fn drop_on_date_line(ann: TestClient) -> (Text, Int) {
+  dropped = now()
+  bottle = drop_at(ann, 0.0, 180.0)
+  pass(hour)
+  (bottle, dropped)
+}
+
+// A single fix at that place.
+fn pass_by(ship: TestClient, at: Int) -> Reply { upload(ship, [(at, 0.0, -179.99)]) }
+
+test "the earlier passing wins though it's uploaded days later, and is then final" with scenarios {
+  with_server(() => {
+    (ann, bo, cy, di) = (sign_up("ann"), sign_up("bo"), sign_up("cy"), sign_up("di"))
+    (bottle, dropped) = drop_on_date_line(ann)
+    expect pass_by(ann, dropped + 2 * minute).int_at("sightings") == 0
+    expect pass_by(bo, dropped + 30 * minute).int_at("sightings") == 1
+    expect bo.get(bottle).status() == 404 and ann.get(bottle).text_at("status") == "sighted"
+
+    pass(6 * day)
+    expect pass_by(cy, dropped + 20 * minute).int_at("sightings") == 1
+    expect bo.get("/sightings").int_at("sightings.size") == 0
+    grace_ends = dropped + 20 * minute + 7 * day
+    expect cy.get("/sightings").text_at("sightings.0.grace_ends") == stamp(grace_ends)
+
+    pass(grace_ends - now() - 1)
+    expect cy.get(bottle).status() == 404
+    wait(4s)
+    expect cy.get(bottle).text_at("voyages.0.line") == "Ahoy there"
+
+    expect pass_by(di, dropped + 10 * minute).int_at("sightings") == 0
+    pass(8 * day)
+    expect ann.get(bottle).text_at("status") == "found"
+    expect ann.get(bottle).text_at("voyages.0.found.ship") == "cy"
+    expect bo.get(bottle).status() == 404 and di.get(bottle).status() == 404
+  })
+}
+
+test "a track that misses the grace period finds nothing" with scenarios {
+  with_server(() => {
+    (ann, bo) = (sign_up("ann"), sign_up("bo"))
+    (bottle, dropped) = drop_on_date_line(ann)
+    pass(7 * day)
+    expect pass_by(bo, dropped + 30 * minute).int_at("sightings") == 0
+    expect ann.get(bottle).text_at("status") == "drifting"
+  })
+}
+
+test "a drop that's reported late is found by a track that came in time" with scenarios {
+  with_server(() => {
+    (ann, bo, time) = (sign_up("ann"), sign_up("bo"), now())
+    _ = pass_by(bo, time)
+    pass(20 * day)
+    _ = upload(ann, [(time - hour, 0.0, 180.0)])
+    id = drop_when(ann, time - hour).text_at("id")
+    wait(5s)
+    expect bo.get("/bottles/{id}").text_at("voyages.0.found.position.at") == stamp(time)
+  })
+}
+
+test "ships that upload together, whatever fails, leave the earliest in the lead" with scenarios {
+  set_time_limit(5m)
+  with_server(() => {
+    ships = ["bo", "cy", "di"].map(name => sign_up(name))
+    (_, dropped) = drop_on_date_line(sign_up("ann"))
+    times = [30, 10, 20].map(minutes => dropped + minutes * minute)
+    replies = simulate(() => tasks.map_index(3, i => pass_by(ships[i], times[i])))
+    for i, reply in replies {
+      if reply.end is not :status(200) { expect pass_by(ships[i], times[i]).status() == 200 }
+    }
+
+    expect ships.map(ship => ship.get("/sightings").int_at("sightings.size")) == [0, 1, 0]
   })
 }

@@ -10,8 +10,9 @@ pub type Grace = Int where 1 <= it <= 90 * day  // in seconds
 // A leg of a ship's track, and when the service got it.
 pub data TrackLeg { leg: Leg, received: Time }
 
-// `fix` is where the bottle was, and `meters` is how far the ship was from it.
-pub data Passing { ship: Text, fix: Fix, meters: Int }
+// `fix` is where the bottle was, and `meters` is how far the ship was from it. `grace_ends` is the
+// last second at which a track can arrive and still count for that moment.
+pub data Passing { ship: Text, fix: Fix, meters: Int, grace_ends: Int }
 
 // The earlier passing wins. In the same second the nearer ship does, and then the lower id, so that
 // the order of uploads never decides.
@@ -65,7 +66,8 @@ fn seconds_until_in_reach(gap: Offset, closing: Offset, limit: Int) -> Int? {
 pub fn first_passing(drift: Leg, ship: Str, track: TrackLeg, grace: Grace) -> Passing? {
   claim if result is some(passing) {
     passing.ship == ship
-      and track.received <= passing.fix.at + grace
+      and track.received <= passing.grace_ends
+      and passing.grace_ends == passing.fix.at + grace
       and drift.start.at <= passing.fix.at < drift.end.at
       and track.leg.start.at <= passing.fix.at <= track.leg.end.at
   }
@@ -90,5 +92,5 @@ pub fn first_passing(drift: Leg, ship: Str, track: TrackLeg, grace: Grace) -> Pa
   place = drift.place_at(at)
   apart = offset(place, sailed.place_at(at), scale)
   meters = (apart.dot(apart).sqrt() * meters_per_mile).round().to_int() else panic("it's in reach")
-  Passing { ship, fix: Fix { at, place }, meters }
+  Passing { ship, fix: Fix { at, place }, meters, grace_ends: at + grace }
 }

@@ -3,7 +3,8 @@ import server/saved_state { Tx }
 import server/store
 import ./bottle { Bottle }
 import ./globe { Fix, Leg, Time }
-import ./passing { Grace, TrackLeg }
+import ./passing { Grace, Passing, TrackLeg }
+import ./zones { Zone }
 
 // What the operator chose at the first start.
 pub data Sea { seed: Int, grace: Grace }
@@ -17,12 +18,29 @@ pub type LineText = Text
 // A bottle's first line is its author's note.
 pub data Line { text: LineText, written: Time }
 
-pub data BottleIndexes { author: store.Index<Text>, due: store.Due }
+pub data BottleIndexes { author: store.Index<Text>, leader: store.Index<Text>, due: store.Due }
 
 pub BottleIndexes is store.Indexes<Text, Bottle> {
   fn add_keys(edit self, _id: Text, bottle: Bottle) {
     @author.add(bottle.author)
+    if bottle.leader() is some(passing) { @leader.add(passing.ship) }
     @due.add(bottle.due().map(at => Moment.from_seconds(at)))
+  }
+}
+
+pub data TrackIndexes { zone: store.Index<Zone> }
+
+pub TrackIndexes is store.Indexes<(Text, Int, Int), TrackLeg> {
+  fn add_keys(edit self, _key: (Text, Int, Int), track: TrackLeg) {
+    for zone in zones.sailed_through(track.leg) { @zone.add(zone) }
+  }
+}
+
+pub data PathIndexes { zone: store.Index<Zone> }
+
+pub PathIndexes is store.Indexes<(Text, Int, Int), Leg> {
+  fn add_keys(edit self, _key: (Text, Int, Int), leg: Leg) {
+    for zone in zones.in_reach_of(leg) { @zone.add(zone) }
   }
 }
 
@@ -30,22 +48,23 @@ pub type State {
   pub chosen_sea: Sea? = none,
 
   // The key is the ship, and the leg's start and end. One ship's legs never overlap in time.
-  pub tracks: store.Table<(Text, Int, Int), TrackLeg, store.OnDisk> = store.Table(),
+  pub tracks: store.Table<(Text, Int, Int), TrackLeg, store.OnDisk, TrackIndexes> = store.Table(),
 
   pub bottles: store.Table<Text, Bottle, store.InMemory, BottleIndexes> = store.Table(),
 
   // These are kept by bottle and voyage.
   pub voyages: store.Table<(Text, Int), Voyage> = store.Table(),
   pub lines: store.Table<(Text, Int), Line> = store.Table(),
+  pub finds: store.Table<(Text, Int), Passing> = store.Table(),
 
   // The legs of each voyage, by bottle, voyage and start.
-  pub paths: store.Table<(Text, Int, Int), Leg, store.OnDisk> = store.Table(),
+  pub paths: store.Table<(Text, Int, Int), Leg, store.OnDisk, PathIndexes> = store.Table(),
 
   // The bottles that each ship may read, by ship and bottle.
   pub readers: store.Table<(Text, Text), Reader> = store.Table(),
 }
 
-pub type Reader = author
+pub type Reader = author | finder
 
 pub State is store.Tables
 
@@ -67,7 +86,7 @@ pub State is saved_state.Stored {
   keeps_members = true
 
   fn rules(before: State, after: State, edit tx: Tx) {
-    State { chosen_sea, tracks, bottles, voyages, lines: _, paths, readers } = after
+    State { chosen_sea, tracks, bottles, voyages, lines: _, finds, paths, readers } = after
 
     same_sea = before.chosen_sea is none or chosen_sea == before.chosen_sea
     tx.guard_rule("the seed and the grace period never change", same_sea)
@@ -82,9 +101,30 @@ pub State is saved_state.Stored {
       and paths.all_old_rows(before.paths, _ => false)
     tx.guard_rule("a bottle's travels are never rewritten", same_past)
 
-    rightful_readers =
-      readers.all_changes(before.readers, ((ship, id), _, _) => { bottles.get(id)?.author == ship })
+    finds_stand = finds.all_old_rows(before.finds, _ => false)
+    tx.guard_rule("a confirmed find is never changed or removed", finds_stand)
 
-    tx.guard_rule("a ship may read only a bottle that it wrote", rightful_readers)
+    finds_are_won = finds.all_changes(before.finds, ((id, voyage), _, find) => {
+      before.bottles.get(id) is some(bottle)
+        and bottle.voyage == voyage
+        and bottle.stage is :sighted(leader)
+        and find == some(leader)
+        and tx.now.seconds() > leader.grace_ends
+    })
+
+    tx.guard_rule("only the leading passing is confirmed, after its grace period", finds_are_won)
+
+    stages_in_order = bottles.all_changes(before.bottles, (_, was, row) => {
+      row is some(bottle) and (if was is some(earlier) { earlier.may_become(bottle) } else { true })
+    })
+
+    tx.guard_rule("a bottle's lead only gets earlier, and its finder keeps it", stages_in_order)
+
+    rightful_readers = readers.all_changes(before.readers, ((ship, id), _, _) => {
+      bottles.get(id) is some(bottle)
+        and (bottle.author == ship or (bottle.stage is :held(find) and find.ship == ship))
+    })
+
+    tx.guard_rule("a ship may read only a bottle that it wrote or found", rightful_readers)
   }
 }

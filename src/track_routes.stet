@@ -4,6 +4,7 @@ import json { Json }
 import server/http { Request, Response, SignedIn }
 import server/verbs { Verbs }
 import ./globe { Fix, Time, day, minute }
+import ./sea
 import ./state { database }
 import ./tracks
 import ./wire { Position }
@@ -17,7 +18,7 @@ const max_clock_error = 5 * minute
 
 type Fixes = List<Position> where 1 <= it.size <= 5_000, "must have 1 to 5000 fixes"
 data Upload is Json { fixes: Fixes }
-data Receipt is Json { added: Int, skipped: Int }
+data Receipt is Json { added: Int, skipped: Int, sightings: Int }
 
 fn checked_fix(position: Position, now: Time) -> Fix {
   if position.fix() is some(fix) and now - max_age <= fix.at <= now + max_clock_error { return fix }
@@ -29,6 +30,11 @@ fn upload(caller: SignedIn<Text>, request: Request, sent: Upload) -> Response {
     now = tx.now.seconds()
     fixes = sent.fixes.map(position => checked_fix(position, now))
     added = tracks.add_fixes(edit state, tx.user_id, fixes, now)
-    http.json_of(200, Receipt { added: added.fix_count, skipped: fixes.size - added.fix_count })
+    sea.look_for_bottles(edit state, tx.user_id, added.legs, now)
+    http.json_of(200, Receipt {
+      added: added.fix_count,
+      skipped: fixes.size - added.fix_count,
+      sightings: state.bottles.count_by(it => it.leader, tx.user_id),
+    })
   })
 }

@@ -5,9 +5,12 @@ import ./state { State }
 
 // The last fix of a voyage, which for one that's under way is where the bottle is now.
 pub fn end_of(state: State, readable: Readable, voyage: Int, now: Time) -> Fix {
+  if state.finds.get((readable.id, voyage)) is some(find) { return find.fix }
+
   match readable.bottle.stage {
     :drifting(_) => fix_by(state, readable.id, voyage, now)
     :stranded(fix, _) => fix
+    :sighted(passing) | :held(passing) => passing.fix
   }
 }
 

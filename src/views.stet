@@ -1,14 +1,22 @@
 // What a bottle's readers are sent.
 import format
 import json { Json }
+import time { Timestamp }
 import server/members { Members }
 import ./access { Readable }
 import ./globe { Time }
+import ./passing { Passing }
 import ./state { State }
 import ./travels
-import ./wire { Position, position_of }
+import ./wire { Position, position_of, stamp_of }
 
-pub data Summary is Json { id: Text, status: Text, position: Position, coast: Text? = none }
+pub data Summary is Json {
+  id: Text,
+  status: Text,
+  position: Position,
+  coast: Text? = none,
+  grace_ends: Timestamp? = none,
+}
 
 pub fn summary(state: State, readable: Readable, now: Time) -> Summary {
   Readable { id, bottle } = readable
@@ -16,10 +24,18 @@ pub fn summary(state: State, readable: Readable, now: Time) -> Summary {
   match bottle.stage {
     :drifting(_) => Summary { id, position, status: "drifting" }
     :stranded(_, coast) => Summary { id, position, status: "stranded", coast }
+    :sighted(leader) => Summary {
+      id,
+      position,
+      status: "sighted",
+      grace_ends: stamp_of(leader.grace_ends),
+    }
+    :held(_) => Summary { id, position, status: "found" }
   }
 }
 
-data VoyageView { ship: Text, line: Text?, thrown: Position }
+data FindView { ship: Text, position: Position }
+data VoyageView { ship: Text, line: Text?, thrown: Position, found: FindView? }
 pub data Story is Json { summary: format.Flat<Summary>, voyages: List<VoyageView> }
 
 pub fn ship_name(members: Members, ship: Str) -> Text {
@@ -32,8 +48,19 @@ pub fn story(state: State, members: Members, readable: Readable, now: Time) -> S
       ship: ship_name(members, voyage.ship),
       line: state.lines.get(key)?.text,
       thrown: position_of(voyage.thrown),
+      found: state.finds.get(key).map(find => FindView {
+        ship: ship_name(members, find.ship),
+        position: position_of(find.fix),
+      }),
     }
   })
 
   Story { summary: format.Flat(summary(state, readable, now)), voyages }
+}
+
+// All that a ship is told of a bottle until its find is confirmed.
+pub data Sighting is Json { id: Text, position: Position, grace_ends: Timestamp }
+
+pub fn sighting(id: Str, passing: Passing) -> Sighting {
+  Sighting { id, position: position_of(passing.fix), grace_ends: stamp_of(passing.grace_ends) }
 }
