@@ -63,11 +63,29 @@ pub fn Bottle.winner(self, now: Time) -> Passing? {
   if now > leader.grace_ends { leader } else { none }
 }
 
-// The steps that any change to a stored bottle has to keep to.
-pub fn Bottle.may_become(self, next: Bottle) -> Bool {
-  if next.author != @author { return false }
+pub fn Bottle.is_held_by(self, ship: Str) -> Bool { @stage is :held(find) and find.ship == ship }
 
-  next.voyage == @voyage and match (@stage, next.stage) {
+pub type ThrowRefusal = not_holding | too_early
+
+// A crew can't throw a bottle back at a time when it wasn't yet theirs.
+pub fn Bottle.throw_refusal(self, ship: Str, at: Time) -> ThrowRefusal? {
+  claim (result is none) == (@stage is :held(find) and find.ship == ship and at > find.grace_ends)
+
+  :held(find) = @stage else return :not_holding
+  if find.ship != ship { :not_holding } else if at <= find.grace_ends { :too_early } else { none }
+}
+
+// The steps that any change to a stored bottle has to keep to. `ship` is who makes the change.
+pub fn Bottle.may_become(self, next: Bottle, ship: Str) -> Bool {
+  if next.author != @author { return false }
+  if next.voyage != @voyage {
+    return @is_held_by(ship)
+      and next.voyage == @voyage + 1
+      and next.thrower == ship
+      and next.stage is not :held(_)
+  }
+
+  next.thrower == @thrower and match (@stage, next.stage) {
     (:drifting(_), :drifting(_) | :stranded(_, _) | :sighted(_)) => true
     (:stranded(_, _), :sighted(_)) => true
     (:sighted(leader), :sighted(rival)) => rival.fix.at <= leader.fix.at

@@ -1,4 +1,4 @@
-// The routes for dropping bottles and following them.
+// The routes for dropping bottles, following them and throwing them back.
 import error
 import json { Json }
 import time { Timestamp }
@@ -15,6 +15,7 @@ import ./wire { Paging }
 
 pub fn add_routes(edit router: http.Router<Text>) {
   router.write("POST /bottles", drop_bottle)
+  router.write("POST /bottles/:id/throw", throw_back)
   router.read("GET /bottles", list_bottles)
   router.read("GET /bottles/:id", show_bottle)
   router.read("GET /sightings", list_sightings)
@@ -54,6 +55,27 @@ fn drop_bottle(caller: SignedIn<Text>, request: Request, sent: Drop) -> Response
 
     sea.drop_bottle(edit state, id, ship, sent.note, overboard(state, ship, sent.at), now)
     http.json_of(201, views.summary(state, access.for_ship(state, ship, id), now))
+  })
+}
+
+data Throw is Json { line: LineText, at: Timestamp? }
+
+fn throw_back(caller: SignedIn<Text>, request: Request, id: Str, sent: Throw) -> Response {
+  database.write(request, caller, (state, tx) => {
+    (ship, now) = (tx.user_id, tx.now.seconds())
+    _ = access.for_ship(state, ship, id)  // A stranger gets 404 before any other refusal.
+    thrown = overboard(state, ship, sent.at)
+    sea.throw_back(edit state, id, ship, sent.line, thrown, now) catch refusal {
+      fail match refusal {
+        :not_holding => error.conflict("your ship isn't holding this bottle", code: "not_holding")
+        :too_early => error.conflict(
+          "throw it from a fix that's later than the find's grace period",
+          code: "too_early",
+        )
+      }
+    }
+
+    http.json_of(200, views.summary(state, access.for_ship(state, ship, id), now))
   })
 }
 

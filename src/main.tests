@@ -3,7 +3,7 @@ import json
 import tasks
 import time
 import server/scenarios {
-  Reply, TestClient, anonymous, as_user, checkpoint, kill, move_clock, start, wait,
+  Reply, TestClient, anonymous, as_user, checkpoint, kill, move_clock, power_loss, start, wait,
 }
 import ./globe { day, hour, minute }
 
@@ -192,5 +192,80 @@ test "ships that upload together, whatever fails, leave the earliest in the lead
     }
 
     expect ships.map(ship => ship.get("/sightings").int_at("sightings.size")) == [0, 1, 0]
+  })
+}
+
+// Bo finds Ann's bottle, and has just reported a position in the South Atlantic.
+fn found_by(ann: TestClient, bo: TestClient) -> Text {
+  (bottle, dropped) = drop_on_date_line(ann)
+  _ = pass_by(bo, dropped + 30 * minute)
+  pass(7 * day)
+  expect upload(bo, [(now(), -30.0, -20.0)]).int_at("added") == 1
+  bottle
+}
+
+fn throw(ship: TestClient, bottle: Str) -> Reply {
+  ship.post("{bottle}/throw", `{"line":"Fair winds"}`)
+}
+
+test "the finder adds a line and throws the bottle back, and its author can find it"
+    with scenarios {
+  with_server(() => {
+    (ann, bo, cy) = (sign_up("ann"), sign_up("bo"), sign_up("cy"))
+    bottle = found_by(ann, bo)
+    expect throw(cy, bottle).status() == 404
+    expect throw(ann, bottle).contains("not_holding")
+    found_at = bo.get(bottle).text_at("position.at")
+    too_early = json.object().put("line", "Hello").put("at", found_at).finish()
+    expect bo.post("{bottle}/throw", too_early).contains("too_early")
+    expect throw(bo, bottle).text_at("status") == "drifting"
+
+    pass(hour)
+    expect upload(bo, [(now(), -30.0, -20.0)]).int_at("sightings") == 0
+    expect upload(ann, [(now(), -30.0, -20.0)]).int_at("sightings") == 1
+    pass(8 * day)
+    story = bo.get(bottle)
+    expect story.text_at("voyages.0.found.ship") == "bo" and story.text_at("voyages.1.ship") == "bo"
+    expect story.text_at("voyages.1.line") == "Fair winds"
+    expect story.text_at("voyages.1.found.ship") == "ann"
+    expect ann.get("/bottles").int_at("bottles.size") == 1
+  })
+}
+
+test "the path that a bottle never finished can't be passed on its next voyage" with scenarios {
+  with_server(() => {
+    (ann, bo, cy, dropped) = (sign_up("ann"), sign_up("bo"), sign_up("cy"), now())
+    expect throw(bo, found_by(ann, bo)).status() == 200
+    expect pass_by(cy, dropped + 2 * hour).int_at("sightings") == 0
+  })
+}
+
+test "when two of a crew throw the same bottle, only one succeeds" with scenarios {
+  with_server(() => {
+    (ann, bo) = (sign_up("ann"), sign_up("bo"))
+    bottle = found_by(ann, bo)
+    statuses = simulate(only: [], () => tasks.map_index(2, _ => throw(bo, bottle).status()))
+    expect statuses.sorted() == [200, 409]
+    expect ann.get(bottle).int_at("voyages.size") == 2
+  })
+}
+
+test "whatever fails as a find is confirmed, it's confirmed once and kept" with scenarios {
+  set_time_limit(5m)
+  with_server(() => {
+    (ann, bo) = (sign_up("ann"), sign_up("bo"))
+    (bottle, dropped) = drop_on_date_line(ann)
+    _ = pass_by(bo, dropped + 30 * minute)
+    simulate(() => pass(7 * day))
+    wait(2m)
+    expect bo.get(bottle).text_at("voyages.0.found.ship") == "bo"
+
+    // A clock that's set back reopens the grace period, but not the find.
+    power_loss()
+    move_clock(-72h)
+    start([])
+    expect pass_by(sign_up("cy"), dropped + 10 * minute).int_at("sightings") == 0
+    wait(5s)
+    expect ann.get(bottle).text_at("voyages.0.found.ship") == "bo"
   })
 }

@@ -28,6 +28,17 @@ pub fn drop_bottle(edit state: State, id: Str, ship: Str, note: LineText, thrown
   drift(edit state, id, now)
 }
 
+pub fn throw_back(edit state: State, id: Str, ship: Str, line: LineText, thrown: Fix, now: Time) {
+  bottle = state.bottle(id)
+  if bottle.throw_refusal(ship, thrown.at) is some(refusal) { fail refusal }
+
+  voyage = bottle.voyage + 1
+  state.bottles.put(id, Bottle { ..bottle, voyage, thrower: ship, stage: :drifting(thrown) })
+  state.voyages.insert((id, voyage), Voyage { ship, thrown })
+  state.lines.insert((id, voyage), Line { text: line, written: now })
+  drift(edit state, id, now)
+}
+
 // Does whatever has come due for this bottle.
 pub fn advance(edit state: State, id: Str, now: Time) {
   bottle = state.bottle(id)

@@ -86,7 +86,7 @@ pub State is saved_state.Stored {
   keeps_members = true
 
   fn rules(before: State, after: State, edit tx: Tx) {
-    State { chosen_sea, tracks, bottles, voyages, lines: _, finds, paths, readers } = after
+    State { chosen_sea, tracks, bottles, voyages, lines, finds, paths, readers } = after
 
     same_sea = before.chosen_sea is none or chosen_sea == before.chosen_sea
     tx.guard_rule("the seed and the grace period never change", same_sea)
@@ -115,14 +115,26 @@ pub State is saved_state.Stored {
     tx.guard_rule("only the leading passing is confirmed, after its grace period", finds_are_won)
 
     stages_in_order = bottles.all_changes(before.bottles, (_, was, row) => {
-      row is some(bottle) and (if was is some(earlier) { earlier.may_become(bottle) } else { true })
+      row is some(bottle)
+        and (if was is some(earlier) { earlier.may_become(bottle, tx.user_id) } else { true })
     })
 
-    tx.guard_rule("a bottle's lead only gets earlier, and its finder keeps it", stages_in_order)
+    tx.guard_rule(
+      "a bottle's lead only gets earlier, and only its finder throws it back",
+      stages_in_order,
+    )
+
+    one_line_a_throw = lines.all_changes(before.lines, ((id, voyage), was, _) => {
+      was is none and match before.bottles.get(id) {
+        none => voyage == 0
+        some(bottle) => bottle.is_held_by(tx.user_id) and voyage == bottle.voyage + 1
+      }
+    })
+
+    tx.guard_rule("only a bottle's holder adds a line, and only one", one_line_a_throw)
 
     rightful_readers = readers.all_changes(before.readers, ((ship, id), _, _) => {
-      bottles.get(id) is some(bottle)
-        and (bottle.author == ship or (bottle.stage is :held(find) and find.ship == ship))
+      bottles.get(id) is some(bottle) and (bottle.author == ship or bottle.is_held_by(ship))
     })
 
     tx.guard_rule("a ship may read only a bottle that it wrote or found", rightful_readers)
