@@ -1,5 +1,6 @@
 // Who may read a bottle.
 import error
+import server/http { MaybeStaff, Staff }
 import ./bottle { Bottle }
 import ./state { State }
 
@@ -13,4 +14,19 @@ pub fn for_ship(state: State, ship: Str, id: Str) -> Readable {
 
   if not state.readers.has((ship, id)) { fail error.not_found() }
   Readable { id, bottle: state.bottle(id) }
+}
+
+pub fn for_moderator(state: State, _moderator: Staff<Text>, id: Str) -> Readable {
+  Readable { id, bottle: error.found(state.bottles.get(id)) }
+}
+
+pub fn for_caller(state: State, who: MaybeStaff<Text>, id: Str) -> Readable {
+  claim if succeeds {
+    result.id == id and (who.staff is not none or state.readers.has((who.caller.id, id)))
+  }
+
+  match who.staff {
+    some(moderator) => for_moderator(state, moderator, id)
+    none => for_ship(state, who.caller.id, id)
+  }
 }

@@ -10,6 +10,7 @@ pub type Stage =
   // further.
   | sighted(Passing)
   | held(Passing)
+  | sunk(Fix)
 
 // Each throw begins a voyage. They're numbered from 0, and `voyage` and `thrower` are the latest's.
 pub data Bottle { author: Text, number: Int, voyage: Int = 0, thrower: Text, stage: Stage }
@@ -19,7 +20,7 @@ pub fn Bottle.due(self) -> Int? {
   match @stage {
     :drifting(reached) => reached.at
     :sighted(leader) => leader.grace_ends + 1
-    :stranded(_, _) | :held(_) => none
+    :stranded(_, _) | :held(_) | :sunk(_) => none
   }
 }
 
@@ -31,14 +32,14 @@ pub fn Bottle.leader(self) -> Passing? {
 pub fn Bottle.is_open_to(self, ship: Str) -> Bool {
   match @stage {
     :drifting(_) | :stranded(_, _) | :sighted(_) => ship != @thrower
-    :held(_) => false
+    :held(_) | :sunk(_) => false
   }
 }
 
 // Enters a passing in the contest for this voyage.
 pub fn Bottle.sight(edit self, passing: Passing) {
   claim self == old self or self == Bottle { ..old self, stage: :sighted(passing) }
-  claim if old @stage is :held(_) or passing.ship == @thrower { self == old self }
+  claim if old @stage is :held(_) | :sunk(_) or passing.ship == @thrower { self == old self }
 
   // The lead is no later than this passing, nor than the lead before it.
   claim if (old self).is_open_to(passing.ship) {
@@ -82,7 +83,7 @@ pub fn Bottle.may_become(self, next: Bottle, ship: Str) -> Bool {
     return @is_held_by(ship)
       and next.voyage == @voyage + 1
       and next.thrower == ship
-      and next.stage is not :held(_)
+      and next.stage is :drifting(_) | :stranded(_, _) | :sighted(_)
   }
 
   next.thrower == @thrower and match (@stage, next.stage) {
@@ -90,7 +91,9 @@ pub fn Bottle.may_become(self, next: Bottle, ship: Str) -> Bool {
     (:stranded(_, _), :sighted(_)) => true
     (:sighted(leader), :sighted(rival)) => rival.fix.at <= leader.fix.at
     (:sighted(leader), :held(find)) => find == leader
-    (was, now) => was == now
+    (:sunk(_), _) => next.stage == @stage
+    (_, :sunk(_)) => true
+    else => next.stage == @stage
   }
 }
 

@@ -2,7 +2,7 @@
 import error
 import json { Json }
 import time { Timestamp }
-import server/http { Request, Response, SignedIn }
+import server/http { MaybeStaff, Request, Response, SignedIn }
 import server/verbs { Verbs }
 import ./access
 import ./coasts
@@ -93,10 +93,10 @@ fn list_bottles(caller: SignedIn<Text>, request: Request, paging: Paging) -> Bot
   })
 }
 
-fn show_bottle(caller: SignedIn<Text>, request: Request, id: Str) -> Story {
+fn show_bottle(who: MaybeStaff<Text>, request: Request, id: Str) -> Story {
   (now, members) = (Clock.now().seconds(), database.members())
   database.read(request, state => {
-    views.story(state, members, access.for_ship(state, caller.id, id), now)
+    views.story(state, members, access.for_caller(state, who, id), now)
   })
 }
 

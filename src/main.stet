@@ -14,15 +14,17 @@ import server/saved_state_disk
 import ./accounts
 import ./bottle_routes
 import ./globe { day }
+import ./moderation
 import ./passing { Grace }
 import ./sea
-import ./state { Sea, database }
+import ./state { Sea, database, moderator_role }
 import ./track_routes
 
 fn add_routes(edit router: http.Router<Text>) {
   accounts.add_routes(edit router)
   track_routes.add_routes(edit router)
   bottle_routes.add_routes(edit router)
+  moderation.add_routes(edit router)
   router.health("/healthz", () => true)
   router.background(() => {
     jobs.when_due(
@@ -72,12 +74,13 @@ fn main() {
   host = settings.host("HOST") else "127.0.0.1"
   port = settings.port("PORT") else 8080
   (seed, grace) = (settings.int("SEED", 0), grace_setting())
-  http_config = http.Config { max_body: 65_536, logged_params: ["id"] }
+  http_config = http.Config { max_body: 65_536, logged_params: ["id"], staff_role: moderator_role }
 
   // Check the settings first, since opening the data may upgrade it, and that can't be undone.
   http_config.validate(host)
   with saved_state.Store = saved_state_disk.open(database) {
     choose_sea(seed, grace)
+    members.add_admin_from_env("MODERATOR_NAME", "MODERATOR_PASSWORD", database, moderator_role)
     cores.each(config.core_count(port), _ => {
       http.serve(
         host,

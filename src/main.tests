@@ -7,10 +7,21 @@ import server/scenarios {
 }
 import ./globe { day, hour, minute }
 
-fn with_server(scene: fn()) { scenarios.run(main, settings: ["SEED=1"], scene) }
+fn with_server(scene: fn()) {
+  scenarios.run(
+    main,
+    settings: ["SEED=1", "MODERATOR_NAME=mod", "MODERATOR_PASSWORD=mod password"],
+    scene,
+  )
+}
 
 fn sign_up(name: Str) -> TestClient {
   as_user(name).with_login(anonymous().post("/join", "name={name}&password={name}+password", :form))
+}
+
+fn log_in(name: Str) -> TestClient {
+  as_user(name)
+    .with_login(anonymous().post("/login", "name={name}&password={name}+password", :form))
 }
 
 fn now() -> Int { checkpoint().at / 1000 }
@@ -267,5 +278,52 @@ test "whatever fails as a find is confirmed, it's confirmed once and kept" with 
     expect pass_by(sign_up("cy"), dropped + 10 * minute).int_at("sightings") == 0
     wait(5s)
     expect ann.get(bottle).text_at("voyages.0.found.ship") == "bo"
+  })
+}
+
+test "a moderator sinks a bottle, which takes its lines but not its finds" with scenarios {
+  with_server(() => {
+    (ann, bo, cy) = (sign_up("ann"), sign_up("bo"), sign_up("cy"))
+    bottle = found_by(ann, bo)
+    _ = throw(bo, bottle)
+    expect upload(cy, [(now(), -30.0, -20.0)]).int_at("sightings") == 1
+    expect ann.post("{bottle}/sink", "").status() == 403
+    expect ann.get("/moderation/lines").status() == 403
+
+    moderator = log_in("mod")
+    page = moderator.get("/moderation/lines?limit=1")
+    expect page.text_at("lines.0.line") == "Fair winds" and page.text_at("lines.0.ship") == "bo"
+    expect moderator.get("/moderation/lines?from={page.text_at("next")}").contains("Ahoy there")
+    expect moderator.get(bottle).contains("Ahoy there")
+    expect moderator.post("/bottles/nothing/sink", "").status() == 404
+    for _ in 0..2 { expect moderator.post("{bottle}/sink", "").status() == 204 }
+
+    expect cy.get("/sightings").int_at("sightings.size") == 0
+    pass(8 * day)
+    expect cy.get(bottle).status() == 404
+    expect moderator.get("/moderation/lines").int_at("lines.size") == 0
+    for reader in [ann, bo, moderator] {
+      story = reader.get(bottle)
+      expect story.text_at("status") == "sunk" and story.text_at("voyages.0.found.ship") == "bo"
+      expect not story.contains("Ahoy") and not story.contains("Fair winds")
+    }
+  })
+}
+
+test "a bottle that's thrown as it's sunk stays sunk, with no lines" with scenarios {
+  with_server(() => {
+    (ann, bo, moderator) = (sign_up("ann"), sign_up("bo"), log_in("mod"))
+    bottle = found_by(ann, bo)
+    (thrown, sunk) = simulate(only: [], () => {
+      tasks.all(
+        () => throw(bo, bottle).status(),
+        () => moderator.post("{bottle}/sink", "").status(),
+      )
+    })
+
+    expect sunk == 204 and ann.get(bottle).text_at("status") == "sunk"
+    expect (thrown, ann.get(bottle).int_at("voyages.size")) is (200, 2) | (409, 1)
+    expect moderator.get("/moderation/lines").int_at("lines.size") == 0
+    expect throw(bo, bottle).contains("not_holding")
   })
 }

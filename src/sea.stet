@@ -39,6 +39,15 @@ pub fn throw_back(edit state: State, id: Str, ship: Str, line: LineText, thrown:
   drift(edit state, id, now)
 }
 
+// Erases the bottle's lines. Its travels and its confirmed finds stay on record.
+pub fn sink(edit state: State, id: Str, last_seen: Fix) {
+  bottle = state.bottle(id)
+  if bottle.stage is :sunk(_) { return }
+
+  state.bottles.put(id, Bottle { ..bottle, stage: :sunk(last_seen) })
+  _ = state.lines.remove_range(:under(id))
+}
+
 // Does whatever has come due for this bottle.
 pub fn advance(edit state: State, id: Str, now: Time) {
   bottle = state.bottle(id)

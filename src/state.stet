@@ -6,6 +6,8 @@ import ./globe { Fix, Leg, Time }
 import ./passing { Grace, Passing, TrackLeg }
 import ./zones { Zone }
 
+pub const moderator_role = 1
+
 // What the operator chose at the first start.
 pub data Sea { seed: Int, grace: Grace }
 
@@ -26,6 +28,12 @@ pub BottleIndexes is store.Indexes<Text, Bottle> {
     if bottle.leader() is some(passing) { @leader.add(passing.ship) }
     @due.add(bottle.due().map(at => Moment.from_seconds(at)))
   }
+}
+
+pub data LineIndexes { written: store.Index<Int> }
+
+pub LineIndexes is store.Indexes<(Text, Int), Line> {
+  fn add_keys(edit self, _key: (Text, Int), line: Line) { @written.add(line.written) }
 }
 
 pub data TrackIndexes { zone: store.Index<Zone> }
@@ -54,7 +62,7 @@ pub type State {
 
   // These are kept by bottle and voyage.
   pub voyages: store.Table<(Text, Int), Voyage> = store.Table(),
-  pub lines: store.Table<(Text, Int), Line> = store.Table(),
+  pub lines: store.Table<(Text, Int), Line, store.InMemory, LineIndexes> = store.Table(),
   pub finds: store.Table<(Text, Int), Passing> = store.Table(),
 
   // The legs of each voyage, by bottle, voyage and start.
@@ -124,7 +132,9 @@ pub State is saved_state.Stored {
       stages_in_order,
     )
 
-    one_line_a_throw = lines.all_changes(before.lines, ((id, voyage), was, _) => {
+    one_line_a_throw = lines.all_changes(before.lines, ((id, voyage), was, line) => {
+      if line is none { return bottles.get(id)?.stage is some(:sunk(_)) }
+
       was is none and match before.bottles.get(id) {
         none => voyage == 0
         some(bottle) => bottle.is_held_by(tx.user_id) and voyage == bottle.voyage + 1
@@ -132,6 +142,12 @@ pub State is saved_state.Stored {
     })
 
     tx.guard_rule("only a bottle's holder adds a line, and only one", one_line_a_throw)
+
+    sunk_by_moderator = bottles.all_changes(before.bottles, (id, _, row) => {
+      row?.stage is not some(:sunk(_)) or (tx.role >= moderator_role and lines.count_under(id) == 0)
+    })
+
+    tx.guard_rule("only a moderator sinks a bottle, and its lines go with it", sunk_by_moderator)
 
     rightful_readers = readers.all_changes(before.readers, ((ship, id), _, _) => {
       bottles.get(id) is some(bottle) and (bottle.author == ship or bottle.is_held_by(ship))

@@ -9,7 +9,7 @@ pub fn end_of(state: State, readable: Readable, voyage: Int, now: Time) -> Fix {
 
   match readable.bottle.stage {
     :drifting(_) => fix_by(state, readable.id, voyage, now)
-    :stranded(fix, _) => fix
+    :stranded(fix, _) | :sunk(fix) => fix
     :sighted(passing) | :held(passing) => passing.fix
   }
 }

@@ -31,6 +31,7 @@ pub fn summary(state: State, readable: Readable, now: Time) -> Summary {
       grace_ends: stamp_of(leader.grace_ends),
     }
     :held(_) => Summary { id, position, status: "found" }
+    :sunk(_) => Summary { id, position, status: "sunk" }
   }
 }
 

@@ -1,0 +1,43 @@
+// The moderators' routes.
+import json { Json }
+import time { Timestamp }
+import server/http { Request, Response, Staff }
+import server/verbs { Verbs }
+import ./access
+import ./sea
+import ./state { database }
+import ./travels
+import ./views
+import ./wire { Paging }
+
+pub fn add_routes(edit router: http.Router<Text>) {
+  router.read("GET /moderation/lines", list_lines)
+  router.write("POST /bottles/:id/sink", sink)
+}
+
+data LineView { bottle: Text, ship: Text, line: Text, written: Timestamp }
+data LineList is Json { lines: List<LineView>, next: Text? }
+
+fn list_lines(_: Staff<Text>, request: Request, paging: Paging) -> LineList {
+  members = database.members()
+  database.read(request, state => {
+    newest_first = state.lines.all_by(it => it.written).reversed()
+    page = newest_first.page(paging.from, paging.limit, ((id, voyage), line) => LineView {
+      bottle: id,
+      ship: views.ship_name(members, state.voyage(id, voyage).ship),
+      line: line.text,
+      written: wire.stamp_of(line.written),
+    })
+
+    LineList { lines: page.items, next: page.next }
+  })
+}
+
+fn sink(moderator: Staff<Text>, request: Request, id: Str) -> Response {
+  database.write(request, moderator, (state, tx) => {
+    readable = access.for_moderator(state, moderator, id)
+    last_seen = travels.end_of(state, readable, readable.bottle.voyage, tx.now.seconds())
+    sea.sink(edit state, id, last_seen)
+    http.empty(204)
+  })
+}
