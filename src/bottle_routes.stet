@@ -10,14 +10,16 @@ import ./globe { Fix }
 import ./sea
 import ./state { LineText, State, database }
 import ./tracks
+import ./travels
 import ./views { Sighting, Story, Summary }
-import ./wire { Paging }
+import ./wire { MapPoint, Paging }
 
 pub fn add_routes(edit router: http.Router<Text>) {
   router.write("POST /bottles", drop_bottle)
   router.write("POST /bottles/:id/throw", throw_back)
   router.read("GET /bottles", list_bottles)
   router.read("GET /bottles/:id", show_bottle)
+  router.read("GET /bottles/:id/path", show_path)
   router.read("GET /sightings", list_sightings)
 }
 
@@ -97,6 +99,16 @@ fn show_bottle(who: MaybeStaff<Text>, request: Request, id: Str) -> Story {
   (now, members) = (Clock.now().seconds(), database.members())
   database.read(request, state => {
     views.story(state, members, access.for_caller(state, who, id), now)
+  })
+}
+
+data PathView is Json { points: List<MapPoint> }
+
+fn show_path(who: MaybeStaff<Text>, request: Request, id: Str) -> PathView {
+  now = Clock.now().seconds()
+  database.read(request, state => {
+    route = travels.route(state, access.for_caller(state, who, id), now)
+    PathView { points: wire.map_points(route) }
   })
 }
 

@@ -19,3 +19,11 @@ test "a leg over the date line is on it halfway" {
   expect Leg { start, end }.place_at(2 * hour) == Place { lat: 2 * degree, lon: -180 * degree }
   expect Leg { start, end }.place_at(3 * hour) == Place { lat: 3 * degree, lon: -179_500_000 }
 }
+
+test "a route around the world has no jump on the map" {
+  route = [170, -170, -20, 120, -100, 170].map(lon => {
+    Waypoint { fix: Fix { at: 0, place: Place { lat: 0, lon: lon * degree } }, is_joined: true }
+  })
+
+  expect map_longitudes(route).map(lon => lon / degree) == [170, 190, 340, 480, 620, 530]
+}

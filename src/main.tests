@@ -6,6 +6,7 @@ import server/scenarios {
   Reply, TestClient, anonymous, as_user, checkpoint, kill, move_clock, power_loss, start, wait,
 }
 import ./globe { day, hour, minute }
+import ./wire { MapPoint }
 
 fn with_server(scene: fn()) {
   scenarios.run(
@@ -325,5 +326,46 @@ test "a bottle that's thrown as it's sunk stays sunk, with no lines" with scenar
     expect (thrown, ann.get(bottle).int_at("voyages.size")) is (200, 2) | (409, 1)
     expect moderator.get("/moderation/lines").int_at("lines.size") == 0
     expect throw(bo, bottle).contains("not_holding")
+  })
+}
+
+fn points_of(reply: Reply) -> List<MapPoint> {
+  json.decode<List<MapPoint>>(reply.json_at("points"))
+}
+
+test "a ship and its bottle cross the date line without a jump" with scenarios {
+  with_server(() => {
+    (ann, time) = (sign_up("ann"), now())
+    _ = upload(ann, [
+      (time - 3 * day, 0.0, 178.0),
+      (time - 4 * hour, 0.0, 179.5),
+      (time, 0.0, -179.5),
+    ])
+    expect points_of(ann.get("/track")).map(point => (point.lon, point.map_lon, point.joined))
+      == [(178.0, 178.0, false), (179.5, 179.5, false), (-179.5, 180.5, true)]
+    expect points_of(sign_up("bo").get("/track")).is_empty()
+
+    id = drop_when(ann, time).text_at("id")
+    pass(10 * day)
+    points = points_of(ann.get("/bottles/{id}/path"))
+    last = points[points.size - 1]
+    expect points.size == 42 and "{last.at}" == stamp(now())
+    expect last.lon > 0.0 and last.map_lon < -180.0
+    for i in 1..points.size {
+      expect points[i].joined and (points[i].map_lon - points[i - 1].map_lon).abs() < 0.33
+    }
+  })
+}
+
+test "a path ends at each find, and begins again at the throw" with scenarios {
+  with_server(() => {
+    (ann, bo) = (sign_up("ann"), sign_up("bo"))
+    bottle = found_by(ann, bo)
+    _ = throw(bo, bottle)
+    pass(hour)
+    points = points_of(ann.get("{bottle}/path"))
+    expect points.map(point => point.joined) == [false, true, false, true]
+    expect "{points[1].at}" == ann.get(bottle).text_at("voyages.0.found.position.at")
+    expect points[2].lon == -20.0
   })
 }

@@ -7,10 +7,11 @@ import ./globe { Fix, Time, day, minute }
 import ./sea
 import ./state { database }
 import ./tracks
-import ./wire { Position }
+import ./wire { MapPoint, Paging, Position }
 
 pub fn add_routes(edit router: http.Router<Text>) {
   router.with(http.Options { max_body: 1 << 20 }, group => group.write("POST /track", upload))
+  router.read("GET /track", show_track)
 }
 
 const max_age = 366 * day
@@ -36,5 +37,14 @@ fn upload(caller: SignedIn<Text>, request: Request, sent: Upload) -> Response {
       skipped: fixes.size - added.fix_count,
       sightings: state.bottles.count_by(it => it.leader, tx.user_id),
     })
+  })
+}
+
+data TrackPage is Json { points: List<MapPoint>, next: Text? }
+
+fn show_track(caller: SignedIn<Text>, request: Request, paging: Paging) -> TrackPage {
+  database.read(request, state => {
+    page = state.tracks.all().under(caller.id).page(paging.from, paging.limit, (_, row) => row.leg)
+    TrackPage { points: wire.map_points(tracks.route(page.items)), next: page.next }
   })
 }

@@ -1,7 +1,7 @@
 // Turns uploaded fixes into the legs of a ship's track. Uploads may repeat, overlap and come in any
 // order. They only fill in times that the track doesn't cover yet, since a saved leg may already
 // have found a bottle.
-import ./globe { Fix, Leg, Time, hour, minute }
+import ./globe { Fix, Leg, Time, Waypoint, hour, minute }
 import ./passing { TrackLeg }
 import ./state { State }
 
@@ -73,4 +73,17 @@ pub fn fix_at_time(state: State, ship: Str, at: Time) -> Fix? {
 
   // A fix at this very time may have been skipped, for being so close to the last one.
   if at - leg.end.at < min_spacing { Fix { at, place: leg.end.place } } else { none }
+}
+
+pub fn route(legs: [Leg]) -> List<Waypoint> {
+  var points = List<Waypoint>()
+  for leg in legs {
+    if points.last()?.fix != some(leg.start) {
+      points.push(Waypoint { fix: leg.start, is_joined: false })
+    }
+
+    if leg.duration() > 0 { points.push(Waypoint { fix: leg.end, is_joined: true }) }
+  }
+
+  points
 }

@@ -2,7 +2,7 @@
 import json { Json }
 import time { Timestamp }
 import server/http
-import ./globe { Fix, Place, Time }
+import ./globe { Fix, Place, Time, Waypoint }
 
 pub type LatitudeDegrees = F64 where -90.0 <= it <= 90.0
 pub type LongitudeDegrees = F64 where -180.0 <= it <= 180.0
@@ -28,4 +28,20 @@ pub fn position_of(fix: Fix) -> Position {
     lat: globe.degrees(fix.place.lat),
     lon: globe.degrees(fix.place.lon),
   }
+}
+
+pub data MapPoint is Json { at: Timestamp, lat: F64, lon: F64, map_lon: F64, joined: Bool }
+
+pub fn map_points(route: [Waypoint]) -> List<MapPoint> {
+  longitudes = globe.map_longitudes(route)
+  List.filled_by(route.size, index => {
+    Position { at, lat, lon } = position_of(route[index].fix)
+    MapPoint {
+      at,
+      lat,
+      lon,
+      map_lon: globe.degrees(longitudes[index]),
+      joined: route[index].is_joined,
+    }
+  })
 }
