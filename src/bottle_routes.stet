@@ -5,6 +5,7 @@ import time { Timestamp }
 import server/http { MaybeStaff, Request, Response, SignedIn }
 import server/verbs { Verbs }
 import ./access
+import ./chart
 import ./coasts
 import ./globe { Fix }
 import ./sea
@@ -20,6 +21,7 @@ pub fn add_routes(edit router: http.Router<Text>) {
   router.read("GET /bottles", list_bottles)
   router.read("GET /bottles/:id", show_bottle)
   router.read("GET /bottles/:id/path", show_path)
+  router.read("GET /bottles/:id/chart", show_chart)
   router.read("GET /sightings", list_sightings)
 }
 
@@ -110,6 +112,15 @@ fn show_path(who: MaybeStaff<Text>, request: Request, id: Str) -> PathView {
     route = travels.route(state, access.for_caller(state, who, id), now)
     PathView { points: wire.map_points(route) }
   })
+}
+
+fn show_chart(who: MaybeStaff<Text>, request: Request, id: Str) -> Response {
+  now = Clock.now().seconds()
+  svg = database.read(request, state => {
+    copy chart.draw(travels.route(state, access.for_caller(state, who, id), now)).text()
+  })
+
+  http.bytes(200, "image/svg+xml", svg.into_bytes())
 }
 
 data SightingList is Json { sightings: List<Sighting>, next: Text? }

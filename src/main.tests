@@ -367,5 +367,6 @@ test "a path ends at each find, and begins again at the throw" with scenarios {
     expect points.map(point => point.joined) == [false, true, false, true]
     expect "{points[1].at}" == ann.get(bottle).text_at("voyages.0.found.position.at")
     expect points[2].lon == -20.0
+    expect ann.get("{bottle}/chart").header("content-type").starts_with("image/svg+xml")
   })
 }
