@@ -2,6 +2,8 @@
 import json
 import tasks
 import time
+import server/access_test { Customer }
+import server/request_search
 import server/scenarios {
   Reply, TestClient, anonymous, as_user, checkpoint, kill, move_clock, power_loss, start, wait,
 }
@@ -369,4 +371,35 @@ test "a path ends at each find, and begins again at the throw" with scenarios {
     expect points[2].lon == -20.0
     expect ann.get("{bottle}/chart").header("content-type").starts_with("image/svg+xml")
   })
+}
+
+// A ship with a track, a bottle at sea, a sighting and a find in hand. Its names go in its texts,
+// so that a leak is recognized.
+fn set_up_ship(name: Str) -> Customer {
+  (ship, spare, helper) = (sign_up(name), log_in(name), sign_up("{name}-tender"))
+  lat = F64(name.bytes.sum(byte => Int(byte)) % 40) - 20.0
+  note = json.object().put("note", "From {name}").finish()
+  for crew in [ship, helper] { _ = upload(crew, [(now(), lat, -130.0)]) }
+  found = [0, 1].map(_ => helper.post("/bottles", note).text_at("id"))
+  pass(7 * day + hour)
+  for crew in [ship, helper] { _ = upload(crew, [(now(), lat, -120.0)]) }
+  for crew in [ship, helper] { _ = crew.post("/bottles", note) }
+  expect throw(ship, "/bottles/{found[0]}").status() == 200
+
+  Customer {
+    people: [ship],
+    staff: [log_in("mod")],
+    staff_only: ["/moderation/lines", "/bottles/:id/sink"],
+    leavers: [(spare, spare.new_request("POST", "/logout", ""))],
+  }
+}
+
+test "each route keeps ships apart" with scenarios {
+  set_time_limit(5m)
+  access_test.run(with_server, set_up_ship)
+}
+
+test "no sequence of requests breaks a rule" (seed: request_search.Seed) with scenarios {
+  set_time_limit(5m)
+  request_search.run(with_server, seed, set_up_ship)
 }

@@ -122,6 +122,16 @@ pub State is saved_state.Stored {
 
     tx.guard_rule("only the leading passing is confirmed, after its grace period", finds_are_won)
 
+    held_by_find = bottles.all_changes(before.bottles, (id, _, row) => {
+      if row is some(bottle) and bottle.stage is :held(find) {
+        finds.get((id, bottle.voyage)) == some(find)
+      } else {
+        true
+      }
+    })
+
+    tx.guard_rule("a bottle is only held by a confirmed find", held_by_find)
+
     stages_in_order = bottles.all_changes(before.bottles, (_, was, row) => {
       row is some(bottle)
         and (if was is some(earlier) { earlier.may_become(bottle, tx.user_id) } else { true })

@@ -1,0 +1,97 @@
+// These tests break each rule in `State.rules` on purpose. The routes never do, so nothing else
+// would notice if a rule were weakened.
+import ./bottle { Stage }
+import ./globe { Place }
+
+const here = Fix { at: 100, place: Place { lat: 0, lon: 0 } }
+const lone_fix = Leg { start: here, end: here }
+const note = Line { text: "Ahoy", written: 100 }
+const by_bo = Passing { ship: "bo", fix: here, meters: 0, grace_ends: 200 }
+
+// Ann's bottle "b" is at this stage of its first voyage.
+fn state_at(stage: Stage) -> State {
+  var state = State { chosen_sea: Sea { seed: 1, grace: 100 } }
+  state.bottles.put("b", Bottle { author: "ann", number: 0, thrower: "ann", stage })
+  state.voyages.put(("b", 0), Voyage { ship: "ann", thrown: here })
+  state.lines.put(("b", 0), note)
+  state.tracks.put(("ann", 100, 100), TrackLeg { leg: lone_fix, received: 100 })
+  if stage is :held(find) { state.finds.put(("b", 0), find) }
+  state
+}
+
+fn allows(stage: Stage, ship: Str, change: fn(edit State), now: Int = 201) -> Bool {
+  before = state_at(stage)
+  var after = copy before, tx = saved_state.fake_tx(ship, Moment.from_seconds(now))
+  change(edit after)
+  saved_state.run_rules(before, after, edit tx)
+  tx.broken_rule is none
+}
+
+fn set_stage(edit state: State, stage: Stage) {
+  state.bottles.put("b", Bottle { ..state.bottle("b"), stage })
+}
+
+fn confirm(edit state: State, find: Passing) {
+  set_stage(edit state, :held(find))
+  state.finds.put(("b", 0), find)
+}
+
+fn throw(edit state: State, thrower: Str) {
+  state.bottles.put("b", Bottle { ..state.bottle("b"), voyage: 1, thrower, stage: :drifting(here) })
+}
+
+test "only the leader is confirmed, and only after the grace period" {
+  expect allows(:sighted(by_bo), "", state => confirm(edit state, by_bo))
+  expect not allows(:sighted(by_bo), "", state => confirm(edit state, by_bo), now: 200)
+  expect not allows(:sighted(by_bo), "", state => confirm(edit state, Passing {
+    ..by_bo,
+    ship: "cy",
+  }))
+
+  expect not allows(:sighted(by_bo), "", state => set_stage(edit state, :held(by_bo)), now: 200)
+}
+
+test "a lead is never lost to a later passing, and a find is never taken back" {
+  later = Passing { ..by_bo, ship: "cy", fix: Fix { ..here, at: 101 } }
+  expect allows(:sighted(later), "bo", state => set_stage(edit state, :sighted(by_bo)))
+  expect not allows(:sighted(by_bo), "cy", state => set_stage(edit state, :sighted(later)))
+  expect not allows(:held(later), "bo", state => set_stage(edit state, :sighted(by_bo)))
+  expect not allows(:held(by_bo), "", state => state.finds.remove(("b", 0)))
+  expect not allows(:held(by_bo), "", state => state.bottles.remove("b"))
+}
+
+test "only the holder throws a bottle back and adds a line" {
+  expect allows(:held(by_bo), "bo", state => {
+    throw(edit state, "bo")
+    state.lines.put(("b", 1), note)
+  })
+
+  expect not allows(:held(by_bo), "cy", state => throw(edit state, "cy"))
+  expect not allows(:sighted(by_bo), "bo", state => throw(edit state, "bo"))
+  expect not allows(:held(by_bo), "cy", state => state.lines.put(("b", 1), note))
+  expect not allows(:held(by_bo), "bo", state => state.lines.put(("b", 2), note))
+  expect not allows(:held(by_bo), "bo", state => state.lines.remove(("b", 0)))
+}
+
+test "a crew can't sink a bottle, and nobody raises one" {
+  expect not allows(:drifting(here), "ann", state => {
+    set_stage(edit state, :sunk(here))
+    state.lines.remove(("b", 0))
+  })
+
+  expect not allows(:sunk(here), "ann", state => set_stage(edit state, :drifting(here)))
+}
+
+test "a sighting doesn't make a ship a reader" {
+  expect allows(:held(by_bo), "", state => state.readers.put(("bo", "b"), :finder))
+  expect not allows(:sighted(by_bo), "", state => state.readers.put(("bo", "b"), :finder))
+}
+
+test "the sea, tracks and voyages aren't rewritten" {
+  track = TrackLeg { leg: lone_fix, received: 150 }
+  expect allows(:drifting(here), "bo", state => state.tracks.put(("bo", 100, 100), track))
+  expect not allows(:drifting(here), "cy", state => state.tracks.put(("bo", 100, 100), track))
+  expect not allows(:drifting(here), "ann", state => state.tracks.put(("ann", 100, 100), track))
+  expect not allows(:drifting(here), "ann", state => state.voyages.remove(("b", 0)))
+  expect not allows(:drifting(here), "", state => state.chosen_sea = Sea { seed: 1, grace: 99 })
+}
