@@ -9,9 +9,10 @@ import ./passing { TrackLeg, first_passing }
 import ./state { Line, LineText, State, Voyage }
 import ./zones { Zone }
 
-// A bottle that was dropped long ago catches up over several changes, so others needn't wait for
-// it.
+// A bottle that was dropped long ago, or among many tracks, catches up over several changes, so
+// others needn't wait for it.
 const max_watches_per_change = 60
+const max_comparisons_per_change = 10_000
 
 pub fn drop_bottle(edit state: State, id: Str, ship: Str, note: LineText, thrown: Fix, now: Time) {
   bottle = Bottle {
@@ -58,16 +59,16 @@ pub fn advance(edit state: State, id: Str, now: Time) {
 }
 
 fn drift(edit state: State, id: Str, now: Time) {
-  var bottle = state.bottle(id)
+  var bottle = state.bottle(id), comparisons = 0
   for _ in 0..max_watches_per_change {
     :drifting(reached) = bottle.stage else break
-    if reached.at > now { break }
+    if reached.at > now or comparisons >= max_comparisons_per_change { break }
     match currents.drift(state.sea().seed, bottle.number, reached) {
       :ashore(coast) => bottle.stage = :stranded(reached, coast)
       :afloat(leg) => {
         state.paths.insert((id, bottle.voyage, leg.start.at), leg)
         bottle.stage = :drifting(leg.end)
-        look_for_ships(state, edit bottle, leg)
+        comparisons += look_for_ships(state, edit bottle, leg)
       }
     }
   }
@@ -75,13 +76,18 @@ fn drift(edit state: State, id: Str, now: Time) {
   state.bottles.put(id, bottle)
 }
 
-fn look_for_ships(state: State, edit bottle: Bottle, leg: Leg) {
+// Returns how many legs of tracks it looked at.
+fn look_for_ships(state: State, edit bottle: Bottle, leg: Leg) -> Int {
   grace = state.sea().grace
+  var comparisons = 0
   for zone in zones.in_reach_of(leg) {
     for ((ship, _, _), track) in state.tracks.all_with_key(it => it.zone, zone).to_list() {
+      comparisons += 1
       if first_passing(leg, ship, track, grace) is some(passing) { bottle.sight(passing) }
     }
   }
+
+  comparisons
 }
 
 // Enters the passings of legs that a ship has just added to its track.

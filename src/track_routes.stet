@@ -10,7 +10,10 @@ import ./tracks
 import ./wire { MapPoint, Paging, Position }
 
 pub fn add_routes(edit router: http.Router<Text>) {
-  router.with(http.Options { max_body: 1 << 20 }, group => group.write("POST /track", upload))
+  router.with(
+    http.Options { max_body: 1 << 20, cpu: 1s },
+    group => group.write("POST /track", upload),
+  )
   router.read("GET /track", show_track)
 }
 

@@ -1,0 +1,139 @@
+#!/usr/bin/env python3
+"""Plays a whole game on the built server, and then tries the largest requests that it allows."""
+import datetime, json, os, subprocess, time, urllib.error, urllib.request
+
+DAY = 86400
+
+
+def start(data, **settings):
+    server = subprocess.Popen([os.environ["PROGRAM"]], env=dict(os.environ, DATA=data, **settings),
+                              stdout=subprocess.PIPE, stderr=open("server.log", "a"))
+    server.stdout.readline()
+    return server
+
+
+def call(token, path, body=None, status=200):
+    headers = {"content-type": "application/json"}
+    if token:
+        headers["authorization"] = "Bearer " + token
+    data = None if body is None else json.dumps(body).encode()
+    try:
+        reply = urllib.request.urlopen(urllib.request.Request(os.environ["URL"] + path, data, headers))
+    except urllib.error.HTTPError as refusal:
+        reply = refusal
+    text = reply.read().decode()
+    assert reply.status == status, (path, reply.status, text)
+    return json.loads(text) if text.startswith("{") else text
+
+
+def join(name):
+    return call(None, "/join", {"name": name, "password": "a long password"})["token"]
+
+
+def upload(ship, fixes, status=200):
+    def stamp(at):
+        return datetime.datetime.fromtimestamp(int(at), datetime.timezone.utc).isoformat()
+
+    return call(ship, "/track", {"fixes": [{"at": stamp(at), "lat": lat, "lon": (lon + 180) % 360 - 180}
+                                           for at, lat, lon in fixes]}, status)
+
+
+def drop(ship, note="Ahoy"):
+    return "/bottles/" + call(ship, "/bottles", {"note": note}, 201)["id"]
+
+
+def wait_for(condition):
+    deadline = time.time() + 60
+    while not condition():
+        assert time.time() < deadline, "it never happened"
+        time.sleep(0.1)
+
+
+def timed(what, work):
+    began = time.time()
+    result = work()
+    print(f"{what}: {time.time() - began:.2f} s", flush=True)
+    return result
+
+
+def play():
+    server = start("game", SEED="1", GRACE="15s")
+    try:
+        ann, bo, cy, now = join("ann"), join("bo"), join("cy"), time.time()
+        upload(ann, [(now - 600, 0, 179.99)])
+        bottle = drop(ann)
+        assert upload(bo, [(now, 0, -179.99)])["sightings"] == 1
+        assert upload(cy, [(now - 1, 0, -179.99)])["sightings"] == 1
+
+        server.kill()
+        server.wait()
+        for other in [{"SEED": "2"}, {"GRACE": "9s"}, {"GRACE": "0s"}]:
+            server = start("game", **other)
+            assert server.wait(30) == 2, other
+
+        server = start("game")
+        wait_for(lambda: call(ann, bottle)["status"] == "found")
+        assert call(cy, bottle)["voyages"][0]["found"]["ship"] == "cy"
+        call(bo, bottle, status=404)
+        upload(cy, [(time.time() + 60, 0, -179.99)])
+        call(cy, bottle + "/throw", {"line": "Fair winds"})
+        assert [voyage["line"] for voyage in call(ann, bottle)["voyages"]] == ["Ahoy", "Fair winds"]
+        server.terminate()
+        assert server.wait(30) == 0
+    finally:
+        server.kill()
+
+
+def largest():
+    server = start("large", SEED="1")
+    try:
+        now = time.time()
+
+        # The most zones that one upload can touch: a year at top speed, close to the ice.
+        year = [(now - 365 * DAY + i * 6300, 79 + i % 2, i * 7) for i in range(5000)]
+        racer = join("racer")
+        assert timed("a year's track", lambda: upload(racer, year))["added"] == 5000
+        upload(racer, year + year[:1], 400)
+        assert len(call(racer, "/track?limit=1000")["points"]) == 1000
+
+        # A bottle with a year to catch up on.
+        old = join("old")
+        upload(old, [(now - 365 * DAY, -58, 100)])
+        bottle = drop(old, "\U0001F30A" * 500)
+        timed("a year's drift", lambda: wait_for(lambda: len(call(old, bottle + "/path")["points"]) > 1460))
+        assert timed("its chart", lambda: call(old, bottle + "/chart")).startswith("<svg")
+
+        # All of one ship's bottles in one place, and the densest tracks beside them.
+        author = join("author")
+        upload(author, [(now - 5000 * 60, 0, 180)])
+        timed("1000 drops", lambda: [drop(author) for _ in range(1000)])
+        call(author, "/bottles", {"note": "One too many"}, 409)
+        assert len(call(author, "/bottles?limit=1000")["bottles"]) == 1000
+
+        def moored(lat):
+            return [(now - i * 60, lat, 179.9) for i in range(5000)]
+
+        for n in range(20):
+            ship = join(f"near{n}")
+            assert timed("a track out of reach", lambda: upload(ship, moored(1.9)))["sightings"] == 0
+        finder = join("finder")
+        assert timed("a track in reach", lambda: upload(finder, moored(0)))["sightings"] == 1000
+        assert len(call(finder, "/sightings?limit=1000")["sightings"]) == 1000
+
+        # This bottle shares its zones with all of those tracks, and starts out of their reach.
+        latecomer = join("latecomer")
+        upload(latecomer, [(now - 5000 * 60, 0.9, 179.9)])
+        bottle = timed("a drop among 21 such tracks", lambda: drop(latecomer))
+
+        def has_caught_up():
+            story = call(latecomer, bottle)
+            reached = datetime.datetime.fromisoformat(story["position"]["at"].replace("Z", "+00:00"))
+            return story["status"] == "sighted" or reached.timestamp() >= now
+
+        timed("its drift", lambda: wait_for(has_caught_up))
+    finally:
+        server.kill()
+
+
+play()
+largest()
