@@ -60,6 +60,8 @@ pub fn advance(edit state: State, id: Str, now: Time) {
 
 fn drift(edit state: State, id: Str, now: Time) {
   var bottle = state.bottle(id), comparisons = 0
+  if bottle.stage is not :drifting(_) { return }
+
   for _ in 0..max_watches_per_change {
     :drifting(reached) = bottle.stage else break
     if reached.at > now or comparisons >= max_comparisons_per_change { break }

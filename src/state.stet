@@ -97,20 +97,25 @@ pub State is saved_state.Stored {
     State { chosen_sea, tracks, bottles, voyages, lines, finds, paths, readers } = after
 
     same_sea = before.chosen_sea is none or chosen_sea == before.chosen_sea
-    tx.guard_rule("the seed and the grace period never change", same_sea)
+    kept_same_sea = tx.keeps_rule("the seed and the grace period never change", same_sea)
+    proved require kept_same_sea
 
     only_adds_own = tracks.all_changes(before.tracks, ((ship, _, _), was, _) => {
       ship == tx.user_id and was is none
     })
 
-    tx.guard_rule("a track only grows, and only by its own ship's uploads", only_adds_own)
+    kept_only_adds_own =
+      tx.keeps_rule("a track only grows, and only by its own ship's uploads", only_adds_own)
+    proved require kept_only_adds_own
 
     same_past = voyages.all_old_rows(before.voyages, _ => false)
       and paths.all_old_rows(before.paths, _ => false)
-    tx.guard_rule("a bottle's travels are never rewritten", same_past)
+    kept_same_past = tx.keeps_rule("a bottle's travels are never rewritten", same_past)
+    proved require kept_same_past
 
     finds_stand = finds.all_old_rows(before.finds, _ => false)
-    tx.guard_rule("a confirmed find is never changed or removed", finds_stand)
+    kept_finds_stand = tx.keeps_rule("a confirmed find is never changed or removed", finds_stand)
+    proved require kept_finds_stand
 
     finds_are_won = finds.all_changes(before.finds, ((id, voyage), _, find) => {
       before.bottles.get(id) is some(bottle)
@@ -120,7 +125,9 @@ pub State is saved_state.Stored {
         and tx.now.seconds() > leader.grace_ends
     })
 
-    tx.guard_rule("only the leading passing is confirmed, after its grace period", finds_are_won)
+    kept_finds_are_won =
+      tx.keeps_rule("only the leading passing is confirmed, after its grace period", finds_are_won)
+    proved require kept_finds_are_won
 
     held_by_find = bottles.all_changes(before.bottles, (id, _, row) => {
       if row is some(bottle) and bottle.stage is :held(find) {
@@ -130,17 +137,19 @@ pub State is saved_state.Stored {
       }
     })
 
-    tx.guard_rule("a bottle is only held by a confirmed find", held_by_find)
+    kept_held_by_find = tx.keeps_rule("a bottle is only held by a confirmed find", held_by_find)
+    proved require kept_held_by_find
 
     stages_in_order = bottles.all_changes(before.bottles, (_, was, row) => {
       row is some(bottle)
         and (if was is some(earlier) { earlier.may_become(bottle, tx.user_id) } else { true })
     })
 
-    tx.guard_rule(
+    kept_stages_in_order = tx.keeps_rule(
       "a bottle's lead only gets earlier, and only its finder throws it back",
       stages_in_order,
     )
+    proved require kept_stages_in_order
 
     one_line_a_throw = lines.all_changes(before.lines, ((id, voyage), was, line) => {
       if line is none { return bottles.get(id)?.stage is some(:sunk(_)) }
@@ -151,18 +160,24 @@ pub State is saved_state.Stored {
       }
     })
 
-    tx.guard_rule("only a bottle's holder adds a line, and only one", one_line_a_throw)
+    kept_one_line_a_throw =
+      tx.keeps_rule("only a bottle's holder adds a line, and only one", one_line_a_throw)
+    proved require kept_one_line_a_throw
 
     sunk_by_moderator = bottles.all_changes(before.bottles, (id, _, row) => {
       row?.stage is not some(:sunk(_)) or (tx.role >= moderator_role and lines.count_under(id) == 0)
     })
 
-    tx.guard_rule("only a moderator sinks a bottle, and its lines go with it", sunk_by_moderator)
+    kept_sunk_by_moderator =
+      tx.keeps_rule("only a moderator sinks a bottle, and its lines go with it", sunk_by_moderator)
+    proved require kept_sunk_by_moderator
 
     rightful_readers = readers.all_changes(before.readers, ((ship, id), _, _) => {
       bottles.get(id) is some(bottle) and (bottle.author == ship or bottle.is_held_by(ship))
     })
 
-    tx.guard_rule("a ship may read only a bottle that it wrote or found", rightful_readers)
+    kept_rightful_readers =
+      tx.keeps_rule("a ship may read only a bottle that it wrote or found", rightful_readers)
+    proved require kept_rightful_readers
   }
 }
