@@ -7,6 +7,8 @@ SPEC.md is a short brief, so these were decided without the owner.
   track that's later than that loses, even if nobody else has passed the bottle.
 - **Can a stranded bottle be found?** No. It stays on its beach for good, though a late track can
   still show that a ship passed it before it got there.
+- **Can a crew correct its track?** No, since a saved stretch may already have found a bottle. So if
+  two fixes have been joined, a finer log of the hours between them is skipped when it comes later.
 - **Are tracks honest?** They're taken on trust. A crew that invents one can find bottles with it.
 
 ## Rules that must always hold
@@ -19,3 +21,22 @@ SPEC.md is a short brief, so these were decided without the owner.
 6. Only a moderator can sink a bottle. Once it's sunk, nobody reads it or finds it again.
 7. Only a bottle's author, its confirmed finders and the moderators can read it, and only a ship's
    own crew can read or add to its track.
+
+## Other rules
+- A ship sails straight from one fix to the next, if they're at most 48 hours apart and it needn't do
+  over 60 knots. Otherwise its track has a gap, and only the fixes themselves count.
+- A fix is skipped if it's within a minute of a saved one, or at a time that the saved track covers.
+- An upload is refused whole if a fix is over 366 days old, or over 5 minutes in the future.
+- A passing is the first second within reach that its track arrived in time for.
+- Of two passings in the same second, the nearer ship's wins, and then that of the lower account id.
+- The ship that last threw a bottle can't find it. Its author and earlier finders can.
+- A drop or a throw may be reported any time later. The bottle then drifts from when it went
+  overboard, and is found by tracks that had arrived in time, so a find may be confirmed at once.
+- A sighted bottle is shown where it was passed. Its readers aren't told by whom until that's final,
+  and the ship can't read it until then.
+- A finder may keep a bottle for as long as they like.
+- The coasts are a rough chart of the real ones, with no water beyond 80 degrees. Ships may cross its
+  land, but can't drop or throw there. A bottle that meets a coast may be swept along it for a while.
+- A ship may drop 1,000 bottles in all.
+- Sinking takes all of a bottle's lines, and ends any sighting of it. It can't be undone.
+- A ship's account can't be renamed or deleted.

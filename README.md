@@ -1,3 +1,91 @@
 # Bottles in the Wake
 
-A message-in-a-bottle game for ships' crews, as an HTTP service. SPEC.md describes it.
+A message-in-a-bottle game for ships' crews, as an HTTP service. Crews upload their track whenever
+they have a connection, and drop bottles from it. The bottles drift on invented currents, and some
+strand on coasts. The first ship to pass within 20 nautical miles of one finds it, even if its track
+arrives days after another's. The finder adds a line and throws it back.
+
+## Running it
+
+    stet build
+    MODERATOR_NAME=harbormaster MODERATOR_PASSWORD='choose a long one' tmp/main
+
+| Setting | Default | |
+|-|-|-|
+| `HOST`, `PORT` | 127.0.0.1, 8080 | Where it listens |
+| `DATA` | data | The folder for its data |
+| `MODERATOR_NAME`, `MODERATOR_PASSWORD` | | Adds a moderator, once for each name |
+| `SEED` | random | A whole number that decides the currents |
+| `GRACE` | 168h | How long after a passing its track may arrive, from 1s to 2160h |
+
+The first start saves `SEED` and `GRACE`, and a later start that asks for others is refused.
+
+## Playing
+
+This signs a ship up, reports where it was a month ago, drops a bottle there and sees where that has
+got to. It uses GNU `date`.
+
+    url=http://127.0.0.1:8080
+    token=$(curl -s $url/join --json '{"name": "Albatross", "password": "a long password"}' |
+      sed 's/.*"token":"\([^"]*\)".*/\1/')
+    ship() { curl -s -H "Authorization: Bearer $token" "$@"; }
+
+    then=$(date -u -d '30 days ago' +%FT%TZ)
+    ship $url/track --json '{"fixes": [{"at": "'$then'", "lat": 2.5, "lon": -178.0}]}'
+    id=$(ship $url/bottles --json '{"note": "Ahoy!"}' | sed 's/.*"id":"\([^"]*\)".*/\1/')
+    sleep 1
+    ship $url/bottles/$id
+    ship $url/bottles/$id/chart > chart.svg
+
+An account is a ship. Times are RFC 3339, and positions are in degrees north and east.
+
+| Route | |
+|-|-|
+| `POST /join`, `POST /login` | Take a `name` and a `password`, and return a bearer `token`, which `POST /logout` ends |
+| `POST /track` | Takes 1 to 5,000 `fixes`, each with `at`, `lat` and `lon`. Returns how many were `added` and `skipped`, and how many `sightings` the ship now has. Send the oldest upload first. Repeats are harmless |
+| `GET /track` | The ship's own track, as `points` |
+| `POST /bottles` | Drops a `note` of up to 500 characters from the ship's track, at the time `at` or else at its latest fix |
+| `GET /sightings` | The bottles that the ship has passed first so far. Each becomes its find after `grace_ends`, unless an earlier passing arrives by then |
+| `GET /bottles` | The bottles that the ship wrote or found. A `status` is `drifting`, `stranded`, `sighted`, `found` or `sunk` |
+| `GET /bottles/:id` | A bottle's status and position, and each voyage with its line and its finder |
+| `GET /bottles/:id/path`, `…/chart` | Its travels up to now, as `points` or as an SVG chart |
+| `POST /bottles/:id/throw` | The finder adds a `line` and throws it back. `at` is as for a drop, and has to be after the find's grace period |
+| `GET /moderation/lines` | For moderators: all notes and lines, newest first |
+| `POST /bottles/:id/sink` | For moderators: ends a bottle's travels and erases its lines |
+| `GET /healthz` | Whether the server is ready |
+
+- Each of the `points` has a `map_lon`, which runs on past 180° within a reply, so draw with that.
+  A point isn't `joined` to the one before if it begins a voyage or follows a gap.
+- The lists and the track come in pages. Pass a reply's `next` as `?from=`, and `?limit=` up to 1,000.
+- A drop or a throw can get 409 with the `error` `no_track`, `on_land`, `no_bottles_left`,
+  `not_holding` or `too_early`. To make one safe to retry, send an `Idempotency-Key` header.
+- An upload that takes over a second to compare with the bottles gets 422, and has to be sent in
+  parts. 5,000 fixes beside 4,000 bottles took 0.7 s.
+
+NOTES.md has the game's finer rules.
+
+## What's proved and what's tested
+
+Proved, taking the store and the sign-in library on trust:
+- Of two passings by ships that may find a bottle, the same ship leads in either order of upload, and
+  the lead is never later than either. A track only gives a passing that it arrived in time for.
+- No route or job confirms any passing but the leading one, or confirms it before its grace period
+  is over. No track that arrives after that could have given an earlier passing.
+- No route or job changes or removes a confirmed find.
+- Only the ship that holds a bottle can throw it back or add a line, and it adds one line at most.
+- Only a moderator can sink a bottle. Its lines are removed, and it stays sunk.
+- A ship is put on a bottle's list of readers only as its author or its confirmed finder. A track
+  can only be added to, and only by its own ship.
+- Between two fixes, a ship or a bottle stays on the short way round. The longitudes for a map are
+  the true meridians, and each is the short way round from the one before.
+
+Only tested:
+- Finding the passings: the 20 miles, against great circles, and the search for nearby ships and
+  bottles, against a model of who wins. So is that the grace period's end sets off the confirmation.
+- That each route shows a bottle or a track only to those who may read it, and that replies and
+  charts show the right values.
+- Joining fixes into tracks, the currents, the coasts and stranding.
+- Crashes, disk faults and simultaneous requests, in simulation, and the largest requests, on the
+  built server.
+
+The ranges of times, positions and texts are checked as each request comes in.
