@@ -61,6 +61,13 @@ fn seconds_until_in_reach(gap: Offset, closing: Offset, limit: Int) -> Int? {
   if enters <= leaves { enters.to_int(0, limit) } else { none }
 }
 
+// A quick test that spares most legs the arithmetic. It allows a mile for rounding.
+fn are_latitudes_out_of_reach(a: Leg, b: Leg) -> Bool {
+  a_north_of_b = min(a.start.place.lat, a.end.place.lat) - max(b.start.place.lat, b.end.place.lat)
+  b_north_of_a = min(b.start.place.lat, b.end.place.lat) - max(a.start.place.lat, a.end.place.lat)
+  degrees(max(a_north_of_b, b_north_of_a)) * miles_per_degree > reach_miles + 1.0
+}
+
 // The first second at which this leg of a ship's track was within reach of the bottle, among those
 // that it was received in time for. The end of the bottle's leg belongs to its next one.
 pub fn first_passing(drift: Leg, ship: Str, track: TrackLeg, grace: Grace) -> Passing? {
@@ -75,7 +82,7 @@ pub fn first_passing(drift: Leg, ship: Str, track: TrackLeg, grace: Grace) -> Pa
   sailed = track.leg
   first = max(max(drift.start.at, sailed.start.at), track.received - grace)
   last = min(drift.end.at - 1, sailed.end.at)
-  if first > last { return none }
+  if first > last or are_latitudes_out_of_reach(drift, sailed) { return none }
 
   // This goes by speeds, and not by the gap at each end. On the far side of the world that gap
   // flips from east to west, which would look like a passing.
