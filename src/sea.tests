@@ -1,5 +1,6 @@
 // Plays generated contests for one bottle, and compares the find with a model of the spec's rule.
 import ./globe { Place, day, degree, hour }
+import ./passing { Passing }
 import ./state { Sea }
 import ./tracks
 
@@ -27,6 +28,11 @@ fn catch_up(edit state: State, now: Time) {
   }
 }
 
+fn upload(edit state: State, ship: Str, fixes: [Fix], now: Time) {
+  added = tracks.add_fixes(edit state, ship, fixes, now)
+  look_for_bottles(edit state, ship, added.legs, now)
+}
+
 // "A bottle goes to the earliest passing ship among tracks received within the grace period."
 fn model_winner(entries: [Entry]) -> (Int, Int)? {
   var best: (Int, Int)? = none
@@ -46,7 +52,7 @@ test "the find is the model's, whenever the uploads, the drop and the sea's work
   work_every: Hours,
 ) {
   var state = State { chosen_sea: Sea { seed: 1, grace } }
-  var first_seen: passing.Passing? = none
+  var first_seen: Passing? = none
   for hours in 0..=145 {
     now = dropped.at + hours * hour
     if hours % (work_every + 1) == 0 { catch_up(edit state, now) }
@@ -58,8 +64,7 @@ test "the find is the model's, whenever the uploads, the drop and the sea's work
       at = dropped.at + entry.after * hour
       var place = free_place(at)
       if entry.misses { place.lat += degree / 2 }
-      added = tracks.add_fixes(edit state, "{ship}", [Fix { at, place }], now)
-      look_for_bottles(edit state, "{ship}", added.legs, now)
+      upload(edit state, "{ship}", [Fix { at, place }], now)
     }
 
     if first_seen is none { first_seen = state.finds.get(("b", 0)) }
@@ -69,4 +74,95 @@ test "the find is the model's, whenever the uploads, the drop and the sea's work
   catch_up(edit state, dropped.at + 146 * hour)
   expect state.finds.get(("b", 0)).map(find => (find.fix.at, find.ship))
     == model_winner(entries).map(((after, ship)) => (dropped.at + after * hour, "{ship}"))
+}
+
+// Where a fix is from the bottle. A line from north to south runs over it, and one to a fix that's
+// far off may be too fast to join.
+table Side  | miles_north: Int {
+  north     | 45
+  south     | -45
+  far_north | 400
+  far_south | -400
+  alongside | 10
+}
+
+type Turn = Int where 0 <= it <= 12
+
+// One fix of a ship's log. It's taken after some turns of 5 hours, and sent some more after that.
+data Report { taken: Turn, delay: Turn, side: Side }
+
+data Received { fix: Fix, at: Time }
+
+fn received(report: Report) -> Received {
+  at = dropped.at + report.taken * 5 * hour
+  var place = free_place(at)
+  place.lat += report.side.miles_north * degree / 60
+  Received { fix: Fix { at, place }, at: at + report.delay * 5 * hour }
+}
+
+// "A ship's position at any moment is settled by the fixes that had arrived when that moment's
+// grace period ended." So a line between two fixes counts for a moment if both had arrived by then,
+// and none between them had. `log` is in order of arrival, and a second fix for a time is skipped.
+fn model_passings(ship: Str, log: [Received], drifted: Leg) -> List<Passing> {
+  var saved = List<Received>(), passings = List<Passing>()
+  for item in log {
+    if not saved.any(other => other.fix.at == item.fix.at) { saved.push(item) }
+  }
+
+  for a in saved {
+    for b in saved.filter(b => b.fix.at >= a.fix.at) {
+      leg = Leg { start: a.fix, end: b.fix }
+      if leg.duration() > 48 * hour or leg.miles() > F64(leg.duration()) / 60.0 { continue }
+      track = TrackLeg { leg, received: max(a.at, b.at) }
+      found = first_passing(drifted, ship, track, grace) else continue
+      if not saved.any(c => a.fix.at < c.fix.at < b.fix.at and c.at <= found.fix.at + grace) {
+        passings.push(found)
+      }
+    }
+  }
+
+  passings
+}
+
+// The earliest passing of the bottle's free path, by the fixes that have arrived.
+fn model_lead(logs: [List<Received>], now: Time) -> Passing? {
+  var fix = dropped
+  while fix.at <= now {
+    :afloat(leg) = currents.drift(1, 0, fix) else panic("it's far from land")
+    var passings = List<Passing>()
+    for ship, log in logs { passings.append(model_passings("{ship}", log, leg)) }
+    if passings.min_by(it => (it.fix.at, it.meters, it.ship[..])) is some(first) { return first }
+    fix = leg.end
+  }
+
+  none
+}
+
+test "the lead and the find are the model's, in whatever order ships send their fixes" (
+  reports: [[Report; 5]; 3],
+  drop_turn: u8,
+  work_every: Turn,
+) {
+  set_time_limit(120s)
+  fleet = reports.map(ship => ship.map(report => received(report)))
+  var state = State { chosen_sea: Sea { seed: 1, grace } }
+  var logs = List.filled(fleet.size, List<Received>())
+  for turn in 0..=25 {
+    now = dropped.at + turn * 5 * hour
+    if turn == drop_turn % 26 { drop_bottle(edit state, "b", "ann", "Ahoy", dropped, now) }
+    for ship, all in fleet {
+      arriving = all.filter(item => item.at == now)
+      logs[ship].extend(arriving)
+      upload(edit state, "{ship}", arriving.map(item => item.fix), now)
+    }
+
+    if turn % (work_every + 1) != 0 and turn < 25 { continue }
+    catch_up(edit state, now)
+    bottle = state.bottles.get("b") else continue
+    match model_lead(logs, now) {
+      none => expect bottle.stage is :drifting(reached) and reached.place == free_place(reached.at)
+      some(lead) if now > lead.fix.at + grace => expect bottle.stage == :held(lead)
+      some(lead) => expect bottle.stage == :sighted(lead)
+    }
+  }
 }

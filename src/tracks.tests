@@ -54,3 +54,37 @@ test "a moored ship's uploads make one unbroken track, with a fix a minute at mo
     if index > 0 { expect legs[index - 1].end == leg.start }
   }
 }
+
+type Slot = Int where 0 <= it <= 9
+
+// Ten fixes, with stretches between them that are too long or too fast to join.
+fn fix_in(slot: Slot, strays: [Bool; 10]) -> Fix {
+  var fix = fix_at([0, 1, 2, 5, 20, 47, 49, 60, 110, 111][slot])
+  if strays[slot] { fix.place.lat = 4 * degree }
+  fix
+}
+
+test "a track is its fixes in order of time, in whatever order they came" (
+  uploads: List<List<Slot>>,
+  strays: [Bool; 10],
+) {
+  var state = State {}, sent = Set<Slot>()
+  for now, slots in uploads {
+    count_before = sent.size
+    sent.extend(slots)
+    added = add_fixes(edit state, "ann", slots.map(slot => fix_in(slot, strays)), now)
+    expect added.fix_count == sent.size - count_before
+
+    fixes = sent.keys().sorted().map(slot => fix_in(slot, strays))
+    expect route(state.tracks.all().values().map(row => row.leg))
+      == List.filled_by(fixes.size, i => {
+        Waypoint {
+          fix: fixes[i],
+          is_joined: i > 0 and can_sail(Leg { start: fixes[i - 1], end: fixes[i] }),
+        }
+      })
+
+    expect last_fix(state, "ann") == fixes.last()
+    for fix in fixes { expect fix_at_time(state, "ann", fix.at) == fix }
+  }
+}
