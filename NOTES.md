@@ -1,19 +1,11 @@
 # Notes
 
 ## Open questions
-SPEC.md is a short brief, so these were decided without the owner.
-- **When does the grace period start, and how long is it?** It's taken to start at the moment of the
-  passing, for each passing separately, and to last 7 days unless the operator says otherwise. So a
-  track that's later than that loses, even if nobody else has passed the bottle.
-- **Can a stranded bottle be found?** No. It stays on its beach for good, though a late track can
-  still show that a ship passed it before it got there.
-- **Can a crew correct its track?** No, since a saved stretch may already have found a bottle. So if
-  two fixes have been joined, a finer log of the hours between them is skipped when it comes later.
-- **Are tracks honest?** They're taken on trust. A crew that invents one can find bottles with it.
+None.
 
 ## Rules that must always hold
-1. A bottle goes to the ship that passed it first, among the tracks that arrived within the grace
-   period, whichever of them was uploaded first.
+1. A bottle goes to the ship that passed it first, by the fixes that arrived within the grace period,
+   in whatever order any ship sent them.
 2. A find is never confirmed while an earlier passing could still arrive in time.
 3. A confirmed find is never taken back, or given to another ship.
 4. Crossing the date line never makes a ship or a bottle jump across the map.
@@ -21,11 +13,24 @@ SPEC.md is a short brief, so these were decided without the owner.
 6. Only a moderator can sink a bottle. Once it's sunk, nobody reads it or finds it again.
 7. Only a bottle's author, its confirmed finders and the moderators can read it, and only a ship's
    own crew can read or add to its track.
+8. No saved fix is moved or removed, and a bottle that's overboard stays where it went in.
+9. A lead passes to a later passing only when the leader's own fixes, sent within the grace period,
+   show that it didn't pass then.
 
 ## Other rules
+- The grace period runs from each passing. A track that's later than that loses, even if nobody else
+  has passed the bottle.
+- A stranded bottle can't be found, though a late track can still show that a ship passed it before
+  it got there.
+- Tracks are taken on trust. A crew that invents one can find bottles with it.
 - A ship sails straight from one fix to the next, if they're at most 48 hours apart and it needn't do
   over 60 knots. Otherwise its track has a gap, and only the fixes themselves count.
-- A fix is skipped if it's within a minute of a saved one, or at a time that the saved track covers.
+- A fix is skipped if it's within a minute of a saved one. Any other is added, and the track is then
+  as if its fixes had come in order of time. `GET /track`, drops and throws use all of it.
+- For finding bottles, a ship's position at any moment is settled by the fixes that had arrived when
+  that moment's grace period ended. A later fix neither gives nor takes away a passing at that moment.
+- Until then a sighting follows the track, so it may move or go. The lead is then with the earliest
+  passing that's left. If there's none, the bottle drifts on as if it had never been sighted.
 - An upload is refused whole if a fix is over 366 days old, or over 5 minutes in the future.
 - A passing is the first second within reach that its track arrived in time for.
 - Of two passings in the same second, the nearer ship's wins, and then that of the lower account id.

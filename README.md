@@ -42,10 +42,10 @@ An account is a ship. Times are RFC 3339, and positions are in degrees north and
 | Route | |
 |-|-|
 | `POST /join`, `POST /login` | Take a `name` and a `password`, and return a bearer `token`, which `POST /logout` ends |
-| `POST /track` | Takes 1 to 5,000 `fixes`, each with `at`, `lat` and `lon`. Returns how many were `added` and `skipped`, and how many `sightings` the ship now has. Send the oldest upload first. Repeats are harmless |
+| `POST /track` | Takes 1 to 5,000 `fixes`, each with `at`, `lat` and `lon`. Returns how many were `added` and `skipped`, and how many `sightings` the ship now has. Uploads may come in any order, and repeats are harmless |
 | `GET /track` | The ship's own track, as `points` |
 | `POST /bottles` | Drops a `note` of up to 500 characters from the ship's track, at the time `at` or else at its latest fix |
-| `GET /sightings` | The bottles that the ship has passed first so far. Each becomes its find after `grace_ends`, unless an earlier passing arrives by then |
+| `GET /sightings` | The bottles that the ship has passed first so far. Each becomes its find after `grace_ends`, unless an earlier passing arrives by then, or the ship's own fixes move it or take it away |
 | `GET /bottles` | The bottles that the ship wrote or found. A `status` is `drifting`, `stranded`, `sighted`, `found` or `sunk` |
 | `GET /bottles/:id` | A bottle's status and position, and each voyage with its line and its finder |
 | `GET /bottles/:id/path`, `…/chart` | Its travels up to now, as `points` or as an SVG chart |
@@ -59,8 +59,10 @@ An account is a ship. Times are RFC 3339, and positions are in degrees north and
 - The lists and the track come in pages. Pass a reply's `next` as `?from=`, and `?limit=` up to 1,000.
 - A drop or a throw can get 409 with the `error` `no_track`, `on_land`, `no_bottles_left`,
   `not_holding` or `too_early`. To make one safe to retry, send an `Idempotency-Key` header.
-- An upload that takes over a second to compare with the bottles gets 422, and has to be sent in
-  parts. 5,000 fixes beside 4,000 bottles took 0.7 s.
+- An upload that takes over a second to save and to compare with the bottles gets 422, and has to be
+  sent in parts. 5,000 fixes beside 4,000 bottles took 0.7 s.
+- If an upload moves or ends hundreds of sightings at once, some of those bottles may be `drifting`
+  for a few seconds, until their leads are worked out again. Its `sightings` leaves them out.
 
 NOTES.md has the game's finer rules.
 
@@ -68,14 +70,18 @@ NOTES.md has the game's finer rules.
 
 Proved, taking the store and the sign-in library on trust:
 - Of two passings by ships that may find a bottle, the same ship leads in either order of upload, and
-  the lead is never later than either. A track only gives a passing that it arrived in time for.
+  the lead is never later than either.
+- The line between two fixes only gives a passing if it arrived within that passing's grace period,
+  and wasn't replaced within it. Replacing it after that leaves the passing as it was.
+- A lead is only put later or given up by its own ship, and within its grace period. Sinking also
+  ends it.
 - No route or job confirms any passing but the leading one, or confirms it before its grace period
   is over. No track that arrives after that could have given an earlier passing.
 - No route or job changes or removes a confirmed find.
 - Only the ship that holds a bottle can throw it back or add a line, and it adds one line at most.
 - Only a moderator can sink a bottle. Its lines are removed, and it stays sunk.
-- A ship is put on a bottle's list of readers only as its author or its confirmed finder. A track
-  can only be added to, and only by its own ship.
+- A ship is put on a bottle's list of readers only as its author or its confirmed finder.
+- Only a ship's own requests change its track. A line that's replaced is kept on record for good.
 - Between two fixes, a ship or a bottle stays on the short way round. The longitudes for a map are
   the true meridians, and each is the short way round from the one before.
 
@@ -84,8 +90,11 @@ Only tested:
   bottles, against a model of who wins. So is that the grace period's end sets off the confirmation.
 - That each route shows a bottle or a track only to those who may read it, and that replies and
   charts show the right values.
-- Joining fixes into tracks, the currents, the coasts and stranding.
+- That a sighting follows its track, and who leads when one goes, against a model that's given the
+  ships' fixes in any order.
+- Joining fixes into tracks in any order, the currents, the coasts and stranding.
 - Crashes, disk faults and simultaneous requests, in simulation, and the largest requests, on the
   built server.
 
-The ranges of times, positions and texts are checked as each request comes in.
+The ranges of times, positions and texts are checked as each request comes in. That no saved fix is
+moved or removed is checked on every change.

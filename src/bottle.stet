@@ -3,11 +3,12 @@ import ./globe { Fix, Leg, Time }
 import ./passing { Grace, Passing, TrackLeg, first_passing }
 
 pub type Stage =
-  // Its path has been worked out as far as this fix, which may be up to a watch ahead of the clock.
+  // Nobody has passed it before this fix, which may be up to a watch ahead of the clock. Its saved
+  // path goes further only if a sighting has been withdrawn.
   | drifting(Fix)
   | stranded(Fix, Text)
-  // This is the best passing so far. Only an earlier one can matter, so the bottle drifts no
-  // further.
+  // This is the best passing so far. While it stands, only an earlier one can matter, so the bottle
+  // drifts no further.
   | sighted(Passing)
   | held(Passing)
   | sunk(Fix)
@@ -33,6 +34,16 @@ pub fn Bottle.is_open_to(self, ship: Str) -> Bool {
   match @stage {
     :drifting(_) | :stranded(_, _) | :sighted(_) => ship != @thrower
     :held(_) | :sunk(_) => false
+  }
+}
+
+// Whether a new track has to be compared with this leg of the bottle's path. If not, the bottle has
+// a better passing, or will be compared with every track when it gets there.
+pub fn Bottle.has_reached(self, drifted: Leg) -> Bool {
+  match @stage {
+    :drifting(reached) => drifted.start.at < reached.at
+    :sighted(leader) => drifted.start.at <= leader.fix.at
+    else => true
   }
 }
 
@@ -77,7 +88,7 @@ pub fn Bottle.throw_refusal(self, ship: Str, at: Time) -> ThrowRefusal? {
 }
 
 // The steps that any change to a stored bottle has to keep to. `ship` is who makes the change.
-pub fn Bottle.may_become(self, next: Bottle, ship: Str) -> Bool {
+pub fn Bottle.may_become(self, next: Bottle, ship: Str, now: Int) -> Bool {
   if next.author != @author { return false }
   if next.voyage != @voyage {
     return @is_held_by(ship)
@@ -89,7 +100,10 @@ pub fn Bottle.may_become(self, next: Bottle, ship: Str) -> Bool {
   next.thrower == @thrower and match (@stage, next.stage) {
     (:drifting(_), :drifting(_) | :stranded(_, _) | :sighted(_)) => true
     (:stranded(_, _), :sighted(_)) => true
-    (:sighted(leader), :sighted(rival)) => rival.fix.at <= leader.fix.at
+    (:sighted(leader), :sighted(rival)) if rival.fix.at <= leader.fix.at => true
+    (:sighted(leader), :drifting(_) | :stranded(_, _) | :sighted(_)) => {
+      ship == leader.ship and now <= leader.grace_ends
+    }
     (:sighted(leader), :held(find)) => find == leader
     (:sunk(_), _) => next.stage == @stage
     (_, :sunk(_)) => true

@@ -536,6 +536,23 @@ test "a fix that's too late gives no passing" with scenarios {
   })
 }
 
+test "a ship that takes its lead away as others upload, whatever fails, leaves it to the next"
+    with scenarios {
+  set_time_limit(5m)
+  with_server(() => {
+    (ships, t) = (["bo", "cy", "di"].map(name => sign_up(name)), now() - 2 * day)
+    _ = upload(ships[0], hat_ends(t))
+    _ = report_drop(sign_up("ann"), t)
+    logs = [hat_middle(t), latecomer(t), [free_position(t, t + 30 * hour)]]
+    replies = simulate(() => tasks.map_index(3, i => upload(ships[i], logs[i])))
+    for i, reply in replies {
+      if reply.end is not :status(200) { expect upload(ships[i], logs[i]).status() == 200 }
+    }
+
+    expect ships.map(ship => sighted_at(ship)) == [[], [t + 5 * hour], []]
+  })
+}
+
 test "a new drop uses the whole track, and an earlier one stays where it went in" with scenarios {
   with_server(() => {
     (bo, t) = (sign_up("bo"), now() - 20 * day)

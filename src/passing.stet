@@ -7,8 +7,9 @@ const meters_per_mile = 1852.0
 
 pub type Grace = Int where 1 <= it <= 90 * day  // in seconds
 
-// A leg of a ship's track, and when the service got it.
-pub data TrackLeg { leg: Leg, received: Time }
+// A leg of a ship's track, when the service got it, and when it got a fix from between its ends. It
+// says where the ship was at each moment whose grace period ended between those two times.
+pub data TrackLeg { leg: Leg, received: Time, replaced: Time? = none }
 
 // `fix` is where the bottle was, and `meters` is how far the ship was from it. `grace_ends` is the
 // last second at which a track can arrive and still count for that moment.
@@ -69,11 +70,13 @@ fn are_latitudes_out_of_reach(a: Leg, b: Leg) -> Bool {
 }
 
 // The first second at which this leg of a ship's track was within reach of the bottle, among those
-// that it was received in time for. The end of the bottle's leg belongs to its next one.
+// that it was received in time for and not replaced in time for. The end of the bottle's leg
+// belongs to its next one.
 pub fn first_passing(drift: Leg, ship: Str, track: TrackLeg, grace: Grace) -> Passing? {
   claim if result is some(passing) {
     passing.ship == ship
       and track.received <= passing.grace_ends
+      and not (track.replaced is some(replaced) and replaced <= passing.grace_ends)
       and passing.grace_ends == passing.fix.at + grace
       and drift.start.at <= passing.fix.at < drift.end.at
       and track.leg.start.at <= passing.fix.at <= track.leg.end.at
@@ -95,9 +98,24 @@ pub fn first_passing(drift: Leg, ship: Str, track: TrackLeg, grace: Grace) -> Pa
 
   gap = offset(drift.place_at(first), sailed.place_at(first), scale)
   at = first + (try seconds_until_in_reach(gap, closing, last - first))
+  if track.replaced is some(replaced) and replaced <= at + grace { return none }
 
   place = drift.place_at(at)
   apart = offset(place, sailed.place_at(at), scale)
   meters = (apart.dot(apart).sqrt() * meters_per_mile).round().to_int() else panic("it's in reach")
   Passing { ship, fix: Fix { at, place }, meters, grace_ends: at + grace }
+}
+
+// A fix that arrives after a passing's grace period doesn't take the passing away, or move it.
+pub proof fn a_late_fix_takes_nothing_away(
+  drift: Leg,
+  ship: Str,
+  track: TrackLeg,
+  grace: Grace,
+  replaced: Time,
+) {
+  claim if first_passing(drift, ship, track, grace) is some(passing)
+      and replaced > passing.grace_ends {
+    first_passing(drift, ship, TrackLeg { ..track, replaced }, grace) == some(passing)
+  }
 }

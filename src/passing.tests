@@ -36,6 +36,14 @@ test "a late track counts only from a grace period before it arrived" {
   expect time_of(lying_still(0), sailing_past(0, 0), day + 161 * minute) is none
 }
 
+test "a replaced leg counts only for the moments that were settled before it was replaced" {
+  (drift, leg) = (lying_still(0), sailing_past(0, 0))
+  found = first_passing(drift, "bo", TrackLeg { leg, received: 0 }, day) else panic("it passes")
+  late_by = each(0, 1)
+  track = TrackLeg { leg, received: 0, replaced: found.grace_ends + late_by }
+  expect first_passing(drift, "bo", track, day) == if late_by == 1 { some(found) } else { none }
+}
+
 // The great-circle distance, by the haversine formula.
 fn true_miles(a: Place, b: Place) -> F64 {
   (lat_a, lat_b) = (degrees(a.lat).to_radians(), degrees(b.lat).to_radians())

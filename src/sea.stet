@@ -2,17 +2,29 @@
 //
 // Each leg of a bottle's path is compared with each nearby leg of a track when the later of the two
 // is saved. So it doesn't matter which comes first, or how far the sea has fallen behind the clock.
+// If the leg that gave a bottle's lead is replaced, the bottle goes over its path again from there.
 import ./bottle { Bottle }
 import ./currents
 import ./globe { Fix, Leg, Time }
 import ./passing { TrackLeg, first_passing }
 import ./state { Line, LineText, State, Voyage }
+import ./tracks { Added }
 import ./zones { Zone }
 
 // A bottle that was dropped long ago, or among many tracks, catches up over several changes, so
 // others needn't wait for it.
 const max_watches_per_change = 60
 const max_comparisons_per_change = 10_000
+
+// So do the bottles whose sightings an upload withdraws, once it has done this much work on them.
+// Work is counted in comparisons, and these are about what the other steps cost.
+const max_work_per_upload = 5_000_000
+const work_per_row_read = 20
+const work_per_watch = 2_000
+
+// The legs of tracks that a change has read, since its bottles may share zones, and its work so
+// far.
+data Search { by_zone: Map<Zone, List<((Text, Int, Int), TrackLeg)>> = Map(), work: Int = 0 }
 
 pub fn drop_bottle(edit state: State, id: Str, ship: Str, note: LineText, thrown: Fix, now: Time) {
   bottle = Bottle {
@@ -59,31 +71,58 @@ pub fn advance(edit state: State, id: Str, now: Time) {
 }
 
 fn drift(edit state: State, id: Str, now: Time) {
+  var search = Search {}
+  drift_with(edit search, edit state, id, now)
+}
+
+fn drift_with(edit search: Search, edit state: State, id: Str, now: Time) {
   var bottle = state.bottle(id), comparisons = 0
   if bottle.stage is not :drifting(_) { return }
 
+  spec at_first = bottle
   for _ in 0..max_watches_per_change {
+    invariant bottle == Bottle { ..at_first, stage: bottle.stage }
+    invariant bottle.stage is :drifting(_) | :stranded(_, _) | :sighted(_)
+
     :drifting(reached) = bottle.stage else break
     if reached.at > now or comparisons >= max_comparisons_per_change { break }
-    match currents.drift(state.sea().seed, bottle.number, reached) {
+    search.work += work_per_watch
+    match next_drift(edit state, id, bottle, reached) {
       :ashore(coast) => bottle.stage = :stranded(reached, coast)
       :afloat(leg) => {
-        state.paths.insert((id, bottle.voyage, leg.start.at), leg)
         bottle.stage = :drifting(leg.end)
-        comparisons += look_for_ships(state, edit bottle, leg)
+        comparisons += look_for_ships(edit search, state, edit bottle, leg)
       }
     }
   }
 
   state.bottles.put(id, bottle)
+  search.work += comparisons
+}
+
+// Where the bottle goes from `reached`. That's added to its path, unless it's there already.
+fn next_drift(edit state: State, id: Str, bottle: Bottle, reached: Fix) -> currents.Drift {
+  key = (id, bottle.voyage, reached.at)
+  if state.paths.get(key) is some(saved) { return :afloat(saved) }
+
+  next = currents.drift(state.sea().seed, bottle.number, reached)
+  if next is :afloat(leg) { state.paths.insert(key, leg) }
+  next
 }
 
 // Returns how many legs of tracks it looked at.
-fn look_for_ships(state: State, edit bottle: Bottle, leg: Leg) -> Int {
+fn look_for_ships(edit search: Search, state: State, edit bottle: Bottle, leg: Leg) -> Int {
   grace = state.sea().grace
   var comparisons = 0
   for zone in zones.in_reach_of(leg) {
-    for ((ship, _, _), track) in state.tracks.all_with_key(it => it.zone, zone).to_list() {
+    if not search.by_zone.has(zone) {
+      rows = state.tracks.all_with_key(it => it.zone, zone).to_list()
+        + state.replaced_tracks.all_with_key(it => it.zone, zone).to_list()
+      search.work += rows.size * work_per_row_read
+      search.by_zone[zone] = rows
+    }
+
+    for ((ship, _, _), track) in search.by_zone[zone] {
       comparisons += 1
       if first_passing(leg, ship, track, grace) is some(passing) { bottle.sight(passing) }
     }
@@ -92,8 +131,46 @@ fn look_for_ships(state: State, edit bottle: Bottle, leg: Leg) -> Int {
   comparisons
 }
 
+// Brings the sightings up to date with what a ship has just added to its track.
+pub fn follow_track(
+  edit state: State,
+  ship: Str,
+  added: Added,
+  now: Time,
+  max_work: Int = max_work_per_upload,
+) {
+  unsighted = withdraw_sightings(edit state, ship, added.replaced, now)
+  look_for_bottles(edit state, ship, added.legs, now)
+  var search = Search {}
+  for id in unsighted {
+    if search.work >= max_work { break }
+    drift_with(edit search, edit state, id, now)
+  }
+}
+
+// Puts back each bottle that the ship leads for by one of these legs, unless that's settled, to
+// the start of the watch in which it was passed. Returns their ids.
+fn withdraw_sightings(edit state: State, ship: Str, replaced: [Leg], now: Time) -> List<Text> {
+  var ids = List<Text>()
+  if replaced.is_empty() { return ids }
+
+  for id in state.bottles.all_with_key(it => it.leader, ship).keys() {
+    bottle = state.bottle(id)
+    :sighted(leader) = bottle.stage else continue
+    leg = replaced.get(replaced.partition_point(it => it.end.at < leader.fix.at)) else continue
+    if leader.fix.at < leg.start.at or now > leader.grace_ends { continue }
+
+    drifted =
+      state.drift_before(id, bottle.voyage, leader.fix.at) else panic("it was passed on its path")
+    state.bottles.put(id, Bottle { ..bottle, stage: :drifting(drifted.start) })
+    ids.push(id)
+  }
+
+  ids
+}
+
 // Enters the passings of legs that a ship has just added to its track.
-pub fn look_for_bottles(edit state: State, ship: Str, legs: [Leg], now: Time) {
+fn look_for_bottles(edit state: State, ship: Str, legs: [Leg], now: Time) {
   grace = state.sea().grace
   var by_zone = Map<Zone, List<TrackLeg>>()
   for leg in legs {
@@ -107,7 +184,7 @@ pub fn look_for_bottles(edit state: State, ship: Str, legs: [Leg], now: Time) {
     for ((id, voyage, _), drifted) in state.paths.all_with_key(it => it.zone, zone).to_list() {
       var bottle = state.bottle(id)
       if voyage != bottle.voyage or not bottle.is_open_to(ship) { continue }
-      if bottle.leader() is some(leader) and leader.fix.at < drifted.start.at { continue }
+      if not bottle.has_reached(drifted) { continue }
 
       before = bottle.stage
       for track in tracks {

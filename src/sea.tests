@@ -28,9 +28,10 @@ fn catch_up(edit state: State, now: Time) {
   }
 }
 
-fn upload(edit state: State, ship: Str, fixes: [Fix], now: Time) {
+// If it's busy, the upload leaves every bottle whose sighting it withdraws to catch up later.
+fn upload(edit state: State, ship: Str, fixes: [Fix], now: Time, is_busy: Bool = false) {
   added = tracks.add_fixes(edit state, ship, fixes, now)
-  look_for_bottles(edit state, ship, added.legs, now)
+  follow_track(edit state, ship, added, now, if is_busy { 0 } else { max_work_per_upload })
 }
 
 // "A bottle goes to the earliest passing ship among tracks received within the grace period."
@@ -140,20 +141,22 @@ fn model_lead(logs: [List<Received>], now: Time) -> Passing? {
 
 test "the lead and the find are the model's, in whatever order ships send their fixes" (
   reports: [[Report; 5]; 3],
-  drop_turn: u8,
+  drop_delay: Turn,
   work_every: Turn,
+  is_busy: Bool,
 ) {
   set_time_limit(120s)
   fleet = reports.map(ship => ship.map(report => received(report)))
   var state = State { chosen_sea: Sea { seed: 1, grace } }
   var logs = List.filled(fleet.size, List<Received>())
+  drop_turn = each(drop_delay, drop_delay + 12, 25)  // The last is after every fix has arrived.
   for turn in 0..=25 {
     now = dropped.at + turn * 5 * hour
-    if turn == drop_turn % 26 { drop_bottle(edit state, "b", "ann", "Ahoy", dropped, now) }
+    if turn == drop_turn { drop_bottle(edit state, "b", "ann", "Ahoy", dropped, now) }
     for ship, all in fleet {
       arriving = all.filter(item => item.at == now)
       logs[ship].extend(arriving)
-      upload(edit state, "{ship}", arriving.map(item => item.fix), now)
+      upload(edit state, "{ship}", arriving.map(item => item.fix), now, is_busy)
     }
 
     if turn % (work_every + 1) != 0 and turn < 25 { continue }
@@ -165,4 +168,59 @@ test "the lead and the find are the model's, in whatever order ships send their 
       some(lead) => expect bottle.stage == :sighted(lead)
     }
   }
+}
+
+// A ship's fix, this many hours after the drop and degrees north of the bottle.
+fn fix_near(hours: Int, north: Int) -> Fix {
+  at = dropped.at + hours * hour
+  place = free_place(at)
+  Fix { at, place: Place { ..place, lat: place.lat + north * degree } }
+}
+
+// Bo leads by a line from north of the bottle to south of it, some 2 hours after the drop.
+fn led_by_bo(now: Time) -> State {
+  var state = State { chosen_sea: Sea { seed: 1, grace } }
+  drop_bottle(edit state, "b", "ann", "Ahoy", dropped, now)
+  upload(edit state, "bo", [fix_near(0, 1), fix_near(6, -1)], now)
+  state
+}
+
+test "a fix puts a sighting later in the last second of its grace period, but not in the next" {
+  var state = led_by_bo(dropped.at + day)
+  lead = state.bottle("b").leader() else panic("bo leads")
+  late_by = each(0, 1)
+  upload(edit state, "bo", [fix_near(3, 1)], lead.grace_ends + late_by)
+  after = state.bottle("b").leader() else panic("bo still passes it")
+  expect if late_by == 0 { after.fix.at > dropped.at + 3 * hour } else { after == lead }
+}
+
+test "a bottle that's still catching up isn't given to a ship further along its path" {
+  now = dropped.at + 40 * hour
+  var state = led_by_bo(now)
+  upload(edit state, "cy", [fix_near(20, 0)], now)
+  upload(edit state, "bo", [fix_near(1, 5)], now, is_busy: true)
+  upload(edit state, "di", [fix_near(30, 0)], now)
+  catch_up(edit state, now)
+  expect state.bottle("b").leader()?.ship == "cy"
+}
+
+test "a bottle that had stranded is on the same beach once its sighting goes" {
+  thrown = Fix { ..dropped, place: Place { lat: -46 * degree, lon: -77 * degree } }
+  now = thrown.at + 90 * day
+  var state = State { chosen_sea: Sea { seed: 1, grace: 90 * day } }
+  drop_bottle(edit state, "b", "ann", "Ahoy", thrown, now)
+  catch_up(edit state, now)
+  beached = state.bottle("b")
+  expect beached.stage is :stranded(_, _)
+
+  fixes = [(0, 1), (6, -1), (1, 5)].map(((hours, north)) => Fix {
+    at: thrown.at + hours * hour,
+    place: Place { ..thrown.place, lat: thrown.place.lat + north * degree },
+  })
+
+  upload(edit state, "bo", fixes[..2], now)
+  expect state.bottle("b").stage is :sighted(_)
+  upload(edit state, "bo", fixes[2..], now)
+  catch_up(edit state, now)
+  expect state.bottle("b") == beached
 }

@@ -58,6 +58,11 @@ pub type State {
   // The key is the ship, and the leg's start and end. One ship's legs never overlap in time.
   pub tracks: store.Table<(Text, Int, Int), TrackLeg, store.OnDisk, TrackIndexes> = store.Table(),
 
+  // The legs that finer ones have replaced. Each still counts for the moments that were settled by
+  // then, since a drop may be reported at any time.
+  pub replaced_tracks: store.Table<(Text, Int, Int), TrackLeg, store.OnDisk, TrackIndexes> =
+    store.Table(),
+
   pub bottles: store.Table<Text, Bottle, store.InMemory, BottleIndexes> = store.Table(),
 
   // These are kept by bottle and voyage.
@@ -90,23 +95,62 @@ pub fn State.voyage(self, id: Str, number: Int) -> Voyage {
   @voyages.get((id, number)) else panic("each of a bottle's voyages is saved")
 }
 
+// The ship's last leg that starts at or before `at`.
+pub fn State.leg_before(self, ship: Str, at: Time) -> Leg? {
+  @tracks.all().under(ship).through((ship, at)).reversed().limit(1).values().first()?.leg
+}
+
+fn State.has_fix(self, ship: Str, fix: Fix) -> Bool {
+  @leg_before(ship, fix.at) is some(leg) and (leg.start == fix or leg.end == fix)
+}
+
+// The last leg of a voyage's path that starts at or before `at`.
+pub fn State.drift_before(self, id: Str, voyage: Int, at: Time) -> Leg? {
+  @paths.all().under((id, voyage)).through((id, voyage, at)).reversed().limit(1).values().first()
+}
+
 pub State is saved_state.Stored {
   keeps_members = true
 
   fn rules(before: State, after: State, edit tx: Tx) {
-    State { chosen_sea, tracks, bottles, voyages, lines, finds, paths, readers } = after
+    State { chosen_sea, tracks, replaced_tracks, bottles, voyages, lines, finds, paths, readers } =
+      after
 
     same_sea = before.chosen_sea is none or chosen_sea == before.chosen_sea
     kept_same_sea = tx.keeps_rule("the seed and the grace period never change", same_sea)
     proved require kept_same_sea
 
-    only_adds_own = tracks.all_changes(before.tracks, ((ship, _, _), was, _) => {
-      ship == tx.user_id and was is none
+    only_adds_own = tracks.all_changes(before.tracks, (key, was, row) => {
+      key.0 == tx.user_id
+        and (was is none
+          or (row is none and replaced_tracks.has(key) and not before.replaced_tracks.has(key)))
     })
 
     kept_only_adds_own =
-      tx.keeps_rule("a track only grows, and only by its own ship's uploads", only_adds_own)
+      tx.keeps_rule("only a ship's own uploads add to its track, or replace a leg", only_adds_own)
     proved require kept_only_adds_own
+
+    same_history = replaced_tracks.all_changes(before.replaced_tracks, (key, was, row) => {
+      was is none
+        and key.0 == tx.user_id
+        and before.tracks.get(key) is some(track)
+        and row is some(kept)
+        and kept.leg == track.leg
+        and kept.received == track.received
+        and kept.replaced is some(at)
+        and at == tx.now.seconds()
+    })
+
+    kept_same_history = tx.keeps_rule("a replaced leg is kept as it was, for good", same_history)
+    proved require kept_same_history
+
+    fixes_stay = replaced_tracks.all_changes(before.replaced_tracks, ((ship, _, _), _, row) => {
+      row is some(track)
+        and after.has_fix(ship, track.leg.start)
+        and after.has_fix(ship, track.leg.end)
+    })
+
+    tx.guard_rule("no saved fix is moved or removed", fixes_stay)
 
     same_past = voyages.all_old_rows(before.voyages, _ => false)
       and paths.all_old_rows(before.paths, _ => false)
@@ -142,11 +186,15 @@ pub State is saved_state.Stored {
 
     stages_in_order = bottles.all_changes(before.bottles, (_, was, row) => {
       row is some(bottle)
-        and (if was is some(earlier) { earlier.may_become(bottle, tx.user_id) } else { true })
+        and (if was is some(earlier) {
+          earlier.may_become(bottle, tx.user_id, tx.now.seconds())
+        } else {
+          true
+        })
     })
 
     kept_stages_in_order = tx.keeps_rule(
-      "a bottle's lead only gets earlier, and only its finder throws it back",
+      "a lead is only lost to an earlier one or by its own ship, and only a finder throws",
       stages_in_order,
     )
     proved require kept_stages_in_order

@@ -8,6 +8,10 @@ const lone_fix = Leg { start: here, end: here }
 const note = Line { text: "Ahoy", written: 100 }
 const by_bo = Passing { ship: "bo", fix: here, meters: 0, grace_ends: 200 }
 
+fn leg_from(start: Time, end: Time) -> Leg {
+  Leg { start: Fix { ..here, at: start }, end: Fix { ..here, at: end } }
+}
+
 // Ann's bottle "b" is at this stage of its first voyage.
 fn state_at(stage: Stage) -> State {
   var state = State { chosen_sea: Sea { seed: 1, grace: 100 } }
@@ -15,6 +19,7 @@ fn state_at(stage: Stage) -> State {
   state.voyages.put(("b", 0), Voyage { ship: "ann", thrown: here })
   state.lines.put(("b", 0), note)
   state.tracks.put(("ann", 100, 100), TrackLeg { leg: lone_fix, received: 100 })
+  state.tracks.put(("di", 0, 200), TrackLeg { leg: leg_from(0, 200), received: 200 })
   if stage is :held(find) { state.finds.put(("b", 0), find) }
   state
 }
@@ -51,7 +56,16 @@ test "only the leader is confirmed, and only after the grace period" {
   expect not allows(:sighted(by_bo), "", state => set_stage(edit state, :held(by_bo)), now: 200)
 }
 
-test "a lead is never lost to a later passing, and a find is never taken back" {
+test "only its own ship can give up a lead, and only within the grace period" {
+  later = Passing { ..by_bo, ship: "cy", fix: Fix { ..here, at: 101 } }
+  stage = each(Stage.sighted(later), Stage.drifting(here), Stage.stranded(here, "Peru"))
+  expect allows(:sighted(by_bo), "bo", state => set_stage(edit state, stage), now: 200)
+  expect not allows(:sighted(by_bo), "bo", state => set_stage(edit state, stage), now: 201)
+  expect not allows(:sighted(by_bo), "cy", state => set_stage(edit state, stage), now: 200)
+  expect not allows(:held(by_bo), "bo", state => set_stage(edit state, stage), now: 200)
+}
+
+test "no other ship takes a lead with a later passing, and a find is never taken back" {
   later = Passing { ..by_bo, ship: "cy", fix: Fix { ..here, at: 101 } }
   expect allows(:sighted(later), "bo", state => set_stage(edit state, :sighted(by_bo)))
   expect not allows(:sighted(by_bo), "cy", state => set_stage(edit state, :sighted(later)))
@@ -94,4 +108,32 @@ test "the sea, tracks and voyages aren't rewritten" {
   expect not allows(:drifting(here), "ann", state => state.tracks.put(("ann", 100, 100), track))
   expect not allows(:drifting(here), "ann", state => state.voyages.remove(("b", 0)))
   expect not allows(:drifting(here), "", state => state.chosen_sea = Sea { seed: 1, grace: 99 })
+}
+
+// Takes the leg from 0 to 200 out of Di's track, and adds legs between these times.
+fn refine(edit state: State, times: [Int], kept: TrackLeg?) {
+  state.tracks.remove(("di", 0, 200))
+  if kept is some(track) { state.replaced_tracks.put(("di", 0, 200), track) }
+  for i in 1..times.size {
+    leg = leg_from(times[i - 1], times[i])
+    state.tracks.put(("di", times[i - 1], times[i]), TrackLeg { leg, received: 201 })
+  }
+}
+
+test "a leg is only replaced by its own ship, keeping its fixes and its record" {
+  kept = TrackLeg { leg: leg_from(0, 200), received: 200, replaced: 201 }
+  expect allows(:drifting(here), "di", state => refine(edit state, [0, 100, 200], kept))
+  expect not allows(:drifting(here), "cy", state => refine(edit state, [0, 100, 200], kept))
+  for times in [[0, 100], [100, 200]] {
+    expect not allows(:drifting(here), "di", state => refine(edit state, times, kept))
+  }
+
+  wrong: List<TrackLeg?> = [
+    none,
+    TrackLeg { ..kept, received: 0 },
+    TrackLeg { ..kept, replaced: 200 },
+  ]
+  for record in wrong {
+    expect not allows(:drifting(here), "di", state => refine(edit state, [0, 100, 200], record))
+  }
 }

@@ -34,7 +34,7 @@ fn upload(caller: SignedIn<Text>, request: Request, sent: Upload) -> Response {
     now = tx.now.seconds()
     fixes = sent.fixes.map(position => checked_fix(position, now))
     added = tracks.add_fixes(edit state, tx.user_id, fixes, now)
-    sea.look_for_bottles(edit state, tx.user_id, added.legs, now)
+    sea.follow_track(edit state, tx.user_id, added, now)
     http.json_of(200, Receipt {
       added: added.fix_count,
       skipped: fixes.size - added.fix_count,

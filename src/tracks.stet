@@ -1,6 +1,5 @@
 // Turns uploaded fixes into the legs of a ship's track. Uploads may repeat, overlap and come in any
-// order. They only fill in times that the track doesn't cover yet, since a saved leg may already
-// have found a bottle.
+// order, and the track is as if its fixes had come in order of time.
 import ./globe { Fix, Leg, Time, Waypoint, hour, minute }
 import ./passing { TrackLeg }
 import ./state { State }
@@ -16,47 +15,100 @@ fn can_sail(leg: Leg) -> Bool {
   leg.duration() <= max_gap and leg.miles() <= max_knots * F64(leg.duration()) / F64(hour)
 }
 
-// The ship's last leg that starts at or before `at`.
-fn leg_before(state: State, ship: Str, at: Time) -> Leg? {
-  state.tracks.all().under(ship).through((ship, at)).reversed().limit(1).values().first()?.leg
-}
-
 fn leg_after(state: State, ship: Str, at: Time) -> Leg? {
   state.tracks.all().under(ship).after((ship, at)).limit(1).values().first()?.leg
 }
 
-// The legs that join `fix` to the saved track on either side of it, or none if it adds nothing.
-// `next_upload` is the time of the upload's next fix, which may belong between the two.
-fn legs_for(fix: Fix, earlier: Fix?, later: Fix?, next_upload: Time?) -> List<Leg> {
-  if earlier is some(start) and fix.at - start.at < min_spacing { return [] }
-  if later is some(end) and end.at - fix.at < min_spacing { return [] }
+// The saved fixes on either side of a time, and the leg between them if they're joined.
+data Stretch { earlier: Fix?, later: Fix?, leg: Leg? = none }
 
-  var legs = List<Leg>()
-  if earlier is some(start) { legs.push(Leg { start, end: fix }) }
-  if later is some(end) and not (next_upload is some(at) and end.at - at >= min_spacing) {
-    legs.push(Leg { start: fix, end })
+fn stretch_at(state: State, ship: Str, at: Time) -> Stretch {
+  before = state.leg_before(ship, at)
+  if before is some(leg) and at < leg.end.at {
+    return Stretch { earlier: leg.start, later: leg.end, leg }
   }
 
-  legs.retain(leg => can_sail(leg))
-  if legs.is_empty() { [Leg { start: fix, end: fix }] } else { legs }
+  Stretch { earlier: before?.end, later: leg_after(state, ship, at)?.start }
 }
 
-pub data Added { fix_count: Int = 0, legs: List<Leg> = [] }
+// Of these fixes, which are in order, those that aren't too close to a saved one or to each other.
+fn Stretch.worth_adding(self, fixes: [Fix]) -> List<Fix> {
+  var kept = List<Fix>(), previous = @earlier
+  for fix in fixes {
+    if previous is some(start) and fix.at - start.at < min_spacing { continue }
+    if @later is some(end) and end.at - fix.at < min_spacing { break }
+    kept.push(fix)
+    previous = fix
+  }
+
+  kept
+}
+
+fn lone(fix: Fix) -> Leg { Leg { start: fix, end: fix } }
+
+fn leg_to(end: Fix, previous: Fix?) -> Leg {
+  if previous is some(start) and can_sail(Leg { start, end }) {
+    Leg { start, end }
+  } else {
+    lone(end)
+  }
+}
+
+// The stretch's legs once it has these fixes too. A fix that can't be joined is a leg by itself.
+fn Stretch.legs_through(self, fixes: [Fix]) -> List<Leg> {
+  var legs = List<Leg>(), previous = @earlier
+  for fix in fixes {
+    legs.push(leg_to(fix, previous))
+    previous = fix
+  }
+
+  if @later is some(end) { legs.push(leg_to(end, previous)) }
+
+  // The replaced leg may be the only one that has its first fix.
+  if @leg is some(replaced) and legs.first()?.start != some(replaced.start) {
+    legs.insert(0, lone(replaced.start))
+  }
+
+  legs
+}
+
+// The legs that an upload added, and those that they replaced. Both are in order of time.
+pub data Added { fix_count: Int = 0, legs: List<Leg> = [], replaced: List<Leg> = [] }
+
+// What an upload would add. A lone fix among its legs may be saved already.
+fn plan(state: State, ship: Str, uploaded: [Fix]) -> Added {
+  fixes = uploaded.sorted_by(fix => fix.at)
+  var added = Added {}, done = 0
+  while fixes.get(done) is some(first) {
+    stretch = stretch_at(state, ship, first.at)
+    count =
+      fixes[done..].partition_point(fix => not (stretch.later is some(end) and end.at <= fix.at))
+    fresh = stretch.worth_adding(fixes[done..done + count])
+    done += count
+    if fresh.is_empty() { continue }
+
+    added.fix_count += fresh.size
+    added.legs.append(stretch.legs_through(fresh))
+    if stretch.leg is some(leg) { added.replaced.push(leg) }
+  }
+
+  added
+}
 
 pub fn add_fixes(edit state: State, ship: Str, uploaded: [Fix], now: Time) -> Added {
-  var fixes = uploaded.sorted_by(fix => fix.at)
-  fixes.dedup_by(fix => fix.at)
-  var added = Added {}
-  for index, fix in fixes {
-    earlier = leg_before(state, ship, fix.at)?.end
-    later = leg_after(state, ship, fix.at)?.start
-    next_upload = fixes[index..].first_where(next => next.at - fix.at >= min_spacing)?.at
-    legs = legs_for(fix, earlier, later, next_upload)
-    if not legs.is_empty() { added.fix_count += 1 }
-    for leg in legs {
-      state.tracks.insert((ship, leg.start.at, leg.end.at), TrackLeg { leg, received: now })
-      added.legs.push(leg)
-    }
+  added = plan(state, ship, uploaded)
+  for leg in added.replaced {
+    key = (ship, leg.start.at, leg.end.at)
+    track = state.tracks.get(key) else panic("a leg is saved under its own times")
+    state.tracks.remove(key)
+    state.replaced_tracks.insert(key, TrackLeg { ..track, replaced: now })
+  }
+
+  for leg in added.legs {
+    key = (ship, leg.start.at, leg.end.at)
+    if leg.duration() == 0 and state.tracks.has(key) { continue }
+    if state.replaced_tracks.has(key) { panic("there's a fix between a replaced leg's ends") }
+    state.tracks.insert(key, TrackLeg { leg, received: now })
   }
 
   added
@@ -68,7 +120,7 @@ pub fn last_fix(state: State, ship: Str) -> Fix? {
 
 // Where the ship was at that time, or none if its track doesn't say.
 pub fn fix_at_time(state: State, ship: Str, at: Time) -> Fix? {
-  leg = try leg_before(state, ship, at)
+  leg = try state.leg_before(ship, at)
   if at <= leg.end.at { return Fix { at, place: leg.place_at(at) } }
 
   // A fix at this very time may have been skipped, for being so close to the last one.

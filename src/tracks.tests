@@ -19,10 +19,20 @@ test "fixes are joined in order of time, across uploads and across the date line
   expect hours_after([[11, 9], [12]]) == [(9, 9), (9, 11), (11, 12)]
 }
 
-test "a late upload fills a gap, but doesn't change a saved leg" {
+test "a late upload fills a gap, or takes the place of a saved leg" {
   expect hours_after([[0], [100], [40, 60, 80]])
     == [(0, 0), (0, 40), (40, 60), (60, 80), (80, 100), (100, 100)]
-  expect hours_after([[0, 4], [0, 2, 4, 6]]) == [(0, 0), (0, 4), (4, 6)]
+  expect hours_after([[0, 4], [0, 2, 4, 6]]) == [(0, 0), (0, 2), (2, 4), (4, 6)]
+}
+
+test "a leg's fixes stay when one between them can't be joined to either" {
+  var state = State {}
+  leg = Leg { start: fix_at(0), end: fix_at(2) }
+  state.tracks.insert(("ann", 0, 2 * hour), TrackLeg { leg, received: 0 })
+  stray = Fix { at: hour, place: Place { lat: 10 * degree, lon: 0 } }
+  _ = add_fixes(edit state, "ann", [stray], 0)
+  expect state.tracks.all().values().map(row => row.leg)
+    == [leg.start, stray, leg.end].map(fix => lone(fix))
 }
 
 test "fixes aren't joined over more than 48 hours" {

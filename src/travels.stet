@@ -32,8 +32,7 @@ pub fn end_of(state: State, readable: Readable, voyage: Int, now: Time) -> Fix {
 
 // Where a voyage was at that time, or as near to that time as its path goes.
 fn fix_by(state: State, id: Str, voyage: Int, time: Time) -> Fix {
-  legs = state.paths.all().under((id, voyage)).through((id, voyage, time))
-  leg = legs.reversed().limit(1).values().first() else return state.voyage(id, voyage).thrown
+  leg = state.drift_before(id, voyage, time) else return state.voyage(id, voyage).thrown
   at = min(time, leg.end.at)
   Fix { at, place: leg.place_at(at) }
 }

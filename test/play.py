@@ -38,8 +38,22 @@ def upload(ship, fixes, status=200):
                                            for at, lat, lon in fixes]}, status)
 
 
+def upload_in_parts(ship, fixes):
+    """Halves an upload that gets 422, as README.md says to. Returns how many fixes were added."""
+    try:
+        return upload(ship, fixes)["added"]
+    except AssertionError as refusal:
+        if refusal.args[0][1] != 422 or len(fixes) < 5000:
+            raise
+        return upload(ship, fixes[:2500])["added"] + upload(ship, fixes[2500:])["added"]
+
+
 def drop(ship, note="Ahoy"):
     return "/bottles/" + call(ship, "/bottles", {"note": note}, 201)["id"]
+
+
+def time_of(bottle):
+    return datetime.datetime.fromisoformat(bottle["position"]["at"].replace("Z", "+00:00")).timestamp()
 
 
 def wait_for(condition):
@@ -96,6 +110,12 @@ def largest():
         upload(racer, year + year[:1], 400)
         assert len(call(racer, "/track?limit=1000")["points"]) == 1000
 
+        # The most legs that one upload can replace.
+        log = [(now - i * 60, 30, 179 + i / 500) for i in range(10_000)]
+        logger = join("logger")
+        upload(logger, log[::2])
+        assert timed("a fix between each two", lambda: upload_in_parts(logger, log[1::2])) == 5000
+
         # A bottle with a year to catch up on.
         old = join("old")
         upload(old, [(now - 365 * DAY, -58, 100)])
@@ -127,10 +147,34 @@ def largest():
 
         def has_caught_up():
             story = call(latecomer, bottle)
-            reached = datetime.datetime.fromisoformat(story["position"]["at"].replace("Z", "+00:00"))
-            return story["status"] == "sighted" or reached.timestamp() >= now
+            return story["status"] == "sighted" or time_of(story) >= now
 
         timed("its drift", lambda: wait_for(has_caught_up))
+
+        # A ship leads for 1000 bottles by a straight line. Its densest log keeps them all.
+        dropped = int(now) - 6 * DAY
+        author, sailor = join("second author"), join("sailor")
+        upload(author, [(dropped, 0, -140)])
+        line = [(dropped - 9 * 3600 + i * 60, 0, -142 + i / 360) for i in range(1441)]
+        upload(sailor, [line[0], line[-1]])
+        for _ in range(1000):
+            drop(author)
+        assert timed("a log that redoes 1000 sightings", lambda: upload(sailor, line))["sightings"] == 1000
+
+        # Another leads for 1000 more, until one fix takes them all away, with 6 days to catch up on.
+        author, sailor = join("third author"), join("second sailor")
+        upload(author, [(dropped, 0, -160)])
+        upload(sailor, [(dropped - 9 * 3600, 0, -162), (dropped + 15 * 3600, 0, -158)])
+        for _ in range(1000):
+            drop(author)
+        middle = [(dropped + 3 * 3600, 2, -160)]
+        assert timed("a fix that ends 1000 sightings", lambda: upload(sailor, middle))["sightings"] == 0
+
+        def have_all_caught_up():
+            bottles = call(author, "/bottles?limit=1000")["bottles"]
+            return all(it["status"] == "drifting" and time_of(it) >= int(now) for it in bottles)
+
+        timed("their drift", lambda: wait_for(have_all_caught_up))
     finally:
         server.kill()
 
