@@ -361,6 +361,38 @@ test "a ship and its bottle cross the date line without a jump" with scenarios {
   })
 }
 
+// The points of each page of a ship's track, by following `next`.
+fn pages_of(ship: TestClient, query: Str) -> List<List<MapPoint>> {
+  var reply = ship.get("/track?{query}")
+  var pages: List<List<MapPoint>> = [points_of(reply)]
+  while json.parse(reply.body).at("next").opt_text() is some(next) {
+    reply = ship.get("/track?{query}&from={next}")
+    pages.push(points_of(reply))
+  }
+
+  pages
+}
+
+test "a track that's read in pages crosses the date line in one piece" with scenarios {
+  with_server(() => {
+    (ann, first) = (sign_up("ann"), now() - 7 * day)
+    longitudes = List.filled_by(150, i => 170.0 + F64(i) / 4.0)
+    _ = upload(ann, List.filled_by(150, i => {
+      (
+        first + i * hour,
+        30.0,
+        if longitudes[i] > 180.0 { longitudes[i] - 360.0 } else { longitudes[i] },
+      )
+    }))
+
+    for query in ["", "limit=7", "limit=1000"] {
+      points = pages_of(ann, query).flat_map(page => page)
+      expect points.map(point => point.map_lon) == longitudes
+      expect points.map(point => point.joined) == List.filled_by(150, i => i > 0)
+    }
+  })
+}
+
 test "a path ends at each find, and begins again at the throw" with scenarios {
   with_server(() => {
     (ann, bo) = (sign_up("ann"), sign_up("bo"))
