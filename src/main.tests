@@ -393,6 +393,43 @@ test "a track that's read in pages crosses the date line in one piece" with scen
   })
 }
 
+// How a ship gets from one fix to the next, along the equator.
+table Hop   | hours: Int | degrees_east: Int | is_joined: Bool {
+  east      | 40         | 35                | true
+  west      | 40         | -35               | true
+  moored    | 1          | 0                 | true
+  long_east | 49         | 170               | false
+  fast_west | 1          | -170              | false
+}
+
+type SmallPage = Int where 1 <= it <= 5
+
+test "pages put end to end are the track that was sailed, whatever their size" (
+  hops: [(Hop, Bool); 9],
+  limit: SmallPage,
+) with scenarios {
+  set_time_limit(5m)
+  with_server(() => {
+    ann = sign_up("ann")
+    var at = now() - 30 * day, lon = 170
+    var sailed: List<(Int, F64, Bool)> = [(at, 170.0, false)]
+    var sent_first: List<(Int, F64, F64)> = [(at, 0.0, 170.0)], sent_later = List<(Int, F64, F64)>()
+    for (hop, is_late) in hops {
+      at += hop.hours * hour
+      lon += hop.degrees_east
+      sailed.push((at, F64(lon), hop.is_joined))
+      fix = (at, 0.0, F64((lon + 180).floor_mod(360) - 180))
+      if is_late { sent_later.push(fix) } else { sent_first.push(fix) }
+    }
+
+    for fixes in [sent_first, sent_later] { _ = upload(ann, fixes) }
+    pages = pages_of(ann, "limit={limit}")
+    points = pages.flat_map(page => page)
+    expect points.map(point => (point.at.moment().seconds(), point.map_lon, point.joined)) == sailed
+    expect pages.all(page => 1 <= page.size <= limit)
+  })
+}
+
 test "a path ends at each find, and begins again at the throw" with scenarios {
   with_server(() => {
     (ann, bo) = (sign_up("ann"), sign_up("bo"))
