@@ -8,7 +8,8 @@ None.
    in whatever order any ship sent them.
 2. A find is never confirmed while an earlier passing could still arrive in time.
 3. A confirmed find is never taken back, or given to another ship.
-4. Crossing the date line never makes a ship or a bottle jump across the map.
+4. Crossing the date line never makes a ship or a bottle jump across the map, however a track is
+   paged.
 5. Only the ship that holds a bottle can add a line to it and throw it back, once for each find.
 6. Only a moderator can sink a bottle. Once it's sunk, nobody reads it or finds it again.
 7. Only a bottle's author, its confirmed finders and the moderators can read it, and only a ship's

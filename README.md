@@ -54,9 +54,10 @@ An account is a ship. Times are RFC 3339, and positions are in degrees north and
 | `POST /bottles/:id/sink` | For moderators: ends a bottle's travels and erases its lines |
 | `GET /healthz` | Whether the server is ready |
 
-- Each of the `points` has a `map_lon`, which runs on past 180° within a reply, so draw with that.
+- Each of the `points` has a `map_lon`, which runs on past 180°, so draw with that.
   A point isn't `joined` to the one before if it begins a voyage or follows a gap.
 - The lists and the track come in pages. Pass a reply's `next` as `?from=`, and `?limit=` up to 1,000.
+  A track's pages, put end to end, give each point once, and the same whatever the `limit`.
 - A drop or a throw can get 409 with the `error` `no_track`, `on_land`, `no_bottles_left`,
   `not_holding` or `too_early`. To make one safe to retry, send an `Idempotency-Key` header.
 - An upload that takes over a second to save and to compare with the bottles gets 422, and has to be
@@ -83,7 +84,8 @@ Proved, taking the store and the sign-in library on trust:
 - A ship is put on a bottle's list of readers only as its author or its confirmed finder.
 - Only a ship's own requests change its track. A line that's replaced is kept on record for good.
 - Between two fixes, a ship or a bottle stays on the short way round. The longitudes for a map are
-  the true meridians, and each is the short way round from the one before.
+  the true meridians, and each is the short way round from the one before, or from the last one of
+  the page before. Handing that on from page to page is only tested.
 
 Only tested:
 - Finding the passings: the 20 miles, against great circles, and the search for nearby ships and

@@ -90,21 +90,21 @@ fn share(angle: Int, part: Int, whole: Int) -> Int {
 pub data Waypoint { fix: Fix, is_joined: Bool }
 
 // The route's longitudes for drawing on a flat map. They run on past 180 degrees where it crosses
-// the date line, so that it never jumps from one edge to the other.
-pub fn map_longitudes(route: [Waypoint]) -> List<Int> {
+// the date line, so that it never jumps from one edge to the other. If the route goes on from a
+// point that's already drawn, `drawn` is that point's.
+pub fn map_longitudes(route: [Waypoint], drawn: Int? = none) -> List<Int> {
   claim result.size == route.size
   claim every i in 0..route.size { (result[i] - route[i].fix.place.lon) % full_turn == 0 }
-  claim every i in 1..route.size { -half_turn <= result[i] - result[i - 1] <= half_turn }
+  claim every i in 1..route.size { -half_turn <= result[i] - result[i - 1] < half_turn }
+  claim if route.size > 0 {
+    -half_turn <= result[0] - (drawn else route[0].fix.place.lon) < half_turn
+  }
 
-  var longitudes = List<Int>(), turns = 0
-  for index, point in route {
+  var longitudes = List<Int>()
+  for point in route {
     lon = point.fix.place.lon
-    if index > 0 {
-      change = lon - route[index - 1].fix.place.lon
-      if change >= half_turn { turns -= 1 } else if change < -half_turn { turns += 1 }
-    }
-
-    longitudes.push(lon + turns * full_turn)
+    previous = longitudes.last() else drawn else lon
+    longitudes.push(previous + eastward(wrap(previous), lon))
   }
 
   longitudes

@@ -430,6 +430,33 @@ test "pages put end to end are the track that was sailed, whatever their size" (
   })
 }
 
+test "the next page goes on from the last one, whatever was uploaded in between" with scenarios {
+  with_server(() => {
+    (ann, t) = (sign_up("ann"), now() - 2 * day)
+    _ = upload(ann, [(t, 0.0, 179.0), (t + 8 * hour, 0.0, -179.0), (t + 16 * hour, 0.0, -177.0)])
+    next = ann.get("/track?limit=2").text_at("next")
+    _ = upload(ann, [
+      (t - hour, 0.0, -179.0),
+      (t + 4 * hour, 0.0, 180.0),
+      (t + 12 * hour, 0.0, -178.0),
+    ])
+    expect points_of(ann.get("/track?from={next}")).map(point => (point.map_lon, point.joined))
+      == [(182.0, true), (183.0, true)]
+  })
+}
+
+test "a cursor that isn't from the ship's own track gets the first page" with scenarios {
+  with_server(() => {
+    (ann, bo, t) = (sign_up("ann"), sign_up("bo"), now() - day)
+    _ = upload(ann, [(t, 0.0, 10.0), (t + hour, 0.0, 10.5)])
+    _ = upload(bo, [(t, 0.0, 20.0), (t + hour, 0.0, 20.5)])
+    others = bo.get("/track?limit=1").text_at("next")
+    for cursor in [others, "nonsense", "_", "-1_0", "{t}_", "{t}_{Int.max_value()}"] {
+      expect ann.get("/track?from={cursor}").body == ann.get("/track").body
+    }
+  })
+}
+
 test "a path ends at each find, and begins again at the throw" with scenarios {
   with_server(() => {
     (ann, bo) = (sign_up("ann"), sign_up("bo"))

@@ -5,7 +5,7 @@ import server/http { Request, Response, SignedIn }
 import server/verbs { Verbs }
 import ./globe { Fix, Time, day, minute }
 import ./sea
-import ./state { database }
+import ./state { State, database }
 import ./tracks
 import ./wire { MapPoint, Paging, Position }
 
@@ -45,9 +45,37 @@ fn upload(caller: SignedIn<Text>, request: Request, sent: Upload) -> Response {
 
 data TrackPage is Json { points: List<MapPoint>, next: Text? }
 
+// The last point of a page. Its longitude on the map depends on the whole track before it, so the
+// cursor carries that to the next page.
+data Cursor { at: Time, map_lon: Int }
+
+fn Cursor.text(self) -> Text { "{@at}_{@map_lon}" }
+
+// A ship that went half way round the world every minute wouldn't get this far.
+type MapLongitude = Int where -(1 << 60) <= it <= 1 << 60
+
+// Returns none unless the cursor is on this ship's track. As in other lists, that's the first page.
+fn read_cursor(state: State, ship: Str, text: Str) -> Cursor? {
+  (time_text, lon_text) = text.cut('_')
+  at = try Time.of(try time_text.to_int())
+  map_lon = try MapLongitude.of(try (try lon_text).to_int())
+  fix = try tracks.fix_at_time(state, ship, at)
+  if fix.place.lon == globe.wrap(map_lon) { Cursor { at, map_lon } } else { none }
+}
+
 fn show_track(caller: SignedIn<Text>, request: Request, paging: Paging) -> TrackPage {
   database.read(request, state => {
-    page = state.tracks.all().under(caller.id).page(paging.from, paging.limit, (_, row) => row.leg)
-    TrackPage { points: wire.map_points(tracks.route(page.items)), next: page.next }
+    cursor = read_cursor(state, caller.id, paging.from)
+    route = tracks.route(state, caller.id, cursor?.at, paging.limit + 1)
+    points = wire.map_points(route.first_items(paging.limit), cursor?.map_lon)
+    if route.size <= paging.limit { return TrackPage { points, next: none } }
+
+    last = paging.limit - 1
+    next = Cursor {
+      at: route[last].fix.at,
+      map_lon: globe.map_longitudes(route, cursor?.map_lon)[last],
+    }
+
+    TrackPage { points, next: next.text() }
   })
 }

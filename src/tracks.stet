@@ -127,15 +127,17 @@ pub fn fix_at_time(state: State, ship: Str, at: Time) -> Fix? {
   if at - leg.end.at < min_spacing { Fix { at, place: leg.end.place } } else { none }
 }
 
-pub fn route(legs: [Leg]) -> List<Waypoint> {
-  var points = List<Waypoint>()
-  for leg in legs {
-    if points.last()?.fix != some(leg.start) {
-      points.push(Waypoint { fix: leg.start, is_joined: false })
-    }
-
+// The ship's first `count` fixes, or those that follow the one at the time `after`.
+pub fn route(state: State, ship: Str, after: Time?, count: Size) -> List<Waypoint> {
+  var points = List<Waypoint>(), reached = after
+  for row in state.tracks.all().under(ship).from((ship, after else 0)) {
+    if points.size >= count { break }
+    leg = row.value().leg
+    if reached != some(leg.start.at) { points.push(Waypoint { fix: leg.start, is_joined: false }) }
     if leg.duration() > 0 { points.push(Waypoint { fix: leg.end, is_joined: true }) }
+    reached = leg.end.at
   }
 
+  points.truncate(count)
   points
 }

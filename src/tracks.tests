@@ -86,13 +86,12 @@ test "a track is its fixes in order of time, in whatever order they came" (
     expect added.fix_count == sent.size - count_before
 
     fixes = sent.keys().sorted().map(slot => fix_in(slot, strays))
-    expect route(state.tracks.all().values().map(row => row.leg))
-      == List.filled_by(fixes.size, i => {
-        Waypoint {
-          fix: fixes[i],
-          is_joined: i > 0 and can_sail(Leg { start: fixes[i - 1], end: fixes[i] }),
-        }
-      })
+    expect route(state, "ann", none, 99) == List.filled_by(fixes.size, i => {
+      Waypoint {
+        fix: fixes[i],
+        is_joined: i > 0 and can_sail(Leg { start: fixes[i - 1], end: fixes[i] }),
+      }
+    })
 
     expect last_fix(state, "ann") == fixes.last()
     for fix in fixes { expect fix_at_time(state, "ann", fix.at) == fix }

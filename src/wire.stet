@@ -32,8 +32,8 @@ pub fn position_of(fix: Fix) -> Position {
 
 pub data MapPoint is Json { at: Timestamp, lat: F64, lon: F64, map_lon: F64, joined: Bool }
 
-pub fn map_points(route: [Waypoint]) -> List<MapPoint> {
-  longitudes = globe.map_longitudes(route)
+pub fn map_points(route: [Waypoint], drawn: Int? = none) -> List<MapPoint> {
+  longitudes = globe.map_longitudes(route, drawn)
   List.filled_by(route.size, index => {
     Position { at, lat, lon } = position_of(route[index].fix)
     MapPoint {
