@@ -80,6 +80,9 @@ Proved, taking the store and the sign-in library on trust:
   is over. No track that arrives after that could have given an earlier passing.
 - No route or job changes or removes a confirmed find.
 - Only the ship that holds a bottle can throw it back or add a line, and it adds one line at most.
+  The throw is dated after the find's grace period.
+- A new bottle's author is the ship that dropped it. The ship that last threw a bottle never takes
+  the lead for it.
 - Only a moderator can sink a bottle. Its lines are removed, and it stays sunk.
 - A ship is put on a bottle's list of readers only as its author or its confirmed finder.
 - Only a ship's own requests change its track. A line that's replaced is kept on record for good.

@@ -66,6 +66,18 @@ pub fn Bottle.sight(edit self, passing: Passing) {
   @stage = :sighted(passing)
 }
 
+// All that drifting and new passings can do to a bottle.
+pub spec fn Bottle.may_drift_to(self, next: Bottle) -> Bool {
+  next == Bottle { ..self, stage: next.stage } and match (@stage, next.stage) {
+    (:drifting(_), :drifting(_) | :stranded(_, _)) => true
+    (:drifting(_) | :stranded(_, _), :sighted(lead)) => lead.ship != @thrower
+    (:sighted(lead), :sighted(rival)) => {
+      rival == lead or (rival.beats(lead) and rival.ship != @thrower)
+    }
+    else => next.stage == @stage
+  }
+}
+
 // The passing that has won, once its grace period is over.
 pub fn Bottle.winner(self, now: Time) -> Passing? {
   claim (result is not none) == (@stage is :sighted(leader) and now > leader.grace_ends)
@@ -89,7 +101,7 @@ pub fn Bottle.throw_refusal(self, ship: Str, at: Time) -> ThrowRefusal? {
 
 // The steps that any change to a stored bottle has to keep to. `ship` is who makes the change.
 pub fn Bottle.may_become(self, next: Bottle, ship: Str, now: Int) -> Bool {
-  if next.author != @author { return false }
+  if next.author != @author or next.number != @number { return false }
   if next.voyage != @voyage {
     return @is_held_by(ship)
       and next.voyage == @voyage + 1

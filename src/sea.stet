@@ -75,14 +75,25 @@ fn drift(edit state: State, id: Str, now: Time) {
   drift_with(edit search, edit state, id, now)
 }
 
+// No bottle has come or gone, and each has only drifted or been passed.
+spec fn have_only_drifted(before: State, after: State) -> Bool {
+  every id: Text {
+    match before.bottles.row(id) {
+      none => after.bottles.row(id) is none
+      some(was) => after.bottles.row(id) is some(bottle) and was.may_drift_to(bottle)
+    }
+  }
+}
+
 fn drift_with(edit search: Search, edit state: State, id: Str, now: Time) {
+  claim have_only_drifted(old state, state)
+
   var bottle = state.bottle(id), comparisons = 0
   if bottle.stage is not :drifting(_) { return }
 
   spec at_first = bottle
   for _ in 0..max_watches_per_change {
-    invariant bottle == Bottle { ..at_first, stage: bottle.stage }
-    invariant bottle.stage is :drifting(_) | :stranded(_, _) | :sighted(_)
+    invariant at_first.may_drift_to(bottle)
 
     :drifting(reached) = bottle.stage else break
     if reached.at > now or comparisons >= max_comparisons_per_change { break }
@@ -112,6 +123,8 @@ fn next_drift(edit state: State, id: Str, bottle: Bottle, reached: Fix) -> curre
 
 // Returns how many legs of tracks it looked at.
 fn look_for_ships(edit search: Search, state: State, edit bottle: Bottle, leg: Leg) -> Int {
+  claim (old bottle).may_drift_to(bottle)
+
   grace = state.sea().grace
   var comparisons = 0
   for zone in zones.in_reach_of(leg) {
@@ -131,6 +144,21 @@ fn look_for_ships(edit search: Search, state: State, edit bottle: Bottle, leg: L
   comparisons
 }
 
+// As `have_only_drifted`, but a bottle that the ship leads for may have lost that lead first.
+spec fn have_followed(before: State, after: State, ship: Str, now: Time) -> Bool {
+  every id: Text {
+    match before.bottles.row(id) {
+      none => after.bottles.row(id) is none
+      some(was) => after.bottles.row(id) is some(bottle)
+        and if was.stage is :sighted(lead) and lead.ship == ship and now <= lead.grace_ends {
+          bottle == was or Bottle { ..was, stage: :drifting(lead.fix) }.may_drift_to(bottle)
+        } else {
+          was.may_drift_to(bottle)
+        }
+    }
+  }
+}
+
 // Brings the sightings up to date with what a ship has just added to its track.
 pub fn follow_track(
   edit state: State,
@@ -139,10 +167,14 @@ pub fn follow_track(
   now: Time,
   max_work: Int = max_work_per_upload,
 ) {
+  claim have_followed(old state, state, ship, now)
+
   unsighted = withdraw_sightings(edit state, ship, added.replaced, now)
   look_for_bottles(edit state, ship, added.legs, now)
   var search = Search {}
   for id in unsighted {
+    invariant have_followed(old state, state, ship, now)
+
     if search.work >= max_work { break }
     drift_with(edit search, edit state, id, now)
   }
@@ -151,10 +183,19 @@ pub fn follow_track(
 // Puts back each bottle that the ship leads for by one of these legs, unless that's settled, to
 // the start of the watch in which it was passed. Returns their ids.
 fn withdraw_sightings(edit state: State, ship: Str, replaced: [Leg], now: Time) -> List<Text> {
+  claim have_followed(old state, state, ship, now)
+
   var ids = List<Text>()
   if replaced.is_empty() { return ids }
 
   for id in state.bottles.all_with_key(it => it.leader, ship).keys() {
+    invariant have_followed(old state, state, ship, now)
+    invariant every other: Text {
+      if state.bottles.row(other) is some(bottle) and bottle.stage is :sighted(_) {
+        (old state).bottles.row(other) == some(bottle)
+      }
+    }
+
     bottle = state.bottle(id)
     :sighted(leader) = bottle.stage else continue
     leg = replaced.get(replaced.partition_point(it => it.end.at < leader.fix.at)) else continue
@@ -171,6 +212,8 @@ fn withdraw_sightings(edit state: State, ship: Str, replaced: [Leg], now: Time) 
 
 // Enters the passings of legs that a ship has just added to its track.
 fn look_for_bottles(edit state: State, ship: Str, legs: [Leg], now: Time) {
+  claim have_only_drifted(old state, state)
+
   grace = state.sea().grace
   var by_zone = Map<Zone, List<TrackLeg>>()
   for leg in legs {
@@ -181,13 +224,19 @@ fn look_for_bottles(edit state: State, ship: Str, legs: [Leg], now: Time) {
   }
 
   for zone, tracks in by_zone {
+    invariant have_only_drifted(old state, state)
+
     for ((id, voyage, _), drifted) in state.paths.all_with_key(it => it.zone, zone).to_list() {
+      invariant have_only_drifted(old state, state)
+
       var bottle = state.bottle(id)
       if voyage != bottle.voyage or not bottle.is_open_to(ship) { continue }
       if not bottle.has_reached(drifted) { continue }
 
       before = bottle.stage
       for track in tracks {
+        invariant Bottle { ..bottle, stage: before }.may_drift_to(bottle)
+
         if first_passing(drifted, ship, track, grace) is some(passing) { bottle.sight(passing) }
       }
 

@@ -199,6 +199,50 @@ pub State is saved_state.Stored {
     )
     proved require kept_stages_in_order
 
+    new_bottles_are_own = bottles.all_changes(before.bottles, (_, was, row) => {
+      was is not none
+        or (row is some(bottle)
+          and bottle.author == tx.user_id
+          and bottle.thrower == tx.user_id
+          and bottle.voyage == 0
+          and bottle.stage is :drifting(_) | :stranded(_, _) | :sighted(_))
+    })
+
+    kept_new_bottles_are_own =
+      tx.keeps_rule("a new bottle is at sea, and its author dropped it", new_bottles_are_own)
+    proved require kept_new_bottles_are_own
+
+    thrower_never_leads = bottles.all_changes(before.bottles, (_, _, row) => {
+      not (row is some(bottle) and bottle.stage is :sighted(lead) and lead.ship == bottle.thrower)
+    })
+
+    kept_thrower_never_leads =
+      tx.keeps_rule("the ship that last threw a bottle never leads for it", thrower_never_leads)
+    proved require kept_thrower_never_leads
+
+    throws_on_record = bottles.all_changes(before.bottles, (id, was, row) => {
+      bottle = row else return true
+      key = (id, bottle.voyage)
+      was?.voyage == some(bottle.voyage) or (voyages.has(key) and not before.voyages.has(key))
+    })
+
+    kept_throws_on_record = tx.keeps_rule("each drop and throw is recorded", throws_on_record)
+    proved require kept_throws_on_record
+
+    fair_throws = voyages.all_changes(before.voyages, ((id, number), _, row) => {
+      row is some(voyage) and voyage.ship == tx.user_id and match before.bottles.get(id) {
+        none => number == 0
+        some(bottle) => bottle.stage is :held(find)
+          and find.ship == voyage.ship
+          and number == bottle.voyage + 1
+          and voyage.thrown.at > find.grace_ends
+      }
+    })
+
+    kept_fair_throws =
+      tx.keeps_rule("a throw is the finder's, and is dated after its grace period", fair_throws)
+    proved require kept_fair_throws
+
     one_line_a_throw = lines.all_changes(before.lines, ((id, voyage), was, line) => {
       if line is none { return bottles.get(id)?.stage is some(:sunk(_)) }
 

@@ -24,12 +24,17 @@ fn state_at(stage: Stage) -> State {
   state
 }
 
-fn allows(stage: Stage, ship: Str, change: fn(edit State), now: Int = 201) -> Bool {
+// The name of the first rule that the change breaks, or "" if it breaks none.
+fn broken_by(stage: Stage, ship: Str, change: fn(edit State), now: Int = 201) -> Text {
   before = state_at(stage)
   var after = copy before, tx = saved_state.fake_tx(ship, Moment.from_seconds(now))
   change(edit after)
   saved_state.run_rules(before, after, edit tx)
-  tx.broken_rule is none
+  if tx.broken_rule is some(rule) { "{rule.text()}" } else { "" }
+}
+
+fn allows(stage: Stage, ship: Str, change: fn(edit State), now: Int = 201) -> Bool {
+  broken_by(stage, ship, change, now) == ""
 }
 
 fn set_stage(edit state: State, stage: Stage) {
@@ -41,8 +46,16 @@ fn confirm(edit state: State, find: Passing) {
   state.finds.put(("b", 0), find)
 }
 
-fn throw(edit state: State, thrower: Str) {
-  state.bottles.put("b", Bottle { ..state.bottle("b"), voyage: 1, thrower, stage: :drifting(here) })
+fn throw(edit state: State, thrower: Str, at: Time = 201) {
+  thrown = Fix { ..here, at }
+  state.bottles.put("b", Bottle {
+    ..state.bottle("b"),
+    voyage: 1,
+    thrower,
+    stage: :drifting(thrown),
+  })
+
+  state.voyages.put(("b", 1), Voyage { ship: thrower, thrown })
 }
 
 test "only the leader is confirmed, and only after the grace period" {
@@ -85,6 +98,52 @@ test "only the holder throws a bottle back and adds a line" {
   expect not allows(:held(by_bo), "cy", state => state.lines.put(("b", 1), note))
   expect not allows(:held(by_bo), "bo", state => state.lines.put(("b", 2), note))
   expect not allows(:held(by_bo), "bo", state => state.lines.remove(("b", 0)))
+}
+
+test "a throw is recorded under its finder, and dated after the find's grace period" {
+  expect broken_by(:held(by_bo), "bo", state => throw(edit state, "bo", at: 200))
+    .contains("dated after")
+  expect broken_by(:held(by_bo), "bo", state => {
+    throw(edit state, "bo")
+    state.voyages.put(("b", 1), Voyage { ..state.voyage("b", 1), ship: "cy" })
+  }).contains("the finder's")
+
+  expect broken_by(:held(by_bo), "bo", state => {
+    throw(edit state, "bo")
+    state.voyages.remove(("b", 1))
+  }).contains("is recorded")
+}
+
+fn drop(edit state: State, bottle: Bottle) {
+  state.bottles.put("new", bottle)
+  state.voyages.put(("new", bottle.voyage), Voyage { ship: "bo", thrown: here })
+}
+
+test "a new bottle is its dropper's" {
+  own = Bottle { author: "bo", number: 1, thrower: "bo", stage: :drifting(here) }
+  expect allows(:drifting(here), "bo", state => drop(edit state, own))
+
+  wrong = each(
+    Bottle { ..own, author: "cy" },
+    Bottle { ..own, thrower: "cy" },
+    Bottle { ..own, voyage: 1 },
+    Bottle { ..own, stage: :sunk(here) },
+  )
+  expect broken_by(:drifting(here), "bo", state => drop(edit state, wrong)).contains("a new bottle")
+}
+
+test "the ship that last threw a bottle doesn't lead for it, though its author later may" {
+  by_ann = Passing { ..by_bo, ship: "ann" }
+  expect broken_by(:drifting(here), "ann", state => set_stage(edit state, :sighted(by_ann)))
+    .contains("never leads")
+
+  lead = each(by_ann, by_bo)
+  broken = broken_by(:held(by_bo), "bo", state => {
+    throw(edit state, "bo")
+    set_stage(edit state, :sighted(lead))
+  })
+
+  expect if lead == by_ann { broken == "" } else { broken.contains("never leads") }
 }
 
 test "a crew can't sink a bottle, and nobody raises one" {
