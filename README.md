@@ -85,7 +85,8 @@ Proved, taking the store and the sign-in library on trust:
   the lead for it.
 - Only a moderator can sink a bottle. Its lines are removed, and it stays sunk.
 - A ship is put on a bottle's list of readers only as its author or its confirmed finder.
-- Only a ship's own requests change its track. A line that's replaced is kept on record for good.
+- Only a ship's own requests change its track, and no saved fix is moved or removed. A line that's
+  replaced is kept on record for good.
 - Between two fixes, a ship or a bottle stays on the short way round. The longitudes for a map are
   the true meridians, and each is the short way round from the one before, or from the last one of
   the page before. Handing that on from page to page is only tested.
@@ -101,5 +102,4 @@ Only tested:
 - Crashes, disk faults and simultaneous requests, in simulation, and the largest requests, on the
   built server.
 
-The ranges of times, positions and texts are checked as each request comes in. That no saved fix is
-moved or removed is checked on every change.
+The ranges of times, positions and texts are checked as each request comes in.

@@ -2,6 +2,7 @@
 import server/saved_state { Tx }
 import server/store
 import ./bottle { Bottle }
+import ./evidence
 import ./globe { Fix, Leg, Time }
 import ./passing { Grace, Passing, TrackLeg }
 import ./zones { Zone }
@@ -271,5 +272,10 @@ pub State is saved_state.Stored {
     kept_rightful_readers =
       tx.keeps_rule("a ship may read only a bottle that it wrote or found", rightful_readers)
     proved require kept_rightful_readers
+
+    // Only a test that breaks a rule on purpose skips these.
+    if not tx.skips_proof {
+      proved require evidence.fixes_stay(before, after)
+    }
   }
 }

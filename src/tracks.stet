@@ -1,5 +1,6 @@
 // Turns uploaded fixes into the legs of a ship's track. Uploads may repeat, overlap and come in any
 // order, and the track is as if its fixes had come in order of time.
+import ./evidence { TrackKey }
 import ./globe { Fix, Leg, Time, Waypoint, hour, minute }
 import ./passing { TrackLeg }
 import ./state { State }
@@ -54,8 +55,15 @@ fn leg_to(end: Fix, previous: Fix?) -> Leg {
   }
 }
 
+spec fn has_ends_of(legs: [Leg], replaced: Leg) -> Bool {
+  (any leg in legs { leg.start == replaced.start })
+    and (any leg in legs { leg.end == replaced.end })
+}
+
 // The stretch's legs once it has these fixes too. A fix that can't be joined is a leg by itself.
 fn Stretch.legs_through(self, fixes: [Fix]) -> List<Leg> {
+  claim if @leg is some(replaced) and @later == some(replaced.end) { has_ends_of(result, replaced) }
+
   var legs = List<Leg>(), previous = @earlier
   for fix in fixes {
     legs.push(leg_to(fix, previous))
@@ -77,9 +85,13 @@ pub data Added { fix_count: Int = 0, legs: List<Leg> = [], replaced: List<Leg> =
 
 // What an upload would add. A lone fix among its legs may be saved already.
 fn plan(state: State, ship: Str, uploaded: [Fix]) -> Added {
+  claim every leg in result.replaced { has_ends_of(result.legs, leg) }
+
   fixes = uploaded.sorted_by(fix => fix.at)
   var added = Added {}, done = 0
   while fixes.get(done) is some(first) {
+    invariant every leg in added.replaced { has_ends_of(added.legs, leg) }
+
     stretch = stretch_at(state, ship, first.at)
     count =
       fixes[done..].partition_point(fix => not (stretch.later is some(end) and end.at <= fix.at))
@@ -95,18 +107,37 @@ fn plan(state: State, ship: Str, uploaded: [Fix]) -> Added {
   added
 }
 
+// Each leg that was saved still is, unless it's this ship's and `legs` have both of its fixes.
+spec fn keeps_ends(before: State, after: State, ship: Str, legs: [Leg]) -> Bool {
+  every key: TrackKey {
+    if before.tracks.row(key) is some(track) {
+      after.tracks.row(key) == some(track) or (key.0 == ship and has_ends_of(legs, track.leg))
+    }
+  }
+}
+
 pub fn add_fixes(edit state: State, ship: Str, uploaded: [Fix], now: Time) -> Added {
+  claim evidence.fixes_stay(old state, state)
+
   added = plan(state, ship, uploaded)
   for leg in added.replaced {
+    invariant keeps_ends(old state, state, ship, added.legs)
+
     key = (ship, leg.start.at, leg.end.at)
     track = state.tracks.get(key) else panic("a leg is saved under its own times")
+    if track.leg != leg { panic("no other leg is saved under those times") }
     state.tracks.remove(key)
     state.replaced_tracks.insert(key, TrackLeg { ..track, replaced: now })
   }
 
-  for leg in added.legs {
+  for done, leg in added.legs {
+    invariant keeps_ends(old state, state, ship, added.legs)
+    invariant every saved in added.legs[..done] {
+      state.tracks.row((ship, saved.start.at, saved.end.at))?.leg == some(saved)
+    }
+
     key = (ship, leg.start.at, leg.end.at)
-    if leg.duration() == 0 and state.tracks.has(key) { continue }
+    if leg.duration() == 0 and state.tracks.get(key)?.leg == some(leg) { continue }
     if state.replaced_tracks.has(key) { panic("there's a fix between a replaced leg's ends") }
     state.tracks.insert(key, TrackLeg { leg, received: now })
   }

@@ -1,0 +1,24 @@
+// What the saved tracks say, in terms for proofs. `State.rules` has these proved of every change.
+// They range over whole tables, so they're never run.
+import ./globe { Fix }
+import ./state { State }
+
+// The ship, and the leg's start and end.
+pub type TrackKey = (Text, Int, Int)
+
+// Whether the fix is at either end of one of the ship's legs.
+pub spec fn is_on_track(state: State, ship: Str, fix: Fix) -> Bool {
+  any key: TrackKey {
+    key.0 == ship
+      and state.tracks.row(key) is some(track)
+      and (track.leg.start == fix or track.leg.end == fix)
+  }
+}
+
+pub spec fn fixes_stay(before: State, after: State) -> Bool {
+  every key: TrackKey {
+    if before.tracks.row(key) is some(track) {
+      is_on_track(after, key.0, track.leg.start) and is_on_track(after, key.0, track.leg.end)
+    }
+  }
+}
