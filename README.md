@@ -74,8 +74,8 @@ Proved, taking the store and the sign-in library on trust:
   the lead is never later than either.
 - The line between two fixes only gives a passing if it arrived within that passing's grace period,
   and wasn't replaced within it. Replacing it after that leaves the passing as it was.
-- A lead is only put later or given up by its own ship, and within its grace period. Sinking also
-  ends it.
+- A lead is only lost to a better passing, to sinking, or to its own ship's upload that replaces a
+  line at that very moment, within its grace period.
 - No route or job confirms any passing but the leading one, or confirms it before its grace period
   is over. No track that arrives after that could have given an earlier passing.
 - No route or job changes or removes a confirmed find.

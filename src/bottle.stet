@@ -66,6 +66,16 @@ pub fn Bottle.sight(edit self, passing: Passing) {
   @stage = :sighted(passing)
 }
 
+// The lead that it had, if `next` has given that up and not for a better one.
+pub fn Bottle.lead_given_up(self, next: Bottle) -> Passing? {
+  lead = try @leader()
+  match next.stage {
+    :sighted(rival) if rival == lead or rival.beats(lead) => none
+    :held(_) | :sunk(_) => none
+    :drifting(_) | :stranded(_, _) | :sighted(_) => lead
+  }
+}
+
 // All that drifting and new passings can do to a bottle.
 pub spec fn Bottle.may_drift_to(self, next: Bottle) -> Bool {
   next == Bottle { ..self, stage: next.stage } and match (@stage, next.stage) {
@@ -112,7 +122,7 @@ pub fn Bottle.may_become(self, next: Bottle, ship: Str, now: Int) -> Bool {
   next.thrower == @thrower and match (@stage, next.stage) {
     (:drifting(_), :drifting(_) | :stranded(_, _) | :sighted(_)) => true
     (:stranded(_, _), :sighted(_)) => true
-    (:sighted(leader), :sighted(rival)) if rival.fix.at <= leader.fix.at => true
+    (:sighted(leader), :sighted(rival)) if rival == leader or rival.beats(leader) => true
     (:sighted(leader), :drifting(_) | :stranded(_, _) | :sighted(_)) => {
       ship == leader.ship and now <= leader.grace_ends
     }

@@ -45,6 +45,7 @@ pub fn miles_per_degree_east(lat: Latitude) -> F64 {
 }
 
 pub fn Leg.duration(self) -> Int { @end.at - @start.at }
+pub fn Leg.covers(self, at: Time) -> Bool { @start.at <= at <= @end.at }
 pub fn Leg.north(self) -> Int { @end.place.lat - @start.place.lat }
 pub fn Leg.east(self) -> Int { eastward(@start.place.lon, @end.place.lon) }
 

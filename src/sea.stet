@@ -6,7 +6,7 @@
 import ./bottle { Bottle }
 import ./currents
 import ./globe { Fix, Leg, Time }
-import ./passing { TrackLeg, first_passing }
+import ./passing { Passing, TrackLeg, first_passing }
 import ./state { Line, LineText, State, Voyage }
 import ./tracks { Added }
 import ./zones { Zone }
@@ -144,13 +144,18 @@ fn look_for_ships(edit search: Search, state: State, edit bottle: Bottle, leg: L
   comparisons
 }
 
-// As `have_only_drifted`, but a bottle that the ship leads for may have lost that lead first.
-spec fn have_followed(before: State, after: State, ship: Str, now: Time) -> Bool {
+// Whether a lead has to be worked out again, now that the ship has replaced these legs.
+spec fn is_in_doubt(lead: Passing, ship: Str, replaced: [Leg], now: Time) -> Bool {
+  lead.ship == ship and now <= lead.grace_ends and any leg in replaced { leg.covers(lead.fix.at) }
+}
+
+// As `have_only_drifted`, but a bottle may first have lost a lead that was in doubt.
+spec fn have_followed(before: State, after: State, ship: Str, replaced: [Leg], now: Time) -> Bool {
   every id: Text {
     match before.bottles.row(id) {
       none => after.bottles.row(id) is none
       some(was) => after.bottles.row(id) is some(bottle)
-        and if was.stage is :sighted(lead) and lead.ship == ship and now <= lead.grace_ends {
+        and if was.stage is :sighted(lead) and is_in_doubt(lead, ship, replaced, now) {
           bottle == was or Bottle { ..was, stage: :drifting(lead.fix) }.may_drift_to(bottle)
         } else {
           was.may_drift_to(bottle)
@@ -167,13 +172,13 @@ pub fn follow_track(
   now: Time,
   max_work: Int = max_work_per_upload,
 ) {
-  claim have_followed(old state, state, ship, now)
+  claim have_followed(old state, state, ship, added.replaced, now)
 
   unsighted = withdraw_sightings(edit state, ship, added.replaced, now)
   look_for_bottles(edit state, ship, added.legs, now)
   var search = Search {}
   for id in unsighted {
-    invariant have_followed(old state, state, ship, now)
+    invariant have_followed(old state, state, ship, added.replaced, now)
 
     if search.work >= max_work { break }
     drift_with(edit search, edit state, id, now)
@@ -183,13 +188,13 @@ pub fn follow_track(
 // Puts back each bottle that the ship leads for by one of these legs, unless that's settled, to
 // the start of the watch in which it was passed. Returns their ids.
 fn withdraw_sightings(edit state: State, ship: Str, replaced: [Leg], now: Time) -> List<Text> {
-  claim have_followed(old state, state, ship, now)
+  claim have_followed(old state, state, ship, replaced, now)
 
   var ids = List<Text>()
   if replaced.is_empty() { return ids }
 
   for id in state.bottles.all_with_key(it => it.leader, ship).keys() {
-    invariant have_followed(old state, state, ship, now)
+    invariant have_followed(old state, state, ship, replaced, now)
     invariant every other: Text {
       if state.bottles.row(other) is some(bottle) and bottle.stage is :sighted(_) {
         (old state).bottles.row(other) == some(bottle)
@@ -199,7 +204,7 @@ fn withdraw_sightings(edit state: State, ship: Str, replaced: [Leg], now: Time) 
     bottle = state.bottle(id)
     :sighted(leader) = bottle.stage else continue
     leg = replaced.get(replaced.partition_point(it => it.end.at < leader.fix.at)) else continue
-    if leader.fix.at < leg.start.at or now > leader.grace_ends { continue }
+    if not leg.covers(leader.fix.at) or now > leader.grace_ends { continue }
 
     drifted =
       state.drift_before(id, bottle.voyage, leader.fix.at) else panic("it was passed on its path")

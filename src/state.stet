@@ -2,9 +2,9 @@
 import server/saved_state { Tx }
 import server/store
 import ./bottle { Bottle }
-import ./evidence
+import ./evidence { TrackKey }
 import ./globe { Fix, Leg, Time }
-import ./passing { Grace, Passing, TrackLeg }
+import ./passing { Grace, Passing, TrackLeg, first_passing }
 import ./zones { Zone }
 
 pub const moderator_role = 1
@@ -105,6 +105,22 @@ fn State.has_fix(self, ship: Str, fix: Fix) -> Bool {
   @leg_before(ship, fix.at) is some(leg) and (leg.start == fix or leg.end == fix)
 }
 
+// The ship's legs that say where it was at this time. At a fix there may be three.
+fn State.legs_at(self, ship: Str, at: Time) -> List<(TrackKey, TrackLeg)> {
+  nearest = @tracks.all().under(ship).through((ship, at)).reversed().limit(3).to_list()
+  nearest.filter(((_, track)) => track.leg.covers(at))
+}
+
+// Whether the bottle has gone on past a lead that it gave up, though that ship still passes it
+// then.
+fn State.has_skipped(self, id: Str, bottle: Bottle, lead: Passing) -> Bool {
+  drifted = @drift_before(id, bottle.voyage, lead.fix.at) else return false
+  bottle.has_reached(drifted) and @legs_at(lead.ship, lead.fix.at).any(((_, track)) => {
+    first_passing(drifted, lead.ship, track, @sea().grace) is some(passing)
+      and not (bottle.leader() is some(leader) and not passing.beats(leader))
+  })
+}
+
 // The last leg of a voyage's path that starts at or before `at`.
 pub fn State.drift_before(self, id: Str, voyage: Int, at: Time) -> Leg? {
   @paths.all().under((id, voyage)).through((id, voyage, at)).reversed().limit(1).values().first()
@@ -200,6 +216,15 @@ pub State is saved_state.Stored {
     )
     proved require kept_stages_in_order
 
+    leads_stay = bottles.all_changes(before.bottles, (id, was, row) => {
+      (some(earlier), some(bottle)) = (was, row) else return true
+      lead = earlier.lead_given_up(bottle) else return true
+      before.legs_at(lead.ship, lead.fix.at).any(((key, _)) => not tracks.has(key))
+        and not after.has_skipped(id, bottle, lead)
+    })
+
+    tx.guard_rule("a lead is only given up as its ship's new fixes show", leads_stay)
+
     new_bottles_are_own = bottles.all_changes(before.bottles, (_, was, row) => {
       was is not none
         or (row is some(bottle)
@@ -276,6 +301,7 @@ pub State is saved_state.Stored {
     // Only a test that breaks a rule on purpose skips these.
     if not tx.skips_proof {
       proved require evidence.fixes_stay(before, after)
+      proved require evidence.leads_stay(before, after)
     }
   }
 }

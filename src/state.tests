@@ -1,7 +1,8 @@
 // These tests break each rule in `State.rules` on purpose. The routes never do, so nothing else
 // would notice if a rule were weakened.
 import ./bottle { Stage }
-import ./globe { Place }
+import ./globe { Latitude, Place }
+import ./tracks
 
 const here = Fix { at: 100, place: Place { lat: 0, lon: 0 } }
 const lone_fix = Leg { start: here, end: here }
@@ -12,14 +13,18 @@ fn leg_from(start: Time, end: Time) -> Leg {
   Leg { start: Fix { ..here, at: start }, end: Fix { ..here, at: end } }
 }
 
-// Ann's bottle "b" is at this stage of its first voyage.
+// Ann's bottle "b" is at this stage of its first voyage. It lies still, with Bo and Di beside it.
 fn state_at(stage: Stage) -> State {
   var state = State { chosen_sea: Sea { seed: 1, grace: 100 } }
   state.bottles.put("b", Bottle { author: "ann", number: 0, thrower: "ann", stage })
   state.voyages.put(("b", 0), Voyage { ship: "ann", thrown: here })
   state.lines.put(("b", 0), note)
   state.tracks.put(("ann", 100, 100), TrackLeg { leg: lone_fix, received: 100 })
-  state.tracks.put(("di", 0, 200), TrackLeg { leg: leg_from(0, 200), received: 200 })
+  state.paths.put(("b", 0, 100), leg_from(100, 300))
+  for ship in ["bo", "di"] {
+    state.tracks.put((ship, 0, 200), TrackLeg { leg: leg_from(0, 200), received: 200 })
+  }
+
   if stage is :held(find) { state.finds.put(("b", 0), find) }
   state
 }
@@ -69,20 +74,65 @@ test "only the leader is confirmed, and only after the grace period" {
   expect not allows(:sighted(by_bo), "", state => set_stage(edit state, :held(by_bo)), now: 200)
 }
 
+// Bo reports where he was at time 100, and the bottle is put at this stage.
+fn bo_reports(edit state: State, lat: Latitude, stage: Stage, now: Time = 200) {
+  _ = tracks.add_fixes(edit state, "bo", [Fix { at: 100, place: Place { lat, lon: 0 } }], now)
+  set_stage(edit state, stage)
+}
+
+const far_north = 10 * globe.degree
+const later_by_cy = Passing { ..by_bo, ship: "cy", fix: Fix { ..here, at: 101 } }
+
+// The stages at which the bottle has gone on past Bo's passing.
+fn each_stage_past_bo() -> Stage {
+  each(
+    Stage.sighted(later_by_cy),
+    Stage.sighted(Passing { ..by_bo, ship: "cy" }),
+    Stage.drifting(Fix { ..here, at: 300 }),
+    Stage.stranded(here, "Peru"),
+  )
+}
+
 test "only its own ship can give up a lead, and only within the grace period" {
-  later = Passing { ..by_bo, ship: "cy", fix: Fix { ..here, at: 101 } }
-  stage = each(Stage.sighted(later), Stage.drifting(here), Stage.stranded(here, "Peru"))
-  expect allows(:sighted(by_bo), "bo", state => set_stage(edit state, stage), now: 200)
-  expect not allows(:sighted(by_bo), "bo", state => set_stage(edit state, stage), now: 201)
-  expect not allows(:sighted(by_bo), "cy", state => set_stage(edit state, stage), now: 200)
+  stage = if each(false, true) { each_stage_past_bo() } else { Stage.drifting(here) }
+  expect allows(:sighted(by_bo), "bo", state => bo_reports(edit state, far_north, stage), now: 200)
+  expect broken_by(:sighted(by_bo), "bo", state => bo_reports(edit state, far_north, stage, 201))
+    .contains("only lost")
+  expect broken_by(:sighted(by_bo), "cy", state => set_stage(edit state, stage), now: 200)
+    .contains("only lost")
   expect not allows(:held(by_bo), "bo", state => set_stage(edit state, stage), now: 200)
 }
 
+test "a lead isn't given up unless a leg at that moment is replaced" {
+  stage = if each(false, true) { each_stage_past_bo() } else { Stage.drifting(here) }
+  expect broken_by(:sighted(by_bo), "bo", state => set_stage(edit state, stage), now: 200)
+    .contains("only given up")
+
+  // This lead is from a time that the replaced leg doesn't cover.
+  beyond = Passing { ..by_bo, fix: Fix { ..here, at: 201 } }
+  expect broken_by(:sighted(beyond), "bo", state => {
+    bo_reports(edit state, far_north, :drifting(here))
+  }, now: 200).contains("only given up")
+}
+
+test "a lead isn't passed over if the new fixes still give it" {
+  stage = each_stage_past_bo()
+  expect broken_by(:sighted(by_bo), "bo", state => bo_reports(edit state, 0, stage), now: 200)
+    .contains("only given up")
+
+  // It may go back to be worked out again.
+  expect allows(
+    :sighted(by_bo),
+    "bo",
+    state => bo_reports(edit state, 0, :drifting(here)),
+    now: 200,
+  )
+}
+
 test "no other ship takes a lead with a later passing, and a find is never taken back" {
-  later = Passing { ..by_bo, ship: "cy", fix: Fix { ..here, at: 101 } }
-  expect allows(:sighted(later), "bo", state => set_stage(edit state, :sighted(by_bo)))
-  expect not allows(:sighted(by_bo), "cy", state => set_stage(edit state, :sighted(later)))
-  expect not allows(:held(later), "bo", state => set_stage(edit state, :sighted(by_bo)))
+  expect allows(:sighted(later_by_cy), "bo", state => set_stage(edit state, :sighted(by_bo)))
+  expect not allows(:sighted(by_bo), "cy", state => set_stage(edit state, :sighted(later_by_cy)))
+  expect not allows(:held(later_by_cy), "bo", state => set_stage(edit state, :sighted(by_bo)))
   expect not allows(:held(by_bo), "", state => state.finds.remove(("b", 0)))
   expect not allows(:held(by_bo), "", state => state.bottles.remove("b"))
 }

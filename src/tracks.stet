@@ -116,11 +116,28 @@ spec fn keeps_ends(before: State, after: State, ship: Str, legs: [Leg]) -> Bool 
   }
 }
 
+// Each of these was one of the ship's legs, and is now only on record.
+pub spec fn are_replaced(before: State, after: State, ship: Str, legs: [Leg]) -> Bool {
+  every leg in legs {
+    before.tracks.row(key_of(ship, leg))?.leg == some(leg)
+      and after.tracks.row(key_of(ship, leg)) is none
+      and after.replaced_tracks.row(key_of(ship, leg)) is not none
+  }
+}
+
+spec fn key_of(ship: Str, leg: Leg) -> TrackKey { (ship, leg.start.at, leg.end.at) }
+
 pub fn add_fixes(edit state: State, ship: Str, uploaded: [Fix], now: Time) -> Added {
   claim evidence.fixes_stay(old state, state)
+  claim are_replaced(old state, state, ship, result.replaced)
 
   added = plan(state, ship, uploaded)
-  for leg in added.replaced {
+  for done, leg in added.replaced {
+    invariant are_replaced(old state, state, ship, added.replaced[..done])
+    invariant every key: TrackKey {
+      state.tracks.row(key) is none or state.tracks.row(key) == (old state).tracks.row(key)
+    }
+
     invariant keeps_ends(old state, state, ship, added.legs)
 
     key = (ship, leg.start.at, leg.end.at)
@@ -131,9 +148,10 @@ pub fn add_fixes(edit state: State, ship: Str, uploaded: [Fix], now: Time) -> Ad
   }
 
   for done, leg in added.legs {
+    invariant are_replaced(old state, state, ship, added.replaced)
     invariant keeps_ends(old state, state, ship, added.legs)
     invariant every saved in added.legs[..done] {
-      state.tracks.row((ship, saved.start.at, saved.end.at))?.leg == some(saved)
+      state.tracks.row(key_of(ship, saved))?.leg == some(saved)
     }
 
     key = (ship, leg.start.at, leg.end.at)
