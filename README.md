@@ -74,6 +74,8 @@ Proved, taking the store and the sign-in library on trust:
   the lead is never later than either.
 - The line between two fixes only gives a passing if it arrived within that passing's grace period,
   and wasn't replaced within it. Replacing it after that leaves the passing as it was.
+- Each lead is a passing of the bottle's saved path, on its present voyage, by a saved line of that
+  ship's that counts for that moment. It stays so until it's confirmed, whatever the ship uploads.
 - A lead is only lost to a better passing, to sinking, or to its own ship's upload that replaces a
   line at that very moment, within its grace period.
 - No route or job confirms any passing but the leading one, or confirms it before its grace period

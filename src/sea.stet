@@ -3,10 +3,13 @@
 // Each leg of a bottle's path is compared with each nearby leg of a track when the later of the two
 // is saved. So it doesn't matter which comes first, or how far the sea has fallen behind the clock.
 // If the leg that gave a bottle's lead is replaced, the bottle goes over its path again from there.
+part sea_proof
+
 import ./bottle { Bottle }
 import ./currents
+import ./evidence { PathKey, TrackKey, has_real_lead, is_in_doubt, leads_are_real, was_sailed }
 import ./globe { Fix, Leg, Time }
-import ./passing { Passing, TrackLeg, first_passing }
+import ./passing { TrackLeg, first_passing }
 import ./state { Line, LineText, State, Voyage }
 import ./tracks { Added }
 import ./zones { Zone }
@@ -24,7 +27,7 @@ const work_per_watch = 2_000
 
 // The legs of tracks that a change has read, since its bottles may share zones, and its work so
 // far.
-data Search { by_zone: Map<Zone, List<((Text, Int, Int), TrackLeg)>> = Map(), work: Int = 0 }
+data Search { by_zone: Map<Zone, List<(TrackKey, TrackLeg)>> = Map(), work: Int = 0 }
 
 pub fn drop_bottle(edit state: State, id: Str, ship: Str, note: LineText, thrown: Fix, now: Time) {
   bottle = Bottle {
@@ -75,18 +78,11 @@ fn drift(edit state: State, id: Str, now: Time) {
   drift_with(edit search, edit state, id, now)
 }
 
-// No bottle has come or gone, and each has only drifted or been passed.
-spec fn have_only_drifted(before: State, after: State) -> Bool {
-  every id: Text {
-    match before.bottles.row(id) {
-      none => after.bottles.row(id) is none
-      some(was) => after.bottles.row(id) is some(bottle) and was.may_drift_to(bottle)
-    }
-  }
-}
-
 fn drift_with(edit search: Search, edit state: State, id: Str, now: Time) {
-  claim have_only_drifted(old state, state)
+  proved require search.has_read(state)
+  claim search.has_read(state) and paths_only_grow(old state, state)
+  claim have_only_drifted(old state, state) and state.bottles.differs_only_at(old state.bottles, id)
+  claim leads_are_real(old state, state)
 
   var bottle = state.bottle(id), comparisons = 0
   if bottle.stage is not :drifting(_) { return }
@@ -94,6 +90,8 @@ fn drift_with(edit search: Search, edit state: State, id: Str, now: Time) {
   spec at_first = bottle
   for _ in 0..max_watches_per_change {
     invariant at_first.may_drift_to(bottle)
+    invariant search.has_read(state) and has_real_lead(state, id, bottle)
+    invariant paths_only_grow(old state, state)
 
     :drifting(reached) = bottle.stage else break
     if reached.at > now or comparisons >= max_comparisons_per_change { break }
@@ -123,11 +121,18 @@ fn next_drift(edit state: State, id: Str, bottle: Bottle, reached: Fix) -> curre
 
 // Returns how many legs of tracks it looked at.
 fn look_for_ships(edit search: Search, state: State, edit bottle: Bottle, leg: Leg) -> Int {
+  proved require search.has_read(state)
+  claim search.has_read(state)
   claim (old bottle).may_drift_to(bottle)
+  claim bottle == old bottle or (bottle.stage is :sighted(lead) and was_sailed(state, leg, lead))
 
   grace = state.sea().grace
   var comparisons = 0
   for zone in zones.in_reach_of(leg) {
+    invariant search.has_read(state) and (old bottle).may_drift_to(bottle)
+    invariant bottle == old bottle
+      or (bottle.stage is :sighted(lead) and was_sailed(state, leg, lead))
+
     if not search.by_zone.has(zone) {
       rows = state.tracks.all_with_key(it => it.zone, zone).to_list()
         + state.replaced_tracks.all_with_key(it => it.zone, zone).to_list()
@@ -136,32 +141,16 @@ fn look_for_ships(edit search: Search, state: State, edit bottle: Bottle, leg: L
     }
 
     for ((ship, _, _), track) in search.by_zone[zone] {
+      invariant (old bottle).may_drift_to(bottle)
+      invariant bottle == old bottle
+        or (bottle.stage is :sighted(lead) and was_sailed(state, leg, lead))
+
       comparisons += 1
       if first_passing(leg, ship, track, grace) is some(passing) { bottle.sight(passing) }
     }
   }
 
   comparisons
-}
-
-// Whether a lead has to be worked out again, now that the ship has replaced these legs.
-spec fn is_in_doubt(lead: Passing, ship: Str, replaced: [Leg], now: Time) -> Bool {
-  lead.ship == ship and now <= lead.grace_ends and any leg in replaced { leg.covers(lead.fix.at) }
-}
-
-// As `have_only_drifted`, but a bottle may first have lost a lead that was in doubt.
-spec fn have_followed(before: State, after: State, ship: Str, replaced: [Leg], now: Time) -> Bool {
-  every id: Text {
-    match before.bottles.row(id) {
-      none => after.bottles.row(id) is none
-      some(was) => after.bottles.row(id) is some(bottle)
-        and if was.stage is :sighted(lead) and is_in_doubt(lead, ship, replaced, now) {
-          bottle == was or Bottle { ..was, stage: :drifting(lead.fix) }.may_drift_to(bottle)
-        } else {
-          was.may_drift_to(bottle)
-        }
-    }
-  }
 }
 
 // Brings the sightings up to date with what a ship has just added to its track.
@@ -172,39 +161,58 @@ pub fn follow_track(
   now: Time,
   max_work: Int = max_work_per_upload,
 ) {
+  proved require tracks.are_received(state, ship, added.legs, now)
   claim have_followed(old state, state, ship, added.replaced, now)
+  claim paths_only_grow(old state, state)
+  claim mends_leads(old state, state, ship, added.replaced, now)
 
   unsighted = withdraw_sightings(edit state, ship, added.replaced, now)
   look_for_bottles(edit state, ship, added.legs, now)
   var search = Search {}
   for id in unsighted {
     invariant have_followed(old state, state, ship, added.replaced, now)
+    invariant paths_only_grow(old state, state)
+    invariant search.has_read(state) and mends_leads(old state, state, ship, added.replaced, now)
 
     if search.work >= max_work { break }
     drift_with(edit search, edit state, id, now)
   }
 }
 
+fn are_in_order(legs: [Leg]) -> Bool {
+  every i in 1..legs.size { legs[i - 1].end.at <= legs[i].start.at }
+}
+
+fn any_covers(legs: [Leg], at: Time) -> Bool {
+  proved require are_in_order(legs)
+  claim result == any leg in legs { leg.covers(at) }
+
+  proof ends_are_in_order(legs)
+  legs.get(legs.partition_point(leg => leg.end.at < at)) is some(leg) and leg.covers(at)
+}
+
 // Puts back each bottle that the ship leads for by one of these legs, unless that's settled, to
 // the start of the watch in which it was passed. Returns their ids.
 fn withdraw_sightings(edit state: State, ship: Str, replaced: [Leg], now: Time) -> List<Text> {
-  claim have_followed(old state, state, ship, replaced, now)
+  require are_in_order(replaced)
+  claim have_withdrawn(old state, state, ship, replaced, now)
+  claim every id: Text {
+    not has_doubtful_lead(state.bottles.row(id), ship, replaced, now)
+  }
 
   var ids = List<Text>()
   if replaced.is_empty() { return ids }
 
-  for id in state.bottles.all_with_key(it => it.leader, ship).keys() {
-    invariant have_followed(old state, state, ship, replaced, now)
-    invariant every other: Text {
-      if state.bottles.row(other) is some(bottle) and bottle.stage is :sighted(_) {
-        (old state).bottles.row(other) == some(bottle)
-      }
+  led = state.bottles.all_with_key(it => it.leader, ship).keys()
+  for done, id in led {
+    invariant have_withdrawn(old state, state, ship, replaced, now)
+    invariant every i in 0..done {
+      not has_doubtful_lead(state.bottles.row(led[i]), ship, replaced, now)
     }
 
     bottle = state.bottle(id)
     :sighted(leader) = bottle.stage else continue
-    leg = replaced.get(replaced.partition_point(it => it.end.at < leader.fix.at)) else continue
-    if not leg.covers(leader.fix.at) or now > leader.grace_ends { continue }
+    if not any_covers(replaced, leader.fix.at) or now > leader.grace_ends { continue }
 
     drifted =
       state.drift_before(id, bottle.voyage, leader.fix.at) else panic("it was passed on its path")
@@ -217,35 +225,50 @@ fn withdraw_sightings(edit state: State, ship: Str, replaced: [Leg], now: Time) 
 
 // Enters the passings of legs that a ship has just added to its track.
 fn look_for_bottles(edit state: State, ship: Str, legs: [Leg], now: Time) {
-  claim have_only_drifted(old state, state)
+  proved require tracks.are_received(state, ship, legs, now)
+  claim have_only_drifted(old state, state) and leads_are_real(old state, state)
 
   grace = state.sea().grace
   var by_zone = Map<Zone, List<TrackLeg>>()
   for leg in legs {
+    invariant every _, nearby in by_zone { are_saved(state, ship, nearby) }
+
     if leg.end.at + grace < now { continue }
     for zone in zones.sailed_through(leg) {
+      invariant every _, nearby in by_zone { are_saved(state, ship, nearby) }
+
       by_zone.get_or_insert(zone, []).push(TrackLeg { leg, received: now })
     }
   }
 
-  for zone, tracks in by_zone {
-    invariant have_only_drifted(old state, state)
+  for zone, nearby in by_zone {
+    invariant have_only_drifted(old state, state) and leads_are_real(old state, state)
 
-    for ((id, voyage, _), drifted) in state.paths.all_with_key(it => it.zone, zone).to_list() {
-      invariant have_only_drifted(old state, state)
+    for (key, drifted) in state.paths.all_with_key(it => it.zone, zone).to_list() {
+      invariant have_only_drifted(old state, state) and leads_are_real(old state, state)
 
-      var bottle = state.bottle(id)
-      if voyage != bottle.voyage or not bottle.is_open_to(ship) { continue }
-      if not bottle.has_reached(drifted) { continue }
-
-      before = bottle.stage
-      for track in tracks {
-        invariant Bottle { ..bottle, stage: before }.may_drift_to(bottle)
-
-        if first_passing(drifted, ship, track, grace) is some(passing) { bottle.sight(passing) }
-      }
-
-      if bottle.stage != before { state.bottles.put(id, bottle) }
+      enter_passings(edit state, key, drifted, ship, nearby)
     }
   }
+}
+
+// Compares a leg of a bottle's path with these legs of a ship's track.
+fn enter_passings(edit state: State, key: PathKey, drifted: Leg, ship: Str, nearby: [TrackLeg]) {
+  proved require state.paths.row(key) == some(drifted) and are_saved(state, ship, nearby)
+  claim have_only_drifted(old state, state) and leads_are_real(old state, state)
+
+  (id, voyage, _) = key
+  was = state.bottle(id)
+  if voyage != was.voyage or not was.is_open_to(ship) or not was.has_reached(drifted) { return }
+
+  grace = state.sea().grace
+  var bottle = copy was
+  for track in nearby {
+    invariant was.may_drift_to(bottle)
+    invariant bottle == was or (bottle.stage is :sighted(lead) and was_sailed(state, drifted, lead))
+
+    if first_passing(drifted, ship, track, grace) is some(passing) { bottle.sight(passing) }
+  }
+
+  if bottle.stage != was.stage { state.bottles.put(id, bottle) }
 }

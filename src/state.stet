@@ -302,6 +302,7 @@ pub State is saved_state.Stored {
     if not tx.skips_proof {
       proved require evidence.fixes_stay(before, after)
       proved require evidence.leads_stay(before, after)
+      proved require evidence.leads_are_real(before, after)
     }
   }
 }

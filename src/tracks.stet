@@ -1,8 +1,10 @@
 // Turns uploaded fixes into the legs of a ship's track. Uploads may repeat, overlap and come in any
 // order, and the track is as if its fixes had come in order of time.
-import ./evidence { TrackKey }
+part tracks_proof
+
+import ./evidence { TrackKey, gives, has_real_lead, is_in_doubt, was_sailed }
 import ./globe { Fix, Leg, Time, Waypoint, hour, minute }
-import ./passing { TrackLeg }
+import ./passing { Passing, TrackLeg }
 import ./state { State }
 
 // Closer fixes add nothing to a track but its size.
@@ -55,11 +57,6 @@ fn leg_to(end: Fix, previous: Fix?) -> Leg {
   }
 }
 
-spec fn has_ends_of(legs: [Leg], replaced: Leg) -> Bool {
-  (any leg in legs { leg.start == replaced.start })
-    and (any leg in legs { leg.end == replaced.end })
-}
-
 // The stretch's legs once it has these fixes too. A fix that can't be joined is a leg by itself.
 fn Stretch.legs_through(self, fixes: [Fix]) -> List<Leg> {
   claim if @leg is some(replaced) and @later == some(replaced.end) { has_ends_of(result, replaced) }
@@ -107,60 +104,61 @@ fn plan(state: State, ship: Str, uploaded: [Fix]) -> Added {
   added
 }
 
-// Each leg that was saved still is, unless it's this ship's and `legs` have both of its fixes.
-spec fn keeps_ends(before: State, after: State, ship: Str, legs: [Leg]) -> Bool {
-  every key: TrackKey {
-    if before.tracks.row(key) is some(track) {
-      after.tracks.row(key) == some(track) or (key.0 == ship and has_ends_of(legs, track.leg))
-    }
-  }
-}
+pub fn key_of(ship: Str, leg: Leg) -> TrackKey { (ship, leg.start.at, leg.end.at) }
 
-// Each of these was one of the ship's legs, and is now only on record.
-pub spec fn are_replaced(before: State, after: State, ship: Str, legs: [Leg]) -> Bool {
-  every leg in legs {
-    before.tracks.row(key_of(ship, leg))?.leg == some(leg)
-      and after.tracks.row(key_of(ship, leg)) is none
-      and after.replaced_tracks.row(key_of(ship, leg)) is not none
-  }
-}
+// Moves these legs from the ship's track to the record of replaced ones.
+fn replace_legs(edit state: State, ship: Str, legs: [Leg], now: Time) {
+  claim is_refined(old state, state, ship, legs, now) and are_replaced(old state, state, ship, legs)
 
-spec fn key_of(ship: Str, leg: Leg) -> TrackKey { (ship, leg.start.at, leg.end.at) }
-
-pub fn add_fixes(edit state: State, ship: Str, uploaded: [Fix], now: Time) -> Added {
-  claim evidence.fixes_stay(old state, state)
-  claim are_replaced(old state, state, ship, result.replaced)
-
-  added = plan(state, ship, uploaded)
-  for done, leg in added.replaced {
-    invariant are_replaced(old state, state, ship, added.replaced[..done])
+  for done, leg in legs {
+    invariant is_refined(old state, state, ship, legs, now)
+    invariant are_replaced(old state, state, ship, legs[..done])
     invariant every key: TrackKey {
       state.tracks.row(key) is none or state.tracks.row(key) == (old state).tracks.row(key)
     }
 
-    invariant keeps_ends(old state, state, ship, added.legs)
-
-    key = (ship, leg.start.at, leg.end.at)
+    key = key_of(ship, leg)
     track = state.tracks.get(key) else panic("a leg is saved under its own times")
     if track.leg != leg { panic("no other leg is saved under those times") }
     state.tracks.remove(key)
     state.replaced_tracks.insert(key, TrackLeg { ..track, replaced: now })
   }
+}
 
-  for done, leg in added.legs {
-    invariant are_replaced(old state, state, ship, added.replaced)
-    invariant keeps_ends(old state, state, ship, added.legs)
-    invariant every saved in added.legs[..done] {
+// Returns those that are new, since a lone fix may be saved already.
+fn save_legs(edit state: State, ship: Str, legs: [Leg], now: Time) -> List<Leg> {
+  claim is_extended(old state, state, ship) and are_received(state, ship, result, now)
+  claim every leg in legs { state.tracks.row(key_of(ship, leg))?.leg == some(leg) }
+
+  var fresh = List<Leg>()
+  for done, leg in legs {
+    invariant is_extended(old state, state, ship) and are_received(state, ship, fresh, now)
+    invariant every saved in legs[..done] {
       state.tracks.row(key_of(ship, saved))?.leg == some(saved)
     }
 
-    key = (ship, leg.start.at, leg.end.at)
+    key = key_of(ship, leg)
     if leg.duration() == 0 and state.tracks.get(key)?.leg == some(leg) { continue }
     if state.replaced_tracks.has(key) { panic("there's a fix between a replaced leg's ends") }
     state.tracks.insert(key, TrackLeg { leg, received: now })
+    fresh.push(leg)
   }
 
-  added
+  fresh
+}
+
+pub fn add_fixes(edit state: State, ship: Str, uploaded: [Fix], now: Time) -> Added {
+  claim is_refined(old state, state, ship, result.replaced, now)
+  claim are_replaced(old state, state, ship, result.replaced)
+  claim are_received(state, ship, result.legs, now)
+  claim evidence.fixes_stay(old state, state)
+  claim only_doubts_leads(old state, state, ship, result.replaced, now) by {
+    real_leads_stay(old state, state, ship, result.replaced, now)
+  }
+
+  planned = plan(state, ship, uploaded)
+  replace_legs(edit state, ship, planned.replaced, now)
+  Added { ..planned, legs: save_legs(edit state, ship, planned.legs, now) }
 }
 
 pub fn last_fix(state: State, ship: Str) -> Fix? {

@@ -35,6 +35,12 @@ test "a leg's fixes stay when one between them can't be joined to either" {
     == [leg.start, stray, leg.end].map(fix => lone(fix))
 }
 
+test "a lone fix that's saved already isn't among the legs that an upload adds" {
+  var state = State {}
+  _ = add_fixes(edit state, "ann", [fix_at(200)], 0)
+  expect add_fixes(edit state, "ann", [fix_at(100)], 1).legs == [lone(fix_at(100))]
+}
+
 test "fixes aren't joined over more than 48 hours" {
   expect hours_after([[0, 48, 97]]) == [(0, 0), (0, 48), (97, 97)]
 }
