@@ -93,6 +93,12 @@ Proved, taking the store and the sign-in library on trust:
   the true meridians, and each is the short way round from the one before, or from the last one of
   the page before. Handing that on from page to page is only tested.
 
+Checked as the server runs, where a change that fails saves nothing:
+- Before a find is confirmed, the saved tracks are searched afresh for a better passing. That goes
+  back along the bottle's path for 10,000 lines and areas of sea, which is over a year where there's
+  no traffic, and may be only the last six hours in a crowd.
+- An upload that withdraws a lead doesn't take the bottle on past a passing that its new lines give.
+
 Only tested:
 - Finding the passings: the 20 miles, against great circles, and the search for nearby ships and
   bottles, against a model of who wins. So is that the grace period's end sets off the confirmation.

@@ -134,8 +134,7 @@ fn look_for_ships(edit search: Search, state: State, edit bottle: Bottle, leg: L
       or (bottle.stage is :sighted(lead) and was_sailed(state, leg, lead))
 
     if not search.by_zone.has(zone) {
-      rows = state.tracks.all_with_key(it => it.zone, zone).to_list()
-        + state.replaced_tracks.all_with_key(it => it.zone, zone).to_list()
+      rows = state.tracks_in(zone)
       search.work += rows.size * work_per_row_read
       search.by_zone[zone] = rows
     }

@@ -1,6 +1,7 @@
 // The stored data, and the rules that every change to it has to pass.
 import server/saved_state { Tx }
 import server/store
+import ./audit
 import ./bottle { Bottle }
 import ./evidence { TrackKey }
 import ./globe { Fix, Leg, Time }
@@ -105,6 +106,12 @@ fn State.has_fix(self, ship: Str, fix: Fix) -> Bool {
   @leg_before(ship, fix.at) is some(leg) and (leg.start == fix or leg.end == fix)
 }
 
+// Every ship's legs in a zone, including those that have been replaced.
+pub fn State.tracks_in(self, zone: Zone) -> List<(TrackKey, TrackLeg)> {
+  @tracks.all_with_key(it => it.zone, zone).to_list()
+    + @replaced_tracks.all_with_key(it => it.zone, zone).to_list()
+}
+
 // The ship's legs that say where it was at this time. At a fix there may be three.
 fn State.legs_at(self, ship: Str, at: Time) -> List<(TrackKey, TrackLeg)> {
   nearest = @tracks.all().under(ship).through((ship, at)).reversed().limit(3).to_list()
@@ -189,6 +196,12 @@ pub State is saved_state.Stored {
     kept_finds_are_won =
       tx.keeps_rule("only the leading passing is confirmed, after its grace period", finds_are_won)
     proved require kept_finds_are_won
+
+    finds_are_earliest = finds.all_changes(before.finds, ((id, _), _, row) => {
+      row is some(find) and not audit.is_beaten(after, id, before.bottle(id), find)
+    })
+
+    tx.guard_rule("no saved track passed a bottle before its finder did", finds_are_earliest)
 
     held_by_find = bottles.all_changes(before.bottles, (id, _, row) => {
       if row is some(bottle) and bottle.stage is :held(find) {

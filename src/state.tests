@@ -74,6 +74,33 @@ test "only the leader is confirmed, and only after the grace period" {
   expect not allows(:sighted(by_bo), "", state => set_stage(edit state, :held(by_bo)), now: 200)
 }
 
+test "a find isn't confirmed if a saved track passed the bottle first" {
+  by_di = Passing { ..by_bo, ship: "di" }
+  expect broken_by(:sighted(by_di), "", state => confirm(edit state, by_di))
+    .contains("before its finder")
+}
+
+// Cy's find comes a year after Bo's passing, and the bottle has lain still all that time.
+test "a better passing is noticed a year back, and on a leg that has been replaced" {
+  var state = state_at(:drifting(here))
+  for start in 300..366 * globe.day by 6 * globe.hour {
+    state.paths.put(("b", 0, start), leg_from(start, start + 6 * globe.hour))
+  }
+
+  find = Passing { ..by_bo, ship: "cy", fix: Fix { ..here, at: 366 * globe.day } }
+  for ship in ["bo", "di"] { state.tracks.remove((ship, 0, 200)) }
+  expect not audit.is_beaten(state, "b", state.bottle("b"), find)  // Ann threw it.
+
+  replaced = each(200, 201)
+  state.replaced_tracks.put(("bo", 0, 200), TrackLeg {
+    leg: leg_from(0, 200),
+    received: 200,
+    replaced,
+  })
+
+  expect audit.is_beaten(state, "b", state.bottle("b"), find) == (replaced == 201)
+}
+
 // Bo reports where he was at time 100, and the bottle is put at this stage.
 fn bo_reports(edit state: State, lat: Latitude, stage: Stage, now: Time = 200) {
   _ = tracks.add_fixes(edit state, "bo", [Fix { at: 100, place: Place { lat, lon: 0 } }], now)
