@@ -98,6 +98,7 @@ Checked as the server runs, where a change that fails saves nothing:
   back along the bottle's path for 10,000 lines and areas of sea, which is over a year where there's
   no traffic, and may be only the last six hours in a crowd.
 - An upload that withdraws a lead doesn't take the bottle on past a passing that its new lines give.
+- A bottle's saved path begins at its drop or throw, and each part begins where the last one ended.
 
 Only tested:
 - Finding the passings: the 20 miles, against great circles, and the search for nearby ships and

@@ -3,6 +3,7 @@ import server/saved_state { Tx }
 import server/store
 import ./audit
 import ./bottle { Bottle }
+import ./currents
 import ./evidence { TrackKey }
 import ./globe { Fix, Leg, Time }
 import ./passing { Grace, Passing, TrackLeg, first_passing }
@@ -180,6 +181,14 @@ pub State is saved_state.Stored {
       and paths.all_old_rows(before.paths, _ => false)
     kept_same_past = tx.keeps_rule("a bottle's travels are never rewritten", same_past)
     proved require kept_same_past
+
+    paths_unbroken = paths.all_changes(before.paths, ((id, voyage, start), _, row) => {
+      (some(leg), some(Voyage { thrown, .. })) = (row, voyages.get((id, voyage))) else return false
+      previous = (id, voyage, max(thrown.at, start - currents.watch))
+      leg.start.at == start and (leg.start == thrown or paths.get(previous)?.end == some(leg.start))
+    })
+
+    tx.guard_rule("a bottle drifts on from its throw, without a jump", paths_unbroken)
 
     finds_stand = finds.all_old_rows(before.finds, _ => false)
     kept_finds_stand = tx.keeps_rule("a confirmed find is never changed or removed", finds_stand)

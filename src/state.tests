@@ -246,6 +246,27 @@ test "the sea, tracks and voyages aren't rewritten" {
   expect not allows(:drifting(here), "", state => state.chosen_sea = Sea { seed: 1, grace: 99 })
 }
 
+test "a path begins at its throw, and each leg where the last one ended" {
+  expect allows(:held(by_bo), "bo", state => {
+    state.paths.put(("b", 0, 300), leg_from(300, 400))
+    throw(edit state, "bo", at: 201)
+    state.paths.put(("b", 1, 201), leg_from(201, 400))
+  })
+
+  elsewhere = Leg { ..leg_from(300, 400), start: Fix { at: 300, place: Place { lat: 0, lon: 1 } } }
+  (voyage, start, leg) = each(
+    (0, 300, elsewhere),
+    (0, 301, leg_from(301, 400)),
+    (0, 301, leg_from(300, 400)),
+    (1, 200, leg_from(200, 400)),
+  )
+
+  expect broken_by(:held(by_bo), "bo", state => {
+    throw(edit state, "bo", at: 201)
+    state.paths.put(("b", voyage, start), leg)
+  }).contains("without a jump")
+}
+
 // Takes the leg from 0 to 200 out of Di's track, and adds legs between these times.
 fn refine(edit state: State, times: [Int], kept: TrackLeg?) {
   state.tracks.remove(("di", 0, 200))
