@@ -1,4 +1,7 @@
-// Plays generated contests for one bottle, and compares the find with a model of the spec's rule.
+// Plays generated contests, and compares the leads and finds with a model of the spec's rule.
+import random
+import server/saved_state
+import ./bottle { ThrowRefusal }
 import ./globe { Place, day, degree, hour }
 import ./passing { Passing }
 import ./state { Sea }
@@ -125,13 +128,16 @@ fn model_passings(ship: Str, log: [Received], drifted: Leg) -> List<Passing> {
   passings
 }
 
-// The earliest passing of the bottle's free path, by the fixes that have arrived.
-fn model_lead(logs: [List<Received>], now: Time) -> Passing? {
-  var fix = dropped
+// The earliest passing of a voyage's free path, by the fixes that have arrived.
+fn model_lead(logs: [List<Received>], number: Int, voyage: Voyage, now: Time) -> Passing? {
+  var fix = voyage.thrown
   while fix.at <= now {
-    :afloat(leg) = currents.drift(1, 0, fix) else panic("it's far from land")
+    :afloat(leg) = currents.drift(1, number, fix) else panic("it's far from land")
     var passings = List<Passing>()
-    for ship, log in logs { passings.append(model_passings("{ship}", log, leg)) }
+    for ship, log in logs {
+      if "{ship}" != voyage.ship { passings.append(model_passings("{ship}", log, leg)) }
+    }
+
     if passings.min_by(it => (it.fix.at, it.meters, it.ship[..])) is some(first) { return first }
     fix = leg.end
   }
@@ -162,12 +168,144 @@ test "the lead and the find are the model's, in whatever order ships send their 
     if turn % (work_every + 1) != 0 and turn < 25 { continue }
     catch_up(edit state, now)
     bottle = state.bottles.get("b") else continue
-    match model_lead(logs, now) {
+    match model_lead(logs, 0, Voyage { ship: "ann", thrown: dropped }, now) {
       none => expect bottle.stage is :drifting(reached) and reached.place == free_place(reached.at)
       some(lead) if now > lead.fix.at + grace => expect bottle.stage == :held(lead)
       some(lead) => expect bottle.stage == :sighted(lead)
     }
   }
+}
+
+// Makes a change as the server would, and expects it to keep the stored rules.
+fn change(edit state: State, ship: Str, now: Time, step: fn(edit State)) {
+  before = copy state
+  step(edit state)
+  var tx = saved_state.fake_tx(ship, Moment.from_seconds(now))
+  saved_state.run_rules(before, state, edit tx)
+  expect tx.broken_rule.map(rule => "{rule.text()}") == none
+}
+
+// Three ships sail around three bottles, and throw back those that they find.
+type Game {
+  rng: random.Rng,
+  now: Time = dropped.at,
+  state: State = State { chosen_sea: Sea { seed: 1, grace } },
+  unsent: List<(Int, Received)> = [],
+
+  // The model is the fixes that each ship has sent, and each bottle's voyages.
+  logs: List<List<Received>> = [[], [], []],
+  voyages: List<List<Voyage>> = [],
+}
+
+const turn_time = 5 * hour
+
+fn Game.fix_at(edit self, at: Time, sides: [Side]) -> Fix {
+  var place = free_place(at)
+  place.lat += sides[@rng.below(sides.size)].miles_north * degree / 60
+  Fix { at, place }
+}
+
+// A drop or a throw is reported up to three days late.
+fn Game.overboard(edit self) -> Fix {
+  at = max(dropped.at, @now - @rng.below(72 * hour))
+  @fix_at(at, [:alongside, :alongside, :north, :south])
+}
+
+fn Game.model_find(self, number: Int, voyage: Voyage) -> Passing? {
+  lead = try model_lead(@logs, number, voyage, @now)
+  if @now > lead.fix.at + grace { lead } else { none }
+}
+
+fn Game.sail(edit self, ship: Int) {
+  if @rng.below(4) == 0 {
+    fix = @fix_at(@now, [:north, :north, :south, :south, :far_north, :alongside])
+    @unsent.push((ship, Received { fix, at: @now + @rng.below(13) * turn_time }))
+  }
+
+  arriving = @unsent.filter(((sender, item)) => sender == ship and item.at == @now).map(it => it.1)
+  if arriving.is_empty() { return }
+
+  @logs[ship].extend(arriving)
+  (fixes, now, is_busy) = (arriving.map(item => item.fix), @now, @rng.below(2) == 0)
+  change(edit @state, "{ship}", now, state => upload(edit state, "{ship}", fixes, now, is_busy))
+}
+
+fn Game.drop(edit self) {
+  (id, ship, thrown, now) = ("{@voyages.size}", "{@rng.below(3)}", @overboard(), @now)
+  change(edit @state, ship, now, state => drop_bottle(edit state, id, ship, "Ahoy", thrown, now))
+  @voyages.push([Voyage { ship, thrown }])
+}
+
+// Lets the sea catch up with a bottle, and compares each of its voyages with the model.
+fn Game.compare(edit self, number: Int) {
+  (id, now) = ("{number}", @now)
+  while @state.bottle(id).due() is some(due) and due <= now {
+    change(edit @state, "", now, state => advance(edit state, id, now))
+  }
+
+  bottle = @state.bottle(id)
+  expect bottle.voyage == @voyages[number].size - 1
+  for index, voyage in @voyages[number] {
+    expect @state.finds.get((id, index)) == @model_find(number, voyage)
+  }
+
+  match model_lead(@logs, number, @voyages[number][bottle.voyage], now) {
+    none => expect bottle.stage is :drifting(_)
+    some(lead) if now > lead.fix.at + grace => expect bottle.stage == :held(lead)
+    some(lead) => expect bottle.stage == :sighted(lead)
+  }
+}
+
+// Every ship tries, and only the finder may succeed.
+fn Game.throw(edit self, number: Int) {
+  (id, thrown, now) = ("{number}", @overboard(), @now)
+  for ship in ["0", "1", "2"] {
+    found = @state.bottle(id).stage
+    var refusal: ThrowRefusal? = none
+    change(edit @state, ship, now, state => {
+      throw_back(edit state, id, ship, "Fair winds", thrown, now) catch reason { refusal = reason }
+    })
+
+    if found is :held(find) and find.ship == ship {
+      expect refusal == if thrown.at > find.fix.at + grace { none } else { some(:too_early) }
+    } else {
+      expect refusal == :not_holding
+    }
+
+    if refusal is none { @voyages[number].push(Voyage { ship, thrown }) }
+  }
+}
+
+fn play(seed: Int) -> Game {
+  var game = Game { rng: random.new(seed) }
+  for _ in 0..48 {
+    if game.voyages.size < 3 and game.rng.below(3) == 0 { game.drop() }
+    for ship in 0..3 { game.sail(ship) }
+    for number in 0..game.voyages.size {
+      if game.rng.below(3) > 0 { continue }
+      game.compare(number)
+      game.throw(number)
+    }
+
+    game.now += turn_time
+  }
+
+  for number in 0..game.voyages.size { game.compare(number) }
+  game
+}
+
+test "the leads and finds of several bottles are the model's, on each voyage" (seed: Int) {
+  set_time_limit(120s)
+  _ = play(seed)
+}
+
+test "those games have third voyages, replaced legs, and authors who find their own bottles" {
+  games = [1, 2, 3, 4, 5].map(seed => play(seed))
+  expect games.any(game => game.voyages.any(voyages => voyages.size >= 3))
+  expect games.any(game => game.state.replaced_tracks.size() >= 3)
+  expect games.any(game => game.state.finds.all()
+    .to_list()
+    .any((((id, _), find)) => { find.ship == game.state.bottle(id).author }))
 }
 
 // A ship's fix, this many hours after the drop and degrees north of the bottle.
