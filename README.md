@@ -58,6 +58,8 @@ An account is a ship. Times are RFC 3339, and positions are in degrees north and
   A point isn't `joined` to the one before if it begins a voyage or follows a gap.
 - The lists and the track come in pages. Pass a reply's `next` as `?from=`, and `?limit=` up to 1,000.
   A track's pages, put end to end, give each point once, and the same whatever the `limit`.
+- The reply to a drop or a throw has the bottle's `id`, and shows it `drifting` where it went in.
+  `GET /bottles/:id` says where it has got to.
 - A drop or a throw can get 409 with the `error` `no_track`, `on_land`, `no_bottles_left`,
   `not_holding` or `too_early`. To make one safe to retry, send an `Idempotency-Key` header.
 - An upload that takes over a second to save and to compare with the bottles gets 422, and has to be

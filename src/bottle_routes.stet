@@ -57,8 +57,9 @@ fn drop_bottle(caller: SignedIn<Text>, request: Request, sent: Drop) -> Response
       fail error.conflict("a ship has 1000 bottles, and yours are used up", code: "no_bottles_left")
     }
 
-    sea.drop_bottle(edit state, id, ship, sent.note, overboard(state, ship, sent.at), now)
-    http.json_of(201, views.summary(state, access.for_ship(state, ship, id), now))
+    thrown = overboard(state, ship, sent.at)
+    sea.drop_bottle(edit state, id, ship, sent.note, thrown, now)
+    http.json_of(201, views.just_thrown(id, thrown))
   })
 }
 
@@ -79,7 +80,7 @@ fn throw_back(caller: SignedIn<Text>, request: Request, id: Str, sent: Throw) ->
       }
     }
 
-    http.json_of(200, views.summary(state, access.for_ship(state, ship, id), now))
+    http.json_of(200, views.just_thrown(id, thrown))
   })
 }
 

@@ -4,7 +4,7 @@ import json { Json }
 import time { Timestamp }
 import server/members { Members }
 import ./access { Readable }
-import ./globe { Time }
+import ./globe { Fix, Time }
 import ./passing { Passing }
 import ./state { State }
 import ./travels
@@ -33,6 +33,12 @@ pub fn summary(state: State, readable: Readable, now: Time) -> Summary {
     :held(_) => Summary { id, position, status: "found" }
     :sunk(_) => Summary { id, position, status: "sunk" }
   }
+}
+
+// The reply to a drop or a throw. How far that change has drifted the bottle depends on how many
+// legs of other ships' tracks were nearby, so this doesn't say.
+pub fn just_thrown(id: Str, thrown: Fix) -> Summary {
+  Summary { id, position: position_of(thrown), status: "drifting" }
 }
 
 data FindView { ship: Text, position: Position }
