@@ -1,7 +1,11 @@
 # Notes
 
 ## Open questions
-None.
+- Is it all right that the sea's speed gives away traffic? A bottle among many legs of tracks takes
+  longer to catch up, so a crew that watches one closely can estimate how many legs other ships have
+  within a few degrees of it. So can one whose upload is large enough to get 422, or to leave some of
+  its `sightings` for later. Neither says whose they are. Hiding that would take a fixed delay on
+  every late drop and upload, so rule 10 leaves it out.
 
 ## Rules that must always hold
 1. A bottle goes to the ship that passed it first, by the fixes that arrived within the grace period,
@@ -17,6 +21,10 @@ None.
 8. No saved fix is moved or removed, and a bottle that's overboard stays where it went in.
 9. A lead passes to a later passing only when the leader's own fixes, sent within the grace period,
    show that it didn't pass then.
+10. No reply tells anyone else which ship leads before its find is final. Nor does one show anything
+    of another ship's track but what its sightings and finds show, and where it put a bottle in.
+11. A bottle's author is the ship that dropped it, and the ship that last threw it can't find it. A
+    throw is dated after the grace period of the find before it.
 
 ## Other rules
 - The grace period runs from each passing. A track that's later than that loses, even if nobody else
@@ -35,7 +43,7 @@ None.
 - An upload is refused whole if a fix is over 366 days old, or over 5 minutes in the future.
 - A passing is the first second within reach that its track arrived in time for.
 - Of two passings in the same second, the nearer ship's wins, and then that of the lower account id.
-- The ship that last threw a bottle can't find it. Its author and earlier finders can.
+- A bottle's author and its earlier finders can find it, once another ship has thrown it.
 - A drop or a throw may be reported any time later. The bottle then drifts from when it went
   overboard, and is found by tracks that had arrived in time, so a find may be confirmed at once.
 - A sighted bottle is shown where it was passed. Its readers aren't told by whom until that's final,

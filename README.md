@@ -91,6 +91,10 @@ Proved, taking the store and the sign-in library on trust:
 - A ship is put on a bottle's list of readers only as its author or its confirmed finder.
 - Only a ship's own requests change its track, and no saved fix is moved or removed. A line that's
   replaced is kept on record for good.
+- What a reader is sent of a bottle, as its story, its path, its chart or an item of `GET /bottles`,
+  doesn't change with which ship leads, how near it came, or any saved track. Nor does a refusal.
+  `GET /sightings` has only the ship's own leads, and `GET /track` only its own fixes. These are
+  proved of the functions that the handlers call, and not of the handlers, nor of timing.
 - Between two fixes, a ship or a bottle stays on the short way round. The longitudes for a map are
   the true meridians, and each is the short way round from the one before, or from the last one of
   the page before. Handing that on from page to page is only tested.
@@ -104,9 +108,12 @@ Checked as the server runs, where a change that fails saves nothing:
 
 Only tested:
 - Finding the passings: the 20 miles, against great circles, and the search for nearby ships and
-  bottles, against a model of who wins. So is that the grace period's end sets off the confirmation.
+  bottles, against a model of who wins. So it's only tested that a lead is the earliest passing, in
+  games with several bottles and voyages, and that the grace period's end sets off the confirmation.
 - That each route shows a bottle or a track only to those who may read it, and that replies and
   charts show the right values.
+- That every route, including those that write, sends other ships and moderators the same bytes
+  whoever leads, and whatever else is in a ship's track. NOTES.md says what timing can give away.
 - That a sighting follows its track, and who leads when one goes, against a model that's given the
   ships' fixes in any order.
 - Joining fixes into tracks in any order, the currents, the coasts and stranding.

@@ -12,7 +12,7 @@ import ./sea
 import ./state { LineText, State, database }
 import ./tracks
 import ./travels
-import ./views { Sighting, Story, Summary }
+import ./views { SightingList, Story, Summary }
 import ./wire { MapPoint, Paging }
 
 pub fn add_routes(edit router: http.Router<Text>) {
@@ -110,7 +110,7 @@ data PathView is Json { points: List<MapPoint> }
 fn show_path(who: MaybeStaff<Text>, request: Request, id: Str) -> PathView {
   now = Clock.now().seconds()
   database.read(request, state => {
-    route = travels.route(state, access.for_caller(state, who, id), now)
+    route = travels.course(state, access.for_caller(state, who, id), now).route()
     PathView { points: wire.map_points(route) }
   })
 }
@@ -118,22 +118,12 @@ fn show_path(who: MaybeStaff<Text>, request: Request, id: Str) -> PathView {
 fn show_chart(who: MaybeStaff<Text>, request: Request, id: Str) -> Response {
   now = Clock.now().seconds()
   svg = database.read(request, state => {
-    copy chart.draw(travels.route(state, access.for_caller(state, who, id), now)).text()
+    copy chart.draw(travels.course(state, access.for_caller(state, who, id), now).route()).text()
   })
 
   http.bytes(200, "image/svg+xml", svg.into_bytes())
 }
 
-data SightingList is Json { sightings: List<Sighting>, next: Text? }
-
 fn list_sightings(caller: SignedIn<Text>, request: Request, paging: Paging) -> SightingList {
-  database.read(request, state => {
-    leading = state.bottles.all_with_key(it => it.leader, caller.id)
-    page = leading.page(
-      paging.from,
-      paging.limit,
-      (id, bottle) => views.sighting(id, try bottle.leader()),
-    )
-    SightingList { sightings: page.items, next: page.next }
-  })
+  database.read(request, state => views.sighting_list(state, caller.id, paging))
 }

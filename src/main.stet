@@ -16,6 +16,7 @@ import ./bottle_routes
 import ./globe { day }
 import ./moderation
 import ./passing { Grace }
+import ./privacy
 import ./sea
 import ./state { Sea, database, moderator_role }
 import ./track_routes

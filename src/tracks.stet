@@ -176,8 +176,12 @@ pub fn fix_at_time(state: State, ship: Str, at: Time) -> Fix? {
 
 // The ship's first `count` fixes, or those that follow the one at the time `after`.
 pub fn route(state: State, ship: Str, after: Time?, count: Size) -> List<Waypoint> {
+  claim every point in result { evidence.is_on_track(state, ship, point.fix) }
+
   var points = List<Waypoint>(), reached = after
   for row in state.tracks.all().under(ship).from((ship, after else 0)) {
+    invariant every point in points { evidence.is_on_track(state, ship, point.fix) }
+
     if points.size >= count { break }
     leg = row.value().leg
     if reached != some(leg.start.at) { points.push(Waypoint { fix: leg.start, is_joined: false }) }

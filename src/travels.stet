@@ -1,16 +1,30 @@
 // Where a bottle has been. Its saved path runs ahead of the clock, and is cut short here.
 import ./access { Readable }
-import ./globe { Fix, Time, Waypoint }
+import ./evidence { PathKey }
+import ./globe { Fix, Leg, Time, Waypoint }
 import ./state { State }
 
-pub fn route(state: State, readable: Readable, now: Time) -> List<Waypoint> {
-  var points = List<Waypoint>()
-  for voyage in 0..=readable.bottle.voyage {
-    last = end_of(state, readable, voyage, now)
-    thrown = state.voyage(readable.id, voyage).thrown
+// All that a route is drawn from: each voyage's throw and find, all of their legs in order, and the
+// end of the latest. It's read with no loop over the disk, so that privacy.stet can compare two.
+pub data Course { ends: List<(Fix, Fix?)>, path: List<(PathKey, Leg)>, latest: Fix }
+
+pub fn course(state: State, readable: Readable, now: Time) -> Course {
+  voyages = state.voyages.all().under(readable.id).to_list()
+  Course {
+    ends: voyages.map(((key, voyage)) => (voyage.thrown, state.finds.get(key)?.fix)),
+    path: state.paths.all().under(readable.id).to_list(),
+    latest: end_of(state, readable, now),
+  }
+}
+
+pub fn Course.route(self) -> List<Waypoint> {
+  var points = List<Waypoint>(), done = 0
+  for voyage, (thrown, found) in @ends {
+    last = found else @latest
     points.push(Waypoint { fix: thrown, is_joined: false })
-    for leg in state.paths.all().under((readable.id, voyage)).values() {
+    while @path.get(done) is some((key, leg)) and key.1 == voyage {
       if leg.end.at < last.at { points.push(Waypoint { fix: leg.end, is_joined: true }) }
+      done += 1
     }
 
     if last.at > thrown.at { points.push(Waypoint { fix: last, is_joined: true }) }
@@ -19,8 +33,9 @@ pub fn route(state: State, readable: Readable, now: Time) -> List<Waypoint> {
   points
 }
 
-// The last fix of a voyage, which for one that's under way is where the bottle is now.
-pub fn end_of(state: State, readable: Readable, voyage: Int, now: Time) -> Fix {
+// The last fix of the latest voyage, which for one that's under way is where the bottle is now.
+pub fn end_of(state: State, readable: Readable, now: Time) -> Fix {
+  voyage = readable.bottle.voyage
   if state.finds.get((readable.id, voyage)) is some(find) { return find.fix }
 
   match readable.bottle.stage {

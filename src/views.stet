@@ -3,12 +3,13 @@ import format
 import json { Json }
 import time { Timestamp }
 import server/members { Members }
+import server/store
 import ./access { Readable }
 import ./globe { Fix, Time }
 import ./passing { Passing }
 import ./state { State }
 import ./travels
-import ./wire { Position, position_of, stamp_of }
+import ./wire { Paging, Position, position_of, stamp_of }
 
 pub data Summary is Json {
   id: Text,
@@ -20,7 +21,7 @@ pub data Summary is Json {
 
 pub fn summary(state: State, readable: Readable, now: Time) -> Summary {
   Readable { id, bottle } = readable
-  position = position_of(travels.end_of(state, readable, bottle.voyage, now))
+  position = position_of(travels.end_of(state, readable, now))
   match bottle.stage {
     :drifting(_) => Summary { id, position, status: "drifting" }
     :stranded(_, coast) => Summary { id, position, status: "stranded", coast }
@@ -68,6 +69,26 @@ pub fn story(state: State, members: Members, readable: Readable, now: Time) -> S
 // All that a ship is told of a bottle until its find is confirmed.
 pub data Sighting is Json { id: Text, position: Position, grace_ends: Timestamp }
 
-pub fn sighting(id: Str, passing: Passing) -> Sighting {
+fn sighting(id: Str, passing: Passing) -> Sighting {
   Sighting { id, position: position_of(passing.fix), grace_ends: stamp_of(passing.grace_ends) }
+}
+
+pub data SightingList is Json { sightings: List<Sighting>, next: Text? }
+
+pub fn sighting_list(state: State, ship: Str, paging: Paging) -> SightingList {
+  page = leads_of(state, ship, paging)
+  SightingList { sightings: page.items.map(((id, lead)) => sighting(id, lead)), next: page.next }
+}
+
+fn leads_of(state: State, ship: Str, paging: Paging) -> store.Page<(Text, Passing)> {
+  claim every (id, lead) in result.items {
+    lead.ship == ship and state.bottles.row(id)?.stage == some(:sighted(lead))
+  }
+
+  leading = state.bottles.all_with_key(it => it.leader, ship)
+  leading.page<(Text, Passing)>(
+    paging.from,
+    paging.limit,
+    (id, bottle) => (id, try bottle.leader()),
+  )
 }
