@@ -31,8 +31,8 @@ fn state_at(stage: Stage) -> State {
 
 // The name of the first rule that the change breaks, or "" if it breaks none.
 fn broken_by(stage: Stage, ship: Str, change: fn(edit State), now: Int = 201) -> Text {
-  before = state_at(stage)
-  var after = copy before, tx = saved_state.fake_tx(ship, Moment.from_seconds(now))
+  (before, role) = (state_at(stage), if ship == "mod" { moderator_role } else { 0 })
+  var after = copy before, tx = saved_state.fake_tx(ship, Moment.from_seconds(now), role)
   change(edit after)
   saved_state.run_rules(before, after, edit tx)
   if tx.broken_rule is some(rule) { "{rule.text()}" } else { "" }
@@ -230,6 +230,24 @@ test "a crew can't sink a bottle, and nobody raises one" {
   })
 
   expect not allows(:sunk(here), "ann", state => set_stage(edit state, :drifting(here)))
+}
+
+test "a moderator sinks a bottle at any stage, but not without erasing its lines" {
+  stage = each(Stage.drifting(here), Stage.sighted(by_bo), Stage.held(by_bo))
+  expect allows(stage, "mod", state => {
+    set_stage(edit state, :sunk(here))
+    state.lines.remove(("b", 0))
+  })
+
+  expect broken_by(stage, "mod", state => set_stage(edit state, :sunk(here)))
+    .contains("its lines go with it")
+}
+
+test "a bottle keeps its author and its number" {
+  (author, number) = each(("bo", 0), ("ann", 1))
+  expect not allows(:drifting(here), "bo", state => {
+    state.bottles.put("b", Bottle { ..state.bottle("b"), author, number })
+  })
 }
 
 test "a sighting doesn't make a ship a reader" {
