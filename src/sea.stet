@@ -90,7 +90,8 @@ fn drift_with(edit search: Search, edit state: State, id: Str, now: Time) {
   spec at_first = bottle
   for _ in 0..max_watches_per_change {
     invariant at_first.may_drift_to(bottle)
-    invariant search.has_read(state) and has_real_lead(state, id, bottle)
+    invariant search.has_read(state)
+    invariant has_real_lead(state, id, bottle)
     invariant paths_only_grow(old state, state)
 
     :drifting(reached) = bottle.stage else break
@@ -111,6 +112,9 @@ fn drift_with(edit search: Search, edit state: State, id: Str, now: Time) {
 
 // Where the bottle goes from `reached`. That's added to its path, unless it's there already.
 fn next_drift(edit state: State, id: Str, bottle: Bottle, reached: Fix) -> currents.Drift {
+  claim paths_only_grow(old state, state)
+  claim if result is :afloat(leg) { state.paths.row((id, bottle.voyage, reached.at)) == some(leg) }
+
   key = (id, bottle.voyage, reached.at)
   if state.paths.get(key) is some(saved) { return :afloat(saved) }
 
