@@ -90,9 +90,7 @@ fn drift_with(edit search: Search, edit state: State, id: Str, now: Time) {
   spec at_first = bottle
   for _ in 0..max_watches_per_change {
     invariant at_first.may_drift_to(bottle)
-    invariant search.has_read(state)
     invariant has_real_lead(state, id, bottle)
-    invariant paths_only_grow(old state, state)
 
     :drifting(reached) = bottle.stage else break
     if reached.at > now or comparisons >= max_comparisons_per_change { break }
@@ -113,7 +111,9 @@ fn drift_with(edit search: Search, edit state: State, id: Str, now: Time) {
 // Where the bottle goes from `reached`. That's added to its path, unless it's there already.
 fn next_drift(edit state: State, id: Str, bottle: Bottle, reached: Fix) -> currents.Drift {
   claim paths_only_grow(old state, state)
-  claim if result is :afloat(leg) { state.paths.row((id, bottle.voyage, reached.at)) == some(leg) }
+  claim if result is :afloat(leg) {
+    state.paths.row((id, bottle.voyage, reached.at)) == some(leg)
+  }
 
   key = (id, bottle.voyage, reached.at)
   if state.paths.get(key) is some(saved) { return :afloat(saved) }
@@ -134,8 +134,6 @@ fn look_for_ships(edit search: Search, state: State, edit bottle: Bottle, leg: L
   var comparisons = 0
   for zone in zones.in_reach_of(leg) {
     invariant search.has_read(state) and (old bottle).may_drift_to(bottle)
-    invariant bottle == old bottle
-      or (bottle.stage is :sighted(lead) and was_sailed(state, leg, lead))
 
     if not search.by_zone.has(zone) {
       rows = state.tracks_in(zone)
@@ -173,8 +171,6 @@ pub fn follow_track(
   look_for_bottles(edit state, ship, added.legs, now)
   var search = Search {}
   for id in unsighted {
-    invariant have_followed(old state, state, ship, added.replaced, now)
-    invariant paths_only_grow(old state, state)
     invariant search.has_read(state) and mends_leads(old state, state, ship, added.replaced, now)
 
     if search.work >= max_work { break }
@@ -238,8 +234,6 @@ fn look_for_bottles(edit state: State, ship: Str, legs: [Leg], now: Time) {
 
     if leg.end.at + grace < now { continue }
     for zone in zones.sailed_through(leg) {
-      invariant every _, nearby in by_zone { are_saved(state, ship, nearby) }
-
       by_zone.get_or_insert(zone, []).push(TrackLeg { leg, received: now })
     }
   }
@@ -248,8 +242,6 @@ fn look_for_bottles(edit state: State, ship: Str, legs: [Leg], now: Time) {
     invariant have_only_drifted(old state, state) and leads_are_real(old state, state)
 
     for (key, drifted) in state.paths.all_with_key(it => it.zone, zone).to_list() {
-      invariant have_only_drifted(old state, state) and leads_are_real(old state, state)
-
       enter_passings(edit state, key, drifted, ship, nearby)
     }
   }

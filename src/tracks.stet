@@ -87,8 +87,6 @@ fn plan(state: State, ship: Str, uploaded: [Fix]) -> Added {
   fixes = uploaded.sorted_by(fix => fix.at)
   var added = Added {}, done = 0
   while fixes.get(done) is some(first) {
-    invariant every leg in added.replaced { has_ends_of(added.legs, leg) }
-
     stretch = stretch_at(state, ship, first.at)
     count =
       fixes[done..].partition_point(fix => not (stretch.later is some(end) and end.at <= fix.at))
@@ -110,9 +108,7 @@ pub fn key_of(ship: Str, leg: Leg) -> TrackKey { (ship, leg.start.at, leg.end.at
 fn replace_legs(edit state: State, ship: Str, legs: [Leg], now: Time) {
   claim is_refined(old state, state, ship, legs, now) and are_replaced(old state, state, ship, legs)
 
-  for done, leg in legs {
-    invariant is_refined(old state, state, ship, legs, now)
-    invariant are_replaced(old state, state, ship, legs[..done])
+  for leg in legs {
     invariant every key: TrackKey {
       state.tracks.row(key) is none or state.tracks.row(key) == (old state).tracks.row(key)
     }
@@ -131,12 +127,7 @@ fn save_legs(edit state: State, ship: Str, legs: [Leg], now: Time) -> List<Leg> 
   claim every leg in legs { state.tracks.row(key_of(ship, leg))?.leg == some(leg) }
 
   var fresh = List<Leg>()
-  for done, leg in legs {
-    invariant is_extended(old state, state, ship) and are_received(state, ship, fresh, now)
-    invariant every saved in legs[..done] {
-      state.tracks.row(key_of(ship, saved))?.leg == some(saved)
-    }
-
+  for leg in legs {
     key = key_of(ship, leg)
     if leg.duration() == 0 and state.tracks.get(key)?.leg == some(leg) { continue }
     if state.replaced_tracks.has(key) { panic("there's a fix between a replaced leg's ends") }

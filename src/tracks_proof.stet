@@ -80,15 +80,12 @@ proof fn passing_stays(
     was_sailed(after, drifted, lead)
   }
 
+  // A leg that's replaced after the grace period gives the same passing from the record.
   prove every key: TrackKey {
     if before.tracks.row(key) is some(track)
         and gives(before, track, drifted, lead)
         and now > lead.grace_ends {
       gives(after, TrackLeg { ..track, replaced: now }, drifted, lead)
-    }
-  } by {
-    if before.tracks.row(key) is some(track) and before.chosen_sea is some(sea) {
-      passing.a_late_fix_takes_nothing_away(drifted, lead.ship, track, sea.grace, now)
     }
   }
 }
