@@ -75,7 +75,8 @@ Proved, taking the store and the sign-in library on trust:
 - Of two passings by ships that may find a bottle, the same ship leads in either order of upload, and
   the lead is never later than either.
 - The line between two fixes only gives a passing if it arrived within that passing's grace period,
-  and wasn't replaced within it. Replacing it after that leaves the passing as it was.
+  and wasn't replaced within it. Replacing it after that leaves the passing as it was. Each line is
+  saved with the time when it really arrived.
 - Each lead is a passing of the bottle's saved path, on its present voyage, by a saved line of that
   ship's that counts for that moment. It stays so until it's confirmed, whatever the ship uploads.
 - A lead is only lost to a better passing, to sinking, or to its own ship's upload that replaces a

@@ -155,6 +155,14 @@ pub State is saved_state.Stored {
       tx.keeps_rule("only a ship's own uploads add to its track, or replace a leg", only_adds_own)
     proved require kept_only_adds_own
 
+    true_arrivals = tracks.all_changes(before.tracks, (_, _, row) => {
+      track = row else return true
+      track.received == tx.now.seconds() and track.replaced is none
+    })
+
+    kept_true_arrivals = tx.keeps_rule("a leg is dated when it arrives", true_arrivals)
+    proved require kept_true_arrivals
+
     same_history = replaced_tracks.all_changes(before.replaced_tracks, (key, was, row) => {
       was is none
         and key.0 == tx.user_id

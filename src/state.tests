@@ -255,8 +255,18 @@ test "a sighting doesn't make a ship a reader" {
   expect not allows(:sighted(by_bo), "", state => state.readers.put(("bo", "b"), :finder))
 }
 
+test "a late leg isn't passed off as one that came in time" {
+  track = each(
+    TrackLeg { leg: lone_fix, received: 200 },
+    TrackLeg { leg: lone_fix, received: 201, replaced: 201 },
+  )
+
+  expect broken_by(:drifting(here), "bo", state => state.tracks.put(("bo", 100, 100), track))
+    .contains("when it arrives")
+}
+
 test "the sea, tracks and voyages aren't rewritten" {
-  track = TrackLeg { leg: lone_fix, received: 150 }
+  track = TrackLeg { leg: lone_fix, received: 201 }
   expect allows(:drifting(here), "bo", state => state.tracks.put(("bo", 100, 100), track))
   expect not allows(:drifting(here), "cy", state => state.tracks.put(("bo", 100, 100), track))
   expect not allows(:drifting(here), "ann", state => state.tracks.put(("ann", 100, 100), track))

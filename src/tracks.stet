@@ -123,7 +123,7 @@ fn replace_legs(edit state: State, ship: Str, legs: [Leg], now: Time) {
 
 // Returns those that are new, since a lone fix may be saved already.
 fn save_legs(edit state: State, ship: Str, legs: [Leg], now: Time) -> List<Leg> {
-  claim is_extended(old state, state, ship) and are_received(state, ship, result, now)
+  claim is_extended(old state, state, ship, now) and are_received(state, ship, result, now)
   claim every leg in legs { state.tracks.row(key_of(ship, leg))?.leg == some(leg) }
 
   var fresh = List<Leg>()

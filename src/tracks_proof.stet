@@ -6,6 +6,13 @@ spec fn has_ends_of(legs: [Leg], replaced: Leg) -> Bool {
     and (any leg in legs { leg.end == replaced.end })
 }
 
+spec fn is_added(before: State, after: State, key: TrackKey, ship: Str, now: Time) -> Bool {
+  key.0 == ship
+    and before.tracks.row(key) is none
+    and after.tracks.row(key) is some(track)
+    and track == TrackLeg { leg: track.leg, received: now }
+}
+
 // The ship has only gained legs, and had some of those in `replaced` put on record.
 pub spec fn is_refined(before: State, after: State, ship: Str, replaced: [Leg], now: Time) -> Bool {
   after.tracks.has_same_origin(before.tracks)
@@ -19,18 +26,16 @@ pub spec fn is_refined(before: State, after: State, ship: Str, replaced: [Leg], 
       } else {
         after.replaced_tracks.row(key) == before.replaced_tracks.row(key)
           and (after.tracks.row(key) == before.tracks.row(key)
-            or (key.0 == ship and before.tracks.row(key) is none))
+            or is_added(before, after, key, ship, now))
       }
     }
 }
 
 // The ship has only gained legs, and none that was ever replaced.
-spec fn is_extended(before: State, after: State, ship: Str) -> Bool {
+spec fn is_extended(before: State, after: State, ship: Str, now: Time) -> Bool {
   after.tracks.has_same_origin(before.tracks) and every key: TrackKey {
     after.tracks.row(key) == before.tracks.row(key)
-      or (key.0 == ship
-        and before.tracks.row(key) is none
-        and before.replaced_tracks.row(key) is none)
+      or (is_added(before, after, key, ship, now) and before.replaced_tracks.row(key) is none)
   }
 }
 
