@@ -78,9 +78,10 @@ Proved, taking the store and the sign-in library on trust:
   and wasn't replaced within it. Replacing it after that leaves the passing as it was. Each line is
   saved with the time when it really arrived.
 - Each lead is a passing of the bottle's saved path, on its present voyage, by a saved line of that
-  ship's that counts for that moment. It stays so until it's confirmed, whatever the ship uploads.
-- A lead is only lost to a better passing, to sinking, or to its own ship's upload that replaces a
-  line at that very moment, within its grace period.
+  ship's that counts for that moment. That's so for as long as it leads, whatever the ship uploads.
+  A lead that a build from before this proof saved is taken as it is.
+- A lead is only lost to a passing that's earlier, or in the same second and no further off; to
+  sinking; or to its own ship's upload that replaces a line at that moment, within its grace period.
 - No route or job confirms any passing but the leading one, or confirms it before its grace period
   is over. No track that arrives after that could have given an earlier passing.
 - No route or job changes or removes a confirmed find.
@@ -93,9 +94,10 @@ Proved, taking the store and the sign-in library on trust:
 - Only a ship's own requests change its track, and no saved fix is moved or removed. A line that's
   replaced is kept on record for good.
 - What a reader is sent of a bottle, as its story, its path, its chart or an item of `GET /bottles`,
-  doesn't change with which ship leads, how near it came, or any saved track. Nor does a refusal.
-  `GET /sightings` has only the ship's own leads, and `GET /track` only its own fixes. These are
-  proved of the functions that the handlers call, and not of the handlers, nor of timing.
+  doesn't depend on which ship leads or how near it came, and nor does a refusal to show it. It
+  takes nothing from a track but what the bottle's own record has: its throws, its finds and where
+  it was sighted. `GET /sightings` has only the ship's own leads, and `GET /track` only its own
+  fixes. These are proved of the functions that the handlers call, and not of the handlers.
 - Between two fixes, a ship or a bottle stays on the short way round. The longitudes for a map are
   the true meridians, and each is the short way round from the one before, or from the last one of
   the page before. Handing that on from page to page is only tested.
@@ -114,7 +116,8 @@ Only tested:
 - That each route shows a bottle or a track only to those who may read it, and that replies and
   charts show the right values.
 - That every route, including those that write, sends other ships and moderators the same bytes
-  whoever leads, and whatever else is in a ship's track. NOTES.md says what timing can give away.
+  whoever leads, and whatever else is in a ship's track, in three scenes. The sea's speed isn't
+  hidden, and NOTES.md says what it can give away.
 - That a sighting follows its track, and who leads when one goes, against a model that's given the
   ships' fixes in any order.
 - Joining fixes into tracks in any order, the currents, the coasts and stranding.

@@ -20,6 +20,9 @@ pub data Passing { ship: Text, fix: Fix, meters: Int, grace_ends: Int }
 pub fn Passing.beats(self, other: Passing) -> Bool {
   claim if @fix.at < other.fix.at { result }
   claim if @fix.at > other.fix.at { not result }
+  claim if @fix.at == other.fix.at and @meters != other.meters {
+    result == (@meters < other.meters)
+  }
 
   if @fix.at != other.fix.at { return @fix.at < other.fix.at }
   if @meters != other.meters { return @meters < other.meters }
