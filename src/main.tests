@@ -267,6 +267,20 @@ test "when two of a crew throw the same bottle, only one succeeds" with scenario
   })
 }
 
+// Logs in afresh, since a session may not last from one connection to the next.
+fn with_retry_key(name: Str) -> TestClient { log_in(name).with_header("idempotency-key", "first") }
+
+test "a drop that's retried at the next connection, days later, makes one bottle" with scenarios {
+  with_server(() => {
+    (ann, time) = (sign_up("ann"), now())
+    _ = upload(ann, [(time, 0.0, -140.0)])
+    id = drop_when(with_retry_key("ann"), time).text_at("id")
+    pass(3 * day)
+    expect drop_when(with_retry_key("ann"), time).text_at("id") == id
+    expect ann.get("/bottles").int_at("bottles.size") == 1
+  })
+}
+
 test "whatever fails as a find is confirmed, it's confirmed once and kept" with scenarios {
   set_time_limit(5m)
   with_server(() => {
