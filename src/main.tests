@@ -281,6 +281,36 @@ test "a drop that's retried at the next connection, days later, makes one bottle
   })
 }
 
+type Write = upload | drop | throw | sink
+
+// A crew may be out of touch for as long as its fixes are still taken.
+test "any write that's retried within a year succeeds, and does nothing more" with scenarios {
+  set_time_limit(5m)
+  (write, days) = (each(Write.all), each(0, 2, 40, 365))
+  with_server(() => {
+    (bottle, time) = (found_by(sign_up("ann"), sign_up("bo")), now())
+    var outcomes = List<(Int, Int, Text)>()
+    for delay in [minute, days * day + hour] {
+      kill()
+      move_clock(Duration.from_seconds(delay))
+      start([])
+      wait(5s)
+      (bo, moderator) = (with_retry_key("bo"), with_retry_key("mod"))
+      reply = match write {
+        :upload => upload(bo, [(time - hour, -30.0, -20.0)])
+        :drop => drop_when(bo, time)
+        :throw => throw(bo, bottle)
+        :sink => moderator.post("{bottle}/sink", "")
+      }
+
+      lines = moderator.get("/moderation/lines").json_at("lines")
+      outcomes.push((reply.status(), bo.get("/track").int_at("points.size"), lines))
+    }
+
+    expect outcomes[0].0 < 300 and outcomes[1] == outcomes[0]
+  })
+}
+
 test "whatever fails as a find is confirmed, it's confirmed once and kept" with scenarios {
   set_time_limit(5m)
   with_server(() => {
