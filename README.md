@@ -62,6 +62,7 @@ An account is a ship. Times are RFC 3339, and positions are in degrees north and
   `GET /bottles/:id` says where it has got to.
 - A drop or a throw can get 409 with the `error` `no_track`, `on_land`, `no_bottles_left`,
   `not_holding` or `too_early`. To make one safe to retry, send an `Idempotency-Key` header.
+  A key is remembered for 366 days, so use a new one for each. `POST /track` ignores it.
 - An upload that takes over a second to save and to compare with the bottles gets 422, and has to be
   sent in parts. 5,000 fixes beside 4,000 bottles took 0.7 s.
 - If an upload moves or ends hundreds of sightings at once, some of those bottles may be `drifting`

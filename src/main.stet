@@ -77,9 +77,12 @@ fn main() {
   (seed, grace) = (settings.int("SEED", 0), grace_setting())
   http_config = http.Config { max_body: 65_536, logged_params: ["id"], staff_role: moderator_role }
 
+  // A crew that loses a reply retries at its next connection.
+  options = saved_state.Options { idempotency_key_ttl: Duration.from_seconds(track_routes.max_age) }
+
   // Check the settings first, since opening the data may upgrade it, and that can't be undone.
   http_config.validate(host)
-  with saved_state.Store = saved_state_disk.open(database) {
+  with saved_state.Store = saved_state_disk.open(database, options) {
     choose_sea(seed, grace)
     members.add_admin_from_env("MODERATOR_NAME", "MODERATOR_PASSWORD", database, moderator_role)
     cores.each(config.core_count(port), _ => {

@@ -311,6 +311,15 @@ test "any write that's retried within a year succeeds, and does nothing more" wi
   })
 }
 
+test "an upload uses up none of its ship's retry keys" with scenarios {
+  with_server(() => {
+    _ = sign_up("ann")
+    (ann, time) = (with_retry_key("ann"), now())
+    for at in [time - hour, time] { expect upload(ann, [(at, 0.0, -140.0)]).int_at("added") == 1 }
+    expect drop_when(ann, time).status() == 201
+  })
+}
+
 test "whatever fails as a find is confirmed, it's confirmed once and kept" with scenarios {
   set_time_limit(5m)
   with_server(() => {

@@ -2,6 +2,7 @@
 import error
 import json { Json }
 import server/http { Request, Response, SignedIn }
+import server/rules
 import server/verbs { Verbs }
 import ./globe { Fix, Time, day, minute }
 import ./sea
@@ -17,7 +18,8 @@ pub fn add_routes(edit router: http.Router<Text>) {
   router.read("GET /track", show_track)
 }
 
-const max_age = 366 * day
+// The longest that a crew may be out of touch.
+pub const max_age = 366 * day
 const max_clock_error = 5 * minute
 
 type Fixes = List<Position> where 1 <= it.size <= 5_000, "must have 1 to 5000 fixes"
@@ -29,8 +31,9 @@ fn checked_fix(position: Position, now: Time) -> Fix {
   fail error.bad_request("a fix is in the future, or more than a year old", code: "bad_time")
 }
 
+// A repeat is harmless, so this keeps no key. A ship that reports often would use up its allowance.
 fn upload(caller: SignedIn<Text>, request: Request, sent: Upload) -> Response {
-  database.write(request, caller, (state, tx) => {
+  database.write(request, rules.caller(caller).ignore_idempotency_key(), (state, tx) => {
     now = tx.now.seconds()
     fixes = sent.fixes.map(position => checked_fix(position, now))
     added = tracks.add_fixes(edit state, tx.user_id, fixes, now)
