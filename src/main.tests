@@ -126,6 +126,16 @@ test "a bottle is dropped from its ship's track, and not on land" with scenarios
   })
 }
 
+test "a bottle is dropped at the time of a fix that was skipped for a later one" with scenarios {
+  with_server(() => {
+    (ann, time) = (sign_up("ann"), now() - hour)
+    _ = upload(ann, [(time + 30, 0.0, -140.0)])
+    expect upload(ann, [(time, 0.0, -140.0)]).int_at("skipped") == 1
+    dropped = drop_when(ann, time)
+    expect dropped.status() == 201 and dropped.text_at("position.at") == stamp(time)
+  })
+}
+
 test "a bottle that was dropped off a lee shore months ago has stranded" with scenarios {
   with_server(() => {
     ann = sign_up("ann")
