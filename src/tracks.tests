@@ -71,6 +71,28 @@ test "a moored ship's uploads make one unbroken track, with a fix a minute at mo
   }
 }
 
+test "a ship has a position at each time that it reported, in whatever order" (
+  uploads: List<List<(u8, Bool)>>,
+) {
+  var state = State {}, sent = List<Fix>()
+  for reports in uploads {
+    // There's a gap wherever the ship goes from one of its two places to the other.
+    fixes = reports.map(((at, is_far)) => Fix {
+      at: Int(at) * 7,
+      place: Place { lat: if is_far { 10 * degree } else { 0 }, lon: 0 },
+    })
+
+    _ = add_fixes(edit state, "ann", fixes, 0)
+    sent.extend(fixes)
+    saved = route(state, "ann", none, 99).map(point => point.fix)
+    for fix in sent {
+      expect fix_at_time(state, "ann", fix.at) is some(found)
+        and found.at == fix.at
+        and saved.any(near => (near.at - fix.at).abs() < minute and near.place == found.place)
+    }
+  }
+}
+
 type Slot = Int where 0 <= it <= 9
 
 // Ten fixes, with stretches between them that are too long or too fast to join.
