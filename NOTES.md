@@ -36,6 +36,8 @@
   over 60 knots. Otherwise its track has a gap, and only the fixes themselves count.
 - A fix is skipped if it's within a minute of a saved one. Any other is added, and the track is then
   as if its fixes had come in order of time. `GET /track`, drops and throws use all of it.
+- A drop or a throw that's in a gap, or off either end of the track, goes in at a saved fix that's
+  less than a minute away, and at the earlier of two. If there's none, it gets `no_track`.
 - For finding bottles, a ship's position at any moment is settled by the fixes that had arrived when
   that moment's grace period ended. A later fix neither gives nor takes away a passing at that moment.
 - Until then a sighting follows the track, so it may move or go. The lead is then with the earliest

@@ -158,11 +158,15 @@ pub fn last_fix(state: State, ship: Str) -> Fix? {
 
 // Where the ship was at that time, or none if its track doesn't say.
 pub fn fix_at_time(state: State, ship: Str, at: Time) -> Fix? {
-  leg = try state.leg_before(ship, at)
-  if at <= leg.end.at { return Fix { at, place: leg.place_at(at) } }
+  stretch = stretch_at(state, ship, at)
+  if stretch.leg is some(leg) { return Fix { at, place: leg.place_at(at) } }
 
-  // A fix at this very time may have been skipped, for being so close to the last one.
-  if at - leg.end.at < min_spacing { Fix { at, place: leg.end.place } } else { none }
+  // A fix at this very time may have been skipped, for being so close to one of these.
+  for neighbor in [stretch.earlier, stretch.later] {
+    if neighbor is some(fix) and (at - fix.at).abs() < min_spacing { return Fix { ..fix, at } }
+  }
+
+  none
 }
 
 // The ship's first `count` fixes, or those that follow the one at the time `after`.

@@ -93,6 +93,14 @@ test "a ship has a position at each time that it reported, in whatever order" (
   }
 }
 
+test "beside a gap, a fix says where the ship was for less than a minute either way" {
+  var state = State {}
+  _ = add_fixes(edit state, "ann", [fix_at(1), fix_at(100)], 0)
+  (fix, offset) = (fix_at(each(1, 100)), each(-60, -59, 0, 59, 60))
+  expect fix_at_time(state, "ann", fix.at + offset)?.place
+    == if offset.abs() < 60 { some(fix.place) } else { none }
+}
+
 type Slot = Int where 0 <= it <= 9
 
 // Ten fixes, with stretches between them that are too long or too fast to join.
