@@ -1,5 +1,6 @@
 // Plays generated contests, and compares the leads and finds with a model of the spec's rule.
 import random
+import tasks
 import server/saved_state
 import ./bottle { ThrowRefusal }
 import ./globe { Place, day, degree, hour }
@@ -361,4 +362,51 @@ test "a bottle that had stranded is on the same beach once its sighting goes" {
   upload(edit state, "bo", fixes[2..], now)
   catch_up(edit state, now)
   expect state.bottle("b") == beached
+}
+
+// These ships circle a corner of four zones, in reach of the bottle, from 3 hours after its drop.
+fn add_crowd(edit state: State, ship_count: Int, now: Time) {
+  circling = List.filled_by(150, i => {
+    side = if i % 2 == 0 { 1000 } else { -1000 }
+    Fix {
+      at: dropped.at + 3 * hour + i * 60,
+      place: Place { lat: side, lon: globe.wrap(180 * degree + side) },
+    }
+  })
+
+  for ship in 0..ship_count { upload(edit state, "{ship}", circling, now) }
+}
+
+type Request = drop | throw | correction
+
+// Makes one of Bo's requests. Returns the new state, and the bottle that's now anyone's to find.
+fn after_request(take state: State, request: Request, now: Time) -> (State, Text) {
+  match request {
+    :drop => drop_bottle(edit state, "c", "bo", "Ahoy", dropped, now)
+    :throw => {
+      find = Passing { ship: "bo", fix: dropped, meters: 0, grace_ends: 0 }
+      state.bottles.insert("c", Bottle { ..state.bottle("b"), stage: :held(find) })
+      throw_back(edit state, "c", "bo", "Fair winds", dropped, now)
+    }
+    :correction => upload(edit state, "bo", [fix_near(1, 9)], now)
+  }
+
+  (state, if request is :correction { "b" } else { "c" })
+}
+
+// A test counts calls and passes of loops as its CPU time, so this is the same on any machine.
+test "a request takes little work in any crowd, and the crowd's passing still leads" {
+  set_time_limit(120s)
+  now = dropped.at + 7 * hour
+  var crowded = led_by_bo(now)
+  add_crowd(edit crowded, each(1, 16, 17, 80), now)
+  for request in Request.all {
+    limits = tasks.Limits { cpu: :total(20ms) }
+    (after, id) = tasks.isolated(limits: limits, () => after_request(copy crowded, request, now))
+    var state = copy after
+    advance(edit state, id, now)
+    expect state.bottle(id).leader() is some(lead)
+      and lead.ship == "0"
+      and lead.fix.at == dropped.at + 3 * hour
+  }
 }
