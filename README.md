@@ -65,8 +65,8 @@ An account is a ship. Times are RFC 3339, and positions are in degrees north and
   A key is remembered for 366 days, so use a new one for each. `POST /track` ignores it.
 - An upload that takes over a second to save and to compare with the bottles gets 422, and has to be
   sent in parts. 5,000 fixes beside 4,000 bottles took 0.7 s.
-- If an upload moves or ends hundreds of sightings at once, some of those bottles may be `drifting`
-  for a few seconds, until their leads are worked out again. Its `sightings` leaves them out.
+- If an upload moves or ends hundreds of sightings at once, or any in very crowded water, those
+  bottles may be `drifting` until their leads are worked out again. Its `sightings` leaves them out.
 
 NOTES.md has the game's finer rules.
 

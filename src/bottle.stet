@@ -4,7 +4,7 @@ import ./passing { Grace, Passing, TrackLeg, first_passing }
 
 pub type Stage =
   // Nobody has passed it before this fix, which may be up to a watch ahead of the clock. Its saved
-  // path goes further only if a sighting has been withdrawn.
+  // path goes further only if a sighting has been withdrawn, or its next watch is crowded.
   | drifting(Fix)
   | stranded(Fix, Text)
   // This is the best passing so far. While it stands, only an earlier one can matter, so the bottle

@@ -27,7 +27,14 @@ const work_per_watch = 2_000
 
 // The legs of tracks that a change has read, since its bottles may share zones, and its work so
 // far.
-data Search { by_zone: Map<Zone, List<(TrackKey, TrackLeg)>> = Map(), work: Int = 0 }
+data Search {
+  by_zone: Map<Zone, List<(TrackKey, TrackLeg)>> = Map(),
+  work: Int = 0,
+
+  // A watch is searched whole, however crowded it is. That could take more time than a request has,
+  // so only the sea's own job goes into one that needs more than a change's comparisons.
+  enters_crowds: Bool = false,
+}
 
 pub fn drop_bottle(edit state: State, id: Str, ship: Str, note: LineText, thrown: Fix, now: Time) {
   bottle = Bottle {
@@ -67,14 +74,14 @@ pub fn sink(edit state: State, id: Str, last_seen: Fix) {
 // Does whatever has come due for this bottle.
 pub fn advance(edit state: State, id: Str, now: Time) {
   bottle = state.bottle(id)
-  find = bottle.winner(now) else return drift(edit state, id, now)
+  find = bottle.winner(now) else return drift(edit state, id, now, enters_crowds: true)
   state.finds.insert((id, bottle.voyage), find)
   if find.ship != bottle.author { state.readers.put((find.ship, id), :finder) }
   state.bottles.put(id, Bottle { ..bottle, stage: :held(find) })
 }
 
-fn drift(edit state: State, id: Str, now: Time) {
-  var search = Search {}
+fn drift(edit state: State, id: Str, now: Time, enters_crowds: Bool = false) {
+  var search = Search { enters_crowds }
   drift_with(edit search, edit state, id, now)
 }
 
@@ -98,6 +105,7 @@ fn drift_with(edit search: Search, edit state: State, id: Str, now: Time) {
     match next_drift(edit state, id, bottle, reached) {
       :ashore(coast) => bottle.stage = :stranded(reached, coast)
       :afloat(leg) => {
+        if not search.enters_crowds and is_crowded(state, leg) { break }
         bottle.stage = :drifting(leg.end)
         comparisons += look_for_ships(edit search, state, edit bottle, leg)
       }
@@ -121,6 +129,10 @@ fn next_drift(edit state: State, id: Str, bottle: Bottle, reached: Fix) -> curre
   next = currents.drift(state.sea().seed, bottle.number, reached)
   if next is :afloat(leg) { state.paths.insert(key, leg) }
   next
+}
+
+fn is_crowded(state: State, drifted: Leg) -> Bool {
+  zones.in_reach_of(drifted).sum(zone => state.count_tracks_in(zone)) > max_comparisons_per_change
 }
 
 // Returns how many legs of tracks it looked at.

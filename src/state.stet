@@ -113,6 +113,10 @@ pub fn State.tracks_in(self, zone: Zone) -> List<(TrackKey, TrackLeg)> {
     + @replaced_tracks.all_with_key(it => it.zone, zone).to_list()
 }
 
+pub fn State.count_tracks_in(self, zone: Zone) -> Int {
+  @tracks.count_by(it => it.zone, zone) + @replaced_tracks.count_by(it => it.zone, zone)
+}
+
 // The ship's legs that say where it was at this time. At a fix there may be three.
 fn State.legs_at(self, ship: Str, at: Time) -> List<(TrackKey, TrackLeg)> {
   nearest = @tracks.all().under(ship).through((ship, at)).reversed().limit(3).to_list()
