@@ -16,8 +16,8 @@
    paged.
 5. Only the ship that holds a bottle can add a line to it and throw it back, once for each find.
 6. Only a moderator can sink a bottle. Once it's sunk, nobody reads it or finds it again.
-7. Only a bottle's author, its confirmed finders and the moderators can read it, and only a ship's
-   own crew can read or add to its track.
+7. Only a bottle's author, its confirmed finders and the moderators can read it, and none of them is
+   ever shut out. Only a ship's own crew can read or add to its track.
 8. No saved fix is moved or removed, and a bottle that's overboard stays where it went in.
 9. A lead passes to a later passing only when the leader's own fixes, sent within the grace period,
    show that it didn't pass then.

@@ -87,11 +87,12 @@ Proved, taking the store and the sign-in library on trust:
   is over. No track that arrives after that could have given an earlier passing.
 - No route or job changes or removes a confirmed find.
 - Only the ship that holds a bottle can throw it back or add a line, and it adds one line at most.
-  The throw is dated after the find's grace period.
+  The throw is dated after the find's grace period. Each drop and each throw saves a line.
 - A new bottle's author is the ship that dropped it. The ship that last threw a bottle never takes
   the lead for it.
 - Only a moderator can sink a bottle. Its lines are removed, and it stays sunk.
-- A ship is put on a bottle's list of readers only as its author or its confirmed finder.
+- A ship is put on a bottle's list of readers only as its author or its confirmed finder. Each of
+  those is put on it, and is never taken off. A ship holds a bottle as soon as its find is confirmed.
 - Only a ship's own requests change its track, and no saved fix is moved or removed. A line that's
   replaced is kept on record for good.
 - What a reader is sent of a bottle, as its story, its path, its chart or an item of `GET /bottles`,

@@ -332,6 +332,29 @@ pub State is saved_state.Stored {
       tx.keeps_rule("a ship may read only a bottle that it wrote or found", rightful_readers)
     proved require kept_rightful_readers
 
+    readers_stay = readers.all_changes(before.readers, (_, _, row) => row is not none)
+    kept_readers_stay = tx.keeps_rule("a bottle's reader is never shut out", readers_stay)
+    proved require kept_readers_stay
+
+    authors_read = bottles.all_changes(before.bottles, (id, was, row) => {
+      was is not none or (row is some(bottle) and readers.has((bottle.author, id)))
+    })
+
+    kept_authors_read = tx.keeps_rule("an author may read a new bottle", authors_read)
+    proved require kept_authors_read
+
+    finders_get_it = finds.all_changes(before.finds, ((id, _), _, row) => {
+      (some(find), some(bottle)) = (row, bottles.get(id)) else return false
+      bottle.stage == :held(find) and (find.ship == bottle.author or readers.has((find.ship, id)))
+    })
+
+    kept_finders_get_it = tx.keeps_rule("a finder gets the bottle, and may read it", finders_get_it)
+    proved require kept_finders_get_it
+
+    lines_saved = voyages.all_changes(before.voyages, (key, _, _) => lines.has(key))
+    kept_lines_saved = tx.keeps_rule("each drop and throw saves a line", lines_saved)
+    proved require kept_lines_saved
+
     // Only a test that breaks a rule on purpose skips these.
     if not tx.skips_proof {
       proved require evidence.fixes_stay(before, after)

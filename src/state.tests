@@ -19,6 +19,7 @@ fn state_at(stage: Stage) -> State {
   state.bottles.put("b", Bottle { author: "ann", number: 0, thrower: "ann", stage })
   state.voyages.put(("b", 0), Voyage { ship: "ann", thrown: here })
   state.lines.put(("b", 0), note)
+  state.readers.put(("ann", "b"), :author)
   state.tracks.put(("ann", 100, 100), TrackLeg { leg: lone_fix, received: 100 })
   state.paths.put(("b", 0, 100), leg_from(100, 300))
   for ship in ["bo", "di"] {
@@ -49,6 +50,7 @@ fn set_stage(edit state: State, stage: Stage) {
 fn confirm(edit state: State, find: Passing) {
   set_stage(edit state, :held(find))
   state.finds.put(("b", 0), find)
+  state.readers.put((find.ship, "b"), :finder)
 }
 
 fn throw(edit state: State, thrower: Str, at: Time = 201) {
@@ -61,6 +63,7 @@ fn throw(edit state: State, thrower: Str, at: Time = 201) {
   })
 
   state.voyages.put(("b", 1), Voyage { ship: thrower, thrown })
+  state.lines.put(("b", 1), note)
 }
 
 test "only the leader is confirmed, and only after the grace period" {
@@ -165,10 +168,11 @@ test "no other ship takes a lead with a later passing, and a find is never taken
 }
 
 test "only the holder throws a bottle back and adds a line" {
-  expect allows(:held(by_bo), "bo", state => {
+  expect allows(:held(by_bo), "bo", state => throw(edit state, "bo"))
+  expect broken_by(:held(by_bo), "bo", state => {
     throw(edit state, "bo")
-    state.lines.put(("b", 1), note)
-  })
+    state.lines.remove(("b", 1))
+  }).contains("saves a line")
 
   expect not allows(:held(by_bo), "cy", state => throw(edit state, "cy"))
   expect not allows(:sighted(by_bo), "bo", state => throw(edit state, "bo"))
@@ -194,6 +198,8 @@ test "a throw is recorded under its finder, and dated after the find's grace per
 fn drop(edit state: State, bottle: Bottle) {
   state.bottles.put("new", bottle)
   state.voyages.put(("new", bottle.voyage), Voyage { ship: "bo", thrown: here })
+  state.lines.put(("new", bottle.voyage), note)
+  state.readers.put(("bo", "new"), :author)
 }
 
 test "a new bottle is its dropper's" {
@@ -253,6 +259,23 @@ test "a bottle keeps its author and its number" {
 test "a sighting doesn't make a ship a reader" {
   expect allows(:held(by_bo), "", state => state.readers.put(("bo", "b"), :finder))
   expect not allows(:sighted(by_bo), "", state => state.readers.put(("bo", "b"), :finder))
+}
+
+test "a bottle's author and its finder get to read it, and aren't shut out later" {
+  expect broken_by(:drifting(here), "bo", state => {
+    drop(edit state, Bottle { author: "bo", number: 1, thrower: "bo", stage: :drifting(here) })
+    state.readers.remove(("bo", "new"))
+  }).contains("an author may read")
+
+  expect broken_by(:sighted(by_bo), "", state => {
+    confirm(edit state, by_bo)
+    state.readers.remove(("bo", "b"))
+  }).contains("a finder gets")
+
+  expect broken_by(:sighted(by_bo), "", state => state.finds.put(("b", 0), by_bo))
+    .contains("a finder gets")
+  expect broken_by(:held(by_bo), "bo", state => state.readers.remove(("ann", "b")))
+    .contains("shut out")
 }
 
 test "a late leg isn't passed off as one that came in time" {
