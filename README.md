@@ -73,8 +73,9 @@ NOTES.md has the game's finer rules.
 ## What's proved and what's tested
 
 Proved, taking the store and the sign-in library on trust:
-- Of two passings by ships that may find a bottle, the same ship leads in either order of upload, and
-  the lead is never later than either.
+- Of two passings of a bottle that isn't found or sunk, by any ships but its last thrower, the same
+  ship leads in either order of upload, and the lead is never later than either.
+- A passing's position is the bottle's, and not the ship's.
 - The line between two fixes only gives a passing if it arrived within that passing's grace period,
   and wasn't replaced within it. Replacing it after that leaves the passing as it was. Each line is
   saved with the time when it really arrived.

@@ -53,7 +53,7 @@ pub fn Bottle.sight(edit self, passing: Passing) {
   claim if old @stage is :held(_) | :sunk(_) or passing.ship == @thrower { self == old self }
 
   // The lead is no later than this passing, nor than the lead before it.
-  claim if (old self).is_open_to(passing.ship) {
+  claim if old @stage is :drifting(_) | :stranded(_, _) | :sighted(_) and passing.ship != @thrower {
     @stage is :sighted(leader) and leader.fix.at <= passing.fix.at
   }
 

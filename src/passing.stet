@@ -82,6 +82,7 @@ pub fn first_passing(drift: Leg, ship: Str, track: TrackLeg, grace: Grace) -> Pa
       and not (track.replaced is some(replaced) and replaced <= passing.grace_ends)
       and passing.grace_ends == passing.fix.at + grace
       and drift.start.at <= passing.fix.at < drift.end.at
+      and passing.fix.place == drift.place_at(passing.fix.at)
       and track.leg.start.at <= passing.fix.at <= track.leg.end.at
   }
 
