@@ -11,7 +11,7 @@ import server/two_worlds
 import ./currents
 import ./globe { Fix, Leg, Place, day, degree, degrees, hour, minute }
 import ./views { Sighting }
-import ./wire { MapPoint }
+import ./wire { MapPoint, Position }
 
 fn with_server(scene: fn()) {
   scenarios.run(
@@ -532,6 +532,38 @@ test "a path ends at each find, and begins again at the throw" with scenarios {
     expect "{points[1].at}" == ann.get(bottle).text_at("voyages.0.found.position.at")
     expect points[2].lon == -20.0
     expect ann.get("{bottle}/chart").header("content-type").starts_with("image/svg+xml")
+  })
+}
+
+test "at any stage, a bottle is at the end of an unbroken path, and sinks there" with scenarios {
+  status = each("drifting", "stranded", "sighted", "found")
+  with_server(() => {
+    (ann, bo) = (sign_up("ann"), sign_up("bo"))
+    bottle = if status == "stranded" {
+      drop_at(ann, -46.0, -77.0)
+    } else {
+      drop_at(ann, 0.0, 180.0)
+    }
+
+    pass(hour)
+    if status is "sighted" | "found" { _ = pass_by(bo, now()) }
+    pass(if status is "stranded" | "found" { 300 * day } else { day })
+
+    moderator = log_in("mod")
+    (story, points) = (moderator.get(bottle), points_of(moderator.get("{bottle}/path")))
+    expect story.text_at("status") == status and points.size > 1
+    for i in 1..points.size {
+      (a, b) = (points[i - 1], points[i])
+      expect b.joined and (b.map_lon - a.map_lon).hypot(b.lat - a.lat) < 0.5
+    }
+
+    MapPoint { at, lat, lon, .. } = points[points.size - 1]
+    expect json.decode<Position>(story.json_at("position")) == Position { at, lat, lon }
+
+    expect moderator.post("{bottle}/sink", "").status() == 204
+    pass(day)
+    expect moderator.get(bottle).json_at("position") == story.json_at("position")
+    expect points_of(moderator.get("{bottle}/path")) == points
   })
 }
 
