@@ -90,3 +90,24 @@ test "passings agree with great circles, and the two legs share a zone" (
     expect true_miles(drift.place_at(at), sailed.place_at(at)) > 19.5
   }
 }
+
+// It isn't proved that this arithmetic never panics, and a panic would refuse an upload.
+test "any two legs can be compared, even at a pole or at any speed" (
+  places: [Place; 4],
+  times: [u16; 3],
+  meets: Bool,
+) {
+  drift = Leg {
+    start: Fix { at: 0, place: places[0] },
+    end: Fix { at: Int(times[0]) + 1, place: places[1] },
+  }
+
+  sailed = Leg {
+    start: Fix { at: 0, place: places[2] },
+    end: if meets { drift.end } else { Fix { at: Int(times[1]), place: places[3] } },
+  }
+
+  if time_of(drift, sailed, day + Int(times[2]) / 2) is some(at) {
+    expect degrees(drift.place_at(at).lat - sailed.place_at(at).lat).abs() * 60.0 < 20.001
+  }
+}

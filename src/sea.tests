@@ -224,15 +224,17 @@ fn Game.sail(edit self, ship: Int) {
   }
 
   arriving = @unsent.filter(((sender, item)) => sender == ship and item.at == @now).map(it => it.1)
-  if arriving.is_empty() { return }
+  if not arriving.is_empty() { @send(ship, arriving) }
+}
 
+fn Game.send(edit self, ship: Int, arriving: [Received]) {
   @logs[ship].extend(arriving)
   (fixes, now, is_busy) = (arriving.map(item => item.fix), @now, @rng.below(2) == 0)
   change(edit @state, "{ship}", now, state => upload(edit state, "{ship}", fixes, now, is_busy))
 }
 
-fn Game.drop(edit self) {
-  (id, ship, thrown, now) = ("{@voyages.size}", "{@rng.below(3)}", @overboard(), @now)
+fn Game.drop_at(edit self, thrown: Fix) {
+  (id, ship, now) = ("{@voyages.size}", "{@rng.below(3)}", @now)
   change(edit @state, ship, now, state => drop_bottle(edit state, id, ship, "Ahoy", thrown, now))
   @voyages.push([Voyage { ship, thrown }])
 }
@@ -280,7 +282,7 @@ fn Game.throw(edit self, number: Int) {
 fn play(seed: Int) -> Game {
   var game = Game { rng: random.new(seed) }
   for _ in 0..48 {
-    if game.voyages.size < 3 and game.rng.below(3) == 0 { game.drop() }
+    if game.voyages.size < 3 and game.rng.below(3) == 0 { game.drop_at(game.overboard()) }
     for ship in 0..3 { game.sail(ship) }
     for number in 0..game.voyages.size {
       if game.rng.below(3) > 0 { continue }
@@ -307,6 +309,57 @@ test "those games have third voyages, replaced legs, and authors who find their 
   expect games.any(game => game.state.finds.all()
     .to_list()
     .any((((id, _), find)) => { find.ship == game.state.bottle(id).author }))
+}
+
+// Each is at a corner of four zones. Near the ice, a bottle's reach is wider than a zone.
+table Waters  | lat: Int | lon: Int {
+  fram_strait | 78       | 0
+  ross_sea    | -74      | -180
+  forties     | -44      | 20
+  equator     | 0        | -180
+}
+
+// The fixes are taken at most a second off the hour, so some are just either side of a watch's end.
+// They arrive at once, later, or just either side of some fix's grace period.
+fn log_around(edit rng: random.Rng, thrown: Fix) -> List<Received> {
+  offset = rng.below(3) - 1
+  List.filled_by(6, _ => {
+    at = thrown.at + (rng.below(8) - 1) * 3 * hour + offset
+    (north, east) = (F64(rng.below(161) - 80), F64(rng.below(161) - 80))
+    place = Place {
+      lat: thrown.place.lat + globe.angle_of(north / globe.miles_per_degree),
+      lon: globe.wrap(
+        thrown.place.lon + globe.angle_of(east / globe.miles_per_degree_east(thrown.place.lat))
+      ),
+    }
+
+    delays = [-299, day, grace - 3 * hour, grace - rng.below(3 * hour), grace]
+    Received { fix: Fix { at, place }, at: at + delays[rng.below(5)] + rng.below(3) - 1 }
+  })
+}
+
+test "the lead and the find are the model's in any waters, at the ends of watches and of grace" (
+  waters: Waters,
+  seed: Int,
+) {
+  set_time_limit(120s)
+  place = Place { lat: waters.lat * degree, lon: waters.lon * degree }
+  thrown = Fix { at: dropped.at / day * day, place }
+  var game = Game { rng: random.new(seed) }
+  for ship in 0..3 {
+    game.unsent.append(log_around(edit game.rng, thrown).map(it => (ship, it)))
+  }
+
+  drop_turn = game.rng.below(game.unsent.size)
+  for turn, (ship, item) in game.unsent.sorted_by(it => it.1.at) {
+    game.now = item.at
+    game.send(ship, [item])
+    if turn == drop_turn { game.drop_at(thrown) }
+    if turn >= drop_turn { game.compare(0) }
+  }
+
+  game.now = thrown.at + day + grace
+  game.compare(0)
 }
 
 // A ship's fix, this many hours after the drop and degrees north of the bottle.
