@@ -31,6 +31,13 @@ test "the right place at the wrong time isn't a passing" {
     is none
 }
 
+test "a track that ends just as a watch begins is still found by a bottle in that watch" {
+  drift = Leg { start: fix(6 * hour, 0, 0), end: fix(12 * hour, 0, 0) }
+  sailed = Leg { start: fix(5 * hour, 0, 0), end: fix(6 * hour, 0, 0) }
+  expect time_of(drift, sailed) == 6 * hour
+  expect zones.in_reach_of(drift).any(zone => zones.sailed_through(sailed).has(zone))
+}
+
 test "a late track counts only from a grace period before it arrived" {
   expect time_of(lying_still(0), sailing_past(0, 0), day + 2 * hour) == 2 * hour
   expect time_of(lying_still(0), sailing_past(0, 0), day + 161 * minute) is none
