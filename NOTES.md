@@ -3,9 +3,19 @@
 ## Open questions
 - Is it all right that the sea's speed gives away traffic? A bottle among many legs of tracks takes
   longer to catch up, so a crew that watches one closely can estimate how many legs other ships have
-  within a few degrees of it. So can one whose upload is large enough to get 422, or to leave some of
-  its `sightings` for later. Neither says whose they are. Hiding that would take a fixed delay on
-  every late drop and upload, so rule 10 leaves it out.
+  within a few degrees of it. So can one that times its replies, or whose upload gets 422 or leaves
+  some of its `sightings` for later. None of that says whose they are. Hiding it would take a fixed
+  delay on every late drop and upload, so rule 10 leaves it out.
+- Is it all right that a crew can look up who was where? It can invent a fix up to a year old and drop
+  a bottle there. If that's further back than the grace period, it's told at once the name of the
+  first ship to pass. Each account has 1,000 such looks. A limit on how late a drop may be reported
+  would stop that, but would refuse honest crews who were out of touch for longer.
+- Should anyone be able to sign up a fleet? One address may sign up 600 ships an hour, and a moderator
+  can't remove one. A ship that led for 60,000 bottles got 422 for the one fix that would have
+  corrected its track, though 40,000 was fine. Among 550 dense tracks, all writes waited 1.3 s for each
+  step of a bottle. One ship stored 240 MB of track in a minute. Invitations would stop that. So
+  would limits for each ship and each area of sea, but those could refuse honest crews.
+- Should a moderator be able to hide a ship's name? An unsuitable one still shows on a sunk bottle.
 
 ## Rules that must always hold
 1. A bottle goes to the ship that passed it first, by the fixes that arrived within the grace period,

@@ -64,7 +64,8 @@ An account is a ship. Times are RFC 3339, and positions are in degrees north and
   `not_holding` or `too_early`. To make one safe to retry, send an `Idempotency-Key` header.
   A key is remembered for 366 days, so use a new one for each. `POST /track` ignores it.
 - An upload that takes over a second to save and to compare with the bottles gets 422, and has to be
-  sent in parts. 5,000 fixes beside 4,000 bottles took 0.7 s.
+  sent in parts. 5,000 fixes beside 4,000 bottles took 0.7 s. Among tens of thousands of bottles,
+  even one fix may be too much (NOTES.md).
 - If an upload moves or ends hundreds of sightings at once, or any in very crowded water, those
   bottles may be `drifting` until their leads are worked out again. Its `sightings` leaves them out.
 
@@ -85,7 +86,8 @@ Proved, taking the store and the sign-in library on trust:
 - A lead is only lost to a passing that's earlier, or in the same second and no further off; to
   sinking; or to its own ship's upload that replaces a line at that moment, within its grace period.
 - No route or job confirms any passing but the leading one, or confirms it before its grace period
-  is over. No track that arrives after that could have given an earlier passing.
+  is over. No track that arrives after that could have given an earlier passing, unless the server's
+  clock is set back.
 - No route or job changes or removes a confirmed find.
 - Only the ship that holds a bottle can throw it back or add a line, and it adds one line at most.
   The throw is dated after the find's grace period. Each drop and each throw saves a line.
@@ -108,7 +110,7 @@ Proved, taking the store and the sign-in library on trust:
 Checked as the server runs, where a change that fails saves nothing:
 - Before a find is confirmed, the saved tracks are searched afresh for a better passing. That goes
   back along the bottle's path for 10,000 lines and areas of sea, which is over a year where there's
-  no traffic, and may be only the last six hours in a crowd.
+  no traffic. In a crowd it may stop at the last 0, 6, 12 or 18 o'clock UTC before the find.
 - An upload that withdraws a lead doesn't take the bottle on past a passing that its new lines give.
 - A bottle's saved path begins at its drop or throw, and each part begins where the last one ended.
 
@@ -123,8 +125,9 @@ Only tested:
   hidden, and NOTES.md says what it can give away.
 - That a sighting follows its track, and who leads when one goes, against a model that's given the
   ships' fixes in any order.
-- Joining fixes into tracks in any order, the currents, the coasts and stranding.
-- Crashes, disk faults and simultaneous requests, in simulation, and the largest requests, on the
-  built server.
+- Joining fixes into tracks in any order, where a bottle goes in, the currents and the coasts, and
+  that a bottle strands or sinks at the end of its path.
+- Retries, crashes, disk faults and simultaneous requests, in simulation, and the largest requests
+  and crowds, on the built server.
 
 The ranges of times, positions and texts are checked as each request comes in.

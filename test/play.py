@@ -1,5 +1,5 @@
 #!/usr/bin/env python3
-"""Plays a whole game on the built server, and then tries the largest requests that it allows."""
+"""Plays a whole game on the built server, and then tries its largest requests and crowds."""
 import datetime, json, os, subprocess, time, urllib.error, urllib.request
 
 DAY = 86400
