@@ -1,22 +1,5 @@
 # Notes
 
-## Open questions
-- Is it all right that the sea's speed gives away traffic? A bottle among many legs of tracks takes
-  longer to catch up, so a crew that watches one closely can estimate how many legs other ships have
-  within a few degrees of it. So can one that times its replies, or whose upload gets 422 or leaves
-  some of its `sightings` for later. None of that says whose they are. Hiding it would take a fixed
-  delay on every late drop and upload, so rule 10 leaves it out.
-- Is it all right that a crew can look up who was where? It can invent a fix up to a year old and drop
-  a bottle there. If that's further back than the grace period, it's told at once the name of the
-  first ship to pass. Each account has 1,000 such looks. A limit on how late a drop may be reported
-  would stop that, but would refuse honest crews who were out of touch for longer.
-- Should anyone be able to sign up a fleet? One address may sign up 600 ships an hour, and a moderator
-  can't remove one. A ship that led for 60,000 bottles got 422 for the one fix that would have
-  corrected its track, though 40,000 was fine. Among 550 dense tracks, all writes waited 1.3 s for each
-  step of a bottle. One ship stored 240 MB of track in a minute. Invitations would stop that. So
-  would limits for each ship and each area of sea, but those could refuse honest crews.
-- Should a moderator be able to hide a ship's name? An unsuitable one still shows on a sunk bottle.
-
 ## Rules that must always hold
 1. A bottle goes to the ship that passed it first, by the fixes that arrived within the grace period,
    in whatever order any ship sent them.
@@ -27,14 +10,19 @@
 5. Only the ship that holds a bottle can add a line to it and throw it back, once for each find.
 6. Only a moderator can sink a bottle. Once it's sunk, nobody reads it or finds it again.
 7. Only a bottle's author, its confirmed finders and the moderators can read it, and none of them is
-   ever shut out. Only a ship's own crew can read or add to its track.
+   shut out unless it's barred. Only a ship's own crew can read or add to its track.
 8. No saved fix is moved or removed, and a bottle that's overboard stays where it went in.
 9. A lead passes to a later passing only when the leader's own fixes, sent within the grace period,
    show that it didn't pass then.
 10. No reply tells anyone else which ship leads before its find is final. Nor does one show anything
     of another ship's track but what its sightings and finds show, and where it put a bottle in.
+    The sea's speed may give away how much traffic is near, and an invented drop may draw out a find.
 11. A bottle's author is the ship that dropped it, and the ship that last threw it can't find it. A
     throw is dated after the grace period of the find before it.
+12. While a join code is set, nobody joins without it. No reply or log shows it.
+13. Only a moderator bars or unbars a ship. A barred ship can read and change nothing, the tokens that
+    it had never work again, and no reply to a ship shows its name.
+14. Barring or unbarring never changes who leads for a bottle, or who found it.
 
 ## Other rules
 - The grace period runs from each passing. A track that's later than that loses, even if nobody else
@@ -63,6 +51,10 @@
 - A finder may keep a bottle for as long as they like.
 - The coasts are a rough chart of the real ones, with no water beyond 80 degrees. Ships may cross its
   land, but can't drop or throw there. A bottle that meets a coast may be swept along it for a while.
-- A ship may drop 1,000 bottles in all.
+- A ship may drop 1,000 bottles in all. There's no other quota for a ship, and none for an area of sea.
 - Sinking takes all of a bottle's lines, and ends any sighting of it. It can't be undone.
 - A ship's account can't be renamed or deleted.
+- A join's code is checked first, so a refusal says nothing of the name. Wrong guesses are counted by
+  address, and a missing code isn't a guess. A moderator from the settings needs no code.
+- A barred ship's name stays taken. Its track still counts, its leads are confirmed, its bottles drift
+  on and its lines stay until they're sunk, even if they spell out its name.
