@@ -1,5 +1,6 @@
 """What the scripts share: starting the built server, and calling it as a crew would."""
-import datetime, json, os, subprocess, time, urllib.error, urllib.request
+import datetime, http.client, json, os, subprocess, time, urllib.error, urllib.request
+from concurrent.futures import ThreadPoolExecutor
 
 DAY = 86400
 
@@ -42,12 +43,31 @@ def drop(ship, note="Ahoy"):
     return "/bottles/" + call(ship, "/bottles", {"note": note}, 201)["id"]
 
 
+def drop_heap(ship_count, at, lat, lon):
+    """Has that many new ships each drop 1,000 bottles at one time and place."""
+    def drop_all(n):
+        ship = join(f"dropper{n}")
+        upload(ship, [(at - 30, lat, lon)])  # A fix at that very time would pass the others' bottles.
+        body = json.dumps({"note": "Ahoy", "at": stamp(at)})
+        headers = {"content-type": "application/json", "authorization": "Bearer " + ship}
+        connection = http.client.HTTPConnection("127.0.0.1", int(os.environ["PORT"]))
+        for _ in range(1000):
+            connection.request("POST", "/bottles", body, headers)
+            reply = connection.getresponse()
+            text = reply.read()
+            assert reply.status == 201, (reply.status, text)
+        connection.close()
+
+    with ThreadPoolExecutor(8) as pool:
+        list(pool.map(drop_all, range(ship_count)))
+
+
 def time_of(bottle):
     return datetime.datetime.fromisoformat(bottle["position"]["at"].replace("Z", "+00:00")).timestamp()
 
 
-def wait_for(condition):
-    deadline = time.time() + 60
+def wait_for(condition, seconds=60):
+    deadline = time.time() + seconds
     while not condition():
         assert time.time() < deadline, "it never happened"
         time.sleep(0.1)
