@@ -63,9 +63,12 @@ An account is a ship. Times are RFC 3339, and positions are in degrees north and
 - A drop or a throw can get 409 with the `error` `no_track`, `on_land`, `no_bottles_left`,
   `not_holding` or `too_early`. To make one safe to retry, send an `Idempotency-Key` header.
   A key is remembered for 366 days, so use a new one for each. `POST /track` ignores it.
-- An upload that takes over a second to save and to compare with the bottles gets 422, and has to be
-  sent in parts. 5,000 fixes beside 4,000 bottles took 0.7 s. Among tens of thousands of bottles,
-  even one fix may be too much (NOTES.md).
+- An upload that adds several fixes gets 422 `over_cpu` if its new lines are near over 500,000
+  six-hour stretches of bottles' paths, as 5,000 fixes a minute apart are beside 35,000 bottles.
+  Send it in parts.
+- An upload that adds one fix is taken among 100,000 bottles, whatever it does to their leads. That
+  took up to 6 s, and other writes wait for it. Beyond that, its limits are 256 MiB and 30 s: a fix
+  that gave up 200,000 leads was taken, and one that gave up 300,000 got 413 `over_memory`.
 - If an upload moves or ends hundreds of sightings at once, or any in very crowded water, those
   bottles may be `drifting` until their leads are worked out again. Its `sightings` leaves them out.
 
@@ -128,6 +131,6 @@ Only tested:
 - Joining fixes into tracks in any order, where a bottle goes in, the currents and the coasts, and
   that a bottle strands or sinks at the end of its path.
 - Retries, crashes, disk faults and simultaneous requests, in simulation, and the largest requests
-  and crowds, on the built server.
+  and crowds, on the built server. slow/one_fix.py has the 100,000 bottles, and is run by hand.
 
 The ranges of times, positions and texts are checked as each request comes in.

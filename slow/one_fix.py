@@ -29,6 +29,12 @@ with tempfile.TemporaryDirectory() as folder:
         dropped = int(time.time()) - 4 * DAY
         ships = {name: join(name) for name in {step[1] for step in STEPS}}
         timed("100,000 drops", lambda: drop_heap(100, dropped, 0, -140))
+
+        # A long log beside them all would hold up other writes for longer, and can be sent in parts.
+        log, logger = [(dropped + i * 60, 1.9, -140.1) for i in range(5000)], join("logger")
+        assert timed("a long log", lambda: upload(logger, log, 422))["error"] == "over_cpu"
+        assert timed("a day of it", lambda: upload(logger, log[:1440]))["added"] == 1440
+
         for what, name, (after, lat, lon), leads in STEPS:
             def send():
                 return upload(ships[name], [(dropped + after, lat, lon)])

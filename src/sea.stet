@@ -25,6 +25,12 @@ const max_work_per_upload = 5_000_000
 const work_per_row_read = 20
 const work_per_watch = 2_000
 
+// An upload's new legs are compared with the nearby legs of bottles' paths in one change, which
+// others wait for. Past this many, it has to come in parts, unless it only adds one fix.
+const max_path_legs_per_upload = 500_000
+
+pub data TooMuchAtOnce {}
+
 // The legs of tracks that a change has read, since its bottles may share zones, and its work so
 // far.
 data Search {
@@ -173,14 +179,22 @@ pub fn follow_track(
   added: Added,
   now: Time,
   max_work: Int = max_work_per_upload,
+  max_path_legs: Int = max_path_legs_per_upload,
 ) {
   proved require tracks.are_received(state, ship, added.legs, now)
   claim have_followed(old state, state, ship, added.replaced, now)
   claim paths_only_grow(old state, state)
-  claim mends_leads(old state, state, ship, added.replaced, now)
+  claim if succeeds { mends_leads(old state, state, ship, added.replaced, now) }
+  claim if added.fix_count <= 1 { succeeds }
+
+  by_zone = timely_legs_by_zone(state, ship, added.legs, now)
+  if added.fix_count > 1
+      and by_zone.keys().sum(zone => state.count_paths_in(zone)) > max_path_legs {
+    fail TooMuchAtOnce {}
+  }
 
   unsighted = withdraw_sightings(edit state, ship, added.replaced, now)
-  look_for_bottles(edit state, ship, added.legs, now)
+  look_for_bottles(edit state, ship, by_zone)
   var search = Search {}
   for id in unsighted {
     invariant search.has_read(state) and mends_leads(old state, state, ship, added.replaced, now)
@@ -234,10 +248,15 @@ fn withdraw_sightings(edit state: State, ship: Str, replaced: [Leg], now: Time) 
   ids
 }
 
-// Enters the passings of legs that a ship has just added to its track.
-fn look_for_bottles(edit state: State, ship: Str, legs: [Leg], now: Time) {
+// Of the legs that a ship has just added to its track, those that came in time to pass a bottle.
+fn timely_legs_by_zone(
+  state: State,
+  ship: Str,
+  legs: [Leg],
+  now: Time,
+) -> Map<Zone, List<TrackLeg>> {
   proved require tracks.are_received(state, ship, legs, now)
-  claim have_only_drifted(old state, state) and leads_are_real(old state, state)
+  claim every _, nearby in result { are_saved(state, ship, nearby) }
 
   grace = state.sea().grace
   var by_zone = Map<Zone, List<TrackLeg>>()
@@ -249,6 +268,14 @@ fn look_for_bottles(edit state: State, ship: Str, legs: [Leg], now: Time) {
       by_zone.get_or_insert(zone, []).push(TrackLeg { leg, received: now })
     }
   }
+
+  by_zone
+}
+
+// Enters the passings of those legs.
+fn look_for_bottles(edit state: State, ship: Str, by_zone: Map<Zone, List<TrackLeg>>) {
+  proved require every _, nearby in by_zone { are_saved(state, ship, nearby) }
+  claim have_only_drifted(old state, state) and leads_are_real(old state, state)
 
   for zone, nearby in by_zone {
     invariant have_only_drifted(old state, state) and leads_are_real(old state, state)

@@ -463,3 +463,19 @@ test "a request takes little work in any crowd, and the crowd's passing still le
       and lead.fix.at == dropped.at + 3 * hour
   }
 }
+
+test "beside too many bottles, an upload has to come in parts, but one new fix is always taken" {
+  now = dropped.at + day
+  var state = led_by_bo(now)
+  log = [fix_near(1, 9), fix_near(2, 9)]
+  var at_once = copy state
+  both = tracks.add_fixes(edit at_once, "bo", log, now)
+  expect follow_track(edit at_once, "bo", both, now, max_path_legs: 0) fails TooMuchAtOnce {}
+
+  // The second part repeats the first.
+  for part in [log[..1], log[..]] {
+    added = tracks.add_fixes(edit state, "bo", part, now)
+    follow_track(edit state, "bo", added, now, max_path_legs: 0)
+    expect added.fix_count == 1 and state.bottle("b").stage is :drifting(_)
+  }
+}

@@ -117,6 +117,8 @@ pub fn State.count_tracks_in(self, zone: Zone) -> Int {
   @tracks.count_by(it => it.zone, zone) + @replaced_tracks.count_by(it => it.zone, zone)
 }
 
+pub fn State.count_paths_in(self, zone: Zone) -> Int { @paths.count_by(it => it.zone, zone) }
+
 // The ship's legs that say where it was at this time. At a fix there may be three.
 fn State.legs_at(self, ship: Str, at: Time) -> List<(TrackKey, TrackLeg)> {
   nearest = @tracks.all().under(ship).through((ship, at)).reversed().limit(3).to_list()

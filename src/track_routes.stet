@@ -11,8 +11,9 @@ import ./tracks
 import ./wire { MapPoint, Paging, Position }
 
 pub fn add_routes(edit router: http.Router<Text>) {
+  // One fix among 100,000 bottles takes some seconds, and can't be sent in parts.
   router.with(
-    http.Options { max_body: 1 << 20, cpu: 1s },
+    http.Options { max_body: 1 << 20, cpu: 30s },
     group => group.write("POST /track", upload),
   )
   router.read("GET /track", show_track)
@@ -37,7 +38,14 @@ fn upload(caller: SignedIn<Text>, request: Request, sent: Upload) -> Response {
     now = tx.now.seconds()
     fixes = sent.fixes.map(position => checked_fix(position, now))
     added = tracks.add_fixes(edit state, tx.user_id, fixes, now)
-    sea.follow_track(edit state, tx.user_id, added, now)
+    sea.follow_track(edit state, tx.user_id, added, now) catch sea.TooMuchAtOnce(_) {
+      fail error.new(
+        422,
+        "there are many bottles here, so send fewer fixes at once",
+        code: "over_cpu",
+      )
+    }
+
     http.json_of(200, Receipt {
       added: added.fix_count,
       skipped: fixes.size - added.fix_count,

@@ -5,16 +5,6 @@ import time
 from crews import DAY, call, drop, join, start, time_of, timed, upload, wait_for
 
 
-def upload_in_parts(ship, fixes):
-    """Halves an upload that gets 422, as README.md says to. Returns how many fixes were added."""
-    try:
-        return upload(ship, fixes)["added"]
-    except AssertionError as refusal:
-        if refusal.args[0][1] != 422 or len(fixes) < 5000:
-            raise
-        return upload(ship, fixes[:2500])["added"] + upload(ship, fixes[2500:])["added"]
-
-
 def play():
     server = start("game", SEED="1", GRACE="15s")
     try:
@@ -59,7 +49,7 @@ def largest():
         log = [(now - i * 60, 30, 179 + i / 500) for i in range(10_000)]
         logger = join("logger")
         upload(logger, log[::2])
-        assert timed("a fix between each two", lambda: upload_in_parts(logger, log[1::2])) == 5000
+        assert timed("a fix between each two", lambda: upload(logger, log[1::2]))["added"] == 5000
 
         # A bottle with a year to catch up on.
         old = join("old")
