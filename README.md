@@ -15,6 +15,7 @@ arrives days after another's. The finder adds a line and throws it back.
 | `HOST`, `PORT` | 127.0.0.1, 8080 | Where it listens |
 | `DATA` | data | The folder for its data |
 | `MODERATOR_NAME`, `MODERATOR_PASSWORD` | | Adds a moderator, once for each name |
+| `JOIN_CODE` | | A code that ships need to join, of 8 characters or more. Any start may change or remove it |
 | `SEED` | random | A whole number that decides the currents |
 | `GRACE` | 168h | How long after a passing its track may arrive, from 1s to 2160h |
 
@@ -54,6 +55,8 @@ An account is a ship. Times are RFC 3339, and positions are in degrees north and
 | `POST /bottles/:id/sink` | For moderators: ends a bottle's travels and erases its lines |
 | `GET /healthz` | Whether the server is ready |
 
+- If `JOIN_CODE` is set, `POST /join` also takes exactly that `code`, or gets 403 `bad_code`. An
+  address may make 30 wrong guesses, and then one a minute. Past that, even the right code gets 429.
 - Each of the `points` has a `map_lon`, which runs on past 180°, so draw with that.
   A point isn't `joined` to the one before if it begins a voyage or follows a gap.
 - The lists and the track come in pages. Pass a reply's `next` as `?from=`, and `?limit=` up to 1,000.

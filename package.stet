@@ -6,5 +6,7 @@ limits src/main.stet
   may read $BACKUP_SENT
   // `including` lets an operator link a subfolder to another disk, which they name in MORE_DATA.
   may edit ($DATA or data) including $MORE_DATA
+  // These would add a ship without the join code.
+  nobody may use members.add_account, members.sign_up_as_guest, members.sign_up_with_identity
   // A change that skipped its proof could break the rules that are only proved.
   nobody may use saved_state.Tx.skip_proof

@@ -1,7 +1,9 @@
 // Signing up and logging in. An account is a ship, and its crew share it.
+import settings
 import server/http { Anyone, NoLimit, Request, Response, SignedIn }
 import server/members
 import server/verbs { Verbs }
+import ./join_code { JoinCode }
 import ./state { database }
 
 pub fn add_routes(edit router: http.Router<Text>) {
@@ -16,6 +18,10 @@ pub fn add_routes(edit router: http.Router<Text>) {
 
 // server/members limits the rate of these two itself.
 fn join(_: Anyone<NoLimit>, request: Request) -> Response {
+  claim before members.sign_up_by_name(_, _) { JoinCode.admit returned _ }
+
+  // This comes first, so that a stranger can't learn which names are taken.
+  settings.Given<JoinCode>.get().admit(request)
   members.sign_up_by_name(request, database)
 }
 

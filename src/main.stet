@@ -3,6 +3,7 @@
 import cores
 import settings
 import system
+import server/account
 import server/auth
 import server/config
 import server/http
@@ -14,12 +15,16 @@ import server/saved_state_disk
 import ./accounts
 import ./bottle_routes
 import ./globe { day }
+import ./join_code
 import ./moderation
 import ./passing { Grace }
 import ./privacy
 import ./sea
 import ./state { Sea, database, moderator_role }
 import ./track_routes
+
+// No other route signs anyone up, so none gets round the join code.
+claim never uses account.sign_up_with_rules except [accounts.join]
 
 fn add_routes(edit router: http.Router<Text>) {
   accounts.add_routes(edit router)
@@ -75,6 +80,7 @@ fn main() {
   host = settings.host("HOST") else "127.0.0.1"
   port = settings.port("PORT") else 8080
   (seed, grace) = (settings.int("SEED", 0), grace_setting())
+  code = join_code.from_settings()
   http_config = http.Config { max_body: 65_536, logged_params: ["id"], staff_role: moderator_role }
 
   // A crew that loses a reply retries at its next connection.
@@ -82,7 +88,8 @@ fn main() {
 
   // Check the settings first, since opening the data may upgrade it, and that can't be undone.
   http_config.validate(host)
-  with saved_state.Store = saved_state_disk.open(database, options) {
+  with saved_state.Store = saved_state_disk.open(database, options),
+      settings.Given = settings.give(code) {
     choose_sea(seed, grace)
     members.add_admin_from_env("MODERATOR_NAME", "MODERATOR_PASSWORD", database, moderator_role)
     cores.each(config.core_count(port), _ => {

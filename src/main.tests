@@ -5,7 +5,8 @@ import time
 import server/access_test { Customer }
 import server/request_search
 import server/scenarios {
-  Reply, TestClient, anonymous, as_user, checkpoint, kill, move_clock, power_loss, start, wait,
+  Checkpoint, Reply, TestClient, anonymous, as_user, checkpoint, count_files_containing, kill,
+  move_clock, power_loss, run_command, start, wait,
 }
 import server/two_worlds
 import ./currents
@@ -850,6 +851,102 @@ test "the reply to a drop or a throw doesn't show how many ships were nearby" wi
   }
 
   expect replies[0] == replies[1] and replies[0].0.contains(`"lat":0.9,"lon":-139.1`)
+}
+
+// `code` is JSON.
+fn join_with(name: Str, code: Str?) -> Reply {
+  field = if code is some(sent) { ",\"code\":{sent}" } else { "" }
+  anonymous().post("/join", "\{\"name\":\"{name}\",\"password\":\"{name} password\"{field}}")
+}
+
+fn try_log_in(name: Str) -> Reply {
+  anonymous().post("/login", "name={name}&password={name}+password", :form)
+}
+
+fn refusal(reply: Reply) -> Text { "{reply.status()} {reply.text_at("error")}" }
+
+fn with_join_code(scene: fn()) {
+  scenarios.run(main, settings: ["JOIN_CODE=fair-winds-7"], scene)
+}
+
+test "joining needs exactly the code, and a refusal says nothing of the name" with scenarios {
+  with_join_code(() => {
+    joined = join_with("Tern", `"fair-winds-7"`)
+    expect as_user("Tern").with_login(joined).get("/bottles").status() == 200
+    expect not joined.contains("fair-winds")
+
+    wrong: List<Str?> = [
+      none,
+      `"Fair-Winds-7"`,
+      `"fair-winds-"`,
+      `"fair-winds-77"`,
+      `" fair-winds-7"`,
+      `"fair-winds-7 "`,
+      `"fair-winds-7\u0000"`,
+      `""`,
+      "null",
+      "7",
+      "true",
+      `["fair-winds-7"]`,
+    ]
+    for code in wrong {
+      (free, taken) = (join_with("Petrel", code), join_with("Tern", code))
+      expect refusal(free) == "403 bad_code" and not free.contains("fair-winds")
+      expect taken.status() == 403 and taken.body == free.body
+    }
+
+    expect try_log_in("Petrel").status() == 401
+    expect refusal(join_with("Tern", `"fair-winds-7"`)) == "409 taken"
+    by_form = anonymous().post("/join", "name=Skua&password=Skua+password&code=fair-winds-7", :form)
+    expect by_form.status() == joined.status()
+    expect not Checkpoint {}.was_logged("fair-winds") and count_files_containing("fair-winds") == 0
+  })
+}
+
+test "a code can be set, changed or removed, and ships that have joined don't need it"
+    with scenarios {
+  with_server(() => {
+    expect join_with("Skua", none).contains("token")
+    expect join_with("Gannet", `"anything"`).contains("token")
+      and join_with("Auk", "7").contains("token")
+
+    start(["JOIN_CODE=fair-winds-7"])
+    tern = as_user("Tern").with_login(join_with("Tern", `"fair-winds-7"`))
+
+    start(["JOIN_CODE=following-seas"])
+    expect tern.get("/bottles").status() == 200 and try_log_in("Tern").status() == 200
+    expect refusal(join_with("Petrel", `"fair-winds-7"`)) == "403 bad_code"
+    expect join_with("Petrel", `"following-seas"`).contains("token")
+
+    start(["JOIN_CODE="])  // In a scene, this unsets it.
+    expect join_with("Fulmar", none).contains("token")
+  })
+}
+
+// A scene takes "NAME=" to unset a variable, so test/play.py tries an empty code.
+test "a code of under 8 characters is refused at the start" with scenarios {
+  scenarios.run(main, autostart: false, settings: ["JOIN_CODE={each("short", "ééééééé")}"], () => {
+    refused = run_command("")
+    expect refused.exit_code == 2 and refused.stderr.contains("JOIN_CODE")
+    expect not refused.stderr.contains("short")
+  })
+}
+
+test "wrong guesses are limited, even when they come together, and right ones aren't"
+    with scenarios {
+  with_join_code(() => {
+    for n in 0..35 {
+      expect join_with("ship{n}", `"fair-winds-7"`).contains("token")
+    }
+
+    statuses = tasks.map_index(40, n => join_with("Petrel", "\"guess {n}\"").status())
+    expect statuses.sorted() == List.filled(30, 403) + List.filled(10, 429)
+    expect join_with("Petrel", `"fair-winds-7"`).status() == 429
+    expect try_log_in("ship0").status() == 200
+
+    wait(1m)
+    expect join_with("Petrel", `"fair-winds-7"`).contains("token")
+  })
 }
 
 // A ship with a track, a bottle at sea, a sighting and a find in hand. Its names go in its texts,

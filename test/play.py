@@ -33,6 +33,24 @@ def play():
         server.kill()
 
 
+def join_code():
+    """The code is whatever the latest start says, and an empty one doesn't mean that there's none."""
+    for name, settings, status in [("Tern", {"JOIN_CODE": "8 chars!"}, 403), ("Skua", {}, 200)]:
+        server = start("codes", **settings)
+        try:
+            call(None, "/join", {"name": name, "password": "a long password"}, status)
+            call(None, "/join", {"name": name + " II", "password": "a long password", "code": "8 chars!"}, 200)
+        finally:
+            server.kill()
+            server.wait()
+    for code in ["", "short"]:
+        server = start("codes", JOIN_CODE=code)
+        try:
+            assert server.wait(30) == 2, code
+        finally:
+            server.kill()
+
+
 def largest():
     server = start("large", SEED="1")
     try:
@@ -140,5 +158,6 @@ def crowded():
 
 
 play()
+join_code()
 largest()
 crowded()
