@@ -53,6 +53,8 @@ An account is a ship. Times are RFC 3339, and positions are in degrees north and
 | `POST /bottles/:id/throw` | The finder adds a `line` and throws it back. `at` is as for a drop, and has to be after the find's grace period |
 | `GET /moderation/lines` | For moderators: all notes and lines, newest first |
 | `POST /bottles/:id/sink` | For moderators: ends a bottle's travels and erases its lines |
+| `POST /moderation/bar`, `…/unbar` | For moderators: take a ship's `name`, matched as at login, and return 204, also when repeated. An unknown name gets 404, and a moderator's gets 409 `is_moderator`. Barring ends the ship's tokens for good, and its login gets 403 `shut_out` until it's unbarred |
+| `GET /moderation/barred` | For moderators: the barred ships' names, as `ships`, in the order that they joined |
 | `GET /healthz` | Whether the server is ready |
 
 - If `JOIN_CODE` is set, `POST /join` also takes exactly that `code`, or gets 403 `bad_code`. An

@@ -13,6 +13,7 @@ import server/rules
 import server/saved_state
 import server/saved_state_disk
 import ./accounts
+import ./barring
 import ./bottle_routes
 import ./globe { day }
 import ./join_code
@@ -31,6 +32,7 @@ fn add_routes(edit router: http.Router<Text>) {
   track_routes.add_routes(edit router)
   bottle_routes.add_routes(edit router)
   moderation.add_routes(edit router)
+  barring.add_routes(edit router)
   router.health("/healthz", () => true)
   router.background(() => {
     jobs.when_due(

@@ -6,7 +6,7 @@ import server/access_test { Customer }
 import server/request_search
 import server/scenarios {
   Checkpoint, Reply, TestClient, anonymous, as_user, checkpoint, count_files_containing, kill,
-  move_clock, power_loss, run_command, start, wait,
+  move_clock, power_loss, run_command, served_routes, start, wait,
 }
 import server/two_worlds
 import ./currents
@@ -949,6 +949,120 @@ test "wrong guesses are limited, even when they come together, and right ones ar
   })
 }
 
+fn bar(caller: TestClient, name: Str) -> Reply {
+  caller.post("/moderation/bar", json.object().put("name", name).finish())
+}
+
+fn unbar(caller: TestClient, name: Str) -> Reply {
+  caller.post("/moderation/unbar", json.object().put("name", name).finish())
+}
+
+fn barred_ships(moderator: TestClient) -> List<Text> {
+  json.decode<List<Text>>(moderator.get("/moderation/barred").json_at("ships"))
+}
+
+test "a barred ship is refused by every route, and its tokens are ended for good" with scenarios {
+  with_server(() => {
+    (petrel, moderator) = (sign_up("Petrel"), log_in("mod"))
+    bottle = found_by(sign_up("Tern"), petrel)
+    for _ in 0..2 { expect bar(moderator, "petrel").status() == 204 }
+    if each(false, true) {
+      power_loss()
+      start([])
+    }
+
+    for (method, path) in served_routes() {
+      if path is "/join" | "/login" | "/healthz" { continue }
+      expect petrel.call(method, path.replace("/bottles/:id", bottle), "").status() == 401
+    }
+
+    expect refusal(try_log_in("Petrel")) == "403 shut_out"
+    expect refusal(join_with("Petrel", none)) == "409 taken"
+    expect barred_ships(moderator) == ["Petrel"]
+
+    for _ in 0..2 { expect unbar(moderator, "PETREL").status() == 204 }
+    expect barred_ships(moderator).is_empty() and petrel.get(bottle).status() == 401
+    expect throw(log_in("Petrel"), bottle).status() == 200
+  })
+}
+
+test "only a moderator bars or unbars, and only a ship can be" with scenarios {
+  with_server(() => {
+    (tern, skua, moderator) = (sign_up("Tern"), sign_up("Skua"), log_in("mod"))
+    for name in ["Skua", "Tern", "nobody", "mod", ""] {
+      expect bar(tern, name).status() == 403 and unbar(tern, name).status() == 403
+    }
+
+    expect tern.get("/moderation/barred").status() == 403
+    for name in ["nobody", "", "x".repeat(20_000)] {
+      expect bar(moderator, name).status() == 404 and unbar(moderator, name).status() == 404
+    }
+
+    start(["MODERATOR_NAME=second"])
+    for name in ["mod", "Second"] {
+      expect refusal(bar(moderator, name)) == "409 is_moderator"
+      expect refusal(unbar(moderator, name)) == "409 is_moderator"
+    }
+
+    expect unbar(moderator, "Tern").status() == 204
+    for ship in [tern, skua] { expect ship.get("/bottles").status() == 200 }
+  })
+}
+
+test "a spelling bars a ship just if the ship can log in by it" with scenarios {
+  spellings = each(
+    ["Petrel", "pETREL", " Petrel", "Petrel "],
+    ["Étoile", "éTOILE", "E\u{301}toile", "Etoile"],
+    ["rogue@example.com", "Rogue@Example.com", "rogue", " rogue@example.com"],
+  )
+  with_server(() => {
+    (moderator, name) = (log_in("mod"), spellings[0])
+    for spelling in spellings {
+      login = json.object().put("name", spelling).put("password", "a long password").finish()
+      if spelling == name { expect anonymous().post("/join", login).status() == 200 }
+      logs_in = anonymous().post("/login", login).status() == 200
+      expect bar(moderator, spelling).status() == if logs_in { 204 } else { 404 }
+      expect (barred_ships(moderator) == [name]) == logs_in
+      expect unbar(moderator, name).status() == 204
+    }
+  })
+}
+
+test "the barred ships are listed in pages" with scenarios {
+  with_server(() => {
+    moderator = log_in("mod")
+    for name in ["Auk", "Booby", "Coot", "Dunlin"] { _ = sign_up(name) }
+    for name in ["Dunlin", "Auk", "Coot"] { _ = bar(moderator, name) }
+    first = moderator.get("/moderation/barred?limit=2")
+    expect first.json_at("ships") == `["Auk","Coot"]`
+    expect moderator.get("/moderation/barred?limit=2&from={first.text_at("next")}").body
+      == `{"ships":["Dunlin"]}`
+  })
+}
+
+test "a ship that logs in and uploads as it's barred, whatever fails, is left no way in"
+    with scenarios {
+  set_time_limit(5m)
+  with_server(() => {
+    (rogue, moderator, time) = (sign_up("rogue"), log_in("mod"), now())
+    replies = simulate(() => tasks.map_index(3, i => match i {
+      0 => try_log_in("rogue")
+      1 => bar(moderator, "rogue")
+      else => pass_by(rogue, time)
+    }))
+
+    // The list and the ship's access change together, even if the reply was lost.
+    wait(2m)
+    is_barred = barred_ships(moderator) == ["rogue"]
+    expect is_barred or replies[1].end is not :status(204)
+    var crew: List<TestClient> = [rogue]
+    if replies[0].end is :status(200) { crew.push(as_user("rogue").with_login(replies[0])) }
+    for client in crew {
+      expect client.get("/track").status() == if is_barred { 401 } else { 200 }
+    }
+  })
+}
+
 // A ship with a track, a bottle at sea, a sighting and a find in hand. Its names go in its texts,
 // so that a leak is recognized.
 fn set_up_ship(name: Str) -> Customer {
@@ -961,11 +1075,14 @@ fn set_up_ship(name: Str) -> Customer {
   for crew in [ship, helper] { _ = upload(crew, [(now(), lat, -120.0)]) }
   for crew in [ship, helper] { _ = crew.post("/bottles", note) }
   expect throw(ship, "/bottles/{found[0]}").status() == 200
+  moderator = log_in("mod")
+  expect unbar(moderator, "{name}-tender").status() == 204
+  expect bar(moderator, "{name}-tender").status() == 204
 
   Customer {
     people: [ship],
-    staff: [log_in("mod")],
-    staff_only: ["/moderation/lines", "/bottles/:id/sink"],
+    staff: [moderator],
+    staff_only: ["/moderation/*", "/bottles/:id/sink"],
     leavers: [(spare, spare.new_request("POST", "/logout", ""))],
   }
 }

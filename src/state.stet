@@ -78,6 +78,9 @@ pub type State {
 
   // The bottles that each ship may read, by ship and bottle.
   pub readers: store.Table<(Text, Text), Reader> = store.Table(),
+
+  // The ships that a moderator has barred.
+  pub barred: store.Table<Text, ()> = store.Table(),
 }
 
 pub type Reader = author | finder
@@ -144,8 +147,18 @@ pub State is saved_state.Stored {
   keeps_members = true
 
   fn rules(before: State, after: State, edit tx: Tx) {
-    State { chosen_sea, tracks, replaced_tracks, bottles, voyages, lines, finds, paths, readers } =
-      after
+    State {
+      chosen_sea,
+      tracks,
+      replaced_tracks,
+      bottles,
+      voyages,
+      lines,
+      finds,
+      paths,
+      readers,
+      barred,
+    } = after
 
     same_sea = before.chosen_sea is none or chosen_sea == before.chosen_sea
     kept_same_sea = tx.keeps_rule("the seed and the grace period never change", same_sea)
@@ -356,6 +369,22 @@ pub State is saved_state.Stored {
     lines_saved = voyages.all_changes(before.voyages, (key, _, _) => lines.has(key))
     kept_lines_saved = tx.keeps_rule("each drop and throw saves a line", lines_saved)
     proved require kept_lines_saved
+
+    same_bars = barred.all_changes(before.barred, (_, _, _) => false)
+    barred_by_moderator = same_bars or tx.role >= moderator_role
+    kept_barred_by_moderator =
+      tx.keeps_rule("only a moderator bars or unbars a ship", barred_by_moderator)
+    proved require kept_barred_by_moderator
+
+    bars_decide_nothing = same_bars
+      or (bottles.all_changes(before.bottles, (_, _, _) => false)
+        and finds.all_changes(before.finds, (_, _, _) => false)
+        and tracks.all_changes(before.tracks, (_, _, _) => false))
+    kept_bars_decide_nothing =
+      tx.keeps_rule("barring or unbarring changes no bottle, find or track", bars_decide_nothing)
+    proved require kept_bars_decide_nothing
+
+    tx.guard_rule("a barred ship changes nothing", not before.barred.has(tx.user_id))
 
     // Only a test that breaks a rule on purpose skips these.
     if not tx.skips_proof {

@@ -22,6 +22,7 @@ fn state_at(stage: Stage) -> State {
   state.readers.put(("ann", "b"), :author)
   state.tracks.put(("ann", 100, 100), TrackLeg { leg: lone_fix, received: 100 })
   state.paths.put(("b", 0, 100), leg_from(100, 300))
+  state.barred.put("rogue", ())
   for ship in ["bo", "di"] {
     state.tracks.put((ship, 0, 200), TrackLeg { leg: leg_from(0, 200), received: 200 })
   }
@@ -344,4 +345,24 @@ test "a leg is only replaced by its own ship, keeping its fixes and its record" 
   for record in wrong {
     expect not allows(:drifting(here), "di", state => refine(edit state, [0, 100, 200], record))
   }
+}
+
+test "only a moderator bars or unbars a ship, and that decides no contest" {
+  expect allows(:sighted(by_bo), "mod", state => state.barred.put("bo", ()))
+  expect allows(:sighted(by_bo), "mod", state => state.barred.remove("rogue"))
+  ship = each("ann", "")
+  expect broken_by(:sighted(by_bo), ship, state => state.barred.put("bo", ()))
+    .contains("only a moderator bars")
+  expect broken_by(:sighted(by_bo), ship, state => state.barred.remove("rogue"))
+    .contains("only a moderator bars")
+  expect broken_by(:sighted(later_by_cy), "mod", state => {
+    state.barred.put("cy", ())
+    set_stage(edit state, :sighted(by_bo))
+  }).contains("changes no bottle")
+}
+
+test "a barred ship doesn't even add to its own track" {
+  expect broken_by(:drifting(here), "rogue", state => {
+    state.tracks.put(("rogue", 100, 100), TrackLeg { leg: lone_fix, received: 201 })
+  }).contains("a barred ship")
 }
