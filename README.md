@@ -48,7 +48,7 @@ An account is a ship. Times are RFC 3339, and positions are in degrees north and
 | `POST /bottles` | Drops a `note` of up to 500 characters from the ship's track, at the time `at` or else at its latest fix |
 | `GET /sightings` | The bottles that the ship has passed first so far. Each becomes its find after `grace_ends`, unless an earlier passing arrives by then, or the ship's own fixes move it or take it away |
 | `GET /bottles` | The bottles that the ship wrote or found. A `status` is `drifting`, `stranded`, `sighted`, `found` or `sunk` |
-| `GET /bottles/:id` | A bottle's status and position, and each voyage with its line and its finder |
+| `GET /bottles/:id` | A bottle's status and position, and each voyage with its line and its finder. A barred ship's name is `(barred)`, even to a moderator |
 | `GET /bottles/:id/path`, `…/chart` | Its travels up to now, as `points` or as an SVG chart |
 | `POST /bottles/:id/throw` | The finder adds a `line` and throws it back. `at` is as for a drop, and has to be after the find's grace period |
 | `GET /moderation/lines` | For moderators: all notes and lines, newest first |

@@ -1028,6 +1028,78 @@ test "a spelling bars a ship just if the ship can log in by it" with scenarios {
   })
 }
 
+test "a story hides a ship's name while it's barred, and nothing else" with scenarios {
+  is_sunk = each(false, true)
+  with_server(() => {
+    (tern, petrel, moderator) = (sign_up("Tern"), sign_up("Petrel"), log_in("mod"))
+    bottle = found_by(tern, petrel)
+    expect throw(petrel, bottle).status() == 200
+    _ = upload(sign_up("Skua"), [(now(), -30.0, -20.0)])  // A sighted bottle stays where it is.
+    if is_sunk { expect moderator.post("{bottle}/sink", "").status() == 204 }
+    (story, lines) = (tern.get(bottle).body, moderator.get("/moderation/lines").body)
+    expect story.count("Petrel") == 2 and lines.contains("Petrel") != is_sunk
+
+    expect bar(moderator, "petrel").status() == 204
+    for _ in 0..2 {
+      for reader in [tern, moderator] {
+        expect reader.get(bottle).body == story.replace("Petrel", "(barred)")
+      }
+
+      for (method, path) in served_routes() {
+        if method == "GET" {
+          expect not tern.get(path.replace("/bottles/:id", bottle)).contains("Petrel")
+        }
+      }
+
+      expect moderator.get("/moderation/lines").body == lines
+      kill()
+      start([])
+    }
+
+    expect unbar(moderator, "petrel").status() == 204 and tern.get(bottle).body == story
+  })
+}
+
+test "a barred ship's lead is confirmed, and it holds the bottle once it's unbarred"
+    with scenarios {
+  with_server(() => {
+    (tern, skua, gannet) = (sign_up("Tern"), sign_up("Skua"), sign_up("Gannet"))
+    (moderator, t) = (log_in("mod"), now() - day)
+    _ = upload(skua, [(t + hour, 0.0, -140.0)])
+    _ = upload(gannet, [(t + 2 * hour, 0.0, -140.0)])
+    if each(false, true) { _ = bar(moderator, "Skua") }  // Its track counts for a later drop too.
+    bottle = report_drop(tern, t)
+    expect bar(moderator, "Skua").status() == 204 and sighted_at(gannet).is_empty()
+
+    pass(7 * day)
+    story = tern.get(bottle)
+    expect story.text_at("status") == "found"
+      and story.text_at("voyages.0.found.ship") == "(barred)"
+    expect story.text_at("voyages.0.found.position.at") == stamp(t + hour)
+    expect gannet.get(bottle).status() == 404
+
+    expect unbar(moderator, "Skua").status() == 204 and skua.get(bottle).status() == 401
+    back = log_in("Skua")
+    expect back.get(bottle).text_at("voyages.0.found.ship") == "Skua"
+    _ = upload(back, [(now(), -30.0, -20.0)])
+    expect throw(back, bottle).status() == 200
+  })
+}
+
+test "a barred ship's bottle drifts on and is found, with its note" with scenarios {
+  with_server(() => {
+    (tern, t) = (sign_up("Tern"), now())
+    bottle = report_drop(sign_up("Skua"), t)
+    expect bar(log_in("mod"), "Skua").status() == 204
+    pass(3 * day)
+    expect upload(tern, [free_position(t, now())]).int_at("sightings") == 1
+    pass(8 * day)
+    story = tern.get(bottle)
+    expect story.text_at("voyages.0.ship") == "(barred)"
+      and story.text_at("voyages.0.line") == "Ahoy there"
+  })
+}
+
 test "the barred ships are listed in pages" with scenarios {
   with_server(() => {
     moderator = log_in("mod")

@@ -46,18 +46,34 @@ data FindView { ship: Text, position: Position }
 data VoyageView { ship: Text, line: Text?, thrown: Position, found: FindView? }
 pub data Story is Json { summary: format.Flat<Summary>, voyages: List<VoyageView> }
 
+// This names a barred ship too, so it's for the moderators' lists.
 pub fn ship_name(members: Members, ship: Str) -> Text {
   members.get(ship)?.name else panic("a ship is never removed")
 }
 
+fn name_in_story(state: State, members: Members, ship: Str) -> Text {
+  if state.barred.has(ship) { "(barred)" } else { ship_name(members, ship) }
+}
+
+spec fn is_fit_to_show(state: State, members: Members, name: Str) -> Bool {
+  name == "(barred)" or any ship: Text {
+    not state.barred.has(ship) and members.get(ship) is some(member) and member.name == name
+  }
+}
+
 pub fn story(state: State, members: Members, readable: Readable, now: Time) -> Story {
+  claim every voyage in result.voyages {
+    is_fit_to_show(state, members, voyage.ship)
+      and if voyage.found is some(find) { is_fit_to_show(state, members, find.ship) }
+  }
+
   voyages = state.voyages.all().under(readable.id).to_list().map(((key, voyage)) => {
     VoyageView {
-      ship: ship_name(members, voyage.ship),
+      ship: name_in_story(state, members, voyage.ship),
       line: state.lines.get(key)?.text,
       thrown: position_of(voyage.thrown),
       found: state.finds.get(key).map(find => FindView {
-        ship: ship_name(members, find.ship),
+        ship: name_in_story(state, members, find.ship),
         position: position_of(find.fix),
       }),
     }
