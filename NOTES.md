@@ -1,5 +1,12 @@
 # Notes
 
+## Open questions
+- Should ships that drop bottles together be able to find each other's? They can, by rule 1. So in
+  the case of the 60,000 leads, the ship that's ten minutes behind only gets them if the droppers'
+  tracks end just before the drops. And the correcting ship only has no sightings if another has
+  reported an earlier passing, since its own fix an hour later is still in reach.
+- Should the name `(barred)` be reserved? A ship may join by it, and then looks barred in a story.
+
 ## Rules that must always hold
 1. A bottle goes to the ship that passed it first, by the fixes that arrived within the grace period,
    in whatever order any ship sent them.

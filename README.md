@@ -23,6 +23,11 @@ The first start saves `SEED` and `GRACE`, and a later start that asks for others
 
 ## Playing
 
+**Other players can learn where your ship was, and when.** A find shows your ship's name, with the
+time and a place within 20 miles of it. And anyone who has joined can invent a drop at any place, up
+to a year ago, and be told which ship passed it first. How quickly the service works also hints at
+how much traffic is near a place. Don't upload a track that you need to keep private.
+
 This signs a ship up, reports where it was a month ago, drops a bottle there and sees where that has
 got to. It uses GNU `date`.
 
@@ -103,7 +108,14 @@ Proved, taking the store and the sign-in library on trust:
   the lead for it.
 - Only a moderator can sink a bottle. Its lines are removed, and it stays sunk.
 - A ship is put on a bottle's list of readers only as its author or its confirmed finder. Each of
-  those is put on it, and is never taken off. A ship holds a bottle as soon as its find is confirmed.
+  those is put on it, and is never taken off, even while it's barred. A ship holds a bottle as soon
+  as its find is confirmed.
+- Only a moderator changes the list of barred ships, and that change alters no bottle, lead, find or
+  track. Each thrower and finder in a story is `(barred)`, or the name of a ship that isn't.
+- Only `POST /join` signs a ship up, and only after the check of its code. If there's a code, that
+  passes only a text with the same SHA-256 hash. Reading the setting is only tested.
+- An upload that adds one fix is never told to come in parts for the number of bottles near it. That
+  it fits the limits on time and memory is only tested.
 - Only a ship's own requests change its track, and no saved fix is moved or removed. A line that's
   replaced is kept on record for good.
 - What a reader is sent of a bottle, as its story, its path, its chart or an item of `GET /bottles`,
@@ -121,6 +133,7 @@ Checked as the server runs, where a change that fails saves nothing:
   no traffic. In a crowd it may stop at the last 0, 6, 12 or 18 o'clock UTC before the find.
 - An upload that withdraws a lead doesn't take the bottle on past a passing that its new lines give.
 - A bottle's saved path begins at its drop or throw, and each part begins where the last one ended.
+- No change is made for a barred ship.
 
 Only tested:
 - Finding the passings: the 20 miles, against great circles, and the search for nearby ships and
@@ -130,7 +143,10 @@ Only tested:
   charts show the right values.
 - That every route, including those that write, sends other ships and moderators the same bytes
   whoever leads, and whatever else is in a ship's track, in three scenes. The sea's speed isn't
-  hidden, and NOTES.md says what it can give away.
+  hidden.
+- That a barred ship is refused by every route, that its old tokens stay ended, and that its track,
+  its leads and its bottles go on as before.
+- The limit on guesses at the join code, and that no reply, log or file has the code.
 - That a sighting follows its track, and who leads when one goes, against a model that's given the
   ships' fixes in any order.
 - Joining fixes into tracks in any order, where a bottle goes in, the currents and the coasts, and
