@@ -77,7 +77,7 @@ An account is a ship. Times are RFC 3339, and positions are in degrees north and
   six-hour stretches of bottles' paths, as 5,000 fixes a minute apart are beside 35,000 bottles.
   Send it in parts.
 - An upload that adds one fix is taken among 100,000 bottles, whatever it does to their leads. That
-  took up to 6 s, and other writes wait for it. Beyond that, its limits are 256 MiB and 30 s: a fix
+  took up to 7 s, and other writes wait for it. Beyond that, its limits are 256 MiB and 30 s: a fix
   that gave up 200,000 leads was taken, and one that gave up 300,000 got 413 `over_memory`.
 - If an upload moves or ends hundreds of sightings at once, or any in very crowded water, those
   bottles may be `drifting` until their leads are worked out again. Its `sightings` leaves them out.

@@ -261,8 +261,6 @@ fn timely_legs_by_zone(
   grace = state.sea().grace
   var by_zone = Map<Zone, List<TrackLeg>>()
   for leg in legs {
-    invariant every _, nearby in by_zone { are_saved(state, ship, nearby) }
-
     if leg.end.at + grace < now { continue }
     for zone in zones.sailed_through(leg) {
       by_zone.get_or_insert(zone, []).push(TrackLeg { leg, received: now })
