@@ -1,11 +1,7 @@
 # Notes
 
 ## Open questions
-- Should ships that drop bottles together be able to find each other's? They can, by rule 1. So in
-  the case of the 60,000 leads, the ship that's ten minutes behind only gets them if the droppers'
-  tracks end just before the drops. And the correcting ship only has no sightings if another has
-  reported an earlier passing, since its own fix an hour later is still in reach.
-- Should the name `(barred)` be reserved? A ship may join by it, and then looks barred in a story.
+None.
 
 ## Rules that must always hold
 1. A bottle goes to the ship that passed it first, by the fixes that arrived within the grace period,
@@ -30,12 +26,21 @@
 13. Only a moderator bars or unbars a ship. A barred ship can read and change nothing, the tokens that
     it had never work again, and no reply to a ship shows its name.
 14. Barring or unbarring never changes who leads for a bottle, or who found it.
+15. Nobody finds a bottle while it's ashore. It still goes to the earliest passing, before or after
+    any stranding, in whatever order tracks arrive.
+16. A holder never loses a bottle before `keep_until`, except by throwing it or by its sinking, and
+    never holds it from then on. A find leads to one new voyage at most.
+17. Refloating or washing overboard never takes back a find, makes a bottle jump, or shows anything
+    of the holder's track. A sunk bottle does neither.
 
 ## Other rules
 - The grace period runs from each passing. A track that's later than that loses, even if nobody else
   has passed the bottle.
-- A stranded bottle can't be found, though a late track can still show that a ship passed it before
-  it got there.
+- A bottle is ashore from the second that it strands until exactly 14 days later. It then floats off
+  from the same place, on the same voyage, and can be found from that second.
+- The tide carries a refloated bottle away from the coasts, at 3 knots at most. It may strand again,
+  any number of times, but not in the second that it refloats.
+- A voyage's `strandings` end where its path does: now, or at its sighting, its find or its sinking.
 - Tracks are taken on trust. A crew that invents one can find bottles with it.
 - A ship sails straight from one fix to the next, if they're at most 48 hours apart and it needn't do
   over 60 knots. Otherwise its track has a gap, and only the fixes themselves count.
@@ -55,12 +60,20 @@
   overboard, and is found by tracks that had arrived in time, so a find may be confirmed at once.
 - A sighted bottle is shown where it was passed. Its readers aren't told by whom until that's final,
   and the ship can't read it until then.
-- A finder may keep a bottle for as long as they like.
+- Ships that drop bottles together may find each other's.
+- `keep_until` is the moment when the service confirmed the find, plus the `KEEP` of that moment. It
+  never changes, and barring neither stops nor hurries it.
+- At `keep_until` a held bottle washes overboard, even if the service is stopped. Its new voyage
+  begins where it was found, and has no line. The holder counts as its thrower.
+- A throw has to arrive before `keep_until`. After that it gets `not_holding`, whatever its `at`.
+- In data from before there were tides, a stranded bottle refloats 14 days after it stranded, and a
+  held one gets `KEEP` from the first start of a version that has it.
 - The coasts are a rough chart of the real ones, with no water beyond 80 degrees. Ships may cross its
   land, but can't drop or throw there. A bottle that meets a coast may be swept along it for a while.
 - A ship may drop 1,000 bottles in all. There's no other quota for a ship, and none for an area of sea.
 - Sinking takes all of a bottle's lines, and ends any sighting of it. It can't be undone.
 - A ship's account can't be renamed or deleted.
+- Nobody may join as `(barred)`, matched as at login. A ship that already has that name keeps it.
 - A join's code is checked first, so a refusal says nothing of the name. Wrong guesses are counted by
   address, and a missing code isn't a guess. A moderator from the settings needs no code.
 - A barred ship's name stays taken. Its track still counts, its leads are confirmed, its bottles drift
