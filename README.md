@@ -47,7 +47,7 @@ An account is a ship. Times are RFC 3339, and positions are in degrees north and
 
 | Route | |
 |-|-|
-| `POST /join`, `POST /login` | Take a `name` and a `password`, and return a bearer `token`, which `POST /logout` ends |
+| `POST /join`, `POST /login` | Take a `name` and a `password`, and return a bearer `token`, which `POST /logout` ends. Joining as `(barred)` gets 400 `bad_name` |
 | `POST /track` | Takes 1 to 5,000 `fixes`, each with `at`, `lat` and `lon`. Returns how many were `added` and `skipped`, and how many `sightings` the ship now has. Uploads may come in any order, and repeats are harmless |
 | `GET /track` | The ship's own track, as `points` |
 | `POST /bottles` | Drops a `note` of up to 500 characters from the ship's track, at the time `at` or else at its latest fix |

@@ -923,6 +923,20 @@ test "a code can be set, changed or removed, and ships that have joined don't ne
   })
 }
 
+test "nobody joins as (barred), and the code is checked before that" with scenarios {
+  with_join_code(() => {
+    for name in ["(barred)", "(BARRED)", "(Barred) "] {
+      expect refusal(join_with(name, `"fair-winds-7"`)) == "400 bad_name"
+      expect refusal(join_with(name, none)) == "403 bad_code"
+      expect try_log_in(name).status() == 401
+    }
+
+    by_form = "name=%28barred%29&password=long+password&code=fair-winds-7"
+    expect refusal(anonymous().post("/join", by_form, :form)) == "400 bad_name"
+    expect join_with("barred", `"fair-winds-7"`).contains("token")
+  })
+}
+
 // A scene takes "NAME=" to unset a variable, so test/play.py tries an empty code.
 test "a code of under 8 characters is refused at the start" with scenarios {
   scenarios.run(main, autostart: false, settings: ["JOIN_CODE={each("short", "ééééééé")}"], () => {

@@ -51,8 +51,10 @@ pub fn ship_name(members: Members, ship: Str) -> Text {
   members.get(ship)?.name else panic("a ship is never removed")
 }
 
+pub const barred_name = "(barred)"
+
 fn name_in_story(state: State, members: Members, ship: Str) -> Text {
-  if state.barred.has(ship) { "(barred)" } else { ship_name(members, ship) }
+  if state.barred.has(ship) { barred_name } else { ship_name(members, ship) }
 }
 
 spec fn is_fit_to_show(state: State, members: Members, name: Str) -> Bool {
