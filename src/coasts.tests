@@ -29,3 +29,17 @@ test "there's no water beyond 80 degrees" (lon: Longitude) {
     expect land_at(Place { lat: -lat, lon }) is not none
   }
 }
+
+// Whether the way out to sea is within 45 degrees of this heading, in degrees north of east.
+fn is_seaward(lat: F64, lon: F64, heading: F64) -> Bool {
+  place = Place { lat: globe.angle_of(lat), lon: globe.angle_of(lon) }
+  (seaward(place) - heading.to_radians()).cos() > 45.0.to_radians().cos()
+}
+
+test "the way out to sea is away from the coast, on either side of the date line too" {
+  expect is_seaward(-25.0, -71.0, 180.0)  // off Chile
+  expect is_seaward(-32.0, 130.0, -90.0)  // in the Great Australian Bight
+  for lon in [179.9, -179.9] {
+    expect is_seaward(69.2, lon, 90.0) and is_seaward(-77.8, lon, 90.0)
+  }
+}

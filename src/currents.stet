@@ -15,6 +15,15 @@ const gust_knots = 0.3
 // The chance that a bottle stays on a coast that it meets, and isn't swept along it.
 const stranding_chance = 0.02
 
+// A stranded bottle is ashore for this long. The tide then carries it for a while in place of the
+// current, far enough that the current seldom brings it straight back.
+const time_ashore = 14 * day
+const tide_lasts = 14 * day
+const tide_knots = 2.0
+
+// When and where a bottle floats off again.
+pub fn refloating(stranded: Fix) -> Fix { Fix { ..stranded, at: stranded.at + time_ashore } }
+
 // In knots.
 data Velocity { east: F64, north: F64 }
 
@@ -39,6 +48,11 @@ fn current(seed: Int, fix: Fix) -> Velocity {
   }
 
   flow
+}
+
+fn tide(place: Place) -> Velocity {
+  heading = coasts.seaward(place)
+  Velocity { east: tide_knots * heading.cos(), north: tide_knots * heading.sin() }
 }
 
 fn carried(start: Fix, velocity: Velocity, until: Time) -> Leg {
@@ -67,23 +81,32 @@ pub type Drift = afloat(Leg) | ashore(Text)
 
 // What happens to a bottle that's afloat at `start` by the end of that watch. Each bottle has a
 // number, which gives it its own gusts, so that two which are dropped together part company.
-pub fn drift(seed: Int, bottle_number: Int, start: Fix) -> Drift {
+// `refloated` is when it last floated off a coast, if it has on this voyage.
+pub fn drift(seed: Int, bottle_number: Int, start: Fix, refloated: Time? = none) -> Drift {
   claim if result is :afloat(leg) { leg.start == start and leg.end.at > start.at }
+  claim if refloated == some(start.at) { result is :afloat(_) }
 
   until = (start.at / watch + 1) * watch
   var luck = random.stream((i128(seed) << 64) + i128(bottle_number), until)
-  var velocity = current(seed, start)
+  is_on_tide = refloated is some(at) and start.at < at + tide_lasts
+  var velocity = if is_on_tide { tide(start.place) } else { current(seed, start) }
   velocity.east += gust_knots * (2.0 * luck.float() - 1.0)
   velocity.north += gust_knots * (2.0 * luck.float() - 1.0)
 
   straight = carried(start, velocity, until)
   coast = land_in_the_way(straight) else return :afloat(straight)
-  if luck.float() < stranding_chance { return :ashore(coast) }
+  is_floating_off = refloated == some(start.at)
+  if luck.float() < stranding_chance and not is_floating_off { return :ashore(coast) }
 
   for angle in [45.0, -45.0, 90.0, -90.0, 135.0, -135.0] {
     along_coast = carried(start, velocity.turned(angle), until)
     if land_in_the_way(along_coast) is none { return :afloat(along_coast) }
   }
 
-  :ashore(coast)
+  // If it's hemmed in, it still floats off, and lies there for the rest of the watch.
+  if is_floating_off {
+    :afloat(Leg { start, end: Fix { ..start, at: until } })
+  } else {
+    :ashore(coast)
+  }
 }

@@ -4,10 +4,12 @@ const new_year = 1_798_761_600
 
 data Journey { legs: List<Leg> = [], coast: Text? = none }
 
-fn follow(seed: Int, number: Int, place: Place, days: Int) -> Journey {
-  var journey = Journey {}, fix = Fix { at: new_year + 1000, place }
+const set_out = new_year + 1000
+
+fn follow(seed: Int, number: Int, place: Place, days: Int, refloated: Time? = none) -> Journey {
+  var journey = Journey {}, fix = Fix { at: set_out, place }
   while fix.at < new_year + days * day {
-    match drift(seed, number, fix) {
+    match drift(seed, number, fix, refloated) {
       :afloat(leg) => {
         journey.legs.push(leg)
         fix = leg.end
@@ -67,4 +69,29 @@ test "in half a year some bottles strand, and most don't" {
   }
 
   expect 0 < stranded < dropped / 2
+}
+
+test "the tide floats a bottle off from anywhere, keeps it on the water, and does 3 knots at most" (
+  seed: Int,
+  lat: Latitude,
+  lon: Longitude,
+) {
+  if coasts.land_at(Place { lat, lon }) is not none { return }
+
+  legs = follow(seed, 0, Place { lat, lon }, 3, refloated: set_out).legs
+  expect not legs.is_empty()
+  for leg in legs {
+    expect coasts.land_at(leg.end.place) is none
+    expect leg.miles() <= 3.0 * F64(leg.duration()) / F64(hour)
+  }
+}
+
+test "the tide takes a bottle off either side of Fiji, and then leaves it to the current" {
+  (lat, heading) = each((-16_050_000, 1), (-17_200_000, -1))
+  legs = follow(1, 1, Place { lat, lon: -half_turn + 1 }, 20, refloated: set_out).legs
+  expect heading * (legs[8].end.place.lat - lat) > degree / 2
+  expect legs.all(leg => leg.east().abs() < degree / 3)
+  for leg in legs {
+    expect (drift(1, 1, leg.start) == :afloat(leg)) == (leg.start.at >= set_out + 14 * day)
+  }
 }
