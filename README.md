@@ -2,8 +2,9 @@
 
 A message-in-a-bottle game for ships' crews, as an HTTP service. Crews upload their track whenever
 they have a connection, and drop bottles from it. The bottles drift on invented currents, and some
-strand on coasts. The first ship to pass within 20 nautical miles of one finds it, even if its track
-arrives days after another's. The finder adds a line and throws it back.
+strand on coasts, until the tide refloats them 14 days later. The first ship to pass within 20
+nautical miles of one that's afloat finds it, even if its track arrives days after another's. The
+finder adds a line and throws it back.
 
 ## Running it
 
@@ -52,8 +53,8 @@ An account is a ship. Times are RFC 3339, and positions are in degrees north and
 | `GET /track` | The ship's own track, as `points` |
 | `POST /bottles` | Drops a `note` of up to 500 characters from the ship's track, at the time `at` or else at its latest fix |
 | `GET /sightings` | The bottles that the ship has passed first so far. Each becomes its find after `grace_ends`, unless an earlier passing arrives by then, or the ship's own fixes move it or take it away |
-| `GET /bottles` | The bottles that the ship wrote or found. A `status` is `drifting`, `stranded`, `sighted`, `found` or `sunk` |
-| `GET /bottles/:id` | A bottle's status and position, and each voyage with its line and its finder. A barred ship's name is `(barred)`, even to a moderator |
+| `GET /bottles` | The bottles that the ship wrote or found. A `status` is `drifting`, `stranded`, `sighted`, `found` or `sunk`. A `stranded` one has its `coast` and `refloats_at` |
+| `GET /bottles/:id` | A bottle's status and position, and each voyage with its line, its `strandings` and its finder. A barred ship's name is `(barred)`, even to a moderator |
 | `GET /bottles/:id/path`, `…/chart` | Its travels up to now, as `points` or as an SVG chart |
 | `POST /bottles/:id/throw` | The finder adds a `line` and throws it back. `at` is as for a drop, and has to be after the find's grace period |
 | `GET /moderation/lines` | For moderators: all notes and lines, newest first |

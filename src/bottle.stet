@@ -1,10 +1,12 @@
 // A bottle, and the stages that it goes through. This is where it's decided who gets one.
+import ./currents { refloating }
 import ./globe { Fix, Leg, Time }
 import ./passing { Grace, Passing, TrackLeg, first_passing }
 
 pub type Stage =
   // Nobody has passed it before this fix, which may be up to a watch ahead of the clock. Its saved
-  // path goes further only if a sighting has been withdrawn, or its next watch is crowded.
+  // path goes further only if a sighting has been withdrawn, or its next watch is crowded. The same
+  // goes for a stranded bottle.
   | drifting(Fix)
   | stranded(Fix, Text)
   // This is the best passing so far. While it stands, only an earlier one can matter, so the bottle
@@ -19,9 +21,18 @@ pub data Bottle { author: Text, number: Int, voyage: Int = 0, thrower: Text, sta
 // When the sea next has something to do with it.
 pub fn Bottle.due(self) -> Int? {
   match @stage {
-    :drifting(reached) => reached.at
+    :drifting(_) | :stranded(_, _) => @drifts_from()?.at
     :sighted(leader) => leader.grace_ends + 1
-    :stranded(_, _) | :held(_) | :sunk(_) => none
+    :held(_) | :sunk(_) => none
+  }
+}
+
+// Where the next leg of its path begins, unless it has stopped for a ship or been sunk.
+pub fn Bottle.drifts_from(self) -> Fix? {
+  match @stage {
+    :drifting(reached) => reached
+    :stranded(fix, _) => refloating(fix)
+    :sighted(_) | :held(_) | :sunk(_) => none
   }
 }
 
@@ -41,7 +52,7 @@ pub fn Bottle.is_open_to(self, ship: Str) -> Bool {
 // a better passing, or will be compared with every track when it gets there.
 pub fn Bottle.has_reached(self, drifted: Leg) -> Bool {
   match @stage {
-    :drifting(reached) => drifted.start.at < reached.at
+    :drifting(reached) | :stranded(reached, _) => drifted.start.at < reached.at
     :sighted(leader) => drifted.start.at <= leader.fix.at
     else => true
   }
@@ -79,7 +90,7 @@ pub fn Bottle.lead_given_up(self, next: Bottle) -> Passing? {
 // All that drifting and new passings can do to a bottle.
 pub spec fn Bottle.may_drift_to(self, next: Bottle) -> Bool {
   next == Bottle { ..self, stage: next.stage } and match (@stage, next.stage) {
-    (:drifting(_), :drifting(_) | :stranded(_, _)) => true
+    (:drifting(_) | :stranded(_, _), :drifting(_) | :stranded(_, _)) => true
     (:drifting(_) | :stranded(_, _), :sighted(lead)) => lead.ship != @thrower
     (:sighted(lead), :sighted(rival)) => {
       rival == lead or (rival.beats(lead) and rival.ship != @thrower)
@@ -120,8 +131,7 @@ pub fn Bottle.may_become(self, next: Bottle, ship: Str, now: Int) -> Bool {
   }
 
   next.thrower == @thrower and match (@stage, next.stage) {
-    (:drifting(_), :drifting(_) | :stranded(_, _) | :sighted(_)) => true
-    (:stranded(_, _), :sighted(_)) => true
+    (:drifting(_) | :stranded(_, _), :drifting(_) | :stranded(_, _) | :sighted(_)) => true
     (:sighted(leader), :sighted(rival)) if rival == leader or rival.beats(leader) => true
     (:sighted(leader), :drifting(_) | :stranded(_, _) | :sighted(_)) => {
       ship == leader.ship and now <= leader.grace_ends

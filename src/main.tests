@@ -14,13 +14,12 @@ import ./globe { Fix, Leg, Place, day, degree, degrees, hour, minute }
 import ./views { Sighting }
 import ./wire { MapPoint, Position }
 
-fn with_server(scene: fn()) {
-  scenarios.run(
-    main,
-    settings: ["SEED=1", "MODERATOR_NAME=mod", "MODERATOR_PASSWORD=mod password"],
-    scene,
-  )
+fn with_settings(more: [Str], scene: fn()) {
+  usual: List<Str> = ["SEED=1", "MODERATOR_NAME=mod", "MODERATOR_PASSWORD=mod password"]
+  scenarios.run(main, settings: usual + more, scene)
 }
+
+fn with_server(scene: fn()) { with_settings([], scene) }
 
 fn sign_up(name: Str) -> TestClient {
   as_user(name).with_login(anonymous().post("/join", "name={name}&password={name}+password", :form))
@@ -143,8 +142,7 @@ test "a bottle that was dropped off a lee shore months ago has stranded" with sc
     _ = upload(ann, [(now() - 300 * day, -46.0, -77.0)])
     bottle = "/bottles/{ann.post("/bottles", `{"note":"Ahoy"}`).text_at("id")}"
     wait(5s)
-    expect ann.get(bottle).text_at("status") == "stranded"
-    expect ann.get(bottle).text_at("coast") == "South America"
+    expect ann.get(bottle).text_at("voyages.0.strandings.0.coast") == "South America"
   })
 }
 
@@ -548,7 +546,11 @@ test "at any stage, a bottle is at the end of an unbroken path, and sinks there"
 
     pass(hour)
     if status is "sighted" | "found" { _ = pass_by(bo, now()) }
-    pass(if status is "stranded" | "found" { 300 * day } else { day })
+    pass(match status {
+      "stranded" => 40 * day  // It strands after 32.
+      "found" => 300 * day
+      else => day
+    })
 
     moderator = log_in("mod")
     (story, points) = (moderator.get(bottle), points_of(moderator.get("{bottle}/path")))
@@ -562,8 +564,11 @@ test "at any stage, a bottle is at the end of an unbroken path, and sinks there"
     expect json.decode<Position>(story.json_at("position")) == Position { at, lat, lon }
 
     expect moderator.post("{bottle}/sink", "").status() == 204
-    pass(day)
-    expect moderator.get(bottle).json_at("position") == story.json_at("position")
+    pass(20 * day)
+    sunk = moderator.get(bottle)
+    expect sunk.text_at("status") == "sunk"
+      and sunk.json_at("position") == story.json_at("position")
+    expect sunk.int_at("voyages.0.strandings.size") == if status == "stranded" { 1 } else { 0 }
     expect points_of(moderator.get("{bottle}/path")) == points
   })
 }
@@ -755,6 +760,100 @@ test "a new drop uses the whole track, and an earlier one stays where it went in
     later = drop_when(bo, t + 3 * hour).text_at("id")
     expect bo.get("/bottles/{earlier}").json_at("voyages.0.thrown.lat").to_float() == 0.0
     expect bo.get("/bottles/{later}").json_at("voyages.0.thrown.lat").to_float() == 2.0
+  })
+}
+
+// Tern reports a drop off Chile from so many days ago, and gets the bottle's address.
+fn drop_off_chile(tern: TestClient, days_ago: Int) -> Text {
+  t = now() / hour * hour - days_ago * day
+  _ = upload(tern, [(t, -46.0, -77.0)])
+  id = drop_when(tern, t).text_at("id")
+  wait(5s)
+  "/bottles/{id}"
+}
+
+fn fix_of(position: Position) -> (Int, F64, F64) {
+  (position.at.moment().seconds(), position.lat, position.lon)
+}
+
+fn fix_in(reply: Reply, field: Str) -> (Int, F64, F64) {
+  fix_of(json.decode<Position>(reply.json_at(field)))
+}
+
+fn path_of(reader: TestClient, bottle: Str) -> List<(Int, F64, F64)> {
+  points_of(reader.get("{bottle}/path")).map(it => (it.at.moment().seconds(), it.lat, it.lon))
+}
+
+test "a bottle lies ashore for 14 days, and the tide then carries it off" with scenarios {
+  with_settings(["GRACE=2160h"], () => {
+    tern = sign_up("Tern")
+    bottle = drop_off_chile(tern, days_ago: 60)
+    story = tern.get(bottle)
+    (s, lat, lon) = fix_in(story, "voyages.0.strandings.0.position")
+    expect story.text_at("voyages.0.strandings.0.coast") == "South America" and s < now() - 40 * day
+    expect story.int_at("voyages.size") == 1 and story.text_at("status") == "drifting"
+    expect not story.contains("refloats_at")
+
+    onward = path_of(tern, bottle).filter(point => point.0 >= s)
+    expect onward[..2] == [(s, lat, lon), (s + 14 * day, lat, lon)]
+    expect onward[onward.size - 1].0 == now() and onward[2].2 < lon
+    for i in 2..onward.size {
+      (a, b) = (onward[i - 1], onward[i])
+      miles = 60.0 * (b.1 - a.1).hypot((b.2 - a.2) * a.1.to_radians().cos())
+      expect miles <= 3.0 * F64(b.0 - a.0) / F64(hour)
+    }
+
+    expect points_of(tern.get("{bottle}/path")).count(point => not point.joined) == 1
+
+    other = drop_off_chile(tern, days_ago: 12)
+    stranded = fix_in(tern.get(other), "position")
+    pass(stranded.0 + 5 * day - now())
+    ashore = tern.get(other)
+    expect ashore.text_at("status") == "stranded" and ashore.text_at("coast") == "South America"
+    expect ashore.text_at("refloats_at") == stamp(now() + 9 * day)
+    expect fix_in(ashore, "position") == stranded and path_of(tern, other).last() == some(stranded)
+    expect fix_in(ashore, "voyages.0.strandings.0.position") == stranded
+
+    // A ship that lies beside it has it in the second that it refloats.
+    petrel = sign_up("Petrel")
+    pass(9 * day - 2)
+    beside = [-hour, minute].map(after => (now() + after, stranded.1, stranded.2))
+    expect upload(petrel, beside).int_at("sightings") == 0
+    expect tern.get(other).text_at("status") == "stranded"
+    wait(3s)
+    expect sighted_at(petrel) == [stranded.0 + 14 * day]
+  })
+}
+
+test "a bottle isn't passed while it's ashore, and a passing from before beats one from after"
+    with scenarios {
+  is_skua_first = each(false, true)
+  with_settings(["GRACE=2160h"], () => {
+    (tern, petrel, skua) = (sign_up("Tern"), sign_up("Petrel"), sign_up("Skua"))
+    bottle = drop_off_chile(tern, days_ago: 60)
+    (s, lat, lon) = fix_in(tern.get(bottle), "voyages.0.strandings.0.position")
+    path = path_of(tern, bottle)
+    if is_skua_first { _ = upload(skua, [path[10]]) }
+
+    daily = List.filled_by(14, days => (s + max(hour, days * day), lat, lon))
+    expect upload(petrel, daily).int_at("sightings") == 0
+    _ = upload(petrel, [14, 15].map(days => (s + days * day, lat, lon)))
+    if not is_skua_first {
+      expect sighted_at(petrel) == [s + 14 * day]
+      expect tern.get(bottle).text_at("status") == "sighted"
+      expect tern.get(bottle).int_at("voyages.0.strandings.size") == 1
+      expect path_of(tern, bottle).last_items(2) == [(s, lat, lon), (s + 14 * day, lat, lon)]
+      _ = upload(skua, [path[10]])
+    }
+
+    expect path[10].0 < s and sighted_at(skua) == [path[10].0] and sighted_at(petrel).is_empty()
+    for status in ["sighted", "found"] {
+      reader = log_in("Tern")
+      story = reader.get(bottle)
+      expect story.text_at("status") == status and story.json_at("voyages.0.strandings") == "[]"
+      expect path_of(reader, bottle) == path[..11]
+      pass(40 * day)
+    }
   })
 }
 

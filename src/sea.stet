@@ -10,7 +10,7 @@ import ./currents
 import ./evidence { PathKey, TrackKey, has_real_lead, is_in_doubt, leads_are_real, was_sailed }
 import ./globe { Fix, Leg, Time }
 import ./passing { TrackLeg, first_passing }
-import ./state { Line, LineText, State, Voyage }
+import ./state { Line, LineText, State, Stranding, Voyage }
 import ./tracks { Added }
 import ./zones { Zone }
 
@@ -98,14 +98,14 @@ fn drift_with(edit search: Search, edit state: State, id: Str, now: Time) {
   claim leads_are_real(old state, state)
 
   var bottle = state.bottle(id), comparisons = 0
-  if bottle.stage is not :drifting(_) { return }
+  if bottle.drifts_from() is none { return }
 
   spec at_first = bottle
   for _ in 0..max_watches_per_change {
     invariant at_first.may_drift_to(bottle)
     invariant has_real_lead(state, id, bottle)
 
-    :drifting(reached) = bottle.stage else break
+    reached = bottle.drifts_from() else break
     if reached.at > now or comparisons >= max_comparisons_per_change { break }
     search.work += work_per_watch
     match next_drift(edit state, id, bottle, reached) {
@@ -122,7 +122,7 @@ fn drift_with(edit search: Search, edit state: State, id: Str, now: Time) {
   search.work += comparisons
 }
 
-// Where the bottle goes from `reached`. That's added to its path, unless it's there already.
+// Where the bottle goes from `reached`. That's added to its travels, unless it's there already.
 fn next_drift(edit state: State, id: Str, bottle: Bottle, reached: Fix) -> currents.Drift {
   claim paths_only_grow(old state, state)
   claim if result is :afloat(leg) {
@@ -131,9 +131,15 @@ fn next_drift(edit state: State, id: Str, bottle: Bottle, reached: Fix) -> curre
 
   key = (id, bottle.voyage, reached.at)
   if state.paths.get(key) is some(saved) { return :afloat(saved) }
+  if state.strandings.get(key) is some(saved) { return :ashore(saved.coast) }
 
-  next = currents.drift(state.sea().seed, bottle.number, reached)
-  if next is :afloat(leg) { state.paths.insert(key, leg) }
+  refloated = state.refloating_before(id, bottle.voyage, reached.at)?.at
+  next = currents.drift(state.sea().seed, bottle.number, reached, refloated)
+  match next {
+    :afloat(leg) => state.paths.insert(key, leg)
+    :ashore(coast) => state.strandings.insert(key, Stranding { fix: reached, coast })
+  }
+
   next
 }
 

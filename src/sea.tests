@@ -108,7 +108,7 @@ fn received(report: Report) -> Received {
 // "A ship's position at any moment is settled by the fixes that had arrived when that moment's
 // grace period ended." So a line between two fixes counts for a moment if both had arrived by then,
 // and none between them had. `log` is in order of arrival, and a second fix for a time is skipped.
-fn model_passings(ship: Str, log: [Received], drifted: Leg) -> List<Passing> {
+fn model_passings(ship: Str, log: [Received], drifted: Leg, grace_time: Int) -> List<Passing> {
   var saved = List<Received>(), passings = List<Passing>()
   for item in log {
     if not saved.any(other => other.fix.at == item.fix.at) { saved.push(item) }
@@ -119,8 +119,8 @@ fn model_passings(ship: Str, log: [Received], drifted: Leg) -> List<Passing> {
       leg = Leg { start: a.fix, end: b.fix }
       if leg.duration() > 48 * hour or leg.miles() > F64(leg.duration()) / 60.0 { continue }
       track = TrackLeg { leg, received: max(a.at, b.at) }
-      found = first_passing(drifted, ship, track, grace) else continue
-      if not saved.any(c => a.fix.at < c.fix.at < b.fix.at and c.at <= found.fix.at + grace) {
+      found = first_passing(drifted, ship, track, grace_time) else continue
+      if not saved.any(c => a.fix.at < c.fix.at < b.fix.at and c.at <= found.fix.at + grace_time) {
         passings.push(found)
       }
     }
@@ -129,18 +129,51 @@ fn model_passings(ship: Str, log: [Received], drifted: Leg) -> List<Passing> {
   passings
 }
 
+// A bottle that nobody finds.
+data Adrift { number: Int, fix: Fix, refloated: Time? = none }
+
+// "Exactly 14 days after stranding, it floats off from the same place." That gives no leg.
+fn Adrift.go_on(edit self) -> Leg? {
+  if currents.drift(1, @number, @fix, @refloated) is :afloat(leg) {
+    @fix = leg.end
+    return leg
+  }
+
+  @fix.at += 14 * day
+  @refloated = @fix.at
+  none
+}
+
+// Where it is at that time, and whether it's ashore.
+fn model_position(number: Int, thrown: Fix, at: Time) -> (Place, Bool) {
+  var adrift = Adrift { number, fix: thrown }
+  loop {
+    leg = adrift.go_on()
+    if at < adrift.fix.at {
+      return (leg?.place_at(at) else adrift.fix.place, leg is none)
+    }
+  }
+}
+
 // The earliest passing of a voyage's free path, by the fixes that have arrived.
-fn model_lead(logs: [List<Received>], number: Int, voyage: Voyage, now: Time) -> Passing? {
-  var fix = voyage.thrown
-  while fix.at <= now {
-    :afloat(leg) = currents.drift(1, number, fix) else panic("it's far from land")
+fn model_lead(
+  logs: [List<Received>],
+  number: Int,
+  voyage: Voyage,
+  now: Time,
+  grace_time: Int = grace,
+) -> Passing? {
+  var adrift = Adrift { number, fix: voyage.thrown }
+  while adrift.fix.at <= now {
+    leg = adrift.go_on() else continue
     var passings = List<Passing>()
     for ship, log in logs {
-      if "{ship}" != voyage.ship { passings.append(model_passings("{ship}", log, leg)) }
+      if "{ship}" != voyage.ship {
+        passings.append(model_passings("{ship}", log, leg, grace_time))
+      }
     }
 
     if passings.min_by(it => (it.fix.at, it.meters, it.ship[..])) is some(first) { return first }
-    fix = leg.end
   }
 
   none
@@ -200,6 +233,8 @@ type Game {
 
 const turn_time = 5 * hour
 
+fn Game.grace_time(self) -> Int { @state.sea().grace }
+
 fn Game.fix_at(edit self, at: Time, sides: [Side]) -> Fix {
   var place = free_place(at)
   place.lat += sides[@rng.below(sides.size)].miles_north * degree / 60
@@ -213,8 +248,8 @@ fn Game.overboard(edit self) -> Fix {
 }
 
 fn Game.model_find(self, number: Int, voyage: Voyage) -> Passing? {
-  lead = try model_lead(@logs, number, voyage, @now)
-  if @now > lead.fix.at + grace { lead } else { none }
+  lead = try model_lead(@logs, number, voyage, @now, @grace_time())
+  if @now > lead.fix.at + @grace_time() { lead } else { none }
 }
 
 fn Game.sail(edit self, ship: Int) {
@@ -252,9 +287,15 @@ fn Game.compare(edit self, number: Int) {
     expect @state.finds.get((id, index)) == @model_find(number, voyage)
   }
 
-  match model_lead(@logs, number, @voyages[number][bottle.voyage], now) {
+  latest = @voyages[number][bottle.voyage]
+  match model_lead(@logs, number, latest, now, @grace_time()) {
+    none
+        if latest.thrown.at <= now
+          and model_position(number, latest.thrown, now) is (place, true) => {
+      expect bottle.stage is :stranded(fix, _) and fix.place == place
+    }
     none => expect bottle.stage is :drifting(_)
-    some(lead) if now > lead.fix.at + grace => expect bottle.stage == :held(lead)
+    some(lead) if now > lead.fix.at + @grace_time() => expect bottle.stage == :held(lead)
     some(lead) => expect bottle.stage == :sighted(lead)
   }
 }
@@ -362,6 +403,54 @@ test "the lead and the find are the model's in any waters, at the ends of watche
   game.compare(0)
 }
 
+// A bottle that's dropped on this lee shore is off Chile a day before it strands.
+const lee_shore = Fix { ..dropped, place: Place { lat: -46 * degree, lon: -77 * degree } }
+const stranded_at = 1_799_582_400
+
+const off_chile = Fix {
+  at: stranded_at - day,
+  place: model_position(0, lee_shore, stranded_at - day).0,
+}
+
+expect not model_position(0, off_chile, stranded_at - 1).1
+  and model_position(0, off_chile, stranded_at).1
+
+// The fixes are from around the stranding or the refloating, and mostly in a line across the path.
+fn log_by_the_beach(edit rng: random.Rng, grace_time: Int) -> List<Received> {
+  (hours, offset) = ([-12, -6, 0, 0, 6, 12], rng.below(3) - 1)
+  List.filled_by(6, _ => {
+    at = stranded_at + min(1, rng.below(3)) * 14 * day + hours[rng.below(6)] * hour + offset
+    var place = model_position(0, off_chile, at).0
+    place.lat += [0, 45, 45, -45, -45, 400][rng.below(6)] * degree / 60
+    delays = [0, day, 3 * day, 15 * day, grace_time, grace_time + day]
+    Received { fix: Fix { at, place }, at: at + delays[rng.below(6)] }
+  })
+}
+
+test "the lead and the find are the model's before, during and after a stranding" (seed: Int) {
+  set_time_limit(120s)
+  grace_time = each(2 * day, 20 * day)
+  var game = Game {
+    rng: random.new(seed),
+    state: State { chosen_sea: Sea { seed: 1, grace: grace_time } },
+  }
+
+  for ship in 0..3 {
+    game.unsent.append(log_by_the_beach(edit game.rng, grace_time).map(it => (ship, it)))
+  }
+
+  drop_turn = game.rng.below(game.unsent.size)
+  for turn, (ship, item) in game.unsent.sorted_by(it => it.1.at) {
+    game.now = item.at
+    game.send(ship, [item])
+    if turn == drop_turn { game.drop_at(off_chile) }
+    if turn >= drop_turn and game.rng.below(3) == 0 { game.compare(0) }
+  }
+
+  game.now += grace_time
+  game.compare(0)
+}
+
 // A ship's fix, this many hours after the drop and degrees north of the bottle.
 fn fix_near(hours: Int, north: Int) -> Fix {
   at = dropped.at + hours * hour
@@ -396,14 +485,15 @@ test "a bottle that's still catching up isn't given to a ship further along its 
   expect state.bottle("b").leader()?.ship == "cy"
 }
 
-test "a bottle that had stranded is on the same beach once its sighting goes" {
-  thrown = Fix { ..dropped, place: Place { lat: -46 * degree, lon: -77 * degree } }
-  now = thrown.at + 90 * day
+test "a bottle that had stranded is on the same beach, or as far beyond it, once its sighting goes" {
+  thrown = lee_shore
+  now = each(stranded_at + day, thrown.at + 90 * day)
   var state = State { chosen_sea: Sea { seed: 1, grace: 90 * day } }
   drop_bottle(edit state, "b", "ann", "Ahoy", thrown, now)
   catch_up(edit state, now)
-  beached = state.bottle("b")
-  expect beached.stage is :stranded(_, _)
+  (beached, strandings) = (state.bottle("b"), state.strandings.all().values())
+  expect strandings[0].fix.at == stranded_at
+  if now < stranded_at + 14 * day { expect beached.stage is :stranded(_, _) }
 
   fixes = [(0, 1), (6, -1), (1, 5)].map(((hours, north)) => Fix {
     at: thrown.at + hours * hour,
@@ -414,7 +504,25 @@ test "a bottle that had stranded is on the same beach once its sighting goes" {
   expect state.bottle("b").stage is :sighted(_)
   upload(edit state, "bo", fixes[2..], now)
   catch_up(edit state, now)
-  expect state.bottle("b") == beached
+  expect state.bottle("b") == beached and state.strandings.all().values() == strandings
+}
+
+test "a bottle that has only caught up as far as its beach isn't given to a ship further on" {
+  now = stranded_at + 20 * day
+  var state = State { chosen_sea: Sea { seed: 1, grace: 90 * day } }
+  drop_bottle(edit state, "b", "ann", "Ahoy", off_chile, now)
+  catch_up(edit state, now)
+  on_path = [15, 18].map(days => {
+    at = stranded_at + days * day
+    Fix { at, place: model_position(0, off_chile, at).0 }
+  })
+
+  beach = state.strandings.all().values()[0]
+  state.bottles.put("b", Bottle { ..state.bottle("b"), stage: :stranded(beach.fix, beach.coast) })
+  _ = tracks.add_fixes(edit state, "cy", [on_path[0]], now)
+  upload(edit state, "di", [on_path[1]], now)
+  catch_up(edit state, now)
+  expect state.bottle("b").leader()?.ship == "cy"
 }
 
 // These ships circle a corner of four zones, in reach of the bottle, from 3 hours after its drop.

@@ -18,9 +18,13 @@ spec fn have_only_drifted(before: State, after: State) -> Bool {
 }
 
 spec fn paths_only_grow(before: State, after: State) -> Bool {
-  after.paths.has_same_origin(before.paths) and every key: PathKey {
-    before.paths.row(key) is none or after.paths.row(key) == before.paths.row(key)
-  }
+  after.paths.has_same_origin(before.paths)
+    and after.strandings.has_same_origin(before.strandings)
+    and every key: PathKey {
+      (before.paths.row(key) is none or after.paths.row(key) == before.paths.row(key))
+        and (before.strandings.row(key) is none
+          or after.strandings.row(key) == before.strandings.row(key))
+    }
 }
 
 // As `have_only_drifted`, but a bottle may first have lost a lead that was in doubt.

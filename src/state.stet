@@ -16,6 +16,8 @@ pub data Sea { seed: Int, grace: Grace }
 
 pub data Voyage { ship: Text, thrown: Fix }
 
+pub data Stranding { fix: Fix, coast: Text }
+
 pub type LineText = Text
   where 1 <= it.char_count() <= 500 and not it.is_blank(),
     "must have 1 to 500 characters, and not be blank"
@@ -75,6 +77,9 @@ pub type State {
 
   // The legs of each voyage, by bottle, voyage and start.
   pub paths: store.Table<(Text, Int, Int), Leg, store.OnDisk, PathIndexes> = store.Table(),
+
+  // By bottle, voyage and time. A path has no legs from a stranding until the bottle refloats.
+  pub strandings: store.Table<(Text, Int, Int), Stranding> = store.Table(),
 
   // The bottles that each ship may read, by ship and bottle.
   pub readers: store.Table<(Text, Text), Reader> = store.Table(),
@@ -143,6 +148,24 @@ pub fn State.drift_before(self, id: Str, voyage: Int, at: Time) -> Leg? {
   @paths.all().under((id, voyage)).through((id, voyage, at)).reversed().limit(1).values().first()
 }
 
+// When and where a voyage floats off from its last stranding before `at`.
+pub fn State.refloating_before(self, id: Str, voyage: Int, at: Int) -> Fix? {
+  earlier = @strandings.all().under((id, voyage)).before((id, voyage, at))
+  currents.refloating((try earlier.reversed().limit(1).values().first()).fix)
+}
+
+fn State.is_ashore(self, id: Str, voyage: Int, at: Time) -> Bool {
+  @refloating_before(id, voyage, at + 1) is some(refloated) and at < refloated.at
+}
+
+// Whether this is where the voyage was thrown or refloated, or where a leg since then ended.
+fn State.goes_on_from(self, id: Str, voyage: Int, fix: Fix) -> Bool {
+  launched =
+    @refloating_before(id, voyage, fix.at) else @voyages.get((id, voyage))?.thrown else return false
+  previous = (id, voyage, max(launched.at, fix.at - currents.watch))
+  fix == launched or @paths.get(previous)?.end == some(fix)
+}
+
 pub State is saved_state.Stored {
   keeps_members = true
 
@@ -156,6 +179,7 @@ pub State is saved_state.Stored {
       lines,
       finds,
       paths,
+      strandings,
       readers,
       barred,
     } = after
@@ -206,16 +230,27 @@ pub State is saved_state.Stored {
 
     same_past = voyages.all_old_rows(before.voyages, _ => false)
       and paths.all_old_rows(before.paths, _ => false)
+      and strandings.all_old_rows(before.strandings, _ => false)
     kept_same_past = tx.keeps_rule("a bottle's travels are never rewritten", same_past)
     proved require kept_same_past
 
     paths_unbroken = paths.all_changes(before.paths, ((id, voyage, start), _, row) => {
-      (some(leg), some(Voyage { thrown, .. })) = (row, voyages.get((id, voyage))) else return false
-      previous = (id, voyage, max(thrown.at, start - currents.watch))
-      leg.start.at == start and (leg.start == thrown or paths.get(previous)?.end == some(leg.start))
+      row is some(leg)
+        and leg.start.at == start
+        and after.goes_on_from(id, voyage, leg.start)
+        and not after.is_ashore(id, voyage, leg.start.at)
     })
 
-    tx.guard_rule("a bottle drifts on from its throw, without a jump", paths_unbroken)
+    tx.guard_rule("a bottle drifts on from its throw or refloating, without a jump", paths_unbroken)
+
+    strands_at_end = strandings.all_changes(before.strandings, ((id, voyage, at), _, row) => {
+      row is some(stranding)
+        and stranding.fix.at == at
+        and after.goes_on_from(id, voyage, stranding.fix)
+        and not paths.has((id, voyage, at))
+    })
+
+    tx.guard_rule("a bottle strands at the end of its path", strands_at_end)
 
     finds_stand = finds.all_old_rows(before.finds, _ => false)
     kept_finds_stand = tx.keeps_rule("a confirmed find is never changed or removed", finds_stand)
@@ -238,6 +273,12 @@ pub State is saved_state.Stored {
     })
 
     tx.guard_rule("no saved track passed a bottle before its finder did", finds_are_earliest)
+
+    finds_are_afloat = finds.all_changes(before.finds, ((id, voyage), _, row) => {
+      row is some(find) and not after.is_ashore(id, voyage, find.fix.at)
+    })
+
+    tx.guard_rule("nobody finds a bottle while it's ashore", finds_are_afloat)
 
     held_by_find = bottles.all_changes(before.bottles, (id, _, row) => {
       if row is some(bottle) and bottle.stage is :held(find) {

@@ -32,12 +32,16 @@ fn state_at(stage: Stage) -> State {
 }
 
 // The name of the first rule that the change breaks, or "" if it breaks none.
-fn broken_by(stage: Stage, ship: Str, change: fn(edit State), now: Int = 201) -> Text {
-  (before, role) = (state_at(stage), if ship == "mod" { moderator_role } else { 0 })
+fn broken_from(before: State, ship: Str, change: fn(edit State), now: Int = 201) -> Text {
+  role = if ship == "mod" { moderator_role } else { 0 }
   var after = copy before, tx = saved_state.fake_tx(ship, Moment.from_seconds(now), role)
   change(edit after)
   saved_state.run_rules(before, after, edit tx)
   if tx.broken_rule is some(rule) { "{rule.text()}" } else { "" }
+}
+
+fn broken_by(stage: Stage, ship: Str, change: fn(edit State), now: Int = 201) -> Text {
+  broken_from(state_at(stage), ship, change, now)
 }
 
 fn allows(stage: Stage, ship: Str, change: fn(edit State), now: Int = 201) -> Bool {
@@ -120,7 +124,7 @@ fn each_stage_past_bo() -> Stage {
     Stage.sighted(later_by_cy),
     Stage.sighted(Passing { ..by_bo, ship: "cy" }),
     Stage.drifting(Fix { ..here, at: 300 }),
-    Stage.stranded(here, "Peru"),
+    Stage.stranded(Fix { ..here, at: 300 }, "Peru"),
   )
 }
 
@@ -317,6 +321,42 @@ test "a path begins at its throw, and each leg where the last one ended" {
     throw(edit state, "bo", at: 201)
     state.paths.put(("b", voyage, start), leg)
   }).contains("without a jump")
+}
+
+const beach = Stranding { fix: Fix { ..here, at: 300 }, coast: "Peru" }
+const refloated = 300 + 14 * globe.day
+
+test "a bottle strands where its path ends, and drifts on from there just 14 days later" {
+  stranding = each(
+    beach,
+    Stranding { ..beach, fix: here },
+    Stranding { ..beach, fix: Fix { ..here, at: 301 } },
+    Stranding { ..beach, fix: Fix { at: 300, place: Place { lat: 0, lon: 1 } } },
+  )
+
+  broken = broken_by(:drifting(here), "", state => {
+    state.strandings.put(("b", 0, stranding.fix.at), stranding)
+  })
+
+  expect if stranding == beach { broken == "" } else { broken.contains("strands at the end") }
+  for start in [300, refloated - 1, refloated, refloated + 1] {
+    expect (start == refloated) == allows(:drifting(here), "", state => {
+      state.strandings.put(("b", 0, 300), beach)
+      state.paths.put(("b", 0, start), leg_from(start, start + 100))
+    })
+  }
+}
+
+test "a find isn't confirmed for a time when the bottle was ashore" {
+  at = each(299, 300, refloated - 1, refloated)
+  find = Passing { ..by_bo, fix: Fix { ..here, at } }
+  var before = state_at(:sighted(find))
+  for ship in ["bo", "di"] { before.tracks.remove((ship, 0, 200)) }
+  before.strandings.put(("b", 0, 300), beach)
+  broken = broken_from(before, "", state => confirm(edit state, find))
+  expect if at == 299 or at == refloated { broken == "" } else { broken.contains("ashore") }
+  expect broken_from(before, "", state => state.strandings.remove(("b", 0, 300)))
+    .contains("rewritten")
 }
 
 // Takes the leg from 0 to 200 out of Di's track, and adds legs between these times.

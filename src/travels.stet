@@ -23,6 +23,11 @@ pub fn Course.route(self) -> List<Waypoint> {
     last = found else @latest
     points.push(Waypoint { fix: thrown, is_joined: false })
     while @path.get(done) is some((key, leg)) and key.1 == voyage {
+      was_ashore = points[points.size - 1].fix.at < leg.start.at
+      if was_ashore and leg.start.at < last.at {
+        points.push(Waypoint { fix: leg.start, is_joined: true })
+      }
+
       if leg.end.at < last.at { points.push(Waypoint { fix: leg.end, is_joined: true }) }
       done += 1
     }

@@ -5,6 +5,7 @@ import time { Timestamp }
 import server/members { Members }
 import server/store
 import ./access { Readable }
+import ./currents
 import ./globe { Fix, Time }
 import ./passing { Passing }
 import ./state { State }
@@ -16,6 +17,7 @@ pub data Summary is Json {
   status: Text,
   position: Position,
   coast: Text? = none,
+  refloats_at: Timestamp? = none,
   grace_ends: Timestamp? = none,
 }
 
@@ -24,7 +26,12 @@ pub fn summary(state: State, readable: Readable, now: Time) -> Summary {
   position = position_of(travels.end_of(state, readable, now))
   match bottle.stage {
     :drifting(_) => Summary { id, position, status: "drifting" }
-    :stranded(_, coast) => Summary { id, position, status: "stranded", coast }
+    :stranded(fix, coast) => {
+      // The sea may not have caught up with a bottle that has refloated.
+      refloats_at = currents.refloating(fix).at
+      if now >= refloats_at { return Summary { id, position, status: "drifting" } }
+      Summary { id, position, status: "stranded", coast, refloats_at: stamp_of(refloats_at) }
+    }
     :sighted(leader) => Summary {
       id,
       position,
@@ -43,7 +50,16 @@ pub fn just_thrown(id: Str, thrown: Fix) -> Summary {
 }
 
 data FindView { ship: Text, position: Position }
-data VoyageView { ship: Text, line: Text?, thrown: Position, found: FindView? }
+data StrandingView { coast: Text, position: Position }
+
+data VoyageView {
+  ship: Text,
+  line: Text?,
+  thrown: Position,
+  strandings: List<StrandingView>,
+  found: FindView?,
+}
+
 pub data Story is Json { summary: format.Flat<Summary>, voyages: List<VoyageView> }
 
 // This names a barred ship too, so it's for the moderators' lists.
@@ -63,17 +79,25 @@ spec fn is_fit_to_show(state: State, members: Members, name: Str) -> Bool {
   }
 }
 
+// A voyage's saved strandings may go on past its end, as its path does.
+fn strandings_until(state: State, id: Str, voyage: Int, end: Fix) -> List<StrandingView> {
+  strandings = state.strandings.all().under((id, voyage)).through((id, voyage, end.at)).values()
+  strandings.map(it => StrandingView { coast: it.coast, position: position_of(it.fix) })
+}
+
 pub fn story(state: State, members: Members, readable: Readable, now: Time) -> Story {
   claim every voyage in result.voyages {
     is_fit_to_show(state, members, voyage.ship)
       and if voyage.found is some(find) { is_fit_to_show(state, members, find.ship) }
   }
 
+  latest = travels.end_of(state, readable, now)
   voyages = state.voyages.all().under(readable.id).to_list().map(((key, voyage)) => {
     VoyageView {
       ship: name_in_story(state, members, voyage.ship),
       line: state.lines.get(key)?.text,
       thrown: position_of(voyage.thrown),
+      strandings: strandings_until(state, key.0, key.1, state.finds.get(key)?.fix else latest),
       found: state.finds.get(key).map(find => FindView {
         ship: name_in_story(state, members, find.ship),
         position: position_of(find.fix),
