@@ -1,0 +1,60 @@
+#!/usr/bin/env python3
+"""Drops 500 bottles around the world a year ago, and looks at what the tide has done with them."""
+import datetime, random, time
+
+from crews import DAY, call, join, stamp, start, time_of, timed, upload, wait_for
+
+
+def seconds(text):
+    return datetime.datetime.fromisoformat(text.replace("Z", "+00:00")).timestamp()
+
+
+def drop_around_the_world(ship, at):
+    """The fixes are a minute apart. The first few places are upstream of Fiji and New Zealand."""
+    rng = random.Random(1)
+    places = [(-16.5 - i / 20, -179.5) for i in range(20)] + [(-37.5 - i / 5, 173) for i in range(10)]
+    places += [(rng.uniform(-50, 50), rng.uniform(-180, 180)) for _ in range(1000)]
+    upload(ship, [(at + i * 60, lat, lon) for i, (lat, lon) in enumerate(places)])
+    bottles = []
+    for i in range(len(places)):
+        try:
+            bottles.append(call(ship, "/bottles", {"note": "Ahoy", "at": stamp(at + i * 60)}, 201)["id"])
+        except AssertionError as refusal:
+            assert "on_land" in str(refusal), refusal
+        if len(bottles) == 500:
+            return bottles
+
+
+server = start("tides", SEED="1")
+try:
+    tern, now = join("Tern"), int(time.time())
+    bottles = timed("500 drops", lambda: drop_around_the_world(tern, now - 360 * DAY))
+
+    def have_caught_up():
+        listed = call(tern, "/bottles?limit=1000")["bottles"]
+        return all(it["status"] == "stranded" or time_of(it) >= now for it in listed)
+
+    timed("their drift", lambda: wait_for(have_caught_up, 300))
+    stayed_afloat, coasts = [], set()
+    for bottle in bottles:
+        [voyage] = call(tern, f"/bottles/{bottle}")["voyages"]
+        points = call(tern, f"/bottles/{bottle}/path")["points"]
+        assert all(b["joined"] and abs(b["map_lon"] - a["map_lon"]) < 1 for a, b in zip(points, points[1:]))
+
+        order = {point["at"]: i for i, point in enumerate(points)}
+        times = [time_of(stranding) for stranding in voyage["strandings"]]
+        for stranding, at, next_at in zip(voyage["strandings"], times, times[1:] + [float("inf")]):
+            place, refloated = stranding["position"], at + 14 * DAY
+            if refloated >= now:
+                continue
+            after = points[order[place["at"]] + 1]
+            assert (seconds(after["at"]), after["lat"], after["lon"]) == (refloated, place["lat"], place["lon"])
+            coasts.add(stranding["coast"])
+            if refloated + 30 * DAY <= now:
+                stayed_afloat.append(next_at > refloated + 30 * DAY)
+
+    print(f"{sum(stayed_afloat)} of {len(stayed_afloat)} refloatings were followed by 30 days afloat")
+    assert len(stayed_afloat) > 100 and sum(stayed_afloat) > len(stayed_afloat) / 2
+    assert coasts & {"Fiji", "New Zealand"}, coasts
+finally:
+    server.kill()
