@@ -4,7 +4,7 @@ A message-in-a-bottle game for ships' crews, as an HTTP service. Crews upload th
 they have a connection, and drop bottles from it. The bottles drift on invented currents, and some
 strand on coasts, until the tide refloats them 14 days later. The first ship to pass within 20
 nautical miles of one that's afloat finds it, even if its track arrives days after another's. The
-finder adds a line and throws it back.
+finder adds a line and throws it back, or else it washes overboard after a while.
 
 ## Running it
 
@@ -19,6 +19,7 @@ finder adds a line and throws it back.
 | `JOIN_CODE` | | A code that ships need to join, of 8 characters or more. Any start may change or remove it |
 | `SEED` | random | A whole number that decides the currents |
 | `GRACE` | 168h | How long after a passing its track may arrive, from 1s to 2160h |
+| `KEEP` | 720h | How long a finder may keep a bottle, from 1s to 8760h. Any start may change it, for later finds |
 
 The first start saves `SEED` and `GRACE`, and a later start that asks for others is refused.
 
@@ -53,10 +54,10 @@ An account is a ship. Times are RFC 3339, and positions are in degrees north and
 | `GET /track` | The ship's own track, as `points` |
 | `POST /bottles` | Drops a `note` of up to 500 characters from the ship's track, at the time `at` or else at its latest fix |
 | `GET /sightings` | The bottles that the ship has passed first so far. Each becomes its find after `grace_ends`, unless an earlier passing arrives by then, or the ship's own fixes move it or take it away |
-| `GET /bottles` | The bottles that the ship wrote or found. A `status` is `drifting`, `stranded`, `sighted`, `found` or `sunk`. A `stranded` one has its `coast` and `refloats_at` |
+| `GET /bottles` | The bottles that the ship wrote or found. A `status` is `drifting`, `stranded`, `sighted`, `found` or `sunk`. A `stranded` one has its `coast` and `refloats_at`, and a `found` one its `keep_until` |
 | `GET /bottles/:id` | A bottle's status and position, and each voyage with its line, its `strandings` and its finder. A barred ship's name is `(barred)`, even to a moderator |
 | `GET /bottles/:id/path`, `…/chart` | Its travels up to now, as `points` or as an SVG chart |
-| `POST /bottles/:id/throw` | The finder adds a `line` and throws it back. `at` is as for a drop, and has to be after the find's grace period |
+| `POST /bottles/:id/throw` | The finder adds a `line` and throws it back. `at` is as for a drop, and has to be after the find's grace period. The throw has to arrive before `keep_until`. Then the bottle begins a new voyage from where it was found, with the holder as its `ship`, no `line`, and `washed_overboard` true |
 | `GET /moderation/lines` | For moderators: all notes and lines, newest first |
 | `POST /bottles/:id/sink` | For moderators: ends a bottle's travels and erases its lines |
 | `POST /moderation/bar`, `…/unbar` | For moderators: take a ship's `name`, matched as at login, and return 204, also when repeated. An unknown name gets 404, and a moderator's gets 409 `is_moderator`. Barring ends the ship's tokens for good, and its login gets 403 `shut_out` until it's unbarred |

@@ -1,6 +1,6 @@
 // A bottle, and the stages that it goes through. This is where it's decided who gets one.
 import ./currents { refloating }
-import ./globe { Fix, Leg, Time }
+import ./globe { Fix, Leg, Time, hour }
 import ./passing { Grace, Passing, TrackLeg, first_passing }
 
 pub type Stage =
@@ -15,15 +15,28 @@ pub type Stage =
   | held(Passing)
   | sunk(Fix)
 
-// Each throw begins a voyage. They're numbered from 0, and `voyage` and `thrower` are the latest's.
-pub data Bottle { author: Text, number: Int, voyage: Int = 0, thrower: Text, stage: Stage }
+// How many seconds a finder may keep a bottle.
+pub type Keep = Int where 1 <= it <= 8760 * hour
+pub const default_keep = 720 * hour
+
+// Each throw begins a voyage, and so does washing overboard. They're numbered from 0, and `voyage`
+// and `thrower` are the latest's. `keep_until` is the latest find's.
+pub data Bottle {
+  author: Text,
+  number: Int,
+  voyage: Int = 0,
+  thrower: Text,
+  stage: Stage,
+  keep_until: Time? = none,
+}
 
 // When the sea next has something to do with it.
 pub fn Bottle.due(self) -> Int? {
   match @stage {
     :drifting(_) | :stranded(_, _) => @drifts_from()?.at
     :sighted(leader) => leader.grace_ends + 1
-    :held(_) | :sunk(_) => none
+    :held(_) => try @keep_until
+    :sunk(_) => none
   }
 }
 
@@ -108,26 +121,50 @@ pub fn Bottle.winner(self, now: Time) -> Passing? {
   if now > leader.grace_ends { leader } else { none }
 }
 
-pub fn Bottle.is_held_by(self, ship: Str) -> Bool { @stage is :held(find) and find.ship == ship }
+// Whether its holder's time is up. It has then washed overboard, even if that isn't saved yet.
+pub fn Bottle.is_overdue(self, now: Int) -> Bool {
+  @stage is :held(_) and @keep_until is some(until) and now >= until
+}
+
+pub fn Bottle.is_held_by(self, ship: Str, now: Int) -> Bool {
+  @stage is :held(find) and find.ship == ship and not @is_overdue(now)
+}
 
 pub type ThrowRefusal = not_holding | too_early
 
 // A crew can't throw a bottle back at a time when it wasn't yet theirs.
-pub fn Bottle.throw_refusal(self, ship: Str, at: Time) -> ThrowRefusal? {
-  claim (result is none) == (@stage is :held(find) and find.ship == ship and at > find.grace_ends)
+pub fn Bottle.throw_refusal(self, ship: Str, at: Time, now: Time) -> ThrowRefusal? {
+  claim if @keep_until is some(until) {
+    (result is none)
+      == (@stage is :held(find) and find.ship == ship and at > find.grace_ends and now < until)
+  }
+
+  claim if result is none {
+    @stage is :held(find) and find.ship == ship and at > find.grace_ends
+  }
+
+  claim if @keep_until is some(until) and now >= until { result == some(:not_holding) }
 
   :held(find) = @stage else return :not_holding
-  if find.ship != ship { :not_holding } else if at <= find.grace_ends { :too_early } else { none }
+  if not @is_held_by(ship, now) {
+    :not_holding
+  } else if at <= find.grace_ends {
+    :too_early
+  } else {
+    none
+  }
 }
 
 // The steps that any change to a stored bottle has to keep to. `ship` is who makes the change.
 pub fn Bottle.may_become(self, next: Bottle, ship: Str, now: Int) -> Bool {
   if next.author != @author or next.number != @number { return false }
   if next.voyage != @voyage {
-    return @is_held_by(ship)
-      and next.voyage == @voyage + 1
-      and next.thrower == ship
-      and next.stage is :drifting(_) | :stranded(_, _) | :sighted(_)
+    :held(find) = @stage else return false
+    return next.voyage == @voyage + 1 and next.thrower == find.ship and match next.stage {
+      :drifting(_) | :stranded(_, _) | :sighted(_) => ship == find.ship or @is_overdue(now)
+      :sunk(_) => @is_overdue(now)
+      :held(_) => false
+    }
   }
 
   next.thrower == @thrower and match (@stage, next.stage) {
@@ -138,7 +175,7 @@ pub fn Bottle.may_become(self, next: Bottle, ship: Str, now: Int) -> Bool {
     }
     (:sighted(leader), :held(find)) => find == leader
     (:sunk(_), _) => next.stage == @stage
-    (_, :sunk(_)) => true
+    (_, :sunk(_)) => not @is_overdue(now)
     else => next.stage == @stage
   }
 }

@@ -65,14 +65,24 @@ fn drop_bottle(caller: SignedIn<Text>, request: Request, sent: Drop) -> Response
 
 data Throw is Json { line: LineText, at: Timestamp? }
 
+fn not_holding() -> error.Error {
+  error.conflict("your ship isn't holding this bottle", code: "not_holding")
+}
+
 fn throw_back(caller: SignedIn<Text>, request: Request, id: Str, sent: Throw) -> Response {
   database.write(request, caller, (state, tx) => {
     (ship, now) = (tx.user_id, tx.now.seconds())
-    _ = access.for_ship(state, ship, id)  // A stranger gets 404 before any other refusal.
+    readable = access.for_ship(state, ship, id)  // A stranger gets 404 before any other refusal.
+
+    // A ship that kept it too long is told so, whatever time it gives.
+    was_washed_off = travels.voyages(state, readable, now)
+      .any(((_, voyage)) => voyage.washed_overboard and voyage.ship == ship)
+    if was_washed_off and not readable.bottle.is_held_by(ship, now) { fail not_holding() }
+
     thrown = overboard(state, ship, sent.at)
     sea.throw_back(edit state, id, ship, sent.line, thrown, now) catch refusal {
       fail match refusal {
-        :not_holding => error.conflict("your ship isn't holding this bottle", code: "not_holding")
+        :not_holding => not_holding()
         :too_early => error.conflict(
           "throw it from a fix that's later than the find's grace period",
           code: "too_early",

@@ -14,6 +14,7 @@ import server/saved_state
 import server/saved_state_disk
 import ./accounts
 import ./barring
+import ./bottle { Keep, default_keep }
 import ./bottle_routes
 import ./globe { day }
 import ./join_code
@@ -54,6 +55,11 @@ fn grace_setting() -> Grace? {
   Grace.of(duration.seconds()) else fail settings.invalid("GRACE", "it must be from 1s to 2160h")
 }
 
+fn keep_setting() -> Keep {
+  duration = settings.duration("KEEP") else return default_keep
+  Keep.of(duration.seconds()) else fail settings.invalid("KEEP", "it must be from 1s to 8760h")
+}
+
 // The first start saves the seed and the grace period. Bottles at sea depend on both, so a later
 // start that asks for others is refused.
 fn choose_sea(seed: Int?, grace: Grace?) {
@@ -81,7 +87,7 @@ fn main() {
   system.private_file_modes()  // so that this machine's other users can't read what it saves
   host = settings.host("HOST") else "127.0.0.1"
   port = settings.port("PORT") else 8080
-  (seed, grace) = (settings.int("SEED", 0), grace_setting())
+  (seed, grace, keep) = (settings.int("SEED", 0), grace_setting(), keep_setting())
   code = join_code.from_settings()
   http_config = http.Config { max_body: 65_536, logged_params: ["id"], staff_role: moderator_role }
 
@@ -93,6 +99,11 @@ fn main() {
   with saved_state.Store = saved_state_disk.open(database, options),
       settings.Given = settings.give(code) {
     choose_sea(seed, grace)
+    database.change(rules.no_caller(), (state, tx) => {
+      tx.allow_when_full()
+      state.keep = keep
+    })
+
     members.add_admin_from_env("MODERATOR_NAME", "MODERATOR_PASSWORD", database, moderator_role)
     cores.each(config.core_count(port), _ => {
       http.serve(

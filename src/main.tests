@@ -548,7 +548,7 @@ test "at any stage, a bottle is at the end of an unbroken path, and sinks there"
     if status is "sighted" | "found" { _ = pass_by(bo, now()) }
     pass(match status {
       "stranded" => 40 * day  // It strands after 32.
-      "found" => 300 * day
+      "found" => 30 * day
       else => day
     })
 
@@ -880,27 +880,31 @@ test "nobody else can tell which ship leads, up to the last seconds of its grace
   })
 }
 
-test "a sighting or a find shows nothing more of the ship's track" with scenarios {
+test "a sighting, a find or washing overboard shows nothing more of the ship's track"
+    with scenarios {
   set_time_limit(5m)
-  is_final = each(false, true)
-  two_worlds.run(with_server, worlds => {
-    (ann, bo, cy) = (sign_up("ann"), sign_up("bo"), sign_up("cy"))
-    (bottle, dropped) = drop_on_date_line(ann)
-    at = dropped + 30 * minute
-    outsiders = [ann, cy, log_in("mod"), anonymous()]
+  (days, status) = each((0, "sighted"), (7, "found"), (8, "drifting"))
+  two_worlds.run(
+    scene => with_settings(["KEEP=12h"], scene),
+    worlds => {
+      (ann, bo, cy) = (sign_up("ann"), sign_up("bo"), sign_up("cy"))
+      (bottle, dropped) = drop_on_date_line(ann)
+      at = dropped + 30 * minute
+      outsiders = [ann, cy, log_in("mod"), anonymous()]
 
-    // Bo comes in reach at the same second, but from another side, at another distance.
-    _ = worlds.secretly_either(
-      owner: bo,
-      outsiders,
-      () => upload(bo, [(at, 0.0, -179.99)]),
-      () => upload(bo, [(at - 9 * day, 5.0, 170.0), (at, 0.2, 179.9), (now(), 0.3, 179.8)]),
-    )
+      // Bo comes in reach at the same second, but from another side, at another distance.
+      _ = worlds.secretly_either(
+        owner: bo,
+        outsiders,
+        () => upload(bo, [(at, 0.0, -179.99)]),
+        () => upload(bo, [(at - 9 * day, 5.0, 170.0), (at, 0.2, 179.9), (now(), 0.3, 179.8)]),
+      )
 
-    if is_final { pass(7 * day) }
-    expect ann.get(bottle).text_at("status") == if is_final { "found" } else { "sighted" }
-    expect throws_by(outsiders, bottle) == [409, 404, 404, 401]
-  })
+      for _ in 0..days { pass(day) }
+      expect ann.get(bottle).text_at("status") == status
+      expect throws_by(outsiders, bottle) == [409, 404, 404, 401]
+    },
+  )
 }
 
 test "nobody else can tell of a track that passes no bottle first" with scenarios {
@@ -1244,6 +1248,159 @@ test "a ship that logs in and uploads as it's barred, whatever fails, is left no
     if replies[0].end is :status(200) { crew.push(as_user("rogue").with_login(replies[0])) }
     for client in crew {
       expect client.get("/track").status() == if is_barred { 401 } else { 200 }
+    }
+  })
+}
+
+fn with_short_keep(scene: fn()) { with_settings(["GRACE=5s", "KEEP=20s"], scene) }
+
+// Petrel is beside Tern's bottle, and its find has just been confirmed. Returns the bottle's
+// address and its `keep_until`.
+fn held_by(tern: TestClient, petrel: TestClient) -> (Text, Int) {
+  t = now()
+  bottle = report_drop(tern, t - 2 * minute)
+  _ = upload(petrel, [(t, 0.0, -140.0), (t + 4 * minute, 0.0, -139.95)])
+  wait(7s)
+  keep_until = t + 6 + 20  // The grace period's last second is 5 seconds after the passing.
+  for reader in [tern, petrel] {
+    expect reader.get(bottle).text_at("keep_until") == stamp(keep_until)
+    expect reader.get("/bottles").text_at("bottles.0.keep_until") == stamp(keep_until)
+  }
+
+  (bottle, keep_until)
+}
+
+// Waits until that second has just begun.
+fn wait_until(at: Int) { wait(Duration.from_ms(at * 1000 - checkpoint().at)) }
+
+fn throw_when(ship: TestClient, bottle: Str, at: Int) -> Reply {
+  ship.post("{bottle}/throw", json.object().put("line", "Fair winds").put("at", stamp(at)).finish())
+}
+
+fn expect_washed(story: Reply, ship: Str, keep_until: Int) {
+  (_, lat, lon) = fix_in(story, "voyages.0.found.position")
+  expect story.int_at("voyages.size") == 2 and not story.contains("keep_until")
+  expect story.text_at("voyages.0.found.ship") == ship and story.text_at("voyages.1.ship") == ship
+  expect story.json_at("voyages.0.washed_overboard") == "false"
+  expect story.json_at("voyages.1.washed_overboard") == "true"
+  expect not story.json_at("voyages.1").contains("line")
+  expect fix_in(story, "voyages.1.thrown") == (keep_until, lat, lon)
+}
+
+test "a bottle that's kept too long washes overboard, for any other ship to find" with scenarios {
+  with_short_keep(() => {
+    (tern, petrel) = (sign_up("Tern"), sign_up("Petrel"))
+    (bottle, keep_until) = held_by(tern, petrel)
+    wait_until(keep_until - 1)
+    expect tern.get(bottle).text_at("status") == "found"
+
+    wait_until(keep_until)
+    for _ in 0..2 {
+      for reader in [tern, petrel] {
+        expect reader.get(bottle).text_at("status") == "drifting"
+        expect_washed(reader.get(bottle), "Petrel", keep_until)
+      }
+
+      // It has no track for the last of these.
+      for at in [keep_until - 1, keep_until - 25, keep_until - day] {
+        expect refusal(throw_when(petrel, bottle, at)) == "409 not_holding"
+      }
+
+      wait(10s)
+    }
+
+    expect points_of(tern.get("{bottle}/path")).map(point => point.joined)
+      == [false, true, false, true]
+    lines = log_in("mod").get("/moderation/lines")
+    expect lines.int_at("lines.size") == 1 and lines.text_at("lines.0.ship") == "Tern"
+    expect sighted_at(petrel).is_empty()
+    expect upload(tern, [(now(), 0.0, -140.0)]).int_at("sightings") == 1
+  })
+}
+
+test "a bottle that's thrown in its last second doesn't wash overboard too" with scenarios {
+  with_short_keep(() => {
+    tern = sign_up("Tern")
+    (bottle, keep_until) = held_by(tern, sign_up("Petrel"))
+    petrel = with_retry_key("Petrel")
+    wait_until(keep_until - 1)
+    first = throw_when(petrel, bottle, keep_until - 1)
+    expect first.status() == 200
+
+    wait(1m)
+    expect throw_when(petrel, bottle, keep_until - 1).body == first.body
+    story = tern.get(bottle)
+    expect story.int_at("voyages.size") == 2 and story.text_at("voyages.1.line") == "Fair winds"
+    expect story.body.count(`"washed_overboard":false`) == 2
+  })
+}
+
+test "sinking stops a bottle washing overboard, and barring doesn't" with scenarios {
+  is_sunk = each(false, true)
+  with_short_keep(() => {
+    (tern, moderator) = (sign_up("Tern"), log_in("mod"))
+    (bottle, keep_until) = held_by(tern, sign_up("Petrel"))
+    done = if is_sunk { moderator.post("{bottle}/sink", "") } else { bar(moderator, "Petrel") }
+    expect done.status() == 204
+    wait_until(keep_until - 1)
+    expect tern.get(bottle).text_at("status") == if is_sunk { "sunk" } else { "found" }
+
+    wait(1m)
+    story = tern.get(bottle)
+    if not is_sunk { return expect_washed(story, "(barred)", keep_until) }
+    expect story.text_at("status") == "sunk" and story.int_at("voyages.size") == 1
+    expect not story.contains("keep_until")
+  })
+}
+
+test "a holder's time runs from the confirmation, and a later start doesn't change it"
+    with scenarios {
+  with_settings(["GRACE=2s", "KEEP=10s"], () => {
+    (tern, petrel, skua, t) = (sign_up("Tern"), sign_up("Petrel"), sign_up("Skua"), now())
+    _ = upload(petrel, [(t, 0.0, -140.0)])
+    wait_until(t + 30)
+    bottle = report_drop(tern, t - 2 * minute)
+    wait(2s)
+    expect petrel.get(bottle).text_at("keep_until") == stamp(t + 40)
+
+    kill()
+    move_clock(1m)
+    start(["KEEP=1h"])
+    expect_washed(petrel.get(bottle), "Petrel", t + 40)
+    passed = now()
+    _ = upload(skua, [(passed, 0.0, -140.0)])
+    wait(5s)
+    expect skua.get(bottle).text_at("keep_until") == stamp(passed + 3 + hour)
+  })
+}
+
+test "a KEEP that's out of range is refused at the start" with scenarios {
+  scenarios.run(main, autostart: false, settings: ["KEEP={each("0s", "8761h", "soon")}"], () => {
+    refused = run_command("")
+    expect refused.exit_code == 2 and refused.stderr.contains("KEEP")
+  })
+}
+
+test "throws that come as the time runs out, whatever fails, lead to one new voyage"
+    with scenarios {
+  set_time_limit(5m)
+  with_short_keep(() => {
+    (tern, petrel) = (sign_up("Tern"), sign_up("Petrel"))
+    (bottle, keep_until) = held_by(tern, petrel)
+    wait_until(keep_until - 1)
+    replies = simulate(() => tasks.map_index(2, i => {
+      wait(Duration.from_ms(990 + 10 * i))
+      throw_when(petrel, bottle, keep_until - 1)
+    }))
+
+    wait(2m)
+    story = tern.get(bottle)
+    expect replies[1].end is not :status(200) and story.int_at("voyages.size") == 2
+    if story.contains("Fair winds") {
+      expect story.json_at("voyages.1.washed_overboard") == "false"
+    } else {
+      expect replies[0].end is not :status(200)
+      expect_washed(story, "Petrel", keep_until)
     }
   })
 }

@@ -35,9 +35,9 @@ fn list_lines(_: Staff<Text>, request: Request, paging: Paging) -> LineList {
 
 fn sink(moderator: Staff<Text>, request: Request, id: Str) -> Response {
   database.write(request, moderator, (state, tx) => {
-    readable = access.for_moderator(state, moderator, id)
-    last_seen = travels.end_of(state, readable, tx.now.seconds())
-    sea.sink(edit state, id, last_seen)
+    (readable, now) = (access.for_moderator(state, moderator, id), tx.now.seconds())
+    last_seen = travels.end_of(state, readable, now)
+    sea.sink(edit state, id, last_seen, now)
     http.empty(204)
   })
 }

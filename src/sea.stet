@@ -10,7 +10,7 @@ import ./currents
 import ./evidence { PathKey, TrackKey, has_real_lead, is_in_doubt, leads_are_real, was_sailed }
 import ./globe { Fix, Leg, Time }
 import ./passing { TrackLeg, first_passing }
-import ./state { Line, LineText, State, Stranding, Voyage }
+import ./state { Line, LineText, State, Stranding, Voyage, washed_voyage }
 import ./tracks { Added }
 import ./zones { Zone }
 
@@ -59,17 +59,27 @@ pub fn drop_bottle(edit state: State, id: Str, ship: Str, note: LineText, thrown
 
 pub fn throw_back(edit state: State, id: Str, ship: Str, line: LineText, thrown: Fix, now: Time) {
   bottle = state.bottle(id)
-  if bottle.throw_refusal(ship, thrown.at) is some(refusal) { fail refusal }
+  if bottle.throw_refusal(ship, thrown.at, now) is some(refusal) { fail refusal }
 
-  voyage = bottle.voyage + 1
-  state.bottles.put(id, Bottle { ..bottle, voyage, thrower: ship, stage: :drifting(thrown) })
-  state.voyages.insert((id, voyage), Voyage { ship, thrown })
-  state.lines.insert((id, voyage), Line { text: line, written: now })
+  begin_voyage(edit state, id, Voyage { ship, thrown })
+  state.lines.insert((id, bottle.voyage + 1), Line { text: line, written: now })
   drift(edit state, id, now)
 }
 
+fn begin_voyage(edit state: State, id: Str, begun: Voyage) {
+  bottle = state.bottle(id)
+  (voyage, thrower) = (bottle.voyage + 1, begun.ship)
+  state.bottles.put(id, Bottle { ..bottle, voyage, thrower, stage: :drifting(begun.thrown) })
+  state.voyages.insert((id, voyage), begun)
+}
+
+fn wash_overboard_if_due(edit state: State, id: Str, now: Time) {
+  if washed_voyage(state.bottle(id), now) is some(washed) { begin_voyage(edit state, id, washed) }
+}
+
 // Erases the bottle's lines. Its travels and its confirmed finds stay on record.
-pub fn sink(edit state: State, id: Str, last_seen: Fix) {
+pub fn sink(edit state: State, id: Str, last_seen: Fix, now: Time) {
+  wash_overboard_if_due(edit state, id, now)
   bottle = state.bottle(id)
   if bottle.stage is :sunk(_) { return }
 
@@ -79,11 +89,12 @@ pub fn sink(edit state: State, id: Str, last_seen: Fix) {
 
 // Does whatever has come due for this bottle.
 pub fn advance(edit state: State, id: Str, now: Time) {
+  wash_overboard_if_due(edit state, id, now)
   bottle = state.bottle(id)
   find = bottle.winner(now) else return drift(edit state, id, now, enters_crowds: true)
   state.finds.insert((id, bottle.voyage), find)
   if find.ship != bottle.author { state.readers.put((find.ship, id), :finder) }
-  state.bottles.put(id, Bottle { ..bottle, stage: :held(find) })
+  state.bottles.put(id, Bottle { ..bottle, stage: :held(find), keep_until: now + state.keep })
 }
 
 fn drift(edit state: State, id: Str, now: Time, enters_crowds: Bool = false) {

@@ -2,11 +2,14 @@
 import random
 import tasks
 import server/saved_state
-import ./bottle { ThrowRefusal }
+import ./access
+import ./bottle { Keep, ThrowRefusal, default_keep }
 import ./globe { Place, day, degree, hour }
 import ./passing { Passing }
 import ./state { Sea }
 import ./tracks
+import ./travels
+import ./views
 
 const dropped = Fix { at: 1_798_762_600, place: Place { lat: 0, lon: -179_800_000 } }
 const grace = 2 * day
@@ -226,17 +229,25 @@ type Game {
   state: State = State { chosen_sea: Sea { seed: 1, grace } },
   unsent: List<(Int, Received)> = [],
 
-  // The model is the fixes that each ship has sent, and each bottle's voyages.
+  // The model is the fixes that each ship has sent, and each bottle's voyages and its holder's
+  // time.
   logs: List<List<Received>> = [[], [], []],
   voyages: List<List<Voyage>> = [],
+  keep_until: Map<Int, Time> = Map(),
 }
 
 const turn_time = 5 * hour
 
 fn Game.grace_time(self) -> Int { @state.sea().grace }
 
+// A bottle that has washed overboard is far behind the others, so the ships go back for it.
 fn Game.fix_at(edit self, at: Time, sides: [Side]) -> Fix {
   var place = free_place(at)
+  for number, voyages in @voyages {
+    Voyage { thrown, washed_overboard, .. } = voyages[voyages.size - 1]
+    if washed_overboard and thrown.at <= at { place = model_position(number, thrown, at).0 }
+  }
+
   place.lat += sides[@rng.below(sides.size)].miles_north * degree / 60
   Fix { at, place }
 }
@@ -274,6 +285,20 @@ fn Game.drop_at(edit self, thrown: Fix) {
   @voyages.push([Voyage { ship, thrown }])
 }
 
+// "When the service confirms a find, it fixes `keep_until` as that moment plus `KEEP`. At
+// `keep_until` the bottle begins a new voyage from the place where it was found."
+fn Game.model_keeping(edit self, number: Int) {
+  while @model_find(number, @voyages[number][@voyages[number].size - 1]) is some(find) {
+    until = @keep_until.get(number) else @now + @state.keep
+    @keep_until[number] = until
+    if @now < until { return }
+
+    thrown = Fix { at: until, place: find.fix.place }
+    @voyages[number].push(Voyage { ship: find.ship, thrown, washed_overboard: true })
+    _ = @keep_until.swap_remove(number)
+  }
+}
+
 // Lets the sea catch up with a bottle, and compares each of its voyages with the model.
 fn Game.compare(edit self, number: Int) {
   (id, now) = ("{number}", @now)
@@ -281,7 +306,10 @@ fn Game.compare(edit self, number: Int) {
     change(edit @state, "", now, state => advance(edit state, id, now))
   }
 
+  @model_keeping(number)
   bottle = @state.bottle(id)
+  expect @state.voyages.all().under(id).values() == @voyages[number]
+  if bottle.stage is :held(_) { expect bottle.keep_until == @keep_until.get(number) }
   expect bottle.voyage == @voyages[number].size - 1
   for index, voyage in @voyages[number] {
     expect @state.finds.get((id, index)) == @model_find(number, voyage)
@@ -300,7 +328,7 @@ fn Game.compare(edit self, number: Int) {
   }
 }
 
-// Every ship tries, and only the finder may succeed.
+// Every ship tries, and only the finder may succeed, while it has time.
 fn Game.throw(edit self, number: Int) {
   (id, thrown, now) = ("{number}", @overboard(), @now)
   for ship in ["0", "1", "2"] {
@@ -310,23 +338,30 @@ fn Game.throw(edit self, number: Int) {
       throw_back(edit state, id, ship, "Fair winds", thrown, now) catch reason { refusal = reason }
     })
 
-    if found is :held(find) and find.ship == ship {
+    if found is :held(find) and find.ship == ship and now < @keep_until[number] {
       expect refusal == if thrown.at > find.fix.at + grace { none } else { some(:too_early) }
     } else {
       expect refusal == :not_holding
     }
 
-    if refusal is none { @voyages[number].push(Voyage { ship, thrown }) }
+    if refusal is none {
+      @voyages[number].push(Voyage { ship, thrown })
+      _ = @keep_until.swap_remove(number)
+    }
   }
 }
 
-fn play(seed: Int) -> Game {
+fn play(seed: Int, keep: Keep) -> Game {
   var game = Game { rng: random.new(seed) }
+  game.state.keep = keep
   for _ in 0..48 {
     if game.voyages.size < 3 and game.rng.below(3) == 0 { game.drop_at(game.overboard()) }
     for ship in 0..3 { game.sail(ship) }
     for number in 0..game.voyages.size {
       if game.rng.below(3) > 0 { continue }
+
+      // A throw may come before the sea has got round to washing the bottle overboard.
+      if game.state.bottle("{number}").is_overdue(game.now) { game.throw(number) }
       game.compare(number)
       game.throw(number)
     }
@@ -340,16 +375,24 @@ fn play(seed: Int) -> Game {
 
 test "the leads and finds of several bottles are the model's, on each voyage" (seed: Int) {
   set_time_limit(120s)
-  _ = play(seed)
+  _ = play(seed, each(default_keep, 3 * turn_time))
 }
 
 test "those games have third voyages, replaced legs, and authors who find their own bottles" {
-  games = [1, 2, 3, 4, 5].map(seed => play(seed))
+  games = [1, 2, 3, 4, 5].map(seed => play(seed, default_keep))
   expect games.any(game => game.voyages.any(voyages => voyages.size >= 3))
   expect games.any(game => game.state.replaced_tracks.size() >= 3)
   expect games.any(game => game.state.finds.all()
     .to_list()
     .any((((id, _), find)) => { find.ship == game.state.bottle(id).author }))
+}
+
+test "with a short time to keep them, bottles wash overboard and are found again" {
+  expect [1, 2, 3].map(seed => play(seed, 3 * turn_time)).any(game => {
+    game.state.finds.all()
+      .keys()
+      .any(((id, voyage)) => game.state.voyage(id, voyage).washed_overboard)
+  })
 }
 
 // Each is at a corner of four zones. Near the ice, a bottle's reach is wider than a zone.
@@ -473,6 +516,35 @@ test "a fix puts a sighting later in the last second of its grace period, but no
   upload(edit state, "bo", [fix_near(3, 1)], lead.grace_ends + late_by)
   after = state.bottle("b").leader() else panic("bo still passes it")
   expect if late_by == 0 { after.fix.at > dropped.at + 3 * hour } else { after == lead }
+}
+
+test "a bottle has washed overboard on time, even if it's read or sunk before the sea gets to it" {
+  var state = led_by_bo(dropped.at + day)
+  catch_up(edit state, dropped.at + 3 * day)
+  keep_until = dropped.at + 3 * day + 720 * hour
+  now = keep_until + each(0, day)
+  var caught_up = copy state
+  catch_up(edit caught_up, now)
+  washed = caught_up.voyage("b", 1)
+  expect washed.washed_overboard and washed.thrown.at == keep_until
+
+  readable = access.for_ship(state, "ann", "b")
+  expect views.summary(state, readable, keep_until - 1).status == "found"
+  expect views.summary(state, readable, now) == views.just_thrown("b", washed.thrown)
+  expect travels.voyages(state, readable, now) == caught_up.voyages.all().to_list()
+  expect travels.course(state, readable, now).route().last()?.fix == some(washed.thrown)
+
+  last_seen = travels.end_of(state, readable, now)
+  sink(edit state, "b", last_seen, now)
+  expect state.voyage("b", 1) == washed and state.bottle("b").stage == :sunk(washed.thrown)
+}
+
+test "a bottle that has refloated is drifting, even if it's read before the sea gets to it" {
+  var state = State { chosen_sea: Sea { seed: 1, grace } }
+  drop_bottle(edit state, "b", "ann", "Ahoy", off_chile, stranded_at)
+  (readable, refloats_at) = (access.for_ship(state, "ann", "b"), stranded_at + 14 * day)
+  expect views.summary(state, readable, refloats_at - 1).status == "stranded"
+  expect views.summary(state, readable, refloats_at).status == "drifting"
 }
 
 test "a bottle that's still catching up isn't given to a ship further along its path" {

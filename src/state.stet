@@ -2,7 +2,7 @@
 import server/saved_state { Tx }
 import server/store
 import ./audit
-import ./bottle { Bottle }
+import ./bottle { Bottle, Keep, default_keep }
 import ./currents
 import ./evidence { TrackKey }
 import ./globe { Fix, Leg, Time }
@@ -14,7 +14,14 @@ pub const moderator_role = 1
 // What the operator chose at the first start.
 pub data Sea { seed: Int, grace: Grace }
 
-pub data Voyage { ship: Text, thrown: Fix }
+pub data Voyage { ship: Text, thrown: Fix, washed_overboard: Bool = false }
+
+// The voyage that has begun, if the bottle has been held for too long.
+pub fn washed_voyage(bottle: Bottle, now: Time) -> Voyage? {
+  (:held(find), some(at)) = (bottle.stage, bottle.keep_until) else return none
+  if not bottle.is_overdue(now) { return none }
+  Voyage { ship: find.ship, thrown: Fix { at, place: find.fix.place }, washed_overboard: true }
+}
 
 pub data Stranding { fix: Fix, coast: Text }
 
@@ -59,6 +66,9 @@ pub PathIndexes is store.Indexes<(Text, Int, Int), Leg> {
 
 pub type State {
   pub chosen_sea: Sea? = none,
+
+  // What the operator chose at the latest start.
+  pub keep: Keep = default_keep,
 
   // The key is the ship, and the leg's start and end. One ship's legs never overlap in time.
   pub tracks: store.Table<(Text, Int, Int), TrackLeg, store.OnDisk, TrackIndexes> = store.Table(),
@@ -172,6 +182,7 @@ pub State is saved_state.Stored {
   fn rules(before: State, after: State, edit tx: Tx) {
     State {
       chosen_sea,
+      keep,
       tracks,
       replaced_tracks,
       bottles,
@@ -291,6 +302,18 @@ pub State is saved_state.Stored {
     kept_held_by_find = tx.keeps_rule("a bottle is only held by a confirmed find", held_by_find)
     proved require kept_held_by_find
 
+    time_is_fixed = bottles.all_changes(before.bottles, (_, was, row) => {
+      bottle = row else return true
+      bottle.stage is not :held(_) or match was {
+        some(earlier) if earlier.stage is :held(_) => bottle.keep_until == earlier.keep_until
+        else => bottle.keep_until is some(until) and until == tx.now.seconds() + keep
+      }
+    })
+
+    kept_time_is_fixed =
+      tx.keeps_rule("a holder's time is fixed when its find is confirmed", time_is_fixed)
+    proved require kept_time_is_fixed
+
     stages_in_order = bottles.all_changes(before.bottles, (_, was, row) => {
       row is some(bottle)
         and (if was is some(earlier) {
@@ -346,25 +369,49 @@ pub State is saved_state.Stored {
     proved require kept_throws_on_record
 
     fair_throws = voyages.all_changes(before.voyages, ((id, number), _, row) => {
-      row is some(voyage) and voyage.ship == tx.user_id and match before.bottles.get(id) {
-        none => number == 0
-        some(bottle) => bottle.stage is :held(find)
-          and find.ship == voyage.ship
-          and number == bottle.voyage + 1
-          and voyage.thrown.at > find.grace_ends
-      }
+      voyage = row else return false
+      voyage.washed_overboard
+        or (voyage.ship == tx.user_id and match before.bottles.get(id) {
+          none => number == 0
+          some(bottle) => bottle.stage is :held(find)
+            and find.ship == voyage.ship
+            and number == bottle.voyage + 1
+            and voyage.thrown.at > find.grace_ends
+            and not (bottle.keep_until is some(until) and tx.now.seconds() >= until)
+        })
     })
 
-    kept_fair_throws =
-      tx.keeps_rule("a throw is the finder's, and is dated after its grace period", fair_throws)
+    kept_fair_throws = tx.keeps_rule(
+      "a throw is the finder's, in time, and dated after its grace period",
+      fair_throws,
+    )
     proved require kept_fair_throws
+
+    fair_washes = voyages.all_changes(before.voyages, ((id, number), _, row) => {
+      voyage = row else return false
+      not voyage.washed_overboard
+        or (before.bottles.get(id) is some(bottle)
+          and bottle.stage is :held(find)
+          and bottle.keep_until == some(voyage.thrown.at)
+          and voyage.thrown.at <= tx.now.seconds()
+          and voyage.thrown.place == find.fix.place
+          and voyage.ship == find.ship
+          and number == bottle.voyage + 1)
+    })
+
+    kept_fair_washes = tx.keeps_rule(
+      "a bottle washes overboard when its time is up, where it was found",
+      fair_washes,
+    )
+    proved require kept_fair_washes
 
     one_line_a_throw = lines.all_changes(before.lines, ((id, voyage), was, line) => {
       if line is none { return bottles.get(id)?.stage is some(:sunk(_)) }
 
       was is none and match before.bottles.get(id) {
         none => voyage == 0
-        some(bottle) => bottle.is_held_by(tx.user_id) and voyage == bottle.voyage + 1
+        some(bottle) =>
+          bottle.is_held_by(tx.user_id, tx.now.seconds()) and voyage == bottle.voyage + 1
       }
     })
 
@@ -381,7 +428,8 @@ pub State is saved_state.Stored {
     proved require kept_sunk_by_moderator
 
     rightful_readers = readers.all_changes(before.readers, ((ship, id), _, _) => {
-      bottles.get(id) is some(bottle) and (bottle.author == ship or bottle.is_held_by(ship))
+      bottles.get(id) is some(bottle)
+        and (bottle.author == ship or bottle.is_held_by(ship, tx.now.seconds()))
     })
 
     kept_rightful_readers =
@@ -407,7 +455,10 @@ pub State is saved_state.Stored {
     kept_finders_get_it = tx.keeps_rule("a finder gets the bottle, and may read it", finders_get_it)
     proved require kept_finders_get_it
 
-    lines_saved = voyages.all_changes(before.voyages, (key, _, _) => lines.has(key))
+    lines_saved = voyages.all_changes(before.voyages, (key, _, row) => {
+      row?.washed_overboard == some(true) or lines.has(key)
+    })
+
     kept_lines_saved = tx.keeps_rule("each drop and throw saves a line", lines_saved)
     proved require kept_lines_saved
 

@@ -8,6 +8,7 @@ const here = Fix { at: 100, place: Place { lat: 0, lon: 0 } }
 const lone_fix = Leg { start: here, end: here }
 const note = Line { text: "Ahoy", written: 100 }
 const by_bo = Passing { ship: "bo", fix: here, meters: 0, grace_ends: 200 }
+const time_is_up = 1_000
 
 fn leg_from(start: Time, end: Time) -> Leg {
   Leg { start: Fix { ..here, at: start }, end: Fix { ..here, at: end } }
@@ -16,7 +17,8 @@ fn leg_from(start: Time, end: Time) -> Leg {
 // Ann's bottle "b" is at this stage of its first voyage. It lies still, with Bo and Di beside it.
 fn state_at(stage: Stage) -> State {
   var state = State { chosen_sea: Sea { seed: 1, grace: 100 } }
-  state.bottles.put("b", Bottle { author: "ann", number: 0, thrower: "ann", stage })
+  keep_until: Time? = if stage is :held(_) { time_is_up } else { none }
+  state.bottles.put("b", Bottle { author: "ann", number: 0, thrower: "ann", stage, keep_until })
   state.voyages.put(("b", 0), Voyage { ship: "ann", thrown: here })
   state.lines.put(("b", 0), note)
   state.readers.put(("ann", "b"), :author)
@@ -52,8 +54,8 @@ fn set_stage(edit state: State, stage: Stage) {
   state.bottles.put("b", Bottle { ..state.bottle("b"), stage })
 }
 
-fn confirm(edit state: State, find: Passing) {
-  set_stage(edit state, :held(find))
+fn confirm(edit state: State, find: Passing, keep_until: Time? = 201 + default_keep) {
+  state.bottles.put("b", Bottle { ..state.bottle("b"), stage: :held(find), keep_until })
   state.finds.put(("b", 0), find)
   state.readers.put((find.ship, "b"), :finder)
 }
@@ -73,7 +75,12 @@ fn throw(edit state: State, thrower: Str, at: Time = 201) {
 
 test "only the leader is confirmed, and only after the grace period" {
   expect allows(:sighted(by_bo), "", state => confirm(edit state, by_bo))
-  expect not allows(:sighted(by_bo), "", state => confirm(edit state, by_bo), now: 200)
+  expect not allows(
+    :sighted(by_bo),
+    "",
+    state => confirm(edit state, by_bo, 200 + default_keep),
+    now: 200,
+  )
   expect not allows(:sighted(by_bo), "", state => confirm(edit state, Passing {
     ..by_bo,
     ship: "cy",
@@ -198,6 +205,60 @@ test "a throw is recorded under its finder, and dated after the find's grace per
     throw(edit state, "bo")
     state.voyages.remove(("b", 1))
   }).contains("is recorded")
+}
+
+test "a holder's time is fixed as its find is confirmed, and never changes" {
+  wrong: List<Time?> = [none, 200 + default_keep, 202 + default_keep]
+  for keep_until in wrong {
+    expect broken_by(:sighted(by_bo), "", state => confirm(edit state, by_bo, keep_until))
+      .contains("time is fixed")
+    expect broken_by(:held(by_bo), "", state => {
+      state.bottles.put("b", Bottle { ..state.bottle("b"), keep_until })
+    }).contains("time is fixed")
+  }
+}
+
+const washed = Voyage { ship: "bo", thrown: Fix { ..here, at: time_is_up }, washed_overboard: true }
+
+fn wash(edit state: State, voyage: Voyage) {
+  throw(edit state, voyage.ship)
+  state.voyages.put(("b", 1), voyage)
+  state.lines.remove(("b", 1))
+}
+
+test "a bottle is thrown only before its holder's time is up, and washes overboard only after" {
+  now = each(time_is_up - 1, time_is_up)
+  is_up = now == time_is_up
+  expect allows(:held(by_bo), "bo", state => throw(edit state, "bo"), now) != is_up
+  for ship in ["", "bo"] {
+    expect allows(:held(by_bo), ship, state => wash(edit state, washed), now) == is_up
+  }
+
+  // If it's sunk after that, it has still washed overboard.
+  for is_washed in [false, true] {
+    expect (is_washed == is_up) == allows(:held(by_bo), "mod", state => {
+      if is_washed { wash(edit state, washed) }
+      set_stage(edit state, :sunk(here))
+      state.lines.remove(("b", 0))
+    }, now)
+  }
+}
+
+test "a bottle washes overboard from its holder, where it was found, with no line" {
+  for wrong in [
+    Voyage { ..washed, ship: "cy" },
+    Voyage { ..washed, thrown: Fix { ..here, at: time_is_up + 1 } },
+    Voyage { ..washed, thrown: Fix { at: time_is_up, place: Place { lat: 0, lon: 1 } } },
+    Voyage { ..washed, washed_overboard: false },
+  ] {
+    expect not allows(:held(by_bo), "", state => wash(edit state, wrong), now: 2_000)
+  }
+
+  expect not allows(:sunk(here), "", state => wash(edit state, washed), now: 2_000)
+  expect broken_by(:held(by_bo), "bo", state => {
+    wash(edit state, washed)
+    state.lines.put(("b", 1), note)
+  }, now: 2_000).contains("adds a line")
 }
 
 fn drop(edit state: State, bottle: Bottle) {

@@ -2,16 +2,24 @@
 import ./access { Readable }
 import ./evidence { PathKey }
 import ./globe { Fix, Leg, Time, Waypoint }
-import ./state { State }
+import ./state { State, Voyage, washed_voyage }
 
 // All that a route is drawn from: each voyage's throw and find, all of their legs in order, and the
 // end of the latest. It's read with no loop over the disk, so that privacy.stet can compare two.
 pub data Course { ends: List<(Fix, Fix?)>, path: List<(PathKey, Leg)>, latest: Fix }
 
+// These include one that began when the bottle washed overboard, and that the sea has yet to save.
+pub fn voyages(state: State, readable: Readable, now: Time) -> List<((Text, Int), Voyage)> {
+  Readable { id, bottle } = readable
+  var begun = state.voyages.all().under(id).to_list()
+  if washed_voyage(bottle, now) is some(washed) { begun.push(((id, bottle.voyage + 1), washed)) }
+  begun
+}
+
 pub fn course(state: State, readable: Readable, now: Time) -> Course {
-  voyages = state.voyages.all().under(readable.id).to_list()
   Course {
-    ends: voyages.map(((key, voyage)) => (voyage.thrown, state.finds.get(key)?.fix)),
+    ends: voyages(state, readable, now)
+      .map(((key, voyage)) => (voyage.thrown, state.finds.get(key)?.fix)),
     path: state.paths.all().under(readable.id).to_list(),
     latest: end_of(state, readable, now),
   }
@@ -40,6 +48,8 @@ pub fn Course.route(self) -> List<Waypoint> {
 
 // The last fix of the latest voyage, which for one that's under way is where the bottle is now.
 pub fn end_of(state: State, readable: Readable, now: Time) -> Fix {
+  if washed_voyage(readable.bottle, now) is some(washed) { return washed.thrown }
+
   voyage = readable.bottle.voyage
   if state.finds.get((readable.id, voyage)) is some(find) { return find.fix }
 

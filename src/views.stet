@@ -19,6 +19,7 @@ pub data Summary is Json {
   coast: Text? = none,
   refloats_at: Timestamp? = none,
   grace_ends: Timestamp? = none,
+  keep_until: Timestamp? = none,
 }
 
 pub fn summary(state: State, readable: Readable, now: Time) -> Summary {
@@ -38,7 +39,13 @@ pub fn summary(state: State, readable: Readable, now: Time) -> Summary {
       status: "sighted",
       grace_ends: stamp_of(leader.grace_ends),
     }
-    :held(_) => Summary { id, position, status: "found" }
+    :held(_) if bottle.is_overdue(now) => Summary { id, position, status: "drifting" }
+    :held(_) => Summary {
+      id,
+      position,
+      status: "found",
+      keep_until: bottle.keep_until.map(at => stamp_of(at)),
+    }
     :sunk(_) => Summary { id, position, status: "sunk" }
   }
 }
@@ -56,6 +63,7 @@ data VoyageView {
   ship: Text,
   line: Text?,
   thrown: Position,
+  washed_overboard: Bool,
   strandings: List<StrandingView>,
   found: FindView?,
 }
@@ -92,11 +100,12 @@ pub fn story(state: State, members: Members, readable: Readable, now: Time) -> S
   }
 
   latest = travels.end_of(state, readable, now)
-  voyages = state.voyages.all().under(readable.id).to_list().map(((key, voyage)) => {
+  voyages = travels.voyages(state, readable, now).map(((key, voyage)) => {
     VoyageView {
       ship: name_in_story(state, members, voyage.ship),
       line: state.lines.get(key)?.text,
       thrown: position_of(voyage.thrown),
+      washed_overboard: voyage.washed_overboard,
       strandings: strandings_until(state, key.0, key.1, state.finds.get(key)?.fix else latest),
       found: state.finds.get(key).map(find => FindView {
         ship: name_in_story(state, members, find.ship),
