@@ -55,6 +55,7 @@ An account is a ship. Times are RFC 3339, and positions are in degrees north and
 | `POST /bottles` | Drops a `note` of up to 500 characters from the ship's track, at the time `at` or else at its latest fix |
 | `GET /sightings` | The bottles that the ship has passed first so far. Each becomes its find after `grace_ends`, unless an earlier passing arrives by then, or the ship's own fixes move it or take it away |
 | `GET /bottles` | The bottles that the ship wrote or found. A `status` is `drifting`, `stranded`, `sighted`, `found` or `sunk`. A `stranded` one has its `coast` and `refloats_at`, and a `found` one its `keep_until` |
+| `GET /holding` | The `bottles` that the ship holds now, soonest `keep_until` first and then by `id`. Each is its whole story, as below |
 | `GET /bottles/:id` | A bottle's status and position, and each voyage with its line, its `strandings` and its finder. A barred ship's name is `(barred)`, even to a moderator |
 | `GET /bottles/:id/path`, `…/chart` | Its travels up to now, as `points` or as an SVG chart |
 | `POST /bottles/:id/throw` | The finder adds a `line` and throws it back. `at` is as for a drop, and has to be after the find's grace period. The throw has to arrive before `keep_until`. Then the bottle begins a new voyage from where it was found, with the holder as its `ship`, no `line`, and `washed_overboard` true |

@@ -12,7 +12,7 @@ import ./sea
 import ./state { LineText, State, database }
 import ./tracks
 import ./travels
-import ./views { SightingList, Story, Summary }
+import ./views { HoldingList, SightingList, Story, Summary }
 import ./wire { MapPoint, Paging }
 
 pub fn add_routes(edit router: http.Router<Text>) {
@@ -23,6 +23,7 @@ pub fn add_routes(edit router: http.Router<Text>) {
   router.read("GET /bottles/:id/path", show_path)
   router.read("GET /bottles/:id/chart", show_chart)
   router.read("GET /sightings", list_sightings)
+  router.read("GET /holding", list_holding)
 }
 
 const max_bottles_per_ship = 1_000
@@ -136,4 +137,9 @@ fn show_chart(who: MaybeStaff<Text>, request: Request, id: Str) -> Response {
 
 fn list_sightings(caller: SignedIn<Text>, request: Request, paging: Paging) -> SightingList {
   database.read(request, state => views.sighting_list(state, caller.id, paging))
+}
+
+fn list_holding(caller: SignedIn<Text>, request: Request, paging: Paging) -> HoldingList {
+  (now, members) = (Clock.now().seconds(), database.members())
+  database.read(request, state => views.holding_list(state, members, caller.id, paging, now))
 }

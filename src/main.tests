@@ -1277,6 +1277,12 @@ fn throw_when(ship: TestClient, bottle: Str, at: Int) -> Reply {
   ship.post("{bottle}/throw", json.object().put("line", "Fair winds").put("at", stamp(at)).finish())
 }
 
+fn ids_in(page: Reply) -> List<Text> {
+  List.filled_by(page.int_at("bottles.size"), i => page.text_at("bottles.{i}.id"))
+}
+
+fn held_ids(ship: TestClient) -> List<Text> { ids_in(ship.get("/holding")) }
+
 fn expect_washed(story: Reply, ship: Str, keep_until: Int) {
   (_, lat, lon) = fix_in(story, "voyages.0.found.position")
   expect story.int_at("voyages.size") == 2 and not story.contains("keep_until")
@@ -1292,13 +1298,16 @@ test "a bottle that's kept too long washes overboard, for any other ship to find
     (tern, petrel) = (sign_up("Tern"), sign_up("Petrel"))
     (bottle, keep_until) = held_by(tern, petrel)
     wait_until(keep_until - 1)
-    expect tern.get(bottle).text_at("status") == "found"
+    expect tern.get(bottle).text_at("status") == "found" and held_ids(tern).is_empty()
+    expect petrel.get("/holding").body == "\{\"bottles\":[{petrel.get(bottle).body}]}"
+    expect petrel.get("/holding").text_at("bottles.0.voyages.0.line") == "Ahoy there"
 
     wait_until(keep_until)
     for _ in 0..2 {
       for reader in [tern, petrel] {
         expect reader.get(bottle).text_at("status") == "drifting"
         expect_washed(reader.get(bottle), "Petrel", keep_until)
+        expect held_ids(reader).is_empty()
       }
 
       // It has no track for the last of these.
@@ -1325,7 +1334,7 @@ test "a bottle that's thrown in its last second doesn't wash overboard too" with
     petrel = with_retry_key("Petrel")
     wait_until(keep_until - 1)
     first = throw_when(petrel, bottle, keep_until - 1)
-    expect first.status() == 200
+    expect first.status() == 200 and held_ids(petrel).is_empty()
 
     wait(1m)
     expect throw_when(petrel, bottle, keep_until - 1).body == first.body
@@ -1338,10 +1347,11 @@ test "a bottle that's thrown in its last second doesn't wash overboard too" with
 test "sinking stops a bottle washing overboard, and barring doesn't" with scenarios {
   is_sunk = each(false, true)
   with_short_keep(() => {
-    (tern, moderator) = (sign_up("Tern"), log_in("mod"))
-    (bottle, keep_until) = held_by(tern, sign_up("Petrel"))
+    (tern, petrel, moderator) = (sign_up("Tern"), sign_up("Petrel"), log_in("mod"))
+    (bottle, keep_until) = held_by(tern, petrel)
     done = if is_sunk { moderator.post("{bottle}/sink", "") } else { bar(moderator, "Petrel") }
     expect done.status() == 204
+    if is_sunk { expect held_ids(petrel).is_empty() }
     wait_until(keep_until - 1)
     expect tern.get(bottle).text_at("status") == if is_sunk { "sunk" } else { "found" }
 
@@ -1371,6 +1381,36 @@ test "a holder's time runs from the confirmation, and a later start doesn't chan
     _ = upload(skua, [(passed, 0.0, -140.0)])
     wait(5s)
     expect skua.get(bottle).text_at("keep_until") == stamp(passed + 3 + hour)
+  })
+}
+
+test "a ship's holdings come in pages, soonest first and then by id" with scenarios {
+  with_settings(["GRACE=2s", "KEEP=1h"], () => {
+    (tern, petrel, skua, t) = (sign_up("Tern"), sign_up("Petrel"), sign_up("Skua"), now())
+    for (ship, lat) in [(petrel, 0.0), (skua, 10.0)] { _ = upload(ship, [(t, lat, -140.0)]) }
+    _ = upload(tern, [(t - 3 * minute, 10.0, -140.0), (t - 2 * minute, 0.0, -140.0)])
+    wait_until(t + 10)
+    oldest = List.filled_by(3, _ => drop_when(tern, t - 2 * minute).text_at("id")).sorted()
+    wait(2s)
+
+    // These are found later, and have to be thrown sooner.
+    start(["KEEP=1m"])
+    wait_until(t + 30)
+    newest = List.filled_by(2, _ => drop_when(tern, t - 2 * minute).text_at("id")).sorted()
+    skuas = List.filled_by(2, _ => drop_when(tern, t - 3 * minute).text_at("id")).sorted()
+    wait(2s)
+    expect held_ids(petrel) == newest + oldest and held_ids(skua) == skuas
+
+    foreign = skua.get("/holding?limit=1").text_at("next")
+    expect ids_in(petrel.get("/holding?from={foreign}")) == newest + oldest
+
+    // The next page goes on from a bottle that has since washed overboard.
+    first = petrel.get("/holding?limit=1")
+    wait(1m)
+    second = petrel.get("/holding?limit=2&from={first.text_at("next")}")
+    third = petrel.get("/holding?limit=2&from={second.text_at("next")}")
+    expect [first, second, third].flat_map(page => ids_in(page)) == newest[..1] + oldest
+    expect not third.contains(`"next"`)
   })
 }
 

@@ -32,12 +32,21 @@ pub type LineText = Text
 // A bottle's first line is its author's note.
 pub data Line { text: LineText, written: Time }
 
-pub data BottleIndexes { author: store.Index<Text>, leader: store.Index<Text>, due: store.Due }
+pub data BottleIndexes {
+  author: store.Index<Text>,
+  leader: store.Index<Text>,
+  holder: store.Index<(Text, Int)>,  // with its `keep_until`
+  due: store.Due,
+}
 
 pub BottleIndexes is store.Indexes<Text, Bottle> {
   fn add_keys(edit self, _id: Text, bottle: Bottle) {
     @author.add(bottle.author)
     if bottle.leader() is some(passing) { @leader.add(passing.ship) }
+    if bottle.stage is :held(find) and bottle.keep_until is some(until) {
+      @holder.add((find.ship, until))
+    }
+
     @due.add(bottle.due().map(at => Moment.from_seconds(at)))
   }
 }

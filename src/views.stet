@@ -117,6 +117,30 @@ pub fn story(state: State, members: Members, readable: Readable, now: Time) -> S
   Story { summary: format.Flat(summary(state, readable, now)), voyages }
 }
 
+pub data HoldingList is Json { bottles: List<Story>, next: Text? }
+
+pub fn holding_list(
+  state: State,
+  members: Members,
+  ship: Str,
+  paging: Paging,
+  now: Time,
+) -> HoldingList {
+  claim if succeeds {
+    every item in result.bottles {
+      state.bottles.row(item.summary.value.id) is some(bottle) and bottle.is_held_by(ship, now)
+    }
+  }
+
+  soonest_first = state.bottles.all_by(it => it.holder).under(ship)
+  page = soonest_first.page<Story>(paging.from, paging.limit, (id, bottle) => {
+    if not bottle.is_held_by(ship, now) { return none }
+    story(state, members, access.for_ship(state, ship, id), now)
+  })
+
+  HoldingList { bottles: page.items, next: page.next }
+}
+
 // All that a ship is told of a bottle until its find is confirmed.
 pub data Sighting is Json { id: Text, position: Position, grace_ends: Timestamp }
 
