@@ -23,6 +23,10 @@ finder adds a line and throws it back, or else it washes overboard after a while
 
 The first start saves `SEED` and `GRACE`, and a later start that asks for others is refused.
 
+Data from before bottles refloated is brought up to date as the server starts, and the older build
+can't open it after that. A stranded bottle refloats 14 days after it stranded, and a held one gets
+`KEEP` from that start.
+
 ## Playing
 
 **Other players can learn where your ship was, and when.** A find shows your ship's name, with the

@@ -24,6 +24,7 @@ import ./privacy
 import ./sea
 import ./state { Sea, database, moderator_role }
 import ./track_routes
+import ./upgrade
 
 // No other route signs anyone up, so none gets round the join code.
 claim never uses account.sign_up_with_rules except [accounts.join]
@@ -104,6 +105,7 @@ fn main() {
       state.keep = keep
     })
 
+    upgrade.run()
     members.add_admin_from_env("MODERATOR_NAME", "MODERATOR_PASSWORD", database, moderator_role)
     cores.each(config.core_count(port), _ => {
       http.serve(

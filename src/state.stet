@@ -78,6 +78,7 @@ pub type State {
 
   // What the operator chose at the latest start.
   pub keep: Keep = default_keep,
+  pub upgrade: Upgrade = :awaited,
 
   // The key is the ship, and the leg's start and end. One ship's legs never overlap in time.
   pub tracks: store.Table<(Text, Int, Int), TrackLeg, store.OnDisk, TrackIndexes> = store.Table(),
@@ -106,6 +107,9 @@ pub type State {
   // The ships that a moderator has barred.
   pub barred: store.Table<Text, ()> = store.Table(),
 }
+
+// How far upgrade.stet has got. The time is the `keep_until` of the bottles that were already held.
+pub type Upgrade = awaited | begun(Time) | done
 
 pub type Reader = author | finder
 
@@ -185,6 +189,10 @@ fn State.goes_on_from(self, id: Str, voyage: Int, fix: Fix) -> Bool {
   fix == launched or @paths.get(previous)?.end == some(fix)
 }
 
+pub fn State.is_end_of_path(self, id: Str, voyage: Int, fix: Fix) -> Bool {
+  @goes_on_from(id, voyage, fix) and not @paths.has((id, voyage, fix.at))
+}
+
 pub State is saved_state.Stored {
   keeps_members = true
 
@@ -192,6 +200,7 @@ pub State is saved_state.Stored {
     State {
       chosen_sea,
       keep,
+      upgrade,
       tracks,
       replaced_tracks,
       bottles,
@@ -266,8 +275,7 @@ pub State is saved_state.Stored {
     strands_at_end = strandings.all_changes(before.strandings, ((id, voyage, at), _, row) => {
       row is some(stranding)
         and stranding.fix.at == at
-        and after.goes_on_from(id, voyage, stranding.fix)
-        and not paths.has((id, voyage, at))
+        and after.is_end_of_path(id, voyage, stranding.fix)
     })
 
     tx.guard_rule("a bottle strands at the end of its path", strands_at_end)
@@ -300,8 +308,8 @@ pub State is saved_state.Stored {
 
     tx.guard_rule("nobody finds a bottle while it's ashore", finds_are_afloat)
 
-    held_by_find = bottles.all_changes(before.bottles, (id, _, row) => {
-      if row is some(bottle) and bottle.stage is :held(find) {
+    held_by_find = bottles.all_changes(before.bottles, (id, was, row) => {
+      if row is some(bottle) and bottle.stage is :held(find) and was?.stage != some(bottle.stage) {
         finds.get((id, bottle.voyage)) == some(find)
       } else {
         true
@@ -315,6 +323,9 @@ pub State is saved_state.Stored {
       bottle = row else return true
       bottle.stage is not :held(_) or match was {
         some(earlier) if earlier.stage is :held(_) => bottle.keep_until == earlier.keep_until
+          or (earlier.keep_until is none
+            and upgrade is :begun(until)
+            and bottle.keep_until == some(until))
         else => bottle.keep_until is some(until) and until == tx.now.seconds() + keep
       }
     })

@@ -218,6 +218,21 @@ test "a holder's time is fixed as its find is confirmed, and never changes" {
   }
 }
 
+test "a bottle that was held before there was a limit gets the upgrade's, once" {
+  var before = state_at(:held(by_bo))
+  before.upgrade = :begun(500)
+  (had, gets) = each((false, 500), (false, 501), (true, 500))
+  if not had {
+    before.bottles.put("b", Bottle { ..before.bottle("b"), keep_until: none })
+  }
+
+  broken = broken_from(before, "", state => {
+    state.bottles.put("b", Bottle { ..state.bottle("b"), keep_until: Time(gets) })
+  })
+
+  expect if not had and gets == 500 { broken == "" } else { broken.contains("time is fixed") }
+}
+
 const washed = Voyage { ship: "bo", thrown: Fix { ..here, at: time_is_up }, washed_overboard: true }
 
 fn wash(edit state: State, voyage: Voyage) {

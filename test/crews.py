@@ -62,8 +62,12 @@ def drop_heap(ship_count, at, lat, lon):
         list(pool.map(drop_all, range(ship_count)))
 
 
+def seconds(text):
+    return datetime.datetime.fromisoformat(text.replace("Z", "+00:00")).timestamp()
+
+
 def time_of(bottle):
-    return datetime.datetime.fromisoformat(bottle["position"]["at"].replace("Z", "+00:00")).timestamp()
+    return seconds(bottle["position"]["at"])
 
 
 def wait_for(condition, seconds=60):

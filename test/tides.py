@@ -1,12 +1,8 @@
 #!/usr/bin/env python3
 """Drops 500 bottles around the world a year ago, and looks at what the tide has done with them."""
-import datetime, random, time
+import random, time
 
-from crews import DAY, call, join, stamp, start, time_of, timed, upload, wait_for
-
-
-def seconds(text):
-    return datetime.datetime.fromisoformat(text.replace("Z", "+00:00")).timestamp()
+from crews import DAY, call, join, seconds, stamp, start, time_of, timed, upload, wait_for
 
 
 def drop_around_the_world(ship, at):

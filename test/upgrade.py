@@ -1,0 +1,48 @@
+#!/usr/bin/env python3
+"""Starts the built server on data from before bottles refloated or washed overboard."""
+import json, pathlib, tarfile, time
+
+from crews import DAY, call, seconds, start, time_of, wait_for
+
+tarfile.open(pathlib.Path(__file__).with_name("old_data.tar.gz")).extractall()
+old = json.load(open("old_data/replies.json"))
+address = {name: "/bottles/" + it["story"]["id"] for name, it in old.items()}
+
+
+def log_in(name):
+    return call(None, "/login", {"name": name, "password": "a long password"})["token"]
+
+
+began = int(time.time())
+server = start("old_data/data")
+try:
+    tern, petrel = log_in("Tern"), log_in("Petrel")
+    [held] = call(petrel, "/holding")["bottles"]
+    assert held["id"] == old["held"]["story"]["id"]
+    assert began <= seconds(held["keep_until"]) - 30 * DAY <= time.time()
+
+    def has_caught_up():
+        story = call(tern, address["stranded"])
+        return story["status"] == "stranded" or time_of(story) >= began
+
+    wait_for(has_caught_up)
+    for name in ["stranded", "sunk"]:
+        strandings = call(tern, address[name])["voyages"][0]["strandings"]
+        assert strandings[0] == {"coast": "South America", "position": old[name]["story"]["position"]}
+
+    before, points = old["stranded"]["points"], call(tern, address["stranded"] + "/path")["points"]
+    beach, refloated = before[-1], points[len(before)]
+    assert points[:len(before)] == before and {**refloated, "at": beach["at"]} == beach
+    assert seconds(refloated["at"]) == seconds(beach["at"]) + 14 * DAY
+    assert call(tern, address["sunk"] + "/path")["points"] == old["sunk"]["points"]
+
+    # A ship that already had this name keeps it.
+    assert call(log_in("(BARRED)"), "/bottles")["bottles"] == []
+
+    server.kill()
+    server.wait()
+    time.sleep(1)
+    server = start("old_data/data", KEEP="1h")
+    assert call(petrel, "/holding")["bottles"] == [held]
+finally:
+    server.kill()
