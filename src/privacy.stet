@@ -47,7 +47,7 @@ fn story_for(
   :replied(views.story(state, members, readable, now))
 }
 
-// GET /bottles/:id
+// GET /bottles/:id, and each item of GET /holding
 pub fn a_story_keeps_secrets(
   edit state: State,
   secret: Secret,

@@ -2,7 +2,6 @@
 import server/rules
 import ./bottle { Bottle }
 import ./currents
-import ./globe { Time }
 import ./state { State, Stranding, database }
 
 const bottles_per_change = 1_000
@@ -11,17 +10,16 @@ const bottles_per_change = 1_000
 pub fn run() {
   if database.state().upgrade is :done { return }
 
-  (keep_until, ids) = database.change(rules.no_caller(), (state, tx) => {
+  ids = database.change(rules.no_caller(), (state, tx) => {
     tx.allow_when_full()
-    until: Time = if state.upgrade is :begun(saved) { saved } else { tx.now.seconds() + state.keep }
-    state.upgrade = :begun(until)
-    (until, state.bottles.all().keys())
+    if state.upgrade is :awaited { state.upgrade = :begun(tx.now.seconds() + state.keep) }
+    state.bottles.all().keys()
   })
 
   for batch in ids.chunks(bottles_per_change) {
     database.change(rules.no_caller(), (state, tx) => {
       tx.allow_when_full()
-      for id in batch { upgrade_bottle(edit state, id, keep_until) }
+      for id in batch { upgrade_bottle(edit state, id) }
     })
   }
 
@@ -31,7 +29,8 @@ pub fn run() {
   })
 }
 
-fn upgrade_bottle(edit state: State, id: Str, keep_until: Time) {
+fn upgrade_bottle(edit state: State, id: Str) {
+  :begun(keep_until) = state.upgrade else panic("the upgrade has begun")
   bottle = state.bottle(id)
   if bottle.stage is :held(_) and bottle.keep_until is none {
     state.bottles.put(id, Bottle { ..bottle, keep_until })

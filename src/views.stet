@@ -126,19 +126,23 @@ pub fn holding_list(
   paging: Paging,
   now: Time,
 ) -> HoldingList {
-  claim if succeeds {
-    every item in result.bottles {
-      state.bottles.row(item.summary.value.id) is some(bottle) and bottle.is_held_by(ship, now)
-    }
+  page = held_by(state, ship, paging, now)
+  stories = page.items.map(id => story(state, members, access.for_ship(state, ship, id), now))
+  HoldingList { bottles: stories, next: page.next }
+}
+
+fn held_by(state: State, ship: Str, paging: Paging, now: Time) -> store.Page<Text> {
+  claim every id in result.items {
+    state.bottles.row(id) is some(bottle)
+      and bottle.stage is :held(find)
+      and find.ship == ship
+      and not (bottle.keep_until is some(until) and now >= until)
   }
 
   soonest_first = state.bottles.all_by(it => it.holder).under(ship)
-  page = soonest_first.page<Story>(paging.from, paging.limit, (id, bottle) => {
-    if not bottle.is_held_by(ship, now) { return none }
-    story(state, members, access.for_ship(state, ship, id), now)
+  soonest_first.page<Text>(paging.from, paging.limit, (id, bottle) => {
+    if bottle.is_held_by(ship, now) { id } else { none }
   })
-
-  HoldingList { bottles: page.items, next: page.next }
 }
 
 // All that a ship is told of a bottle until its find is confirmed.
