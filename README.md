@@ -108,9 +108,15 @@ Proved, taking the store and the sign-in library on trust:
 - No route or job confirms any passing but the leading one, or confirms it before its grace period
   is over. No track that arrives after that could have given an earlier passing, unless the server's
   clock is set back.
-- No route or job changes or removes a confirmed find.
+- No route or job changes or removes a confirmed find, or a saved stranding.
 - Only the ship that holds a bottle can throw it back or add a line, and it adds one line at most.
-  The throw is dated after the find's grace period. Each drop and each throw saves a line.
+  The throw is dated after the find's grace period, and arrives before `keep_until`. Each drop and
+  each throw saves a line.
+- A find's `keep_until` is the moment of its confirmation plus the saved `KEEP`, and doesn't change
+  while the bottle is held. The holder loses the bottle only by its own throw, by its sinking, or by
+  its washing overboard, which isn't saved before `keep_until`. A find leads to one new voyage at most.
+- A voyage that washed overboard is the holder's, and begins at `keep_until` where the bottle was
+  found. `GET /holding` lists only bottles that the ship holds, and none whose time is up.
 - A new bottle's author is the ship that dropped it. The ship that last threw a bottle never takes
   the lead for it.
 - Only a moderator can sink a bottle. Its lines are removed, and it stays sunk.
@@ -139,7 +145,9 @@ Checked as the server runs, where a change that fails saves nothing:
   back along the bottle's path for 10,000 lines and areas of sea, which is over a year where there's
   no traffic. In a crowd it may stop at the last 0, 6, 12 or 18 o'clock UTC before the find.
 - An upload that withdraws a lead doesn't take the bottle on past a passing that its new lines give.
-- A bottle's saved path begins at its drop or throw, and each part begins where the last one ended.
+- A bottle's saved path begins where its voyage does, and each part begins where the last one ended.
+  It strands at the end of its path, which goes on from the same place when it refloats.
+- No find is confirmed for a moment when the bottle was ashore.
 - No change is made for a barred ship.
 
 Only tested:
@@ -157,7 +165,12 @@ Only tested:
 - That a sighting follows its track, and who leads when one goes, against a model that's given the
   ships' fixes in any order.
 - Joining fixes into tracks in any order, where a bottle goes in, the currents and the coasts, and
-  that a bottle strands or sinks at the end of its path.
+  that a bottle sinks at the end of its path.
+- The 14 days ashore, and who leads before, during and after a stranding, against the model. The
+  tide's speed, and that most bottles then stay afloat: it was 520 of 541 times for 500 bottles.
+- That a bottle does refloat, and wash overboard, when its time comes, and that `GET /holding` has
+  all that the ship holds, in order.
+- Reading `KEEP`, and bringing old data up to date, on a sample that the old build wrote.
 - Retries, crashes, disk faults and simultaneous requests, in simulation, and the largest requests
   and crowds, on the built server. slow/one_fix.py has the 100,000 bottles, and is run by hand.
 

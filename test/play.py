@@ -2,7 +2,7 @@
 """Plays a whole game on the built server, and then tries its largest requests and crowds."""
 import time
 
-from crews import DAY, call, drop, join, start, time_of, timed, upload, wait_for
+from crews import DAY, call, drop, join, seconds, start, time_of, timed, upload, wait_for
 
 
 def play():
@@ -133,6 +133,46 @@ def largest():
         server.wait()
 
 
+def holding():
+    """A ship holds 1000 bottles with the longest notes, and they all wash overboard together."""
+    server = start("holding", SEED="1", GRACE="2s", KEEP="8760h")
+    try:
+        finder, now = join("finder"), int(time.time())
+        upload(finder, [(now, 0, -140)])
+
+        def drop_for_finder(name):
+            author = join(name)
+            upload(author, [(now - 120, 0, -140)])
+            for _ in range(1000):
+                drop(author, "\U0001F30A" * 500)
+            return author
+
+        def held():
+            return call(finder, "/holding?limit=1000")["bottles"]
+
+        drop_for_finder("author")
+        wait_for(lambda: len(held()) == 1000)
+        stories = timed("1000 stories", held)
+        assert stories == sorted(stories, key=lambda it: (it["keep_until"], it["id"]))
+        assert all(seconds(it["keep_until"]) > now + 365 * DAY for it in stories)
+
+        server.kill()
+        server.wait()
+        server = start("holding", KEEP="1s")
+        author = drop_for_finder("second author")
+
+        def have_all_washed_overboard():
+            bottles = call(author, "/bottles?limit=1000")["bottles"]
+            return all(it["status"] == "drifting" for it in bottles) and all(
+                call(author, "/bottles/" + it["id"])["voyages"][-1]["washed_overboard"] for it in bottles)
+
+        timed("1000 washed overboard", lambda: wait_for(have_all_washed_overboard))
+        assert held() == stories
+    finally:
+        server.kill()
+        server.wait()
+
+
 def crowded():
     """A ship's smallest requests are taken, however many tracks other ships have nearby."""
     server = start("crowded", SEED="1")
@@ -160,4 +200,5 @@ def crowded():
 play()
 join_code()
 largest()
+holding()
 crowded()
