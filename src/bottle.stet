@@ -134,15 +134,11 @@ pub type ThrowRefusal = not_holding | too_early
 
 // A crew can't throw a bottle back at a time when it wasn't yet theirs.
 pub fn Bottle.throw_refusal(self, ship: Str, at: Time, now: Time) -> ThrowRefusal? {
-  claim if @keep_until is some(until) {
-    (result is none)
-      == (@stage is :held(find) and find.ship == ship and at > find.grace_ends and now < until)
-  }
-
-  claim if result is none {
-    @stage is :held(find) and find.ship == ship and at > find.grace_ends
-  }
-
+  claim (result is none)
+    == (@stage is :held(find)
+      and find.ship == ship
+      and at > find.grace_ends
+      and not (@keep_until is some(until) and now >= until))
   claim if @keep_until is some(until) and now >= until { result == some(:not_holding) }
 
   :held(find) = @stage else return :not_holding

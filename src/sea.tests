@@ -591,6 +591,9 @@ test "a bottle that has only caught up as far as its beach isn't given to a ship
 
   beach = state.strandings.all().values()[0]
   state.bottles.put("b", Bottle { ..state.bottle("b"), stage: :stranded(beach.fix, beach.coast) })
+
+  // It doesn't jump back.
+  expect travels.end_of(state, access.for_ship(state, "ann", "b"), now).at == now
   _ = tracks.add_fixes(edit state, "cy", [on_path[0]], now)
   upload(edit state, "di", [on_path[1]], now)
   catch_up(edit state, now)

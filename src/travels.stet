@@ -1,5 +1,6 @@
 // Where a bottle has been. Its saved path runs ahead of the clock, and is cut short here.
 import ./access { Readable }
+import ./currents { refloating }
 import ./evidence { PathKey }
 import ./globe { Fix, Leg, Time, Waypoint }
 import ./state { State, Voyage, washed_voyage }
@@ -55,6 +56,7 @@ pub fn end_of(state: State, readable: Readable, now: Time) -> Fix {
 
   match readable.bottle.stage {
     :drifting(_) => fix_by(state, readable.id, voyage, now)
+    :stranded(fix, _) if now >= refloating(fix).at => fix_by(state, readable.id, voyage, now)
     :stranded(fix, _) | :sunk(fix) => fix
     :sighted(passing) | :held(passing) => passing.fix
   }
