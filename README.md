@@ -62,7 +62,7 @@ An account is a ship. Times are RFC 3339, and positions are in degrees north and
 | `GET /holding` | The `bottles` that the ship holds now, soonest `keep_until` first and then by `id`. Each is its whole story, as below |
 | `GET /bottles/:id` | A bottle's status and position, and each voyage with its line, its `strandings` and its finder. A barred ship's name is `(barred)`, even to a moderator |
 | `GET /bottles/:id/path`, `…/chart` | Its travels up to now, as `points` or as an SVG chart |
-| `POST /bottles/:id/throw` | The finder adds a `line` and throws it back. `at` is as for a drop, and has to be after the find's grace period. The throw has to arrive before `keep_until`. Then the bottle begins a new voyage from where it was found, with the holder as its `ship`, no `line`, and `washed_overboard` true |
+| `POST /bottles/:id/throw` | The finder adds a `line` and throws it back. `at` is as for a drop, and has to be after the find's grace period. The throw has to arrive before `keep_until`. If none has, the bottle then begins a new voyage from where it was found, with the holder as its `ship`, no `line`, and `washed_overboard` true |
 | `GET /moderation/lines` | For moderators: all notes and lines, newest first |
 | `POST /bottles/:id/sink` | For moderators: ends a bottle's travels and erases its lines |
 | `POST /moderation/bar`, `…/unbar` | For moderators: take a ship's `name`, matched as at login, and return 204, also when repeated. An unknown name gets 404, and a moderator's gets 409 `is_moderator`. Barring ends the ship's tokens for good, and its login gets 403 `shut_out` until it's unbarred |
@@ -112,9 +112,10 @@ Proved, taking the store and the sign-in library on trust:
 - Only the ship that holds a bottle can throw it back or add a line, and it adds one line at most.
   The throw is dated after the find's grace period, and arrives before `keep_until`. Each drop and
   each throw saves a line.
-- A find's `keep_until` is the moment of its confirmation plus the saved `KEEP`, and doesn't change
-  while the bottle is held. The holder loses the bottle only by its own throw, by its sinking, or by
-  its washing overboard, which isn't saved before `keep_until`. A find leads to one new voyage at most.
+- A find's `keep_until` is the moment of its confirmation plus the saved `KEEP`, unless an older
+  build confirmed it. Once it's set, it doesn't change while the bottle is held. The holder loses the
+  bottle only by its own throw, by its sinking, or by its washing overboard, which isn't saved before
+  `keep_until`. A find leads to one new voyage at most.
 - A voyage that washed overboard is the holder's, and begins at `keep_until` where the bottle was
   found. `GET /holding` lists only bottles that the ship holds, and none whose time is up.
 - A new bottle's author is the ship that dropped it. The ship that last threw a bottle never takes
