@@ -557,7 +557,7 @@ test "a bottle that's still catching up isn't given to a ship further along its 
   expect state.bottle("b").leader()?.ship == "cy"
 }
 
-test "a bottle that had stranded is on the same beach, or as far beyond it, once its sighting goes" {
+test "a bottle that had stranded is on the same beach, or as far past it, once its sighting goes" {
   thrown = lee_shore
   now = each(stranded_at + day, thrown.at + 90 * day)
   var state = State { chosen_sea: Sea { seed: 1, grace: 90 * day } }
@@ -592,7 +592,7 @@ test "a bottle that has only caught up as far as its beach isn't given to a ship
   beach = state.strandings.all().values()[0]
   state.bottles.put("b", Bottle { ..state.bottle("b"), stage: :stranded(beach.fix, beach.coast) })
 
-  // It doesn't jump back.
+  // Its readers still see it as far on as its saved path goes.
   expect travels.end_of(state, access.for_ship(state, "ann", "b"), now).at == now
   _ = tracks.add_fixes(edit state, "cy", [on_path[0]], now)
   upload(edit state, "di", [on_path[1]], now)
