@@ -1,7 +1,10 @@
 # Notes
 
 ## Open questions
-None.
+- Should a ship that has only sighted a bottle see its `opening`, `author` or `line_count`? The ticket
+  that added them asks for them in each item of `GET /sightings`, but doesn't mention rule 7. They're
+  parts of the story, a short note's `opening` is all of it, and a sighting may never become a find.
+  So for now rule 7 stands, and a ship that can't read the bottle gets none of the three.
 
 ## Rules that must always hold
 1. A bottle goes to the ship that passed it first, by the fixes that arrived within the grace period,
@@ -32,6 +35,7 @@ None.
     never holds it from then on. A find leads to one new voyage at most.
 17. Refloating or washing overboard never takes back a find, makes a bottle jump, or shows anything
     of the holder's track. A sunk bottle does neither.
+18. What a list shows of a bottle agrees with its story at that moment.
 
 ## Other rules
 - The grace period runs from each passing. A track that's later than that loses, even if nobody else
@@ -60,6 +64,8 @@ None.
   overboard, and is found by tracks that had arrived in time, so a find may be confirmed at once.
 - A sighted bottle is shown where it was passed. Its readers aren't told by whom until that's final,
   and the ship can't read it until then.
+- A sighting has `opening`, `author` and `line_count` only for the bottle's author, an earlier finder
+  of it, or a moderator.
 - Ships that drop bottles together may find each other's.
 - `keep_until` is the moment when the service confirmed the find, plus the `KEEP` of that moment. It
   never changes, and barring neither stops nor hurries it.
