@@ -58,7 +58,7 @@ An account is a ship. Times are RFC 3339, and positions are in degrees north and
 | `GET /track` | The ship's own track, as `points` |
 | `POST /bottles` | Drops a `note` of up to 500 characters from the ship's track, at the time `at` or else at its latest fix |
 | `GET /sightings` | The bottles that the ship has passed first so far. Each becomes its find after `grace_ends`, unless an earlier passing arrives by then, or the ship's own fixes move it or take it away |
-| `GET /bottles` | The bottles that the ship wrote or found. A `status` is `drifting`, `stranded`, `sighted`, `found` or `sunk`. A `stranded` one has its `coast` and `refloats_at`, and a `found` one its `keep_until` |
+| `GET /bottles` | The bottles that the ship wrote or found. A `status` is `drifting`, `stranded`, `sighted`, `found` or `sunk`. A `stranded` one has its `coast` and `refloats_at`, and a `found` one its `keep_until`. Each has a label, as below |
 | `GET /holding` | The `bottles` that the ship holds now, soonest `keep_until` first and then by `id`. Each is its whole story, as below |
 | `GET /bottles/:id` | A bottle's status and position, and each voyage with its line, its `strandings` and its finder. A barred ship's name is `(barred)`, even to a moderator |
 | `GET /bottles/:id/path`, `…/chart` | Its travels up to now, as `points` or as an SVG chart |
@@ -71,6 +71,10 @@ An account is a ship. Times are RFC 3339, and positions are in degrees north and
 
 - If `JOIN_CODE` is set, `POST /join` also takes exactly that `code`, or gets 403 `bad_code`. An
   address may make 30 wrong guesses, and then one a minute. Past that, even the right code gets 429.
+- A label is three fields of a list's item. `opening` is the first 40 characters of the note that the
+  bottle was dropped with, counted in code points as the 500 are, with nothing trimmed or added.
+  `author` is the ship that dropped it, or `(barred)`. `line_count` is how many lines it has now,
+  counting the note. A sunk bottle has no `opening`, and its `line_count` is 0.
 - Each of the `points` has a `map_lon`, which runs on past 180°, so draw with that.
   A point isn't `joined` to the one before if it begins a voyage or follows a gap.
 - The lists and the track come in pages. Pass a reply's `next` as `?from=`, and `?limit=` up to 1,000.

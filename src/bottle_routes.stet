@@ -12,7 +12,7 @@ import ./sea
 import ./state { LineText, State, database }
 import ./tracks
 import ./travels
-import ./views { HoldingList, SightingList, Story, Summary }
+import ./views { HoldingList, ListedBottle, SightingList, Story }
 import ./wire { MapPoint, Paging }
 
 pub fn add_routes(edit router: http.Router<Text>) {
@@ -95,14 +95,14 @@ fn throw_back(caller: SignedIn<Text>, request: Request, id: Str, sent: Throw) ->
   })
 }
 
-data BottleList is Json { bottles: List<Summary>, next: Text? }
+data BottleList is Json { bottles: List<ListedBottle>, next: Text? }
 
 fn list_bottles(caller: SignedIn<Text>, request: Request, paging: Paging) -> BottleList {
-  now = Clock.now().seconds()
+  (now, members) = (Clock.now().seconds(), database.members())
   database.read(request, state => {
     newest_first = state.readers.all().under(caller.id).reversed()
     page = newest_first.page(paging.from, paging.limit, ((_, id), _) => {
-      views.summary(state, access.for_ship(state, caller.id, id), now)
+      views.listed_bottle(state, members, access.for_ship(state, caller.id, id), now)
     })
 
     BottleList { bottles: page.items, next: page.next }

@@ -1445,6 +1445,123 @@ test "throws that come as the time runs out, whatever fails, lead to one new voy
   })
 }
 
+// A listed bottle's `opening`, `author` and `line_count`.
+fn label_of(item: json.Node) -> (Text?, Text?, Int?) {
+  (item.at("opening").opt_text(), item.at("author").opt_text(), item.at("line_count").opt_int())
+}
+
+// The labels in a ship's "bottles" or "sightings", each of which has to agree with its story.
+fn labels_in(ship: TestClient, list: Str) -> List<(Text?, Text?, Int?)> {
+  page = json.parse(ship.get("/{list}").body)
+  page.at(list).items().map(item => {
+    story = json.parse(ship.get("/bottles/{item.at("id").text()}").body)
+    (voyages, first) = (story.at("voyages").items(), story.at("voyages").item(0))
+    (opening, author, line_count) = label_of(item)
+    expect opening.map(it => it.char_list())
+      == first.at("line").opt_text().map(note => copy note.char_list().first_items(40))
+    expect author == some(first.at("ship").text())
+    expect line_count == some(voyages.filter(it => it.at("line").opt_text() is not none).size)
+    label_of(item)
+  })
+}
+
+fn drop_note(ship: TestClient, note: Str) -> Reply {
+  ship.post("/bottles", json.object().put("note", note).finish())
+}
+
+fn field_names(object: Str) -> List<Text> { json.decode<Map<Text, json.RawJson>>(object).keys() }
+
+test "a bottle is labeled in its author's list, and not in its story or the drop's reply"
+    with scenarios {
+  with_server(() => {
+    tern = sign_up("Tern")
+    _ = upload(tern, [(now(), 0.0, -140.0)])
+    dropped = drop_note(tern, "Ahoy!")
+    expect field_names(dropped.body) == ["id", "status", "position"]
+    expect labels_in(tern, "bottles") == [("Ahoy!", "Tern", 1)]
+
+    kill()
+    start([])
+    expect labels_in(tern, "bottles") == [("Ahoy!", "Tern", 1)]
+    expect field_names(tern.get("/bottles").json_at("bottles.0"))
+      == ["id", "status", "position", "opening", "author", "line_count"]
+    expect field_names(tern.get("/bottles/{dropped.text_at("id")}").body)
+      == ["id", "status", "position", "voyages"]
+  })
+}
+
+test "an opening is the note's first 40 characters, with nothing trimmed or added" with scenarios {
+  cases: List<(Text, Text)> = [
+    (
+      "Becalmed nine days off the Line, and the cook has begun to sing.",
+      "Becalmed nine days off the Line, and the",
+    ),
+    ("x".repeat(40), "x".repeat(40)),
+    ("x".repeat(41), "x".repeat(40)),
+    ("🌊".repeat(500), "🌊".repeat(40)),
+    (" ".repeat(40) + "Ahoy", " ".repeat(40)),
+    (" \"Ahoy\"\n", " \"Ahoy\"\n"),
+    ("x".repeat(39) + "e\u{301}", "x".repeat(39) + "e"),  // The limit of 500 counts an accent too.
+  ]
+  (note, opening) = each(cases)
+  with_server(() => {
+    tern = sign_up("Tern")
+    _ = upload(tern, [(now(), 0.0, -140.0)])
+    expect drop_note(tern, note).status() == 201
+    expect labels_in(tern, "bottles") == [(opening, "Tern", 1)]
+  })
+}
+
+test "a finder's line is counted in a label, and washing overboard isn't" with scenarios {
+  is_thrown = each(false, true)
+  with_short_keep(() => {
+    (tern, petrel) = (sign_up("Tern"), sign_up("Petrel"))
+    (bottle, keep_until) = held_by(tern, petrel)
+    for ship in [tern, petrel] {
+      expect labels_in(ship, "bottles") == [("Ahoy there", "Tern", 1)]
+    }
+
+    expect field_names(petrel.get("/holding").json_at("bottles.0"))
+      == ["id", "status", "position", "keep_until", "voyages"]
+
+    if is_thrown {
+      expect field_names(throw_when(petrel, bottle, now()).body) == ["id", "status", "position"]
+    } else {
+      wait_until(keep_until)
+    }
+
+    expect tern.get(bottle).int_at("voyages.size") == 2
+    line_count = if is_thrown { 2 } else { 1 }
+    for ship in [tern, petrel] {
+      expect labels_in(ship, "bottles") == [("Ahoy there", "Tern", line_count)]
+    }
+
+    // The next line is counted even if the voyage before it has none.
+    skua = sign_up("Skua")
+    _ = upload(skua, [(now(), 0.0, -140.0)])
+    wait(8s)
+    expect throw_when(skua, bottle, now()).status() == 200
+    expect labels_in(skua, "bottles") == [("Ahoy there", "Tern", line_count + 1)]
+  })
+}
+
+test "a label hides a barred author's name, and has no opening once it's sunk" with scenarios {
+  with_short_keep(() => {
+    (tern, petrel, moderator) = (sign_up("Tern"), sign_up("Petrel"), log_in("mod"))
+    (bottle, _) = held_by(tern, petrel)
+    expect throw_when(petrel, bottle, now()).status() == 200
+    expect bar(moderator, "Tern").status() == 204
+    expect labels_in(petrel, "bottles") == [("Ahoy there", "(barred)", 2)]
+    expect unbar(moderator, "Tern").status() == 204
+    expect labels_in(petrel, "bottles") == [("Ahoy there", "Tern", 2)]
+
+    expect moderator.post("{bottle}/sink", "").status() == 204
+    expect labels_in(petrel, "bottles") == [(none, "Tern", 0)]
+    listed = petrel.get("/bottles")
+    expect listed.text_at("bottles.0.status") == "sunk" and not listed.contains("opening")
+  })
+}
+
 // A ship with a track, a bottle at sea, a sighting and a find in hand. Its names go in its texts,
 // so that a leak is recognized.
 fn set_up_ship(name: Str) -> Customer {

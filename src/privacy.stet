@@ -11,7 +11,7 @@ import ./globe { Time }
 import ./passing { Passing, TrackLeg }
 import ./state { State }
 import ./travels { Course }
-import ./views { Story, Summary }
+import ./views { ListedBottle, Story }
 
 // A change that nobody should be able to tell from a bottle. A leg that's none is removed.
 pub type Secret =
@@ -85,23 +85,30 @@ pub fn a_course_keeps_secrets(
   proof_only(identical(before, after))
 }
 
-fn summary_for(state: State, ship: Str, id: Str, now: Time) -> Outcome<Summary> {
+fn listed_for(
+  state: State,
+  members: Members,
+  ship: Str,
+  id: Str,
+  now: Time,
+) -> Outcome<ListedBottle> {
   readable = access.for_ship(state, ship, id) catch refusal { return :refused(refusal) }
-  :replied(views.summary(state, readable, now))
+  :replied(views.listed_bottle(state, members, readable, now))
 }
 
 // Each item of GET /bottles. A proof can't follow that list's reads of the disk.
-pub fn a_summary_keeps_secrets(
+pub fn a_listed_bottle_keeps_secrets(
   edit state: State,
   secret: Secret,
+  members: Members,
   ship: Str,
   id: Str,
   now: Time,
 ) -> ProofOnly<Bool> fails nothing {
   claim result
 
-  before = summary_for(state, ship, id, now)
+  before = listed_for(state, members, ship, id, now)
   change(edit state, secret)
-  after = summary_for(state, ship, id, now)
+  after = listed_for(state, members, ship, id, now)
   proof_only(identical(before, after))
 }

@@ -117,6 +117,36 @@ pub fn story(state: State, members: Members, readable: Readable, now: Time) -> S
   Story { summary: format.Flat(summary(state, readable, now)), voyages }
 }
 
+const opening_chars = 40
+
+// What tells one bottle from another in a list.
+pub data Label { opening: Text?, author: Text, line_count: Int }
+
+fn label(state: State, members: Members, readable: Readable) -> Label {
+  claim is_fit_to_show(state, members, result.author)
+
+  Readable { id, bottle } = readable
+  Label {
+    opening: state.lines.get((id, 0)).map(note => copy note.text.first_chars(opening_chars)),
+    author: name_in_story(state, members, bottle.author),
+    line_count: state.lines.count_under(id),
+  }
+}
+
+pub data ListedBottle is Json { summary: format.Flat<Summary>, label: format.Flat<Label> }
+
+pub fn listed_bottle(
+  state: State,
+  members: Members,
+  readable: Readable,
+  now: Time,
+) -> ListedBottle {
+  ListedBottle {
+    summary: format.Flat(summary(state, readable, now)),
+    label: format.Flat(label(state, members, readable)),
+  }
+}
+
 pub data HoldingList is Json { bottles: List<Story>, next: Text? }
 
 pub fn holding_list(

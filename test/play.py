@@ -133,6 +133,30 @@ def largest():
         server.wait()
 
 
+def openings():
+    """Each of 1000 bottles with the longest notes has its own opening, in pages of any size."""
+    server = start("openings", SEED="1")
+    try:
+        tern = join("Tern")
+        upload(tern, [(time.time(), 0, -140)])
+        notes = [str(n).rjust(40, "\U0001F30A").ljust(500, "\U0001F30A") for n in range(1000)]
+        dropped = {drop(tern, note): note[:40] for note in notes}
+
+        def openings_in(items):
+            return [("/bottles/" + it["id"], it["opening"]) for it in items]
+
+        whole = openings_in(timed("1000 openings", lambda: call(tern, "/bottles?limit=1000"))["bottles"])
+        assert whole == sorted(dropped.items(), reverse=True)
+
+        pages = [call(tern, "/bottles?limit=7")]
+        while "next" in pages[-1]:
+            pages.append(call(tern, "/bottles?limit=7&from=" + pages[-1]["next"]))
+        assert [openings_in(it["bottles"]) for it in pages] == [whole[i:i + 7] for i in range(0, 1000, 7)]
+    finally:
+        server.kill()
+        server.wait()
+
+
 def holding():
     """A ship holds 1000 bottles with the longest notes, and they all wash overboard together."""
     server = start("holding", SEED="1", GRACE="2s", KEEP="8760h")
@@ -200,5 +224,6 @@ def crowded():
 play()
 join_code()
 largest()
+openings()
 holding()
 crowded()

@@ -36,6 +36,11 @@ try:
     assert seconds(refloated["at"]) == seconds(beach["at"]) + 14 * DAY
     assert call(tern, address["sunk"] + "/path")["points"] == old["sunk"]["points"]
 
+    labels = {it["id"]: (it.get("opening"), it["author"], it["line_count"])
+              for it in call(tern, "/bottles")["bottles"]}
+    assert {name: labels[it["story"]["id"]] for name, it in old.items()} == {
+        "stranded": ("Ahoy", "Tern", 1), "held": ("Ahoy", "Tern", 1), "sunk": (None, "Tern", 0)}
+
     # A ship that already had this name keeps it.
     assert call(log_in("(BARRED)"), "/bottles")["bottles"] == []
 
