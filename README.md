@@ -57,7 +57,7 @@ An account is a ship. Times are RFC 3339, and positions are in degrees north and
 | `POST /track` | Takes 1 to 5,000 `fixes`, each with `at`, `lat` and `lon`. Returns how many were `added` and `skipped`, and how many `sightings` the ship now has. Uploads may come in any order, and repeats are harmless |
 | `GET /track` | The ship's own track, as `points` |
 | `POST /bottles` | Drops a `note` of up to 500 characters from the ship's track, at the time `at` or else at its latest fix |
-| `GET /sightings` | The bottles that the ship has passed first so far. Each becomes its find after `grace_ends`, unless an earlier passing arrives by then, or the ship's own fixes move it or take it away |
+| `GET /sightings` | The bottles that the ship has passed first so far. Each becomes its find after `grace_ends`, unless an earlier passing arrives by then, or the ship's own fixes move it or take it away. One that the ship may already read, as its author, an earlier finder or a moderator, has a label, as below. Any other has only its `id`, `position` and `grace_ends` |
 | `GET /bottles` | The bottles that the ship wrote or found. A `status` is `drifting`, `stranded`, `sighted`, `found` or `sunk`. A `stranded` one has its `coast` and `refloats_at`, and a `found` one its `keep_until`. Each has a label, as below |
 | `GET /holding` | The `bottles` that the ship holds now, soonest `keep_until` first and then by `id`. Each is its whole story, as below |
 | `GET /bottles/:id` | A bottle's status and position, and each voyage with its line, its `strandings` and its finder. A barred ship's name is `(barred)`, even to a moderator |

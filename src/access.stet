@@ -30,3 +30,8 @@ pub fn for_caller(state: State, who: MaybeStaff<Text>, id: Str) -> Readable {
     none => for_ship(state, who.caller.id, id)
   }
 }
+
+pub fn if_allowed(state: State, who: MaybeStaff<Text>, id: Str) -> Readable? {
+  if who.staff is none and not state.readers.has((who.caller.id, id)) { return none }
+  Readable { id, bottle: state.bottle(id) }
+}

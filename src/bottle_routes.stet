@@ -135,8 +135,9 @@ fn show_chart(who: MaybeStaff<Text>, request: Request, id: Str) -> Response {
   http.bytes(200, "image/svg+xml", svg.into_bytes())
 }
 
-fn list_sightings(caller: SignedIn<Text>, request: Request, paging: Paging) -> SightingList {
-  database.read(request, state => views.sighting_list(state, caller.id, paging))
+fn list_sightings(who: MaybeStaff<Text>, request: Request, paging: Paging) -> SightingList {
+  members = database.members()
+  database.read(request, state => views.sighting_list(state, members, who, paging))
 }
 
 fn list_holding(caller: SignedIn<Text>, request: Request, paging: Paging) -> HoldingList {

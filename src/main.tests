@@ -1562,6 +1562,67 @@ test "a label hides a barred author's name, and has no opening once it's sunk" w
   })
 }
 
+test "an author, an earlier finder and a moderator can tell which bottle they've sighted"
+    with scenarios {
+  with_short_keep(() => {
+    (tern, petrel, moderator) = (sign_up("Tern"), sign_up("Petrel"), log_in("mod"))
+    (bottle, _) = held_by(tern, petrel)
+    expect throw_when(petrel, bottle, now()).status() == 200
+    passed = now()
+    _ = upload(tern, [(passed, 0.0, -140.0)])
+    expect labels_in(tern, "sightings") == [("Ahoy there", "Tern", 2)]
+    listed = tern.get("/sightings")
+    expect "/bottles/{listed.text_at("sightings.0.id")}" == bottle
+    expect listed.json_at("sightings.0.position") == tern.get(bottle).json_at("position")
+    expect listed.text_at("sightings.0.grace_ends") == stamp(passed + 5)
+
+    wait(7s)
+    expect throw_when(tern, bottle, now()).status() == 200
+    expect labels_in(petrel, "sightings") == [("Ahoy there", "Tern", 3)]
+    expect bar(moderator, "Tern").status() == 204
+    expect labels_in(petrel, "sightings") == [("Ahoy there", "(barred)", 3)]
+
+    wait(7s)
+    expect throw_when(petrel, bottle, now()).status() == 200
+    _ = upload(moderator, [(now(), 0.0, -140.0)])
+    expect labels_in(moderator, "sightings") == [("Ahoy there", "(barred)", 4)]
+  })
+}
+
+test "any other ship gets no label until its find is confirmed" with scenarios {
+  with_short_keep(() => {
+    (tern, skua, t) = (sign_up("Tern"), sign_up("Skua"), now())
+    bottle = report_drop(tern, t - 2 * minute)
+    _ = report_drop(skua, t)  // Reading one bottle doesn't open another.
+    wait_until(t + 5)
+    expect skua.get(bottle).status() == 404
+    expect field_names(skua.get("/sightings").json_at("sightings.0"))
+      == ["id", "position", "grace_ends"]
+
+    wait(2s)
+    expect labels_in(skua, "bottles").has(("Ahoy there", "Tern", 1))
+  })
+}
+
+test "a label that's read as its bottle is thrown and sunk is from one moment" with scenarios {
+  with_short_keep(() => {
+    (tern, petrel, moderator) = (sign_up("Tern"), sign_up("Petrel"), log_in("mod"))
+    (bottle, _) = held_by(tern, petrel)
+    replies = simulate(only: [], () => tasks.map_index(3, i => match i {
+      0 => throw_when(petrel, bottle, now())
+      1 => moderator.post("{bottle}/sink", "")
+      else => tern.get("/bottles")
+    }))
+
+    item = json.parse(replies[2].json_at("bottles.0"))
+    match item.at("status").text() {
+      "found" => expect label_of(item.root()) == ("Ahoy there", "Tern", 1)
+      "drifting" => expect label_of(item.root()) == ("Ahoy there", "Tern", 2)
+      status => expect status == "sunk" and label_of(item.root()) == (none, "Tern", 0)
+    }
+  })
+}
+
 // A ship with a track, a bottle at sea, a sighting and a find in hand. Its names go in its texts,
 // so that a leak is recognized.
 fn set_up_ship(name: Str) -> Customer {

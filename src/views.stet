@@ -2,6 +2,7 @@
 import format
 import json { Json }
 import time { Timestamp }
+import server/http { MaybeStaff }
 import server/members { Members }
 import server/store
 import ./access { Readable }
@@ -175,18 +176,54 @@ fn held_by(state: State, ship: Str, paging: Paging, now: Time) -> store.Page<Tex
   })
 }
 
-// All that a ship is told of a bottle until its find is confirmed.
-pub data Sighting is Json { id: Text, position: Position, grace_ends: Timestamp }
+// Sighting a bottle doesn't let a ship read it, so it gets the Label's fields only if it already
+// may.
+pub data Sighting is Json {
+  id: Text,
+  position: Position,
+  grace_ends: Timestamp,
+  opening: Text?,
+  author: Text?,
+  line_count: Int?,
+}
 
-fn sighting(id: Str, passing: Passing) -> Sighting {
-  Sighting { id, position: position_of(passing.fix), grace_ends: stamp_of(passing.grace_ends) }
+fn sighting(
+  state: State,
+  members: Members,
+  who: MaybeStaff<Text>,
+  id: Str,
+  passing: Passing,
+) -> Sighting {
+  shown = access.if_allowed(state, who, id).map(readable => label(state, members, readable))
+  Sighting {
+    id,
+    position: position_of(passing.fix),
+    grace_ends: stamp_of(passing.grace_ends),
+    opening: shown?.opening,
+    author: shown?.author,
+    line_count: shown?.line_count,
+  }
 }
 
 pub data SightingList is Json { sightings: List<Sighting>, next: Text? }
 
-pub fn sighting_list(state: State, ship: Str, paging: Paging) -> SightingList {
-  page = leads_of(state, ship, paging)
-  SightingList { sightings: page.items.map(((id, lead)) => sighting(id, lead)), next: page.next }
+pub fn sighting_list(
+  state: State,
+  members: Members,
+  who: MaybeStaff<Text>,
+  paging: Paging,
+) -> SightingList {
+  claim every item in result.sightings {
+    if who.staff is not none or state.readers.has((who.caller.id, item.id)) {
+      item.author is some(name) and is_fit_to_show(state, members, name)
+    } else {
+      item.opening is none and item.author is none and item.line_count is none
+    }
+  }
+
+  page = leads_of(state, who.caller.id, paging)
+  sightings = page.items.map(((id, lead)) => sighting(state, members, who, id, lead))
+  SightingList { sightings, next: page.next }
 }
 
 fn leads_of(state: State, ship: Str, paging: Paging) -> store.Page<(Text, Passing)> {
