@@ -128,8 +128,11 @@ Proved, taking the store and the sign-in library on trust:
 - A ship is put on a bottle's list of readers only as its author or its confirmed finder. Each of
   those is put on it, and is never taken off, even while it's barred. A ship holds a bottle as soon
   as its find is confirmed.
+- A sighting has no `opening`, `author` or `line_count`, unless the caller is on that bottle's list
+  of readers or is a moderator. For those, it always has an `author`.
 - Only a moderator changes the list of barred ships, and that change alters no bottle, lead, find or
-  track. Each thrower and finder in a story is `(barred)`, or the name of a ship that isn't.
+  track. Each thrower and finder in a story, and each `author` in a list, is `(barred)`, or the name
+  of a ship that isn't.
 - Only `POST /join` signs a ship up, and only after the check of its code. If there's a code, that
   passes only a text with the same SHA-256 hash. Reading the setting is only tested.
 - An upload that adds one fix is never told to come in parts for the number of bottles near it. That
@@ -161,6 +164,7 @@ Only tested:
   games with several bottles and voyages, and that the grace period's end sets off the confirmation.
 - That each route shows a bottle or a track only to those who may read it, and that replies and
   charts show the right values.
+- That a label agrees with its bottle's story, and that 1,000 long ones fit in a page.
 - That every route, including those that write, sends other ships and moderators the same bytes
   whoever leads, and whatever else is in a ship's track, in three scenes. The sea's speed isn't
   hidden.

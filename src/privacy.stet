@@ -96,7 +96,8 @@ fn listed_for(
   :replied(views.listed_bottle(state, members, readable, now))
 }
 
-// Each item of GET /bottles. A proof can't follow that list's reads of the disk.
+// Each item of GET /bottles, and so the label that a sighting shares with it. A proof can't follow
+// that list's reads of the disk.
 pub fn a_listed_bottle_keeps_secrets(
   edit state: State,
   secret: Secret,

@@ -137,7 +137,8 @@ def openings():
     """Each of 1000 bottles with the longest notes has its own opening, in pages of any size."""
     server = start("openings", SEED="1")
     try:
-        tern = join("Tern")
+        # The store ends a page early if its items are too large, so this is the longest name.
+        tern = join("Tern" * 16)
         upload(tern, [(time.time(), 0, -140)])
         notes = [str(n).rjust(40, "\U0001F30A").ljust(500, "\U0001F30A") for n in range(1000)]
         dropped = {drop(tern, note): note[:40] for note in notes}
