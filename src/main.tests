@@ -1608,17 +1608,21 @@ test "a label that's read as its bottle is thrown and sunk is from one moment" w
   with_short_keep(() => {
     (tern, petrel, moderator) = (sign_up("Tern"), sign_up("Petrel"), log_in("mod"))
     (bottle, _) = held_by(tern, petrel)
-    replies = simulate(only: [], () => tasks.map_index(3, i => match i {
-      0 => throw_when(petrel, bottle, now())
-      1 => moderator.post("{bottle}/sink", "")
-      else => tern.get("/bottles")
-    }))
+    (_, _, pages) = simulate(only: [], () => {
+      tasks.all(
+        () => throw_when(petrel, bottle, now()),
+        () => moderator.post("{bottle}/sink", ""),
+        () => List.filled_by(6, _ => tern.get("/bottles")),
+      )
+    })
 
-    item = json.parse(replies[2].json_at("bottles.0"))
-    match item.at("status").text() {
-      "found" => expect label_of(item.root()) == ("Ahoy there", "Tern", 1)
-      "drifting" => expect label_of(item.root()) == ("Ahoy there", "Tern", 2)
-      status => expect status == "sunk" and label_of(item.root()) == (none, "Tern", 0)
+    for page in pages {
+      item = json.parse(page.json_at("bottles.0"))
+      match item.at("status").text() {
+        "found" => expect label_of(item.root()) == ("Ahoy there", "Tern", 1)
+        "drifting" => expect label_of(item.root()) == ("Ahoy there", "Tern", 2)
+        status => expect status == "sunk" and label_of(item.root()) == (none, "Tern", 0)
+      }
     }
   })
 }
