@@ -54,7 +54,7 @@ An account is a ship. Times are RFC 3339, and positions are in degrees north and
 | Route | |
 |-|-|
 | `POST /join`, `POST /login` | Take a `name` and a `password`, and return a bearer `token`, which `POST /logout` ends. Joining as `(barred)` gets 400 `bad_name` |
-| `POST /track` | Takes 1 to 5,000 `fixes`, each with `at`, `lat` and `lon`. Returns how many were `added` and `skipped`, and how many `sightings` the ship now has. Uploads may come in any order, and repeats are harmless |
+| `POST /track` | Takes 1 to 5,000 `fixes`, each with `at`, `lat` and `lon`. Returns how many were `added` and `skipped`, and how many `sightings` the ship now has. Uploads may come in any order, and repeats are harmless. But a fix under a minute from a saved one is skipped, even if it's a correction |
 | `GET /track` | The ship's own track, as `points` |
 | `POST /bottles` | Drops a `note` of up to 500 characters from the ship's track, at the time `at` or else at its latest fix |
 | `GET /sightings` | The bottles that the ship has passed first so far. Each becomes its find after `grace_ends`, unless an earlier passing arrives by then, or the ship's own fixes move it or take it away. One that the ship may already read, as its author, an earlier finder or a moderator, has a label, as below. Any other has only its `id`, `position` and `grace_ends` |
@@ -84,7 +84,7 @@ An account is a ship. Times are RFC 3339, and positions are in degrees north and
 - A drop or a throw can get 409 with the `error` `no_track`, `on_land`, `no_bottles_left`,
   `not_holding` or `too_early`. To make one safe to retry, send an `Idempotency-Key` header.
   A key is remembered for 366 days, so use a new one for each. `POST /track` ignores it.
-- An upload that adds several fixes gets 422 `over_cpu` if its new lines are near over 500,000
+- An upload that adds several fixes gets 422 `over_cpu` if its new track is near over 500,000
   six-hour stretches of bottles' paths, as 5,000 fixes a minute apart are beside 35,000 bottles.
   Send it in parts.
 - An upload that adds one fix is taken among 100,000 bottles, whatever it does to their leads. That
@@ -97,68 +97,90 @@ NOTES.md has the game's finer rules.
 
 ## What's proved and what's tested
 
-Proved, taking the store and the sign-in library on trust:
-- Of two passings of a bottle that isn't found or sunk, by any ships but its last thrower, the same
-  ship leads in either order of upload, and the lead is never later than either.
-- A passing's position is the bottle's, and not the ship's.
-- The line between two fixes only gives a passing if it arrived within that passing's grace period,
-  and wasn't replaced within it. Replacing it after that leaves the passing as it was. Each line is
-  saved with the time when it really arrived.
-- Each lead is a passing of the bottle's saved path, on its present voyage, by a saved line of that
-  ship's that counts for that moment. That's so for as long as it leads, whatever the ship uploads.
-  A lead that a build from before this proof saved is taken as it is.
-- A lead is only lost to a passing that's earlier, or in the same second and no further off; to
-  sinking; or to its own ship's upload that replaces a line at that moment, within its grace period.
-- No route or job confirms any passing but the leading one, or confirms it before its grace period
-  is over. No track that arrives after that could have given an earlier passing, unless the server's
-  clock is set back.
-- No route or job changes or removes a confirmed find, or a saved stranding.
-- Only the ship that holds a bottle can throw it back or add a line, and it adds one line at most.
-  The throw is dated after the find's grace period, and arrives before `keep_until`. Each drop and
-  each throw saves a line.
-- A find's `keep_until` is the moment of its confirmation plus the saved `KEEP`, unless an older
-  build confirmed it. Once it's set, it doesn't change while the bottle is held. The holder loses the
-  bottle only by its own throw, by its sinking, or by its washing overboard, which isn't saved before
-  `keep_until`. A find leads to one new voyage at most.
-- A voyage that washed overboard is the holder's, and begins at `keep_until` where the bottle was
-  found. `GET /holding` lists only bottles that the ship holds, and none whose time is up.
-- A new bottle's author is the ship that dropped it. The ship that last threw a bottle never takes
-  the lead for it.
-- Only a moderator can sink a bottle. Its lines are removed, and it stays sunk.
-- A ship is put on a bottle's list of readers only as its author or its confirmed finder. Each of
-  those is put on it, and is never taken off, even while it's barred. A ship holds a bottle as soon
-  as its find is confirmed.
-- A sighting has no `opening`, `author` or `line_count`, unless the caller is on that bottle's list
-  of readers or is a moderator. For those, it always has an `author`.
-- Only a moderator changes the list of barred ships, and that change alters no bottle, lead, find or
-  track. Each thrower and finder in a story, and each `author` in a list, is `(barred)`, or the name
-  of a ship that isn't.
-- Only `POST /join` signs a ship up, and only after the check of its code. If there's a code, that
-  passes only a text with the same SHA-256 hash. Reading the setting is only tested.
+A *leg* joins two fixes of a track, and is replaced when a fix arrives from between them. A *passing*
+is a ship's coming within reach of a bottle. The ship with the best passing so far has the *lead*,
+which becomes its find when the grace period ends.
+
+The proofs take the store and the sign-in library on trust, and they leave three gaps:
+- **That the earliest ship wins is only partly proved.** Choosing between passings is proved.
+  Finding them all is only tested.
+- What's proved of a reply is proved of the function that makes its contents. That the route calls
+  that function, for the right ship, and sends just its answer, is only tested.
+- Most of these rules say what never happens. That a good request is taken, that what's saved is
+  what was sent, and that things happen when their time comes, is only tested.
+
+### Proved
+Who gets a bottle:
+- Of two passings that have been found, the same ship leads whichever was found first, and the lead
+  is never later than either. The ship that last threw the bottle never leads.
+- A leg gives a passing only if it arrived within that passing's grace period, and wasn't replaced
+  within it. Replacing it later leaves the passing as it was. Each leg is saved with the time when
+  it really arrived.
+- Each lead comes from a saved leg of that ship's track and from the bottle's present voyage, whatever
+  the ship uploads later. A lead that was saved before this was proved is taken as it is.
+- A lead is lost only to an earlier passing, to one in the same second that's no further off, or to
+  sinking. Within its grace period, its own ship can also lose it by replacing a leg at that moment.
+- Only the lead is confirmed, and only after its grace period. No track that arrives after that could
+  give an earlier passing, unless the server's clock is set back.
+- A confirmed find is never changed or removed, and nor is a saved stranding.
+
+Holding and throwing:
+- A new bottle's author is the ship that dropped it. Each drop and each throw saves a line.
+- A ship holds a bottle as soon as its find is confirmed. Only the holder can throw it back or add a
+  line, and it adds one at most. A throw is dated after the find's grace period, and arrives before
+  `keep_until`.
+- `keep_until` is the moment of confirmation plus `KEEP`, unless an older build confirmed the find.
+  Once it's set, it doesn't change while the bottle is held.
+- The holder loses a bottle only by throwing it, by its sinking, or by its washing overboard. A find
+  leads to one new voyage at most.
+- A bottle never washes overboard before `keep_until`. Its new voyage is the holder's, and begins at
+  `keep_until`, where the bottle was found.
+- `GET /holding` lists only bottles that the ship holds, and none whose time is up.
+
+Tracks and the date line:
+- Only a ship's own requests change its track. No saved fix is moved or removed, and a replaced leg
+  is kept on record for good.
 - An upload that adds one fix is never told to come in parts for the number of bottles near it. That
   it fits the limits on time and memory is only tested.
-- Only a ship's own requests change its track, and no saved fix is moved or removed. A line that's
-  replaced is kept on record for good.
-- What a reader is sent of a bottle, as its story, its path, its chart or an item of `GET /bottles`,
-  doesn't depend on which ship leads or how near it came, and nor does a refusal to show it. It
-  takes nothing from a track but what the bottle's own record has: its throws, its finds and where
-  it was sighted. `GET /sightings` has only the ship's own leads, and `GET /track` only its own
-  fixes. These are proved of the functions that the handlers call, and not of the handlers.
-- Between two fixes, a ship or a bottle stays on the short way round. The longitudes for a map are
-  the true meridians, and each is the short way round from the one before, or from the last one of
-  the page before. Handing that on from page to page is only tested.
+- Between two fixes, a ship or a bottle goes the short way round the world.
+- Each `map_lon` is on its point's true meridian, and is the short way round from the one before.
+  Carrying that from one page to the next is only tested.
 
-Checked as the server runs, where a change that fails saves nothing:
-- Before a find is confirmed, the saved tracks are searched afresh for a better passing. That goes
-  back along the bottle's path for 10,000 lines and areas of sea, which is over a year where there's
-  no traffic. In a crowd it may stop at the last 0, 6, 12 or 18 o'clock UTC before the find.
-- An upload that withdraws a lead doesn't take the bottle on past a passing that its new lines give.
+Who sees what:
+- A bottle's readers are its author and its confirmed finders. No other ship is put on its list of
+  readers, and none is taken off, even while it's barred.
+- A sighting has no `opening`, `author` or `line_count`, unless the caller is one of those readers or
+  a moderator. For them, it always has an `author`.
+- A bottle's story, path, chart and item in `GET /bottles` don't depend on which ship leads or how
+  near it came. Nor does a refusal to show them.
+- All that they take from any track is the bottle's throws, its finds, and when and where it was
+  sighted. A passing's position is the bottle's, and not the ship's. That still gives away where a
+  ship was, as the warning under "Playing" says.
+- `GET /sightings` has only the ship's own leads, and `GET /track` only its own fixes.
+
+Moderating and joining:
+- Only a moderator can sink a bottle. Its lines are removed, and it stays sunk.
+- Only a moderator changes the list of barred ships, and that alters no bottle, lead, find or track.
+- Each ship in a story, and each `author` in a list, is `(barred)` or the name of a ship that isn't
+  barred. That it's the right name is only tested.
+- Only `POST /join` signs a ship up, and only after checking its code. If a code is set, only a text
+  with the same SHA-256 hash passes. Reading the setting is only tested. A moderator from the
+  settings needs no code.
+
+### Checked as the server runs
+A change that fails one of these saves nothing.
+- Before a find is confirmed, the saved tracks are searched again for a better passing. The search
+  measures distances and picks nearby legs as the first one did, so it would share a mistake in
+  those. It goes back over a year in a quiet sea, but in a crowd may cover only the last 6 hours or
+  less.
+- When an upload takes away its own ship's lead, the bottle doesn't drift on past a passing by the
+  legs that now cover that moment. Passings by the upload's other legs aren't checked here.
 - A bottle's saved path begins where its voyage does, and each part begins where the last one ended.
   It strands at the end of its path, which goes on from the same place when it refloats.
 - No find is confirmed for a moment when the bottle was ashore.
 - No change is made for a barred ship.
 
-Only tested:
+### Only tested
 - Finding the passings: the 20 miles, against great circles, and the search for nearby ships and
   bottles, against a model of who wins. So it's only tested that a lead is the earliest passing, in
   games with several bottles and voyages, and that the grace period's end sets off the confirmation.
@@ -173,8 +195,9 @@ Only tested:
 - The limit on guesses at the join code, and that no reply, log or file has the code.
 - That a sighting follows its track, and who leads when one goes, against a model that's given the
   ships' fixes in any order.
-- Joining fixes into tracks in any order, where a bottle goes in, the currents and the coasts, and
-  that a bottle sinks at the end of its path.
+- Joining fixes into tracks in any order. Of two fixes under a minute apart, the first to arrive is
+  kept, so there the order can decide who leads.
+- Where a bottle goes in, the currents and the coasts, and that a bottle sinks at the end of its path.
 - The 14 days ashore, and who leads before, during and after a stranding, against the model. The
   tide's speed, and that most bottles then stay afloat: it was 520 of 541 times for 500 bottles.
 - That a bottle does refloat, and wash overboard, when its time comes, and that `GET /holding` has
