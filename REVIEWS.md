@@ -40,3 +40,63 @@ Each of these is named in README.md or NOTES.md, or follows from them. Each coul
 7. **One fix can hold up all other writes.** Among 100,000 bottles, slow/one_fix.py passed, and its
    slowest fix took 5.8 s. Without a join code, one person can drop that many in about three minutes.
    I didn't try the 300,000 leads at which README.md says that a fix is refused.
+
+## 2027-01-08, at 8a6714e
+**One bug, of speed.** I found no lost data and no wrong winner. This looks where the last review didn't.
+
+### Bug: drops that are reported after the nearby tracks take minutes to catch up
+**Input,** on the built server, with `SEED=1` and the default `GRACE`. T is 5,000 minutes ago.
+1. 100 ships at anchor each upload 5,000 fixes, a minute apart from T, at 1.2°N, 141.2°W. None of
+   them passes a bottle.
+2. Tern uploads one fix, at T, at 0.4°N, 140.4°W, and drops 200 bottles.
+3. Petrel uploads one fix on the bottles' path, about six hours ago. Mine was the third point from
+   the end of the first bottle's path, from a run with step 2 first.
+
+**The right answer** is that Petrel leads for all 200 within seconds. Late reports are this game's
+usual case, and seconds are enough: with step 2 before step 1, the whole run took 7 s, and Petrel's
+upload returned `sightings` 200.
+
+**What it did.** The run took 245 s. Petrel's upload returned `sightings` 0, so a crew on a short
+connection would leave without knowing. Meanwhile Tern's bottles were `drifting` at out-of-date
+positions, with nothing to say so. In the end both orders gave the same 200 sightings.
+
+Other sizes, without Petrel:
+- With Tern's full 1,000 bottles, it took 1,173 s, against 16 s in the other order. A find in another
+  ocean was confirmed 40 s late. Other servers were running beside that one for part of the time.
+- With 20 ships and 200 bottles, it took 43 s.
+- 200 yachts that sailed together sent the same length of log, and then dropped 5 bottles each, at
+  times along it. The last bottle was sighted after 166 s. Another ship's uploads took 0.3 s at most.
+
+### What else I tried
+- 186 ships, 16 at a time, with `GRACE=3s` and `KEEP=4s`, and six stops or kills. They made 2,536
+  bottles and 26,012 voyages, with 2,996 throws and 432 sinkings. There was no 5xx, changed find,
+  lost line, stuck sighting or broken path.
+- 537 bottles for a year in gulfs, straits and inland seas, and by the ice. None did over 2.5 knots,
+  no stranding or sampled point was on land, and each chart was valid XML with its whole route in view.
+- Retry keys after a refusal, a new login and an unbarring, and from another ship. Names in other
+  scripts, a ship that has the moderator's name, and odd settings.
+- Data that's reached through a link, or replaced or deleted while in use. Each write that I saw
+  acknowledged before or during the swap was in the original folder, and later ones got 503.
+- Full memory: drops got 507, and an upload, a confirmation, sinking and barring still worked.
+- In simulation: ten years stopped with a bottle in hand, a full disk, and the clock set back.
+
+### For the owner to decide
+I saw each of these. They're in addition to the last review's seven.
+
+1. **The service's own outage uses up the grace period.** In simulation, the disk was full for its
+   last day. The ship that passed first got 507, and by the time that its retry was taken, a ship
+   that passed 20 minutes later had the bottle for good. Should an outage extend the grace period?
+2. **A clock that runs fast confirms finds for good.** In simulation it went 8 days ahead and was put
+   right. The earliest ship then uploaded within an hour of its passing, and lost. README.md names this.
+3. **One rude line costs the whole bottle.** Sinking is the only way to remove it, and that also erased
+   the author's harmless note. So any finder can get another crew's bottle sunk.
+4. **Barring doesn't keep a crew out.** Troll was barred, and joined again as `Troll 2` with the same
+   code. It also went on holding Tern's bottle, with 30 days left and no way to throw it.
+5. **Names can be imitated.** `Tеrn` and `(bаrred)`, each with one Cyrillic letter, could both join.
+6. **A ship under a great heap can't report its position.** A single fix that would have gained 300,000
+   leads got 413 `over_memory`, for each of two ships and after a restart, though README.md gives that
+   only for giving leads up. Without a join code, dropping those bottles took 8 minutes.
+7. **`GET /healthz` says `ok` while nothing can be saved,** as when the data folder had been deleted
+   and each drop got 503. Given the first point, an operator needs to hear of that.
+8. **Tokens end without warning.** A ship's 21st login ends its least recently used token, and the log
+   says that each lasts 30 days, which is less than many voyages. README.md mentions neither.
