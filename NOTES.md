@@ -1,14 +1,9 @@
 # Notes
 
-## Open questions
-- Should a ship that has only sighted a bottle see its `opening`, `author` or `line_count`? The ticket
-  that added them asks for them in each item of `GET /sightings`, but doesn't mention rule 7. They're
-  parts of the story, a short note's `opening` is all of it, and a sighting may never become a find.
-  So for now rule 7 stands, and a ship that can't read the bottle gets none of the three.
-
 ## Rules that must always hold
 1. A bottle goes to the ship that passed it first, by the fixes that arrived within the grace period,
-   in whatever order any ship sent them.
+   in whatever order any ship sent them, and whether its drop or the tracks were reported first. The
+   one exception is that of a ship's fixes that are under a minute apart, the first to arrive is kept.
 2. A find is never confirmed while an earlier passing could still arrive in time.
 3. A confirmed find is never taken back, or given to another ship.
 4. Crossing the date line never makes a ship or a bottle jump across the map, however a track is
@@ -36,6 +31,9 @@
 17. Refloating or washing overboard never takes back a find, makes a bottle jump, or shows anything
     of the holder's track. A sunk bottle does neither.
 18. What a list shows of a bottle agrees with its story at that moment.
+19. Only a present moderator can strike a line, and no reply shows a struck line again.
+20. Striking a line or retiring a moderator never changes who leads for a bottle, who found it or who
+    holds it.
 
 ## Other rules
 - The grace period runs from each passing. A track that's later than that loses, even if nobody else
@@ -78,9 +76,15 @@
   land, but can't drop or throw there. A bottle that meets a coast may be swept along it for a while.
 - A ship may drop 1,000 bottles in all. There's no other quota for a ship, and none for an area of sea.
 - Sinking takes all of a bottle's lines, and ends any sighting of it. It can't be undone.
+- Striking a line gives its ship no second throw. A voyage that began by washing overboard, or one of
+  a sunk bottle, has no line, so striking it does nothing.
+- A retired moderator is an ordinary ship for good, whatever `MODERATOR_NAME` says later.
+  `RETIRE_MODERATOR` can't name a moderator that the same start would add.
 - A ship's account can't be renamed or deleted.
 - Nobody may join as `(barred)`, matched as at login. A ship that already has that name keeps it.
+- Nobody may join by a name that has a letter from A to Z right next to a Greek or Cyrillic character,
+  or that has a fullwidth form of an ASCII one. A ship that already has such a name keeps it.
 - A join's code is checked first, so a refusal says nothing of the name. Wrong guesses are counted by
   address, and a missing code isn't a guess. A moderator from the settings needs no code.
 - A barred ship's name stays taken. Its track still counts, its leads are confirmed, its bottles drift
-  on and its lines stay until they're sunk, even if they spell out its name.
+  on and its lines stay until they're struck or sunk, even if they spell out its name.
