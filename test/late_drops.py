@@ -1,0 +1,69 @@
+#!/usr/bin/env python3
+"""Bottles that are reported after 100 ships' dense logs catch up in seconds, to the same sightings."""
+import time
+
+from crews import call, join, seconds, stamp, start, time_of, timed, upload, wait_for
+
+T = int(time.time()) - 5000 * 60
+
+
+def at_anchor(ship, minute):
+    return 1.2, -141.2
+
+
+def under_way(ship, minute):
+    return 1.2 + 0.005 * ship, -140.5 - 0.0002 * minute
+
+
+def send_logs(place):
+    for ship in range(100):
+        upload(join(f"ship{ship}"), [(T + i * 60, *place(ship, i)) for i in range(5000)])
+
+
+def drop_bottles(times):
+    tern = join("Tern")
+    upload(tern, [(T, 0.4, -140.4)])
+    if times[-1] > T:
+        upload(tern, [(T + 200 * 60, 0.4, -140.4)])
+    return tern, [call(tern, "/bottles", {"note": "Ahoy", "at": stamp(at)}, 201)["id"] for at in times]
+
+
+def wait_for_drift(tern, limit):
+    now = int(time.time())
+    wait_for(lambda: all(time_of(it) >= now for it in call(tern, "/bottles?limit=1000")["bottles"]), limit)
+
+
+def sightings_by(fix, bottles):
+    petrel = join("Petrel")
+    assert upload(petrel, [fix])["sightings"] == len(bottles)
+    places = {it["id"]: it["position"] for it in call(petrel, "/sightings?limit=1000")["sightings"]}
+    return [places[bottle] for bottle in bottles]
+
+
+def compare(name, place, times, limit):
+    # None of the ships passes a bottle, so this run can do without them.
+    server = start(name + "_alone", SEED="1")
+    try:
+        tern, bottles = drop_bottles(times)
+        wait_for_drift(tern, limit)
+        point = call(tern, f"/bottles/{bottles[0]}/path")["points"][-3]
+        fix = (seconds(point["at"]), point["lat"], point["lon"])
+        expected = sightings_by(fix, bottles)
+    finally:
+        server.kill()
+        server.wait()
+
+    server = start(name, SEED="1")
+    try:
+        timed("100 logs", lambda: send_logs(place))
+        tern, bottles = timed(f"{len(times)} drops", lambda: drop_bottles(times))
+        timed("their drift", lambda: wait_for_drift(tern, limit))
+        assert sightings_by(fix, bottles) == expected
+    finally:
+        server.kill()
+        server.wait()
+
+
+compare("at_anchor", at_anchor, [T] * 200, 20)
+compare("under_way", under_way, [T + i * 60 for i in range(200)], 20)
+compare("most_bottles", at_anchor, [T] * 1000, 60)
