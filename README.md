@@ -21,11 +21,16 @@ finder adds a line and throws it back, or else it washes overboard after a while
 | `GRACE` | 168h | How long after a passing its track may arrive, from 1s to 2160h |
 | `KEEP` | 720h | How long a finder may keep a bottle, from 1s to 8760h. Any start may change it, for later finds |
 
+Besides its data, it keeps copies of the tracks that bottles have lately drifted near, in up to a
+sixteenth of its memory limit and 128 MB at most. That's room for 300 ships' logs of 5,000 fixes.
+Where the tracks don't fit, late drops beside them catch up more slowly. It gives the room up while
+memory is over two thirds full.
+
 The first start saves `SEED` and `GRACE`, and a later start that asks for others is refused.
 
-Data from before bottles refloated is brought up to date as the server starts, and the older build
-can't open it after that. A stranded bottle refloats 14 days after it stranded, and a held one gets
-`KEEP` from that start.
+An older build may refuse data that this one has opened. Data from before bottles refloated is
+brought up to date as the server starts. A stranded bottle refloats 14 days after it stranded, and a
+held one gets `KEEP` from that start.
 
 ## Playing
 
@@ -197,6 +202,8 @@ A change that fails one of these saves nothing.
   ships' fixes in any order.
 - Joining fixes into tracks in any order. Of two fixes under a minute apart, the first to arrive is
   kept, so there the order can decide who leads.
+- That late drops catch up in seconds, to the same leads and for about the same work as with the
+  drops first, and that the copies of tracks in memory miss no leg.
 - Where a bottle goes in, the currents and the coasts, and that a bottle sinks at the end of its path.
 - The 14 days ashore, and who leads before, during and after a stranding, against the model. The
   tide's speed, and that most bottles then stay afloat: it was 520 of 541 times for 500 bottles.
@@ -204,6 +211,6 @@ A change that fails one of these saves nothing.
   all that the ship holds, in order.
 - Reading `KEEP`, and bringing old data up to date, on a sample that the old build wrote.
 - Retries, crashes, disk faults and simultaneous requests, in simulation, and the largest requests
-  and crowds, on the built server. slow/one_fix.py has the 100,000 bottles, and is run by hand.
+  and crowds, on the built server. slow/ has the 100,000 bottles and a full memory, and is run by hand.
 
 The ranges of times, positions and texts are checked as each request comes in.

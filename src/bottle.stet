@@ -71,6 +71,10 @@ pub fn Bottle.has_reached(self, drifted: Leg) -> Bool {
   }
 }
 
+pub fn Bottle.would_lead(self, passing: Passing) -> Bool {
+  @is_open_to(passing.ship) and not (@stage is :sighted(leader) and not passing.beats(leader))
+}
+
 // Enters a passing in the contest for this voyage.
 pub fn Bottle.sight(edit self, passing: Passing) {
   claim self == old self or self == Bottle { ..old self, stage: :sighted(passing) }
@@ -85,9 +89,7 @@ pub fn Bottle.sight(edit self, passing: Passing) {
     @stage is :sighted(leader) and leader.fix.at <= earlier.fix.at
   }
 
-  if not @is_open_to(passing.ship) { return }
-  if @stage is :sighted(leader) and not passing.beats(leader) { return }
-  @stage = :sighted(passing)
+  if @would_lead(passing) { @stage = :sighted(passing) }
 }
 
 // The lead that it had, if `next` has given that up and not for a better one.

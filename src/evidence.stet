@@ -48,10 +48,6 @@ pub spec fn leads_stay(before: State, after: State) -> Bool {
   }
 }
 
-pub spec fn is_on_record(state: State, key: TrackKey, track: TrackLeg) -> Bool {
-  state.tracks.row(key) == some(track) or state.replaced_tracks.row(key) == some(track)
-}
-
 // Whether this leg of a track gives just that passing, of a bottle that drifted so.
 pub spec fn gives(state: State, track: TrackLeg?, drifted: Leg, passing: Passing) -> Bool {
   track is some(sailed)

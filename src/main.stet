@@ -24,6 +24,7 @@ import ./privacy
 import ./sea
 import ./state { Sea, database, moderator_role }
 import ./track_routes
+import ./traffic
 import ./upgrade
 
 // No other route signs anyone up, so none gets round the join code.
@@ -36,6 +37,7 @@ fn add_routes(edit router: http.Router<Text>) {
   moderation.add_routes(edit router)
   barring.add_routes(edit router)
   router.health("/healthz", () => true)
+  router.background(traffic.fit_to_memory)
   router.background(() => {
     jobs.when_due(
       database,

@@ -751,6 +751,21 @@ test "a ship that takes its lead away as others upload, whatever fails, leaves i
   })
 }
 
+// A leg that's read into memory and then isn't saved mustn't be counted in place of a later one.
+test "a drop that's lost with another ship's fix, whatever fails, hides no later track"
+    with scenarios {
+  set_time_limit(5m)
+  with_server(() => {
+    (ann, bo, cy, t) = (sign_up("ann"), sign_up("bo"), sign_up("cy"), now() / day * day - day)
+    _ = upload(ann, [(t, 0.9, -141.0)])
+    _ = simulate(() => tasks.all(() => upload(bo, [(t, 1.9, -141.0)]), () => drop_when(ann, t)))
+    wait(2m)
+    expect upload(cy, [(t + hour, 0.9, -141.0)]).status() == 200
+    expect drop_when(ann, t).status() == 201
+    expect sighted_at(cy) == List.filled(ann.get("/bottles").int_at("bottles.size"), t + hour)
+  })
+}
+
 test "a new drop uses the whole track, and an earlier one stays where it went in" with scenarios {
   with_server(() => {
     (bo, t) = (sign_up("bo"), now() - 20 * day)

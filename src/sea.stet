@@ -12,6 +12,7 @@ import ./globe { Fix, Leg, Time }
 import ./passing { TrackLeg, first_passing }
 import ./state { Line, LineText, State, Stranding, Voyage, washed_voyage }
 import ./tracks { Added }
+import ./traffic { Traffic }
 import ./zones { Zone }
 
 // A bottle that was dropped long ago, or among many tracks, catches up over several changes, so
@@ -31,10 +32,10 @@ const max_path_legs_per_upload = 500_000
 
 pub data TooMuchAtOnce {}
 
-// The legs of tracks that a change has read, since its bottles may share zones, and its work so
+// The legs of tracks that a change has used, since its bottles may share zones, and its work so
 // far.
 data Search {
-  by_zone: Map<Zone, List<(TrackKey, TrackLeg)>> = Map(),
+  by_zone: Map<Zone, Frozen<Traffic>> = Map(),
   work: Int = 0,
 
   // A watch is searched whole, however crowded it is. That could take more time than a request has,
@@ -100,11 +101,11 @@ pub fn advance(edit state: State, id: Str, now: Time) {
 fn drift(edit state: State, id: Str, now: Time, enters_crowds: Bool = false) {
   var search = Search { enters_crowds }
   drift_with(edit search, edit state, id, now)
+  traffic.keep(edit state, search.by_zone)
 }
 
 fn drift_with(edit search: Search, edit state: State, id: Str, now: Time) {
-  proved require search.has_read(state)
-  claim search.has_read(state) and paths_only_grow(old state, state)
+  claim paths_only_grow(old state, state)
   claim have_only_drifted(old state, state) and state.bottles.differs_only_at(old state.bottles, id)
   claim leads_are_real(old state, state)
 
@@ -160,33 +161,58 @@ fn is_crowded(state: State, drifted: Leg) -> Bool {
 
 // Returns how many legs of tracks it looked at.
 fn look_for_ships(edit search: Search, state: State, edit bottle: Bottle, leg: Leg) -> Int {
-  proved require search.has_read(state)
-  claim search.has_read(state)
   claim (old bottle).may_drift_to(bottle)
   claim bottle == old bottle or (bottle.stage is :sighted(lead) and was_sailed(state, leg, lead))
 
-  grace = state.sea().grace
   var comparisons = 0
   for zone in zones.in_reach_of(leg) {
-    invariant search.has_read(state) and (old bottle).may_drift_to(bottle)
+    invariant (old bottle).may_drift_to(bottle)
+    invariant bottle == old bottle
+      or (bottle.stage is :sighted(lead) and was_sailed(state, leg, lead))
 
-    if not search.by_zone.has(zone) {
-      rows = state.tracks_in(zone)
-      search.work += rows.size * work_per_row_read
-      search.by_zone[zone] = rows
-    }
-
-    for ((ship, _, _), track) in search.by_zone[zone] {
+    nearby = search.traffic_in(state, zone)
+    comparisons += nearby.leg_count
+    for (ship, copies) in nearby.ships {
       invariant (old bottle).may_drift_to(bottle)
       invariant bottle == old bottle
         or (bottle.stage is :sighted(lead) and was_sailed(state, leg, lead))
 
-      comparisons += 1
-      if first_passing(leg, ship, track, grace) is some(passing) { bottle.sight(passing) }
+      look_for_ship(state, edit bottle, leg, ship, copies)
     }
   }
 
   comparisons
+}
+
+fn Search.traffic_in(edit self, state: State, zone: Zone) -> Frozen<Traffic> {
+  if not @by_zone.has(zone) {
+    @by_zone[zone] = traffic.kept(state, zone) else {
+      fresh = traffic.read(state, zone)
+      @work += fresh.leg_count * work_per_row_read
+      fresh
+    }
+  }
+
+  @by_zone[zone]
+}
+
+// The copies of a ship's legs show which could take the lead, and then the saved legs decide.
+fn look_for_ship(state: State, edit bottle: Bottle, leg: Leg, ship: Str, copies: [TrackLeg]) {
+  claim (old bottle).may_drift_to(bottle)
+  claim bottle == old bottle or (bottle.stage is :sighted(lead) and was_sailed(state, leg, lead))
+
+  grace = state.sea().grace
+  for copied in copies {
+    invariant (old bottle).may_drift_to(bottle)
+    invariant bottle == old bottle
+      or (bottle.stage is :sighted(lead) and was_sailed(state, leg, lead))
+
+    rival = first_passing(leg, ship, copied, grace) else continue
+    if not bottle.would_lead(rival) { continue }
+
+    track = state.track_on_record(tracks.key_of(ship, copied.leg))
+    if first_passing(leg, ship, track, grace) is some(passing) { bottle.sight(passing) }
+  }
 }
 
 // Brings the sightings up to date with what a ship has just added to its track.
@@ -212,9 +238,11 @@ pub fn follow_track(
 
   unsighted = withdraw_sightings(edit state, ship, added.replaced, now)
   look_for_bottles(edit state, ship, by_zone)
+
+  // What this reads isn't kept, so that an upload adds nothing to a memory that may be full.
   var search = Search {}
   for id in unsighted {
-    invariant search.has_read(state) and mends_leads(old state, state, ship, added.replaced, now)
+    invariant mends_leads(old state, state, ship, added.replaced, now)
 
     if search.work >= max_work { break }
     drift_with(edit search, edit state, id, now)

@@ -8,6 +8,7 @@ import ./globe { Place, day, degree, hour }
 import ./passing { Passing }
 import ./state { Sea }
 import ./tracks
+import ./traffic { max_room }
 import ./travels
 import ./views
 
@@ -660,5 +661,43 @@ test "beside too many bottles, an upload has to come in parts, but one new fix i
     added = tracks.add_fixes(edit state, "bo", part, now)
     follow_track(edit state, "bo", added, now, max_path_legs: 0)
     expect added.fix_count == 1 and state.bottle("b").stage is :drifting(_)
+  }
+}
+
+type Room = Int where 0 <= it <= 40_000
+
+// Each ship reports a fix, and then a bottle is dropped and drifts past all that has been reported.
+test "a bottle gets the same lead whatever earlier bottles have left in memory" (
+  reports: [Report; 8],
+  room: Room,
+) {
+  set_time_limit(120s)
+  var state = State { chosen_sea: Sea { seed: 1, grace }, traffic_room: each(room, max_room) }
+  var logs = List.filled(2, List<Received>())
+  for number, item in reports.map(report => received(report)).sorted_by(it => it.at) {
+    (id, ship, now) = ("{number}", number % 2, item.at)
+    logs[ship].push(item)
+    upload(edit state, "{ship}", [item.fix], now)
+    drop_bottle(edit state, id, "ann", "Ahoy", dropped, now)
+    expect state.bottle(id).leader()
+      == model_lead(logs, number, Voyage { ship: "ann", thrown: dropped }, now)
+    expect state.traffic.all().values().sum(it => it.bytes()) <= state.traffic_room
+  }
+}
+
+test "a leg that's in memory gives no passing once it's replaced by legs in other zones" {
+  now = dropped.at + 30 * hour
+  var state = State { chosen_sea: Sea { seed: 1, grace } }
+  upload(edit state, "bo", [fix_near(0, 4), fix_near(30, -8)], now)
+  drop_bottle(edit state, "b", "ann", "Ahoy", dropped, now)
+  lead = state.bottle("b").leader() else panic("bo's line runs over it")
+
+  upload(edit state, "bo", [fix_near(9, 9)], now)
+  passed_in = zones.sailed_through(Leg { start: lead.fix, end: lead.fix })[0]
+  expect traffic.kept(state, passed_in) is not none
+
+  drop_bottle(edit state, "c", "ann", "Ahoy", dropped, now)
+  for id in ["b", "c"] {
+    expect state.bottle(id).leader() is some(later) and later.fix.at > dropped.at + 18 * hour
   }
 }

@@ -1,12 +1,6 @@
 // The terms that sea.stet's claims use, and the lemmas behind them.
 part of sea
 
-spec fn Search.has_read(self, state: State) -> Bool {
-  every _, rows in @by_zone {
-    every (key, track) in rows { evidence.is_on_record(state, key, track) }
-  }
-}
-
 // No bottle has come or gone, and each has only drifted or been passed.
 spec fn have_only_drifted(before: State, after: State) -> Bool {
   after.bottles.has_same_origin(before.bottles) and every id: Text {

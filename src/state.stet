@@ -7,6 +7,7 @@ import ./currents
 import ./evidence { TrackKey }
 import ./globe { Fix, Leg, Time }
 import ./passing { Grace, Passing, TrackLeg, first_passing }
+import ./traffic { Traffic, TrafficIndexes, max_room }
 import ./zones { Zone }
 
 pub const moderator_role = 1
@@ -88,6 +89,10 @@ pub type State {
   pub replaced_tracks: store.Table<(Text, Int, Int), TrackLeg, store.OnDisk, TrackIndexes> =
     store.Table(),
 
+  // Copies of some of those legs, and how many bytes they may take.
+  pub traffic_room: Int = max_room,
+  pub traffic: store.Table<Zone, Frozen<Traffic>, store.Unsaved, TrafficIndexes> = store.Table(),
+
   pub bottles: store.Table<Text, Bottle, store.InMemory, BottleIndexes> = store.Table(),
 
   // These are kept by bottle and voyage.
@@ -142,6 +147,10 @@ fn State.has_fix(self, ship: Str, fix: Fix) -> Bool {
 pub fn State.tracks_in(self, zone: Zone) -> List<(TrackKey, TrackLeg)> {
   @tracks.all_with_key(it => it.zone, zone).to_list()
     + @replaced_tracks.all_with_key(it => it.zone, zone).to_list()
+}
+
+pub fn State.track_on_record(self, key: TrackKey) -> TrackLeg {
+  @tracks.get(key) else @replaced_tracks.get(key) else panic("a leg is never removed")
 }
 
 pub fn State.count_tracks_in(self, zone: Zone) -> Int {
@@ -203,6 +212,8 @@ pub State is saved_state.Stored {
       upgrade,
       tracks,
       replaced_tracks,
+      traffic: _,
+      traffic_room: _,
       bottles,
       voyages,
       lines,
