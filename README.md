@@ -16,6 +16,7 @@ finder adds a line and throws it back, or else it washes overboard after a while
 | `HOST`, `PORT` | 127.0.0.1, 8080 | Where it listens |
 | `DATA` | data | The folder for its data |
 | `MODERATOR_NAME`, `MODERATOR_PASSWORD` | | Adds a moderator, once for each name |
+| `RETIRE_MODERATOR` | | Makes the moderator of that name an ordinary ship, for good |
 | `JOIN_CODE` | | A code that ships need to join, of 8 characters or more. Any start may change or remove it |
 | `SEED` | random | A whole number that decides the currents |
 | `GRACE` | 168h | How long after a passing its track may arrive, from 1s to 2160h |
@@ -25,6 +26,13 @@ Besides its data, it keeps copies of the tracks that bottles have lately drifted
 sixteenth of its memory limit and 128 MB at most. That's room for 300 ships' logs of 5,000 fixes.
 Where the tracks don't fit, late drops beside them catch up more slowly. It gives the room up while
 memory is over two thirds full.
+
+**To replace a moderator,** as when its password has leaked, restart with `RETIRE_MODERATOR` set to
+its name, and with a `MODERATOR_NAME` that no ship or moderator has had, and its password. Changing
+`MODERATOR_PASSWORD` alone does nothing. The name is matched as at login. Before any request is served,
+the old moderator's tokens end and it becomes an ordinary ship. It keeps its password, track and
+bottles, so bar it if it should have none of those. Naming an ordinary ship changes nothing, so the
+setting may stay. An unknown name refuses the start.
 
 The first start saves `SEED` and `GRACE`, and a later start that asks for others is refused.
 
@@ -197,6 +205,7 @@ A change that fails one of these saves nothing.
   hidden.
 - That a barred ship is refused by every route, that its old tokens stay ended, and that its track,
   its leads and its bottles go on as before.
+- That a retired moderator loses its tokens and its powers for good, and keeps its leads and finds.
 - The limit on guesses at the join code, and that no reply, log or file has the code.
 - That a sighting follows its track, and who leads when one goes, against a model that's given the
   ships' fixes in any order.

@@ -8,6 +8,8 @@ limits src/main.stet
   may edit ($DATA or data) including $MORE_DATA
   // These would add a ship without the join code.
   nobody may use members.add_account, members.sign_up_as_guest, members.sign_up_with_identity
+  // No route changes a role.
+  only src/retirement may use members.set_role, members.allowed_by_app
   // Only the moderators' lists may name a barred ship.
   only src/views, src/barring, src/moderation may use src/views.ship_name
   // A change that skipped its proof could break the rules that are only proved.

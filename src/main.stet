@@ -21,6 +21,7 @@ import ./join_code
 import ./moderation
 import ./passing { Grace }
 import ./privacy
+import ./retirement
 import ./sea
 import ./state { Sea, database, moderator_role }
 import ./track_routes
@@ -91,7 +92,7 @@ fn main() {
   host = settings.host("HOST") else "127.0.0.1"
   port = settings.port("PORT") else 8080
   (seed, grace, keep) = (settings.int("SEED", 0), grace_setting(), keep_setting())
-  code = join_code.from_settings()
+  (code, retiring) = (join_code.from_settings(), settings.text("RETIRE_MODERATOR"))
   http_config = http.Config { max_body: 65_536, logged_params: ["id"], staff_role: moderator_role }
 
   // A crew that loses a reply retries at its next connection.
@@ -101,6 +102,7 @@ fn main() {
   http_config.validate(host)
   with saved_state.Store = saved_state_disk.open(database, options),
       settings.Given = settings.give(code) {
+    if retiring is some(name) { retirement.retire(name) }
     choose_sea(seed, grace)
     database.change(rules.no_caller(), (state, tx) => {
       tx.allow_when_full()

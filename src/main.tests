@@ -1642,6 +1642,75 @@ test "a label that's read as its bottle is thrown and sunk is from one moment" w
   })
 }
 
+fn replace_moderator() {
+  start(["MODERATOR_NAME=newmod", "MODERATOR_PASSWORD=newmod password", "RETIRE_MODERATOR=MOD"])
+}
+
+test "a retired moderator loses its tokens, and is an ordinary ship for good" with scenarios {
+  with_server(() => {
+    (moderator, tern) = (log_in("mod"), sign_up("Tern"))
+    bottle = drop_at(tern, 0.0, -140.0)
+    own = drop_at(moderator, 10.0, -140.0)
+    replace_moderator()
+    expect moderator.get("/track").status() == 401
+
+    retired = log_in("mod")
+    expect retired.get("/moderation/lines").status() == 403 and retired.get(bottle).status() == 404
+    expect retired.get(own).status() == 200
+
+    replace_moderator()
+    expect retired.get("/track").int_at("points.size") == 1
+
+    start(["RETIRE_MODERATOR=Tern"])
+    expect tern.get("/track").status() == 200
+
+    start(["MODERATOR_NAME=mod", "MODERATOR_PASSWORD=mod password", "RETIRE_MODERATOR="])
+    expect log_in("mod").get("/moderation/lines").status() == 403
+    expect bar(log_in("newmod"), "mod").status() == 204
+
+    start(["RETIRE_MODERATOR=mod"])
+    expect refusal(try_log_in("mod")) == "403 shut_out"
+  })
+}
+
+test "a moderator is retired by any spelling that logs it in, even if the settings still add it"
+    with scenarios {
+  (name, spelling) = each(("Étoile", "éTOILE"), ("mod@example.com", "Mod@Example.com"))
+  scenarios.run(main, settings: ["MODERATOR_NAME={name}", "MODERATOR_PASSWORD=a password"], () => {
+    login = json.object().put("name", spelling).put("password", "a password").finish()
+    for status in [200, 403] {
+      client = as_user("mod").with_login(anonymous().post("/login", login))
+      expect client.get("/moderation/lines").status() == status
+      start(["RETIRE_MODERATOR={spelling}"])
+    }
+  })
+}
+
+test "retiring an unknown name is refused at the start" with scenarios {
+  scenarios.run(main, autostart: false, settings: ["RETIRE_MODERATOR=nobody"], () => {
+    refused = run_command("")
+    expect refused.exit_code == 2 and refused.stderr.contains("RETIRE_MODERATOR")
+  })
+}
+
+test "whatever fails as a moderator is retired, it keeps its lead and its find, and no token"
+    with scenarios {
+  set_time_limit(5m)
+  with_server(() => {
+    (tern, moderator) = (sign_up("Tern"), log_in("mod"))
+    held = found_by(tern, moderator)
+    _ = drop_at(tern, -30.0, -20.0)
+    (story, leads) = (moderator.get(held).body, sighted_at(moderator))
+    simulate(replace_moderator)
+
+    expect moderator.get("/track").status() == 401
+    retired = log_in("mod")
+    expect retired.get("/moderation/lines").status() == 403
+    expect leads.size == 1 and sighted_at(retired) == leads
+    expect retired.get(held).body == story and throw(retired, held).status() == 200
+  })
+}
+
 // A ship with a track, a bottle at sea, a sighting and a find in hand. Its names go in its texts,
 // so that a leak is recognized.
 fn set_up_ship(name: Str) -> Customer {
