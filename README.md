@@ -73,10 +73,11 @@ An account is a ship. Times are RFC 3339, and positions are in degrees north and
 | `GET /sightings` | The bottles that the ship has passed first so far. Each becomes its find after `grace_ends`, unless an earlier passing arrives by then, or the ship's own fixes move it or take it away. One that the ship may already read, as its author, an earlier finder or a moderator, has a label, as below. Any other has only its `id`, `position` and `grace_ends` |
 | `GET /bottles` | The bottles that the ship wrote or found. A `status` is `drifting`, `stranded`, `sighted`, `found` or `sunk`. A `stranded` one has its `coast` and `refloats_at`, and a `found` one its `keep_until`. Each has a label, as below |
 | `GET /holding` | The `bottles` that the ship holds now, soonest `keep_until` first and then by `id`. Each is its whole story, as below |
-| `GET /bottles/:id` | A bottle's status and position, and each voyage with its line, its `strandings` and its finder. A barred ship's name is `(barred)`, even to a moderator |
+| `GET /bottles/:id` | A bottle's status and position, and each voyage with any line, its `strandings` and its finder. A barred ship's name is `(barred)`, even to a moderator |
 | `GET /bottles/:id/path`, `…/chart` | Its travels up to now, as `points` or as an SVG chart |
 | `POST /bottles/:id/throw` | The finder adds a `line` and throws it back. `at` is as for a drop, and has to be after the find's grace period. The throw has to arrive before `keep_until`. If none has, the bottle then begins a new voyage from where it was found, with the holder as its `ship`, no `line`, and `washed_overboard` true |
-| `GET /moderation/lines` | For moderators: all notes and lines, newest first |
+| `GET /moderation/lines` | For moderators: all notes and lines, newest first, each with its `bottle` and `voyage` |
+| `POST /bottles/:id/strike` | For moderators: takes a `voyage`, counted from 0 in the story's `voyages`, and erases its line for good. Returns 204, also if there's no line. An unknown bottle or voyage gets 404. Nothing else about the bottle changes |
 | `POST /bottles/:id/sink` | For moderators: ends a bottle's travels and erases its lines |
 | `POST /moderation/bar`, `…/unbar` | For moderators: take a ship's `name`, matched as at login, and return 204, also when repeated. An unknown name gets 404, and a moderator's gets 409 `is_moderator`. Barring ends the ship's tokens for good, and its login gets 403 `shut_out` until it's unbarred |
 | `GET /moderation/barred` | For moderators: the barred ships' names, as `ships`, in the order that they joined |
@@ -87,7 +88,8 @@ An account is a ship. Times are RFC 3339, and positions are in degrees north and
 - A label is three fields of a list's item. `opening` is the first 40 characters of the note that the
   bottle was dropped with, counted in code points as the 500 are, with nothing trimmed or added.
   `author` is the ship that dropped it, or `(barred)`. `line_count` is how many lines it has now,
-  counting the note. A sunk bottle has no `opening`, and its `line_count` is 0.
+  counting the note. A sunk bottle has no `opening`, and its `line_count` is 0. A bottle whose
+  note is struck has no `opening` either.
 - Each of the `points` has a `map_lon`, which runs on past 180°, so draw with that.
   A point isn't `joined` to the one before if it begins a voyage or follows a gap.
 - The lists and the track come in pages. Pass a reply's `next` as `?from=`, and `?limit=` up to 1,000.
@@ -173,6 +175,8 @@ Who sees what:
 
 Moderating and joining:
 - Only a moderator can sink a bottle. Its lines are removed, and it stays sunk.
+- Only a moderator erases a line, and that voyage never has a line again. Unless it's by sinking,
+  that alters no bottle, lead, find or track.
 - Only a moderator changes the list of barred ships, and that alters no bottle, lead, find or track.
 - Each ship in a story, and each `author` in a list, is `(barred)` or the name of a ship that isn't
   barred. That it's the right name is only tested.
@@ -205,6 +209,7 @@ A change that fails one of these saves nothing.
   hidden.
 - That a barred ship is refused by every route, that its old tokens stay ended, and that its track,
   its leads and its bottles go on as before.
+- That a strike erases just the line that it names, and that no reply shows that line afterward.
 - That a retired moderator loses its tokens and its powers for good, and keeps its leads and finds.
 - The limit on guesses at the join code, and that no reply, log or file has the code.
 - That a sighting follows its track, and who leads when one goes, against a model that's given the

@@ -290,7 +290,7 @@ test "a drop that's retried at the next connection, days later, makes one bottle
   })
 }
 
-type Write = upload | drop | throw | sink
+type Write = upload | drop | throw | sink | strike
 
 // A crew may be out of touch for as long as its fixes are still taken.
 test "any write that's retried within a year succeeds, and does nothing more" with scenarios {
@@ -310,6 +310,7 @@ test "any write that's retried within a year succeeds, and does nothing more" wi
         :drop => drop_when(bo, time)
         :throw => throw(bo, bottle)
         :sink => moderator.post("{bottle}/sink", "")
+        :strike => strike(moderator, bottle, 0)
       }
 
       lines = moderator.get("/moderation/lines").json_at("lines")
@@ -1642,6 +1643,103 @@ test "a label that's read as its bottle is thrown and sunk is from one moment" w
   })
 }
 
+fn strike(caller: TestClient, bottle: Str, voyage: Int) -> Reply {
+  caller.post("{bottle}/strike", json.object().put("voyage", voyage).finish())
+}
+
+fn moderated_lines(moderator: TestClient) -> List<(Text, Int)> {
+  page = json.parse(moderator.get("/moderation/lines").body)
+  page.at("lines").items().map(item => (item.at("line").text(), item.at("voyage").int()))
+}
+
+fn is_shown_anywhere(readers: [TestClient], bottle: Str, text: Str) -> Bool {
+  served_routes().any(((method, path)) => {
+    method == "GET"
+      and readers.any(reader => reader.get(path.replace("/bottles/:id", bottle)).contains(text))
+  })
+}
+
+test "a moderator strikes one line, and the bottle goes on as it was" with scenarios {
+  restarts = each(false, true)
+  with_server(() => {
+    (tern, petrel, skua) = (sign_up("Tern"), sign_up("Petrel"), sign_up("Skua"))
+    (moderator, t) = (log_in("mod"), now())
+    _ = upload(tern, [(t, 0.0, -140.0)])
+    bottle = "/bottles/{drop_note(tern, "Ahoy!").text_at("id")}"
+    _ = upload(petrel, [(t + minute, 0.0, -140.0)])
+    pass(8 * day)
+    _ = upload(petrel, [(now(), -30.0, -20.0)])
+    rude = with_retry_key("Petrel")
+    expect rude.post("{bottle}/throw", `{"line":"Rude"}`).status() == 200
+    expect upload(skua, [(now(), -30.0, -20.0)]).int_at("sightings") == 1
+    expect moderated_lines(moderator) == [("Rude", 1), ("Ahoy!", 0)]
+
+    story = tern.get(bottle).body
+    for _ in 0..2 { expect strike(moderator, bottle, 1).status() == 204 }
+    if restarts {
+      power_loss()
+      start([])
+    }
+
+    expect not rude.post("{bottle}/throw", `{"line":"Rude"}`).contains("Rude")
+    expect not is_shown_anywhere([tern, petrel, skua, moderator], bottle, "Rude")
+    expect tern.get(bottle).body == story.replace(`"line":"Rude",`, "")
+    expect labels_in(tern, "bottles") == [("Ahoy!", "Tern", 1)]
+    expect moderated_lines(moderator) == [("Ahoy!", 0)]
+    expect refusal(throw(petrel, bottle)) == "409 not_holding"
+
+    pass(8 * day)
+    _ = upload(skua, [(now(), -30.0, -25.0)])
+    expect throw(skua, bottle).status() == 200
+    expect labels_in(tern, "bottles") == [("Ahoy!", "Tern", 2)]
+
+    for named in [bottle, "/bottles/nothing"] { expect strike(tern, named, 0).status() == 403 }
+    for voyage in [3, -1] { expect strike(moderator, bottle, voyage).status() == 404 }
+    expect strike(moderator, "/bottles/nothing", 0).status() == 404
+    expect moderator.post("{bottle}/strike", `{}`).status() == 400
+
+    expect strike(moderator, bottle, 0).status() == 204
+    expect labels_in(tern, "bottles") == [(none, "Tern", 1)]
+    expect not is_shown_anywhere([tern, petrel, skua, moderator], bottle, "Ahoy!")
+    expect moderator.post("{bottle}/sink", "").status() == 204
+    expect strike(moderator, bottle, 2).status() == 204
+  })
+}
+
+test "a bottle whose note is struck is held as long, and washes overboard with no line to strike"
+    with scenarios {
+  with_short_keep(() => {
+    (tern, petrel, moderator) = (sign_up("Tern"), sign_up("Petrel"), log_in("mod"))
+    (bottle, keep_until) = held_by(tern, petrel)
+    holding = petrel.get("/holding").body
+    expect [0, 1].map(voyage => strike(moderator, bottle, voyage).status()) == [204, 404]
+    expect petrel.get("/holding").body == holding.replace(`"line":"Ahoy there",`, "")
+
+    wait_until(keep_until)
+    expect strike(moderator, bottle, 1).status() == 204
+    expect_washed(tern.get(bottle), "Petrel", keep_until)
+  })
+}
+
+test "a line that's struck as it's thrown, whatever fails, is gone if the moderator was told so"
+    with scenarios {
+  set_time_limit(5m)
+  with_server(() => {
+    (ann, bo, moderator) = (sign_up("ann"), sign_up("bo"), log_in("mod"))
+    bottle = found_by(ann, bo)
+    (thrown, struck) =
+      simulate(() => tasks.all(() => throw(bo, bottle), () => strike(moderator, bottle, 1)))
+    wait(2m)
+    story = ann.get(bottle)
+    expect story.text_at("voyages.0.line") == "Ahoy there"
+    if thrown.end is :status(200) { expect story.int_at("voyages.size") == 2 }
+    if struck.end is :status(204) { expect not story.contains("Fair winds") }
+    if thrown.end is :status(200) and struck.end is :status(404) {
+      expect story.contains("Fair winds")
+    }
+  })
+}
+
 fn replace_moderator() {
   start(["MODERATOR_NAME=newmod", "MODERATOR_PASSWORD=newmod password", "RETIRE_MODERATOR=MOD"])
 }
@@ -1657,6 +1755,7 @@ test "a retired moderator loses its tokens, and is an ordinary ship for good" wi
     retired = log_in("mod")
     expect retired.get("/moderation/lines").status() == 403 and retired.get(bottle).status() == 404
     expect retired.get(own).status() == 200
+    expect strike(moderator, bottle, 0).status() == 401 and strike(retired, own, 0).status() == 403
 
     replace_moderator()
     expect retired.get("/track").int_at("points.size") == 1
@@ -1724,13 +1823,14 @@ fn set_up_ship(name: Str) -> Customer {
   for crew in [ship, helper] { _ = crew.post("/bottles", note) }
   expect throw(ship, "/bottles/{found[0]}").status() == 200
   moderator = log_in("mod")
+  expect strike(moderator, "/bottles/{found[0]}", 1).status() == 204
   expect unbar(moderator, "{name}-tender").status() == 204
   expect bar(moderator, "{name}-tender").status() == 204
 
   Customer {
     people: [ship],
     staff: [moderator],
-    staff_only: ["/moderation/*", "/bottles/:id/sink"],
+    staff_only: ["/moderation/*", "/bottles/:id/sink", "/bottles/:id/strike"],
     leavers: [(spare, spare.new_request("POST", "/logout", ""))],
   }
 }

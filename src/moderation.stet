@@ -1,4 +1,5 @@
 // The moderators' routes.
+import error
 import json { Json }
 import time { Timestamp }
 import server/http { Request, Response, Staff }
@@ -13,9 +14,10 @@ import ./wire { Paging }
 pub fn add_routes(edit router: http.Router<Text>) {
   router.read("GET /moderation/lines", list_lines)
   router.write("POST /bottles/:id/sink", sink)
+  router.write("POST /bottles/:id/strike", strike)
 }
 
-data LineView { bottle: Text, ship: Text, line: Text, written: Timestamp }
+data LineView { bottle: Text, voyage: Int, ship: Text, line: Text, written: Timestamp }
 data LineList is Json { lines: List<LineView>, next: Text? }
 
 fn list_lines(_: Staff<Text>, request: Request, paging: Paging) -> LineList {
@@ -24,6 +26,7 @@ fn list_lines(_: Staff<Text>, request: Request, paging: Paging) -> LineList {
     newest_first = state.lines.all_by(it => it.written).reversed()
     page = newest_first.page(paging.from, paging.limit, ((id, voyage), line) => LineView {
       bottle: id,
+      voyage,
       ship: views.ship_name(members, state.voyage(id, voyage).ship),
       line: line.text,
       written: wire.stamp_of(line.written),
@@ -38,6 +41,18 @@ fn sink(moderator: Staff<Text>, request: Request, id: Str) -> Response {
     (readable, now) = (access.for_moderator(state, moderator, id), tx.now.seconds())
     last_seen = travels.end_of(state, readable, now)
     sea.sink(edit state, id, last_seen, now)
+    http.empty(204)
+  })
+}
+
+data Strike is Json { voyage: Int }
+
+fn strike(moderator: Staff<Text>, request: Request, id: Str, sent: Strike) -> Response {
+  database.write(request, moderator, (state, tx) => {
+    tx.allow_when_full()
+    voyages = travels.voyages(state, access.for_moderator(state, moderator, id), tx.now.seconds())
+    (key, _) = error.found(voyages.get(sent.voyage))
+    state.lines.remove(key)
     http.empty(204)
   })
 }

@@ -437,7 +437,7 @@ pub State is saved_state.Stored {
     proved require kept_fair_washes
 
     one_line_a_throw = lines.all_changes(before.lines, ((id, voyage), was, line) => {
-      if line is none { return bottles.get(id)?.stage is some(:sunk(_)) }
+      if line is none { return true }
 
       was is none and match before.bottles.get(id) {
         none => voyage == 0
@@ -449,6 +449,34 @@ pub State is saved_state.Stored {
     kept_one_line_a_throw =
       tx.keeps_rule("only a bottle's holder adds a line, and only one", one_line_a_throw)
     proved require kept_one_line_a_throw
+
+    erased_by_moderator = lines.all_changes(before.lines, (_, _, line) => {
+      line is not none or tx.role >= moderator_role
+    })
+
+    kept_erased_by_moderator = tx.keeps_rule("only a moderator erases a line", erased_by_moderator)
+    proved require kept_erased_by_moderator
+
+    erased_for_good = lines.all_changes(before.lines, (key, _, line) => {
+      line is none or (voyages.has(key) and not before.voyages.has(key))
+    })
+
+    kept_erased_for_good =
+      tx.keeps_rule("a line is only saved as its voyage begins", erased_for_good)
+    proved require kept_erased_for_good
+
+    same_contests = bottles.all_changes(before.bottles, (_, _, _) => false)
+      and finds.all_changes(before.finds, (_, _, _) => false)
+      and tracks.all_changes(before.tracks, (_, _, _) => false)
+
+    strikes_nothing = lines.all_changes(before.lines, ((id, _), _, line) => {
+      line is not none or bottles.get(id)?.stage is some(:sunk(_))
+    })
+
+    strikes_decide_nothing = strikes_nothing or same_contests
+    kept_strikes_decide_nothing =
+      tx.keeps_rule("striking a line changes no bottle, find or track", strikes_decide_nothing)
+    proved require kept_strikes_decide_nothing
 
     sunk_by_moderator = bottles.all_changes(before.bottles, (id, _, row) => {
       row?.stage is not some(:sunk(_)) or (tx.role >= moderator_role and lines.count_under(id) == 0)
@@ -499,10 +527,7 @@ pub State is saved_state.Stored {
       tx.keeps_rule("only a moderator bars or unbars a ship", barred_by_moderator)
     proved require kept_barred_by_moderator
 
-    bars_decide_nothing = same_bars
-      or (bottles.all_changes(before.bottles, (_, _, _) => false)
-        and finds.all_changes(before.finds, (_, _, _) => false)
-        and tracks.all_changes(before.tracks, (_, _, _) => false))
+    bars_decide_nothing = same_bars or same_contests
     kept_bars_decide_nothing =
       tx.keeps_rule("barring or unbarring changes no bottle, find or track", bars_decide_nothing)
     proved require kept_bars_decide_nothing

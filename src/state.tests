@@ -482,3 +482,22 @@ test "a barred ship doesn't even add to its own track" {
     state.tracks.put(("rogue", 100, 100), TrackLeg { leg: lone_fix, received: 201 })
   }).contains("a barred ship")
 }
+
+test "only a moderator strikes a line, and that decides no contest" {
+  expect allows(:sighted(by_bo), "mod", state => state.lines.remove(("b", 0)))
+  expect broken_by(:sighted(by_bo), each("ann", ""), state => state.lines.remove(("b", 0)))
+    .contains("only a moderator erases")
+  expect broken_by(:sighted(later_by_cy), "mod", state => {
+    state.lines.remove(("b", 0))
+    set_stage(edit state, :sighted(by_bo))
+  }).contains("striking a line changes no")
+}
+
+test "a struck line isn't saved again, and nor is a line without its voyage" {
+  var struck = state_at(:held(by_bo))
+  struck.lines.remove(("b", 0))
+  expect broken_from(struck, each("ann", "bo", "mod"), state => state.lines.put(("b", 0), note))
+    != ""
+  expect broken_from(struck, "bo", state => state.lines.put(("b", 1), note))
+    .contains("as its voyage begins")
+}
