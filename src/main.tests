@@ -5,8 +5,9 @@ import time
 import server/access_test { Customer }
 import server/request_search
 import server/scenarios {
-  Checkpoint, Reply, TestClient, anonymous, as_user, checkpoint, count_files_containing, kill,
-  move_clock, power_loss, run_command, served_routes, start, wait,
+  Checkpoint, Reply, TestClient, anonymous, as_user, becomes_true, checkpoint, consistently,
+  count_files_containing, kill, move_clock, power_loss, run_command, served_routes, set_disk_fault,
+  start, wait,
 }
 import server/two_worlds
 import ./currents
@@ -1807,6 +1808,26 @@ test "whatever fails as a moderator is retired, it keeps its lead and its find, 
     expect retired.get("/moderation/lines").status() == 403
     expect leads.size == 1 and sighted_at(retired) == leads
     expect retired.get(held).body == story and throw(retired, held).status() == 200
+  })
+}
+
+fn health() -> Int { anonymous().get("/healthz").status() }
+
+test "the server is unhealthy from when a full disk refuses an upload until there's room"
+    with scenarios {
+  with_server(() => {
+    (tern, fixes) = (sign_up("Tern"), [(now(), 0.0, -140.0)])
+    expect refusal(upload(tern, [(now() + hour, 0.0, -140.0)])) == "400 bad_time"
+    expect consistently(30s, () => health() == 200)
+
+    set_disk_fault(:full)
+    expect upload(tern, fixes).status() == 507
+    expect becomes_true(30s, () => health() == 503) and consistently(2m, () => health() == 503)
+    expect tern.get("/track").status() == 200
+
+    set_disk_fault(:ok)
+    expect becomes_true(30s, () => health() == 200)
+    expect upload(tern, fixes).int_at("added") == 1
   })
 }
 
