@@ -5,9 +5,9 @@ import time
 import server/access_test { Customer }
 import server/request_search
 import server/scenarios {
-  Checkpoint, Reply, TestClient, anonymous, as_user, becomes_true, checkpoint, consistently,
-  count_files_containing, kill, move_clock, power_loss, run_command, served_routes, set_disk_fault,
-  start, wait,
+  Checkpoint, DiskFault, Reply, TestClient, anonymous, as_user, becomes_true, checkpoint,
+  consistently, count_files_containing, kill, move_clock, power_loss, run_command, served_routes,
+  set_disk_fault, start, wait,
 }
 import server/two_worlds
 import ./currents
@@ -1828,6 +1828,39 @@ test "the server is unhealthy from when a full disk refuses an upload until ther
     set_disk_fault(:ok)
     expect becomes_true(30s, () => health() == 200)
     expect upload(tern, fixes).int_at("added") == 1
+  })
+}
+
+test "the server is unhealthy just while the disk refuses a write, whichever that was"
+    with scenarios {
+  set_time_limit(5m)
+  (write, fault) = (each(0..8), each(DiskFault.full, DiskFault.error))
+  with_server(() => {
+    (ann, bo, moderator) = (sign_up("ann"), sign_up("bo"), log_in("mod"))
+    (bottle, t) = (found_by(ann, bo), now())
+    writes = [
+      bo.new_request(
+        "POST",
+        "/track",
+        "\{\"fixes\":[\{\"at\":\"{stamp(t - hour)}\",\"lat\":0,\"lon\":0}]}",
+      ),
+      bo.new_request("POST", "/bottles", `{"note":"Ahoy"}`),
+      bo.new_request("POST", "{bottle}/throw", `{"line":"Fair winds"}`),
+      moderator.new_request("POST", "{bottle}/sink", ""),
+      moderator.new_request("POST", "{bottle}/strike", `{"voyage":0}`),
+      moderator.new_request("POST", "/moderation/bar", `{"name":"ann"}`),
+      anonymous().new_request("POST", "/join", `{"name":"cy","password":"cy password"}`),
+      anonymous().new_request("POST", "/login", `{"name":"bo","password":"bo password"}`),
+    ]
+
+    set_disk_fault(fault, optional: true)
+    expected = if writes[write].send().status() >= 500 { 503 } else { 200 }
+    wait(29s)
+    expect health() == expected
+
+    set_disk_fault(:ok)
+    wait(29s)
+    expect health() == 200 and upload(ann, [(now(), 0.0, -140.0)]).status() == 200
   })
 }
 
