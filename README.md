@@ -81,7 +81,7 @@ An account is a ship. Times are RFC 3339, and positions are in degrees north and
 | `POST /bottles/:id/sink` | For moderators: ends a bottle's travels and erases its lines |
 | `POST /moderation/bar`, `…/unbar` | For moderators: take a ship's `name`, matched as at login, and return 204, also when repeated. An unknown name gets 404, and a moderator's gets 409 `is_moderator`. Barring ends the ship's tokens for good, and its login gets 403 `shut_out` until it's unbarred |
 | `GET /moderation/barred` | For moderators: the barred ships' names, as `ships`, in the order that they joined |
-| `GET /healthz` | Whether the server is ready |
+| `GET /healthz` | Whether the server is ready. It gets 503 as soon as a write is refused for a failed or full disk. The server then tries a write of about that size every 10 s, and it gets 200 once one is saved. A disk that's only slow refuses nothing, so it isn't reported |
 
 - If `JOIN_CODE` is set, `POST /join` also takes exactly that `code`, or gets 403 `bad_code`. An
   address may make 30 wrong guesses, and then one a minute. Past that, even the right code gets 429.
@@ -211,6 +211,7 @@ A change that fails one of these saves nothing.
   its leads and its bottles go on as before.
 - That a strike erases just the line that it names, and that no reply shows that line afterward.
 - That a retired moderator loses its tokens and its powers for good, and keeps its leads and finds.
+- That `GET /healthz` follows the disk, whichever write was refused.
 - The limit on guesses at the join code, and that no reply, log or file has the code.
 - That a sighting follows its track, and who leads when one goes, against a model that's given the
   ships' fixes in any order.

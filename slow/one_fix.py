@@ -6,7 +6,7 @@
 import os, pathlib, sys, tempfile, time
 
 sys.path.insert(0, str(pathlib.Path(__file__).resolve().parents[1] / "test"))
-from crews import DAY, drop_heap, join, start, timed, upload, wait_for
+from crews import DAY, call, drop_heap, join, start, timed, upload, wait_for
 
 # The ship, its fix in seconds after the drops, and how many bottles it then leads for.
 STEPS = [
@@ -33,6 +33,7 @@ with tempfile.TemporaryDirectory() as folder:
         # A long log beside them all would hold up other writes for longer, and can be sent in parts.
         log, logger = [(dropped + i * 60, 1.9, -140.1) for i in range(5000)], join("logger")
         assert timed("a long log", lambda: upload(logger, log, 422))["error"] == "over_cpu"
+        assert call(None, "/healthz") == "ok"
         assert timed("a day of it", lambda: upload(logger, log[:1440]))["added"] == 1440
 
         for what, name, (after, lat, lon), leads in STEPS:

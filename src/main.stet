@@ -17,6 +17,7 @@ import ./barring
 import ./bottle { Keep, default_keep }
 import ./bottle_routes
 import ./globe { day }
+import ./health { DiskHealth }
 import ./join_code
 import ./moderation
 import ./passing { Grace }
@@ -37,7 +38,7 @@ fn add_routes(edit router: http.Router<Text>) {
   bottle_routes.add_routes(edit router)
   moderation.add_routes(edit router)
   barring.add_routes(edit router)
-  router.health("/healthz", () => true)
+  health.add_routes(edit router)
   router.background(traffic.fit_to_memory)
   router.background(() => {
     jobs.when_due(
@@ -101,7 +102,8 @@ fn main() {
   // Check the settings first, since opening the data may upgrade it, and that can't be undone.
   http_config.validate(host)
   with saved_state.Store = saved_state_disk.open(database, options),
-      settings.Given = settings.give(code) {
+      settings.Given = settings.give(code),
+      DiskHealth = health.Monitor.new() {
     if retiring is some(name) { retirement.retire(name) }
     choose_sea(seed, grace)
     database.change(rules.no_caller(), (state, tx) => {
@@ -117,7 +119,7 @@ fn main() {
         port,
         http_config,
         sign_in,
-        http.coded_errors,
+        health.reply_to_failure,
         add_routes,
         store: database.upkeep(),
       )

@@ -1811,22 +1811,23 @@ test "whatever fails as a moderator is retired, it keeps its lead and its find, 
   })
 }
 
-fn health() -> Int { anonymous().get("/healthz").status() }
+fn health_status() -> Int { anonymous().get("/healthz").status() }
 
 test "the server is unhealthy from when a full disk refuses an upload until there's room"
     with scenarios {
   with_server(() => {
     (tern, fixes) = (sign_up("Tern"), [(now(), 0.0, -140.0)])
     expect refusal(upload(tern, [(now() + hour, 0.0, -140.0)])) == "400 bad_time"
-    expect consistently(30s, () => health() == 200)
+    expect consistently(30s, () => health_status() == 200)
 
     set_disk_fault(:full)
     expect upload(tern, fixes).status() == 507
-    expect becomes_true(30s, () => health() == 503) and consistently(2m, () => health() == 503)
+    expect becomes_true(30s, () => health_status() == 503)
+      and consistently(2m, () => health_status() == 503)
     expect tern.get("/track").status() == 200
 
     set_disk_fault(:ok)
-    expect becomes_true(30s, () => health() == 200)
+    expect becomes_true(30s, () => health_status() == 200)
     expect upload(tern, fixes).int_at("added") == 1
   })
 }
@@ -1856,11 +1857,11 @@ test "the server is unhealthy just while the disk refuses a write, whichever tha
     set_disk_fault(fault, optional: true)
     expected = if writes[write].send().status() >= 500 { 503 } else { 200 }
     wait(29s)
-    expect health() == expected
+    expect health_status() == expected
 
     set_disk_fault(:ok)
     wait(29s)
-    expect health() == 200 and upload(ann, [(now(), 0.0, -140.0)]).status() == 200
+    expect health_status() == 200 and upload(ann, [(now(), 0.0, -140.0)]).status() == 200
   })
 }
 

@@ -111,6 +111,9 @@ pub type State {
 
   // The ships that a moderator has barred.
   pub barred: store.Table<Text, ()> = store.Table(),
+
+  // What health.stet writes to see whether the disk works again.
+  pub trials: store.Table<Text, List<u8>, store.OnDisk> = store.Table(),
 }
 
 // How far upgrade.stet has got. The time is the `keep_until` of the bottles that were already held.
@@ -222,6 +225,7 @@ pub State is saved_state.Stored {
       strandings,
       readers,
       barred,
+      trials: _,
     } = after
 
     same_sea = before.chosen_sea is none or chosen_sea == before.chosen_sea

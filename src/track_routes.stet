@@ -12,12 +12,11 @@ import ./wire { MapPoint, Paging, Position }
 
 pub fn add_routes(edit router: http.Router<Text>) {
   // One fix among 100,000 bottles takes some seconds, and can't be sent in parts.
-  router.with(
-    http.Options { max_body: 1 << 20, cpu: 30s },
-    group => group.write("POST /track", upload),
-  )
+  router.with(http.Options { max_body, cpu: 30s }, group => group.write("POST /track", upload))
   router.read("GET /track", show_track)
 }
+
+pub const max_body = 1 << 20
 
 // The longest that a crew may be out of touch.
 pub const max_age = 366 * day
