@@ -66,7 +66,7 @@ An account is a ship. Times are RFC 3339, and positions are in degrees north and
 
 | Route | |
 |-|-|
-| `POST /join`, `POST /login` | Take a `name` and a `password`, and return a bearer `token`, which `POST /logout` ends. Joining as `(barred)` gets 400 `bad_name` |
+| `POST /join`, `POST /login` | Take a `name` and a `password`, and return a bearer `token`, which `POST /logout` ends. |
 | `POST /track` | Takes 1 to 5,000 `fixes`, each with `at`, `lat` and `lon`. Returns how many were `added` and `skipped`, and how many `sightings` the ship now has. Uploads may come in any order, and repeats are harmless. But a fix under a minute from a saved one is skipped, even if it's a correction |
 | `GET /track` | The ship's own track, as `points` |
 | `POST /bottles` | Drops a `note` of up to 500 characters from the ship's track, at the time `at` or else at its latest fix |
@@ -83,6 +83,10 @@ An account is a ship. Times are RFC 3339, and positions are in degrees north and
 | `GET /moderation/barred` | For moderators: the barred ships' names, as `ships`, in the order that they joined |
 | `GET /healthz` | Whether the server is ready. It gets 503 as soon as a write is refused for a failed or full disk. The server then tries a write of about that size every 10 s, and it gets 200 once one is saved. A disk that's only slow refuses nothing, so it isn't reported |
 
+- Joining gets 400 `bad_name` for `(barred)`, for a name with a letter from A to Z, in either case,
+  right next to a character from U+0370 to U+052F (Greek and Cyrillic), and for one with any from
+  U+FF01 to U+FF5E (fullwidth). Ships that already have such names keep them. **Names can still look
+  alike,** as `Gull` and `GuII` do, so copy a name from `GET /moderation/lines` to bar its ship.
 - If `JOIN_CODE` is set, `POST /join` also takes exactly that `code`, or gets 403 `bad_code`. An
   address may make 30 wrong guesses, and then one a minute. Past that, even the right code gets 429.
 - A label is three fields of a list's item. `opening` is the first 40 characters of the note that the
@@ -212,6 +216,7 @@ A change that fails one of these saves nothing.
 - That a strike erases just the line that it names, and that no reply shows that line afterward.
 - That a retired moderator loses its tokens and its powers for good, and keeps its leads and finds.
 - That `GET /healthz` follows the disk, whichever write was refused.
+- Which names are refused at joining.
 - The limit on guesses at the join code, and that no reply, log or file has the code.
 - That a sighting follows its track, and who leads when one goes, against a model that's given the
   ships' fixes in any order.

@@ -1,13 +1,12 @@
 // Signing up and logging in. An account is a ship, and its crew share it.
-import error
 import settings
 import server/account
 import server/http { Anyone, NoLimit, Request, Response, SignedIn }
 import server/members
 import server/verbs { Verbs }
 import ./join_code { JoinCode }
+import ./names
 import ./state { database }
-import ./views
 
 pub fn add_routes(edit router: http.Router<Text>) {
   router.write("POST /logout", log_out)
@@ -25,10 +24,7 @@ fn join(_: Anyone<NoLimit>, request: Request) -> Response {
 
   // This comes first, so that a stranger can't learn which names are taken.
   settings.Given<JoinCode>.get().admit(request)
-  if account.text_in(request, "name").trim().lower_ascii() == views.barred_name {
-    fail error.bad_request("that name is reserved", code: "bad_name")
-  }
-
+  names.admit(account.text_in(request, "name"))
   members.sign_up_by_name(request, database)
 }
 

@@ -1057,6 +1057,45 @@ test "nobody joins as (barred), and the code is checked before that" with scenar
   })
 }
 
+test "nobody joins by a name that mixes in a look-alike letter, but any one script is fine"
+    with scenarios {
+  with_join_code(() => {
+    code = `"fair-winds-7"`
+    if each(false, true) { expect join_with("Tern", code).status() == 200 }
+    for name in [
+      "T\u{435}rn",
+      "(b\u{430}rred)",
+      "\u{3A4}ern",
+      "\u{FF34}ern",
+      "\u{FF08}barred\u{FF09}",
+    ] {
+      expect refusal(join_with(name, code)) == "400 bad_name"
+      expect refusal(join_with(name, `"wrong code"`)) == "403 bad_code"
+    }
+
+    by_form = "name=T%D0%B5rn&password=long+password&code=fair-winds-7"
+    expect refusal(anonymous().post("/join", by_form, :form)) == "400 bad_name"
+    for name in ["Чайка", "Чайка II", "Αργώ", "Bjørn", "日本丸"] {
+      expect join_with(name, code).status() == 200
+    }
+  })
+}
+
+// Only a retired moderator can still come by such a name.
+test "a ship that has a look-alike name logs in, and is barred by itself" with scenarios {
+  name = "T\u{435}rn"
+  with_server(() => {
+    start(["MODERATOR_NAME={name}", "MODERATOR_PASSWORD=a password"])
+    start(["RETIRE_MODERATOR={name}"])
+    (tern, moderator) = (sign_up("Tern"), log_in("mod"))
+    login = json.object().put("name", name).put("password", "a password").finish()
+    expect anonymous().post("/login", login).status() == 200
+    expect bar(moderator, name).status() == 204 and barred_ships(moderator) == [name]
+    expect refusal(anonymous().post("/login", login)) == "403 shut_out"
+    expect tern.get("/track").status() == 200
+  })
+}
+
 // A scene takes "NAME=" to unset a variable, so test/play.py tries an empty code.
 test "a code of under 8 characters is refused at the start" with scenarios {
   scenarios.run(main, autostart: false, settings: ["JOIN_CODE={each("short", "ééééééé")}"], () => {
