@@ -83,6 +83,10 @@ An account is a ship. Times are RFC 3339, and positions are in degrees north and
 | `GET /moderation/barred` | For moderators: the barred ships' names, as `ships`, in the order that they joined |
 | `GET /healthz` | Whether the server is ready. It gets 503 as soon as a write is refused for a failed or full disk. The server then tries a write of about that size every 10 s, and it gets 200 once one is saved. A disk that's only slow refuses nothing, so it isn't reported |
 
+- A token ends 30 days after its login, or when a 21st displaces it: a ship has 20 at most, and loses
+  the one that was least recently used. So a crew should be ready to log in again.
+- **An outage doesn't extend the grace period.** It runs on while the service is stopped or can't save,
+  so a ship whose upload is refused until it's over loses that bottle for good.
 - Joining gets 400 `bad_name` for `(barred)`, for a name with a letter from A to Z, in either case,
   right next to a character from U+0370 to U+052F (Greek and Cyrillic), and for one with any from
   U+FF01 to U+FF5E (fullwidth). Ships that already have such names keep them. **Names can still look
@@ -108,7 +112,8 @@ An account is a ship. Times are RFC 3339, and positions are in degrees north and
   Send it in parts.
 - An upload that adds one fix is taken among 100,000 bottles, whatever it does to their leads. That
   took up to 7 s, and other writes wait for it. Beyond that, its limits are 256 MiB and 30 s: a fix
-  that gave up 200,000 leads was taken, and one that gave up 300,000 got 413 `over_memory`.
+  that gave up 200,000 leads was taken, and one that gave up 300,000 got 413 `over_memory`. One fix
+  may also be refused for gaining 300,000 leads.
 - If an upload moves or ends hundreds of sightings at once, or any in very crowded water, those
   bottles may be `drifting` until their leads are worked out again. Its `sightings` leaves them out.
 
