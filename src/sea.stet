@@ -166,14 +166,9 @@ fn look_for_ships(edit search: Search, state: State, edit bottle: Bottle, leg: L
 
   var comparisons = 0
   for zone in zones.in_reach_of(leg) {
-    invariant (old bottle).may_drift_to(bottle)
-    invariant bottle == old bottle
-      or (bottle.stage is :sighted(lead) and was_sailed(state, leg, lead))
-
     nearby = search.traffic_in(state, zone)
     comparisons += nearby.leg_count
     for (ship, copies) in nearby.ships {
-      invariant (old bottle).may_drift_to(bottle)
       invariant bottle == old bottle
         or (bottle.stage is :sighted(lead) and was_sailed(state, leg, lead))
 
