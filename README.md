@@ -66,7 +66,7 @@ An account is a ship. Times are RFC 3339, and positions are in degrees north and
 
 | Route | |
 |-|-|
-| `POST /join`, `POST /login` | Take a `name` and a `password`, and return a bearer `token`, which `POST /logout` ends. |
+| `POST /join`, `POST /login` | Take a `name` and a `password`, and return a bearer `token`, which `POST /logout` ends |
 | `POST /track` | Takes 1 to 5,000 `fixes`, each with `at`, `lat` and `lon`. Returns how many were `added` and `skipped`, and how many `sightings` the ship now has. Uploads may come in any order, and repeats are harmless. But a fix under a minute from a saved one is skipped, even if it's a correction |
 | `GET /track` | The ship's own track, as `points` |
 | `POST /bottles` | Drops a `note` of up to 500 characters from the ship's track, at the time `at` or else at its latest fix |
@@ -111,7 +111,7 @@ An account is a ship. Times are RFC 3339, and positions are in degrees north and
   six-hour stretches of bottles' paths, as 5,000 fixes a minute apart are beside 35,000 bottles.
   Send it in parts.
 - An upload that adds one fix is taken among 100,000 bottles, whatever it does to their leads. That
-  took up to 7 s, and other writes wait for it. Beyond that, its limits are 256 MiB and 30 s: a fix
+  took up to 11 s, and other writes wait for it. Beyond that, its limits are 256 MiB and 30 s: a fix
   that gave up 200,000 leads was taken, and one that gave up 300,000 got 413 `over_memory`. One fix
   may also be refused for gaining 300,000 leads.
 - If an upload moves or ends hundreds of sightings at once, or any in very crowded water, those
