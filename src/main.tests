@@ -56,6 +56,19 @@ test "an upload survives a crash, and sending it again adds nothing" with scenar
   })
 }
 
+test "a fix is saved in whole seconds of UTC, and 180 east as 180 west" with scenarios {
+  with_server(() => {
+    (tern, yesterday) = (sign_up("Tern"), now() / day * day - day)
+    (date, at) = (copy stamp(yesterday).first_bytes(10), yesterday + 6 * hour + 30 * minute)
+    fix = json.object().put("at", "{date}T12:00:00.9+05:30").put("lat", 0).put("lon", 180).finish()
+    expect tern.post("/track", "\{\"fixes\":[{fix}]}").int_at("added") == 1
+    expect tern.get("/track").text_at("points.0.at") == "{date}T06:30:00Z"
+    expect points_of(tern.get("/track")).map(point => (point.lon, point.map_lon, point.joined))
+      == [(-180.0, -180.0, false)]
+    expect receipt(upload(tern, [(at, 0.0, -180.0)])) == (0, 1, 0)
+  })
+}
+
 test "an upload with one bad fix is refused whole" with scenarios {
   with_server(() => {
     ann = sign_up("ann")
@@ -989,6 +1002,14 @@ fn with_join_code(scene: fn()) {
   scenarios.run(main, settings: ["JOIN_CODE=fair-winds-7"], scene)
 }
 
+test "logging out ends that token, and no other" with scenarios {
+  with_server(() => {
+    (first, second) = (sign_up("Tern"), log_in("Tern"))
+    expect second.post("/logout", "").status() == 204
+    expect second.get("/track").status() == 401 and first.get("/track").status() == 200
+  })
+}
+
 test "joining needs exactly the code, and a refusal says nothing of the name" with scenarios {
   with_join_code(() => {
     joined = join_with("Tern", `"fair-winds-7"`)
@@ -1383,6 +1404,57 @@ test "a bottle that's kept too long washes overboard, for any other ship to find
   })
 }
 
+test "a throw's refusals come in order, and not_holding is first once the bottle has washed off"
+    with scenarios {
+  with_short_keep(() => {
+    (tern, petrel, skua, t) = (sign_up("Tern"), sign_up("Petrel"), sign_up("Skua"), now())
+    (before_any_fix, in_paris) = (t - day, t + 4 * minute)
+    bottle = report_drop(tern, t - 2 * minute)
+    _ = upload(petrel, [(t, 0.0, -140.0), (in_paris, 48.9, 2.3)])
+    wait(8s)
+    expect refusal(throw_when(petrel, bottle, before_any_fix)) == "409 no_track"
+    expect refusal(throw_when(petrel, bottle, in_paris)) == "409 on_land"
+    expect refusal(throw_when(petrel, bottle, t)) == "409 too_early"
+    too_long = json.object().put("line", "x".repeat(501)).put("at", stamp(t + 10)).finish()
+    for ship in [petrel, skua] { expect ship.post("{bottle}/throw", too_long).status() == 400 }
+    expect held_ids(petrel).map(id => "/bottles/{id}") == [bottle]
+
+    expect refusal(throw_when(tern, bottle, before_any_fix)) == "409 no_track"
+    expect refusal(throw_when(tern, bottle, t - 2 * minute)) == "409 not_holding"
+    expect throw(skua, bottle).status() == 404
+
+    // Tern isn't holding it, and this is too early for Petrel, but land comes before both.
+    for ship in [tern, petrel] {
+      _ = upload(ship, [(t - hour, 48.9, 2.3)])
+      expect refusal(throw_when(ship, bottle, t - hour)) == "409 on_land"
+    }
+
+    wait(20s)
+    for at in [before_any_fix, in_paris, t] {
+      expect refusal(throw_when(petrel, bottle, at)) == "409 not_holding"
+    }
+
+    expect refusal(throw_when(tern, bottle, before_any_fix)) == "409 no_track"
+  })
+}
+
+test "a ship that a bottle washed off gets not_holding first, until it holds the bottle again"
+    with scenarios {
+  with_short_keep(() => {
+    (tern, petrel) = (sign_up("Tern"), sign_up("Petrel"))
+    (bottle, keep_until) = held_by(tern, petrel)
+    wait_until(keep_until + 1)
+    _ = upload(tern, [(now(), 0.0, -140.0)])
+    wait(7s)
+    expect throw_when(tern, bottle, now()).status() == 200
+    expect refusal(throw_when(petrel, bottle, now() - day)) == "409 not_holding"
+
+    wait(7s)
+    expect refusal(throw_when(petrel, bottle, now() - day)) == "409 no_track"
+    expect throw_when(petrel, bottle, now()).status() == 200
+  })
+}
+
 test "a bottle that's thrown in its last second doesn't wash overboard too" with scenarios {
   with_short_keep(() => {
     tern = sign_up("Tern")
@@ -1645,6 +1717,22 @@ test "an author, an earlier finder and a moderator can tell which bottle they've
   })
 }
 
+test "a bottle that has no line left is still labeled with its author" with scenarios {
+  with_short_keep(() => {
+    tern = sign_up("Tern")
+    (bottle, keep_until) = held_by(tern, sign_up("Petrel"))
+    wait_until(keep_until + 1)
+    expect upload(tern, [(now(), 0.0, -140.0)]).int_at("sightings") == 1
+    expect strike(log_in("mod"), bottle, 0).status() == 204
+    for list in ["sightings", "bottles"] {
+      expect labels_in(tern, list) == [(none, "Tern", 0)]
+      expect not tern.get("/{list}").contains("opening")
+    }
+
+    expect tern.get("/bottles").text_at("bottles.0.status") == "sighted"
+  })
+}
+
 test "any other ship gets no label until its find is confirmed" with scenarios {
   with_short_keep(() => {
     (tern, skua, t) = (sign_up("Tern"), sign_up("Skua"), now())
@@ -1847,6 +1935,22 @@ test "whatever fails as a moderator is retired, it keeps its lead and its find, 
     expect retired.get("/moderation/lines").status() == 403
     expect leads.size == 1 and sighted_at(retired) == leads
     expect retired.get(held).body == story and throw(retired, held).status() == 200
+  })
+}
+
+test "each list takes a limit of 1 to 1000" with scenarios {
+  with_server(() => {
+    moderator = log_in("mod")
+    lists = [
+      "/track", "/bottles", "/sightings", "/holding", "/moderation/lines", "/moderation/barred",
+    ]
+    for list in lists {
+      for limit in [0, 1001] {
+        expect refusal(moderator.get("{list}?limit={limit}")) == "400 bad_request"
+      }
+
+      for limit in [1, 1000] { expect moderator.get("{list}?limit={limit}").status() == 200 }
+    }
   })
 }
 
