@@ -3,13 +3,7 @@
 import ./bottle { Bottle }
 import ./globe { Fix, Leg, Time }
 import ./passing { Passing, TrackLeg, first_passing }
-import ./state { State }
-
-// The ship, and the leg's start and end.
-pub type TrackKey = (Text, Int, Int)
-
-// The bottle, the voyage and the leg's start.
-pub type PathKey = (Text, Int, Int)
+import ./state { PathKey, State, TrackKey }
 
 // Whether the fix is at either end of one of the ship's legs.
 pub spec fn is_on_track(state: State, ship: Str, fix: Fix) -> Bool {

@@ -6,10 +6,9 @@ import server/http { MaybeStaff }
 import server/members { Members }
 import ./access
 import ./bottle { Bottle }
-import ./evidence { TrackKey }
 import ./globe { Time }
 import ./passing { Passing, TrackLeg }
-import ./state { State }
+import ./state { State, TrackKey }
 import ./travels { Course }
 import ./views { ListedBottle, Story }
 

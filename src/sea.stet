@@ -7,10 +7,10 @@ part sea_proof
 
 import ./bottle { Bottle }
 import ./currents
-import ./evidence { PathKey, TrackKey, has_real_lead, is_in_doubt, leads_are_real, was_sailed }
+import ./evidence { has_real_lead, is_in_doubt, leads_are_real, was_sailed }
 import ./globe { Fix, Leg, Time }
 import ./passing { TrackLeg, first_passing }
-import ./state { Line, LineText, State, Stranding, Voyage, washed_voyage }
+import ./state { Line, LineText, PathKey, State, Stranding, Voyage, washed_voyage }
 import ./tracks { Added }
 import ./traffic { Traffic }
 import ./zones { Zone }

@@ -4,13 +4,20 @@ import server/store
 import ./audit
 import ./bottle { Bottle, Keep, default_keep }
 import ./currents
-import ./evidence { TrackKey }
+import ./evidence
 import ./globe { Fix, Leg, Time }
 import ./passing { Grace, Passing, TrackLeg, first_passing }
 import ./traffic { Traffic, TrafficIndexes, max_room }
 import ./zones { Zone }
 
 pub const moderator_role = 1
+
+// The tables' keys. Rows are kept in this order, so they can be found by a key's first parts.
+pub type TrackKey = (Text, Int, Int)      // the ship, and the leg's start and end
+pub type VoyageKey = (Text, Int)          // the bottle, and the voyage's number
+pub type PathKey = (Text, Int, Int)       // the bottle, the voyage's number and the leg's start
+pub type StrandingKey = (Text, Int, Int)  // the bottle, the voyage's number and when it stranded
+pub type ReaderKey = (Text, Text)         // the ship and the bottle
 
 // What the operator chose at the first start.
 pub data Sea { seed: Int, grace: Grace }
@@ -54,22 +61,22 @@ pub BottleIndexes is store.Indexes<Text, Bottle> {
 
 pub data LineIndexes { written: store.Index<Int> }
 
-pub LineIndexes is store.Indexes<(Text, Int), Line> {
-  fn add_keys(edit self, _key: (Text, Int), line: Line) { @written.add(line.written) }
+pub LineIndexes is store.Indexes<VoyageKey, Line> {
+  fn add_keys(edit self, _key: VoyageKey, line: Line) { @written.add(line.written) }
 }
 
 pub data TrackIndexes { zone: store.Index<Zone> }
 
-pub TrackIndexes is store.Indexes<(Text, Int, Int), TrackLeg> {
-  fn add_keys(edit self, _key: (Text, Int, Int), track: TrackLeg) {
+pub TrackIndexes is store.Indexes<TrackKey, TrackLeg> {
+  fn add_keys(edit self, _key: TrackKey, track: TrackLeg) {
     for zone in zones.sailed_through(track.leg) { @zone.add(zone) }
   }
 }
 
 pub data PathIndexes { zone: store.Index<Zone> }
 
-pub PathIndexes is store.Indexes<(Text, Int, Int), Leg> {
-  fn add_keys(edit self, _key: (Text, Int, Int), leg: Leg) {
+pub PathIndexes is store.Indexes<PathKey, Leg> {
+  fn add_keys(edit self, _key: PathKey, leg: Leg) {
     for zone in zones.in_reach_of(leg) { @zone.add(zone) }
   }
 }
@@ -81,13 +88,12 @@ pub type State {
   pub keep: Keep = default_keep,
   pub upgrade: Upgrade = :awaited,
 
-  // The key is the ship, and the leg's start and end. One ship's legs never overlap in time.
-  pub tracks: store.Table<(Text, Int, Int), TrackLeg, store.OnDisk, TrackIndexes> = store.Table(),
+  // One ship's legs never overlap in time.
+  pub tracks: store.Table<TrackKey, TrackLeg, store.OnDisk, TrackIndexes> = store.Table(),
 
   // The legs that finer ones have replaced. Each still counts for the moments that were settled by
   // then, since a drop may be reported at any time.
-  pub replaced_tracks: store.Table<(Text, Int, Int), TrackLeg, store.OnDisk, TrackIndexes> =
-    store.Table(),
+  pub replaced_tracks: store.Table<TrackKey, TrackLeg, store.OnDisk, TrackIndexes> = store.Table(),
 
   // Copies of some of those legs, and how many bytes they may take.
   pub traffic_room: Int = max_room,
@@ -95,19 +101,18 @@ pub type State {
 
   pub bottles: store.Table<Text, Bottle, store.InMemory, BottleIndexes> = store.Table(),
 
-  // These are kept by bottle and voyage.
-  pub voyages: store.Table<(Text, Int), Voyage> = store.Table(),
-  pub lines: store.Table<(Text, Int), Line, store.InMemory, LineIndexes> = store.Table(),
-  pub finds: store.Table<(Text, Int), Passing> = store.Table(),
+  pub voyages: store.Table<VoyageKey, Voyage> = store.Table(),
+  pub lines: store.Table<VoyageKey, Line, store.InMemory, LineIndexes> = store.Table(),
+  pub finds: store.Table<VoyageKey, Passing> = store.Table(),
 
-  // The legs of each voyage, by bottle, voyage and start.
-  pub paths: store.Table<(Text, Int, Int), Leg, store.OnDisk, PathIndexes> = store.Table(),
+  // Where each voyage has drifted.
+  pub paths: store.Table<PathKey, Leg, store.OnDisk, PathIndexes> = store.Table(),
 
-  // By bottle, voyage and time. A path has no legs from a stranding until the bottle refloats.
-  pub strandings: store.Table<(Text, Int, Int), Stranding> = store.Table(),
+  // A path has no legs from a stranding until the bottle refloats.
+  pub strandings: store.Table<StrandingKey, Stranding> = store.Table(),
 
-  // The bottles that each ship may read, by ship and bottle.
-  pub readers: store.Table<(Text, Text), Reader> = store.Table(),
+  // The bottles that each ship may read.
+  pub readers: store.Table<ReaderKey, Reader> = store.Table(),
 
   // The ships that a moderator has barred.
   pub barred: store.Table<Text, ()> = store.Table(),

@@ -2,10 +2,10 @@
 // order, and the track is as if its fixes had come in order of time.
 part tracks_proof
 
-import ./evidence { TrackKey, gives, has_real_lead, is_in_doubt, was_sailed }
+import ./evidence { gives, has_real_lead, is_in_doubt, was_sailed }
 import ./globe { Fix, Leg, Time, Waypoint, hour, minute }
 import ./passing { Passing, TrackLeg }
-import ./state { State }
+import ./state { State, TrackKey }
 
 // Closer fixes add nothing to a track but its size.
 const min_spacing = minute

@@ -5,15 +5,20 @@ import tasks
 import server/rules
 import server/store
 import ./passing { TrackLeg }
-import ./state { State, database }
+import ./state { State, TrackKey, database }
 import ./zones { Zone }
 
 // A zone's legs, by ship, as they were when they were read. Any may have been replaced since.
 pub data Traffic { leg_count: Size, ships: List<(Text, List<TrackLeg>)> }
 
+fn ship_of(row: (TrackKey, TrackLeg)) -> Text {
+  ((ship, _, _), _) = row
+  ship
+}
+
 pub fn read(state: State, zone: Zone) -> Frozen<Traffic> {
   rows = state.tracks_in(zone)
-  ships = rows.chunks_by(((key, _)) => copy key.0).map(run => (run[0].0.0, run.map(row => row.1)))
+  ships = rows.chunks_by(ship_of).map(run => (ship_of(run[0]), run.map(((_, track)) => track)))
   Frozen.of(Traffic { leg_count: rows.size, ships })
 }
 

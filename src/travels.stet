@@ -1,16 +1,15 @@
 // Where a bottle has been. Its saved path runs ahead of the clock, and is cut short here.
 import ./access { Readable }
 import ./currents { refloating }
-import ./evidence { PathKey }
 import ./globe { Fix, Leg, Time, Waypoint }
-import ./state { State, Voyage, washed_voyage }
+import ./state { PathKey, State, Voyage, VoyageKey, washed_voyage }
 
 // All that a route is drawn from: each voyage's throw and find, all of their legs in order, and the
 // end of the latest. It's read with no loop over the disk, so that privacy.stet can compare two.
 pub data Course { ends: List<(Fix, Fix?)>, path: List<(PathKey, Leg)>, latest: Fix }
 
 // These include one that began when the bottle washed overboard, and that the sea has yet to save.
-pub fn voyages(state: State, readable: Readable, now: Time) -> List<((Text, Int), Voyage)> {
+pub fn voyages(state: State, readable: Readable, now: Time) -> List<(VoyageKey, Voyage)> {
   Readable { id, bottle } = readable
   var begun = state.voyages.all().under(id).to_list()
   if washed_voyage(bottle, now) is some(washed) { begun.push(((id, bottle.voyage + 1), washed)) }
@@ -31,7 +30,7 @@ pub fn Course.route(self) -> List<Waypoint> {
   for voyage, (thrown, found) in @ends {
     last = found else @latest
     points.push(Waypoint { fix: thrown, is_joined: false })
-    while @path.get(done) is some((key, leg)) and key.1 == voyage {
+    while @path.get(done) is some(((_, number, _), leg)) and number == voyage {
       was_ashore = points[points.size - 1].fix.at < leg.start.at
       if was_ashore and leg.start.at < last.at {
         points.push(Waypoint { fix: leg.start, is_joined: true })

@@ -9,7 +9,7 @@ import ./access { Readable }
 import ./currents
 import ./globe { Fix, Time }
 import ./passing { Passing }
-import ./state { State }
+import ./state { State, VoyageKey }
 import ./travels
 import ./wire { Paging, Position, position_of, stamp_of }
 
@@ -89,7 +89,8 @@ spec fn is_fit_to_show(state: State, members: Members, name: Str) -> Bool {
 }
 
 // A voyage's saved strandings may go on past its end, as its path does.
-fn strandings_until(state: State, id: Str, voyage: Int, end: Fix) -> List<StrandingView> {
+fn strandings_until(state: State, key: VoyageKey, end: Fix) -> List<StrandingView> {
+  (id, voyage) = key
   strandings = state.strandings.all().under((id, voyage)).through((id, voyage, end.at)).values()
   strandings.map(it => StrandingView { coast: it.coast, position: position_of(it.fix) })
 }
@@ -107,7 +108,7 @@ pub fn story(state: State, members: Members, readable: Readable, now: Time) -> S
       line: state.lines.get(key)?.text,
       thrown: position_of(voyage.thrown),
       washed_overboard: voyage.washed_overboard,
-      strandings: strandings_until(state, key.0, key.1, state.finds.get(key)?.fix else latest),
+      strandings: strandings_until(state, key, state.finds.get(key)?.fix else latest),
       found: state.finds.get(key).map(find => FindView {
         ship: name_in_story(state, members, find.ship),
         position: position_of(find.fix),
