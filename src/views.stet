@@ -89,8 +89,7 @@ spec fn is_fit_to_show(state: State, members: Members, name: Str) -> Bool {
 }
 
 // A voyage's saved strandings may go on past its end, as its path does.
-fn strandings_until(state: State, key: VoyageKey, end: Fix) -> List<StrandingView> {
-  (id, voyage) = key
+fn strandings_until(state: State, id: Str, voyage: Int, end: Fix) -> List<StrandingView> {
   strandings = state.strandings.all().under((id, voyage)).through((id, voyage, end.at)).values()
   strandings.map(it => StrandingView { coast: it.coast, position: position_of(it.fix) })
 }
@@ -103,12 +102,13 @@ pub fn story(state: State, members: Members, readable: Readable, now: Time) -> S
 
   latest = travels.end_of(state, readable, now)
   voyages = travels.voyages(state, readable, now).map(((key, voyage)) => {
+    (id, number) = key
     VoyageView {
       ship: name_in_story(state, members, voyage.ship),
       line: state.lines.get(key)?.text,
       thrown: position_of(voyage.thrown),
       washed_overboard: voyage.washed_overboard,
-      strandings: strandings_until(state, key, state.finds.get(key)?.fix else latest),
+      strandings: strandings_until(state, id, number, state.finds.get(key)?.fix else latest),
       found: state.finds.get(key).map(find => FindView {
         ship: name_in_story(state, members, find.ship),
         position: position_of(find.fix),
