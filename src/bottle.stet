@@ -132,25 +132,9 @@ pub fn Bottle.is_held_by(self, ship: Str, now: Int) -> Bool {
   @stage is :held(find) and find.ship == ship and not @is_overdue(now)
 }
 
-pub type ThrowRefusal = not_holding | too_early
-
-// A crew can't throw a bottle back at a time when it wasn't yet theirs.
-pub fn Bottle.throw_refusal(self, ship: Str, at: Time, now: Time) -> ThrowRefusal? {
-  claim (result is none)
-    == (@stage is :held(find)
-      and find.ship == ship
-      and at > find.grace_ends
-      and not (@keep_until is some(until) and now >= until))
-  claim if @keep_until is some(until) and now >= until { result == some(:not_holding) }
-
-  :held(find) = @stage else return :not_holding
-  if not @is_held_by(ship, now) {
-    :not_holding
-  } else if at <= find.grace_ends {
-    :too_early
-  } else {
-    none
-  }
+// The ship's find, while it holds the bottle.
+pub fn Bottle.find_held_by(self, ship: Str, now: Time) -> Passing? {
+  if @stage is :held(find) and @is_held_by(ship, now) { find } else { none }
 }
 
 // The steps that any change to a stored bottle has to keep to. `ship` is who makes the change.

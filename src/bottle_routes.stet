@@ -6,8 +6,8 @@ import server/http { MaybeStaff, Request, Response, SignedIn }
 import server/verbs { Verbs }
 import ./access
 import ./chart
-import ./coasts
 import ./globe { Fix }
+import ./overboard
 import ./sea
 import ./state { LineText, State, database }
 import ./tracks
@@ -29,23 +29,22 @@ pub fn add_routes(edit router: http.Router<Text>) {
 const max_bottles_per_ship = 1_000
 
 // A bottle goes overboard from its ship's track, at the latest fix unless the crew say when.
-fn overboard(state: State, ship: Str, wanted: Timestamp?) -> Fix {
-  on_track = match wanted {
-    none => tracks.last_fix(state, ship)
-    some(stamp) => if wire.time_of(stamp) is some(at) {
-      tracks.fix_at_time(state, ship, at)
-    } else {
-      none
-    }
-  }
+fn on_track(state: State, ship: Str, wanted: Timestamp?) -> Fix? {
+  stamp = wanted else return tracks.last_fix(state, ship)
+  tracks.fix_at_time(state, ship, try wire.time_of(stamp))
+}
 
-  fix = on_track
-    else fail error.conflict("upload a track that covers that time first", code: "no_track")
-  if coasts.land_at(fix.place) is not none {
-    fail error.conflict("the game's chart has land there, so wait for open water", code: "on_land")
+fn error_for(refusal: overboard.Refusal) -> error.Error {
+  match refusal {
+    :no_track => error.conflict("upload a track that covers that time first", code: "no_track")
+    :on_land =>
+      error.conflict("the game's chart has land there, so wait for open water", code: "on_land")
+    :not_holding => error.conflict("your ship isn't holding this bottle", code: "not_holding")
+    :too_early => error.conflict(
+      "throw it from a fix that's later than the find's grace period",
+      code: "too_early",
+    )
   }
-
-  fix
 }
 
 data Drop is Json { note: LineText, at: Timestamp? }
@@ -58,7 +57,8 @@ fn drop_bottle(caller: SignedIn<Text>, request: Request, sent: Drop) -> Response
       fail error.conflict("a ship has 1000 bottles, and yours are used up", code: "no_bottles_left")
     }
 
-    thrown = overboard(state, ship, sent.at)
+    position = on_track(state, ship, sent.at)
+    thrown = overboard.in_open_water(position) catch refusal { fail error_for(refusal) }
     sea.drop_bottle(edit state, id, ship, sent.note, thrown, now)
     http.json_of(201, views.just_thrown(id, thrown))
   })
@@ -66,29 +66,14 @@ fn drop_bottle(caller: SignedIn<Text>, request: Request, sent: Drop) -> Response
 
 data Throw is Json { line: LineText, at: Timestamp? }
 
-fn not_holding() -> error.Error {
-  error.conflict("your ship isn't holding this bottle", code: "not_holding")
-}
-
+// `overboard.admit_throw` decides which refusal comes first.
 fn throw_back(caller: SignedIn<Text>, request: Request, id: Str, sent: Throw) -> Response {
   database.write(request, caller, (state, tx) => {
     (ship, now) = (tx.user_id, tx.now.seconds())
-    readable = access.for_ship(state, ship, id)  // A stranger gets 404 before any other refusal.
-
-    // A ship that kept it too long is told so, whatever time it gives.
-    was_washed_off = travels.voyages(state, readable, now)
-      .any(((_, voyage)) => voyage.washed_overboard and voyage.ship == ship)
-    if was_washed_off and not readable.bottle.is_held_by(ship, now) { fail not_holding() }
-
-    thrown = overboard(state, ship, sent.at)
-    sea.throw_back(edit state, id, ship, sent.line, thrown, now) catch refusal {
-      fail match refusal {
-        :not_holding => not_holding()
-        :too_early => error.conflict(
-          "throw it from a fix that's later than the find's grace period",
-          code: "too_early",
-        )
-      }
+    _ = access.for_ship(state, ship, id)  // A stranger gets 404 before any of the game's refusals.
+    position = on_track(state, ship, sent.at)
+    thrown = sea.throw_back(edit state, id, ship, sent.line, position, now) catch refusal {
+      fail error_for(refusal)
     }
 
     http.json_of(200, views.just_thrown(id, thrown))

@@ -9,6 +9,7 @@ import ./bottle { Bottle }
 import ./currents
 import ./evidence { has_real_lead, is_in_doubt, leads_are_real, was_sailed }
 import ./globe { Fix, Leg, Time }
+import ./overboard
 import ./passing { TrackLeg, first_passing }
 import ./state { Line, LineText, PathKey, State, Stranding, Voyage, washed_voyage }
 import ./tracks { Added }
@@ -58,13 +59,21 @@ pub fn drop_bottle(edit state: State, id: Str, ship: Str, note: LineText, thrown
   drift(edit state, id, now)
 }
 
-pub fn throw_back(edit state: State, id: Str, ship: Str, line: LineText, thrown: Fix, now: Time) {
+// Returns where it went in.
+pub fn throw_back(
+  edit state: State,
+  id: Str,
+  ship: Str,
+  line: LineText,
+  on_track: Fix?,
+  now: Time,
+) -> Fix {
   bottle = state.bottle(id)
-  if bottle.throw_refusal(ship, thrown.at, now) is some(refusal) { fail refusal }
-
+  thrown = overboard.admit_throw(bottle, ship, state.has_washed_off(id, ship, now), on_track, now)
   begin_voyage(edit state, id, Voyage { ship, thrown })
   state.lines.insert((id, bottle.voyage + 1), Line { text: line, written: now })
   drift(edit state, id, now)
+  thrown
 }
 
 fn begin_voyage(edit state: State, id: Str, begun: Voyage) {

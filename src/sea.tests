@@ -3,7 +3,7 @@ import random
 import tasks
 import server/saved_state
 import ./access
-import ./bottle { Keep, ThrowRefusal, default_keep }
+import ./bottle { Keep, default_keep }
 import ./globe { Place, day, degree, hour }
 import ./passing { Passing }
 import ./state { Sea }
@@ -334,9 +334,11 @@ fn Game.throw(edit self, number: Int) {
   (id, thrown, now) = ("{number}", @overboard(), @now)
   for ship in ["0", "1", "2"] {
     found = @state.bottle(id).stage
-    var refusal: ThrowRefusal? = none
+    var refusal: overboard.Refusal? = none
     change(edit @state, ship, now, state => {
-      throw_back(edit state, id, ship, "Fair winds", thrown, now) catch reason { refusal = reason }
+      _ = throw_back(edit state, id, ship, "Fair winds", thrown, now) catch reason {
+        refusal = reason
+      }
     })
 
     if found is :held(find) and find.ship == ship and now < @keep_until[number] {
@@ -623,7 +625,7 @@ fn after_request(take state: State, request: Request, now: Time) -> (State, Text
     :throw => {
       find = Passing { ship: "bo", fix: dropped, meters: 0, grace_ends: 0 }
       state.bottles.insert("c", Bottle { ..state.bottle("b"), stage: :held(find) })
-      throw_back(edit state, "c", "bo", "Fair winds", dropped, now)
+      _ = throw_back(edit state, "c", "bo", "Fair winds", dropped, now)
     }
     :correction => upload(edit state, "bo", [fix_near(1, 9)], now)
   }

@@ -144,6 +144,12 @@ pub fn State.voyage(self, id: Str, number: Int) -> Voyage {
   @voyages.get((id, number)) else panic("each of a bottle's voyages is saved")
 }
 
+// Whether the bottle has ever washed overboard from this ship, even if that isn't saved yet.
+pub fn State.has_washed_off(self, id: Str, ship: Str, now: Time) -> Bool {
+  (washed_voyage(@bottle(id), now) is some(unsaved) and unsaved.ship == ship)
+    or @voyages.all().under(id).values().any(it => it.washed_overboard and it.ship == ship)
+}
+
 // The ship's last leg that starts at or before `at`.
 pub fn State.leg_before(self, ship: Str, at: Time) -> Leg? {
   @tracks.all().under(ship).through((ship, at)).reversed().limit(1).values().first()?.leg
