@@ -88,6 +88,13 @@ fn choose_sea(seed: Int?, grace: Grace?) {
   }
 }
 
+fn save_keep(keep: Keep) {
+  database.change(rules.no_caller(), (state, tx) => {
+    tx.allow_when_full()
+    state.keep = keep
+  })
+}
+
 fn main() {
   system.private_file_modes()  // so that this machine's other users can't read what it saves
   host = settings.host("HOST") else "127.0.0.1"
@@ -104,13 +111,13 @@ fn main() {
   with saved_state.Store = saved_state_disk.open(database, options),
       settings.Given = settings.give(code),
       DiskHealth = health.Monitor.new() {
+    // Retire before adding a moderator. Otherwise a start that gave a new name to both settings
+    // would use that name up for good, where it should be refused.
     if retiring is some(name) { retirement.retire(name) }
     choose_sea(seed, grace)
-    database.change(rules.no_caller(), (state, tx) => {
-      tx.allow_when_full()
-      state.keep = keep
-    })
 
+    // Save KEEP before the upgrade, which gives it to the bottles that are already held.
+    save_keep(keep)
     upgrade.run()
     members.add_admin_from_env("MODERATOR_NAME", "MODERATOR_PASSWORD", database, moderator_role)
     cores.each(config.core_count(port), _ => {

@@ -1,6 +1,8 @@
 // The names that a ship may not join by.
 import error
-import ./views
+
+// What replies show in place of a barred ship's name.
+pub const barred_name = "(barred)"
 
 fn is_latin(c: Char) -> Bool { c is 'a'..='z' | 'A'..='Z' }
 fn is_greek_or_cyrillic(c: Char) -> Bool { c is '\u{370}'..='\u{52F}' }
@@ -20,7 +22,7 @@ fn could_deceive(name: Str) -> Bool {
 }
 
 pub fn admit(name: Str) {
-  if name.trim().lower_ascii() == views.barred_name {
+  if name.trim().lower_ascii() == barred_name {
     fail error.bad_request("that name is reserved", code: "bad_name")
   }
 

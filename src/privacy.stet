@@ -60,6 +60,15 @@ pub fn a_story_keeps_secrets(
   before = story_for(state, members, who, id, now)
   change(edit state, secret)
   after = story_for(state, members, who, id, now)
+
+  // Without these steps, the proof comes and goes with harmless edits, such as a new name.
+  if (before, after) is (:replied(a), :replied(b)) {
+    prove identical(a.summary, b.summary)
+    prove a.voyages.size == b.voyages.size
+    prove every i in 0..a.voyages.size { identical(a.voyages[i], b.voyages[i]) }
+    prove identical(a.voyages, b.voyages)
+  }
+
   proof_only(identical(before, after))
 }
 

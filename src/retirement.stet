@@ -2,7 +2,7 @@
 import settings
 import server/members
 import server/rules
-import ./state { database, moderator_role }
+import ./state { database, moderator_role, ship_role }
 
 // Call this before serving. It lasts, since `add_admin_from_env` never promotes an existing member.
 pub fn retire(name: Str) {
@@ -14,7 +14,7 @@ pub fn retire(name: Str) {
       else fail settings.invalid("RETIRE_MODERATOR", "nobody has that name")
     if member.role < moderator_role { return }
 
-    members.set_role(edit tx, member.id, 0, members.allowed_by_app(), database)
+    members.set_role(edit tx, member.id, ship_role, members.allowed_by_app(), database)
     members.end_sessions(edit tx, member.id, members.allowed_by_app(), database)
   })
 }

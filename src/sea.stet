@@ -110,7 +110,7 @@ pub fn advance(edit state: State, id: Str, now: Time) {
 fn drift(edit state: State, id: Str, now: Time, enters_crowds: Bool = false) {
   var search = Search { enters_crowds }
   drift_with(edit search, edit state, id, now)
-  traffic.keep(edit state, search.by_zone)
+  traffic.cache(edit state, search.by_zone)
 }
 
 fn drift_with(edit search: Search, edit state: State, id: Str, now: Time) {
@@ -190,7 +190,7 @@ fn look_for_ships(edit search: Search, state: State, edit bottle: Bottle, leg: L
 
 fn Search.traffic_in(edit self, state: State, zone: Zone) -> Frozen<Traffic> {
   if not @by_zone.has(zone) {
-    @by_zone[zone] = traffic.kept(state, zone) else {
+    @by_zone[zone] = traffic.cached(state, zone) else {
       fresh = traffic.read(state, zone)
       @work += fresh.leg_count * work_per_row_read
       fresh
@@ -243,7 +243,7 @@ pub fn follow_track(
   unsighted = withdraw_sightings(edit state, ship, added.replaced, now)
   look_for_bottles(edit state, ship, by_zone)
 
-  // What this reads isn't kept, so that an upload adds nothing to a memory that may be full.
+  // What this reads isn't cached, so that an upload adds nothing to a memory that may be full.
   var search = Search {}
   for id in unsighted {
     invariant mends_leads(old state, state, ship, added.replaced, now)

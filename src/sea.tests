@@ -696,7 +696,7 @@ test "a leg that's in memory gives no passing once it's replaced by legs in othe
 
   upload(edit state, "bo", [fix_near(9, 9)], now)
   passed_in = zones.sailed_through(Leg { start: lead.fix, end: lead.fix })[0]
-  expect traffic.kept(state, passed_in) is not none
+  expect traffic.cached(state, passed_in) is not none
 
   drop_bottle(edit state, "c", "ann", "Ahoy", dropped, now)
   for id in ["b", "c"] {

@@ -12,6 +12,7 @@ import ./passing { Grace, Passing, TrackLeg, first_passing }
 import ./traffic { Traffic, TrafficIndexes, max_room }
 import ./zones { Zone }
 
+pub const ship_role = 0  // which the sign-in library gives each ship that joins
 pub const moderator_role = 1
 
 // The tables' keys. Rows are kept in this order, so they can be found by a key's first parts.

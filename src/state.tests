@@ -35,7 +35,7 @@ fn state_at(stage: Stage) -> State {
 
 // The name of the first rule that the change breaks, or "" if it breaks none.
 fn broken_from(before: State, ship: Str, change: fn(edit State), now: Int = 201) -> Text {
-  role = if ship == "mod" { moderator_role } else { 0 }
+  role = if ship == "mod" { moderator_role } else { ship_role }
   var after = copy before, tx = saved_state.fake_tx(ship, Moment.from_seconds(now), role)
   change(edit after)
   saved_state.run_rules(before, after, edit tx)

@@ -24,13 +24,23 @@ pub fn read(state: State, zone: Zone) -> Frozen<Traffic> {
 
 // A leg never leaves its zones, even when it's replaced. So a copy that has as many as the zone has
 // every one of them.
-pub fn kept(state: State, zone: Zone) -> Frozen<Traffic>? {
+pub fn cached(state: State, zone: Zone) -> Frozen<Traffic>? {
   traffic = try state.traffic.get(zone)
   if traffic.leg_count == state.count_tracks_in(zone) { traffic } else { none }
 }
 
+// A TrackLeg is nine 8-byte words: three for each fix, one for `received` and two for `replaced`.
+const bytes_per_leg = 72
+
+// This is an estimate, for a ship's entry in `ships`, the text of its id and the allocator's share.
+const bytes_per_ship = 150
+
 // Even a quiet zone counts for a good deal, so that there are never very many to clear.
-pub fn Traffic.bytes(self) -> Size { 8_000 + 150 * @ships.size + 72 * @leg_count }
+const bytes_per_zone = 8_000
+
+pub fn Traffic.bytes(self) -> Size {
+  bytes_per_zone + bytes_per_ship * @ships.size + bytes_per_leg * @leg_count
+}
 
 pub data TrafficIndexes { bytes: store.Index<Int> }
 
@@ -43,7 +53,7 @@ pub TrafficIndexes is store.Indexes<Zone, Frozen<Traffic>> {
 }
 
 // If there's no room left for a zone, the others all go.
-pub fn keep(edit state: State, by_zone: Map<Zone, Frozen<Traffic>>) {
+pub fn cache(edit state: State, by_zone: Map<Zone, Frozen<Traffic>>) {
   for zone, traffic in by_zone {
     is_new = traffic.leg_count > (state.traffic.get(zone)?.leg_count else 0)
     if not is_new or traffic.bytes() > state.traffic_room { continue }

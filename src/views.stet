@@ -8,6 +8,7 @@ import server/store
 import ./access { Readable }
 import ./currents
 import ./globe { Fix, Time }
+import ./names { barred_name }
 import ./passing { Passing }
 import ./state { State, VoyageKey }
 import ./travels
@@ -76,9 +77,8 @@ pub fn ship_name(members: Members, ship: Str) -> Text {
   members.get(ship)?.name else panic("a ship is never removed")
 }
 
-pub const barred_name = "(barred)"
-
-fn name_in_story(state: State, members: Members, ship: Str) -> Text {
+// The name for a story or a label, which mustn't be a barred ship's.
+fn public_name(state: State, members: Members, ship: Str) -> Text {
   if state.barred.has(ship) { barred_name } else { ship_name(members, ship) }
 }
 
@@ -104,13 +104,13 @@ pub fn story(state: State, members: Members, readable: Readable, now: Time) -> S
   voyages = travels.voyages(state, readable, now).map(((key, voyage)) => {
     (id, number) = key
     VoyageView {
-      ship: name_in_story(state, members, voyage.ship),
+      ship: public_name(state, members, voyage.ship),
       line: state.lines.get(key)?.text,
       thrown: position_of(voyage.thrown),
       washed_overboard: voyage.washed_overboard,
       strandings: strandings_until(state, id, number, state.finds.get(key)?.fix else latest),
       found: state.finds.get(key).map(find => FindView {
-        ship: name_in_story(state, members, find.ship),
+        ship: public_name(state, members, find.ship),
         position: position_of(find.fix),
       }),
     }
@@ -122,15 +122,19 @@ pub fn story(state: State, members: Members, readable: Readable, now: Time) -> S
 const opening_chars = 40
 
 // What tells one bottle from another in a list.
-pub data Label { opening: Text?, author: Text, line_count: Int }
+pub data Label { opening: Text?, author: Text?, line_count: Int? }
+
+// This adds nothing to an item's JSON. It stands in for none, since a Flat can't be optional.
+const no_label = Label { opening: none, author: none, line_count: none }
 
 fn label(state: State, members: Members, readable: Readable) -> Label {
-  claim is_fit_to_show(state, members, result.author)
+  claim result.author is some(name) and is_fit_to_show(state, members, name)
+  claim result.line_count is not none
 
   Readable { id, bottle } = readable
   Label {
     opening: state.lines.get((id, 0)).map(note => copy note.text.first_chars(opening_chars)),
-    author: name_in_story(state, members, bottle.author),
+    author: public_name(state, members, bottle.author),
     line_count: state.lines.count_under(id),
   }
 }
@@ -177,15 +181,12 @@ fn held_by(state: State, ship: Str, paging: Paging, now: Time) -> store.Page<Tex
   })
 }
 
-// Sighting a bottle doesn't let a ship read it, so it gets the Label's fields only if it already
-// may.
+// Sighting a bottle doesn't let a ship read it, so it gets a label only if it already may.
 pub data Sighting is Json {
   id: Text,
   position: Position,
   grace_ends: Timestamp,
-  opening: Text?,
-  author: Text?,
-  line_count: Int?,
+  label: format.Flat<Label>,
 }
 
 fn sighting(
@@ -200,9 +201,7 @@ fn sighting(
     id,
     position: position_of(passing.fix),
     grace_ends: stamp_of(passing.grace_ends),
-    opening: shown?.opening,
-    author: shown?.author,
-    line_count: shown?.line_count,
+    label: format.Flat(shown else no_label),
   }
 }
 
@@ -215,10 +214,11 @@ pub fn sighting_list(
   paging: Paging,
 ) -> SightingList {
   claim every item in result.sightings {
+    shown = item.label.value
     if who.staff is not none or state.readers.has((who.caller.id, item.id)) {
-      item.author is some(name) and is_fit_to_show(state, members, name)
+      shown.author is some(name) and is_fit_to_show(state, members, name)
     } else {
-      item.opening is none and item.author is none and item.line_count is none
+      shown.opening is none and shown.author is none and shown.line_count is none
     }
   }
 
