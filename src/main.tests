@@ -22,14 +22,15 @@ fn with_settings(more: [Str], scene: fn()) {
 
 fn with_server(scene: fn()) { with_settings([], scene) }
 
+fn credentials(name: Str) -> Text { "name={name}&password={name}+password" }
+
 fn sign_up(name: Str) -> TestClient {
-  as_user(name).with_login(anonymous().post("/join", "name={name}&password={name}+password", :form))
+  as_user(name).with_login(anonymous().post("/join", credentials(name), :form))
 }
 
-fn log_in(name: Str) -> TestClient {
-  as_user(name)
-    .with_login(anonymous().post("/login", "name={name}&password={name}+password", :form))
-}
+fn send_login(name: Str) -> Reply { anonymous().post("/login", credentials(name), :form) }
+
+fn log_in(name: Str) -> TestClient { as_user(name).with_login(send_login(name)) }
 
 fn now() -> Int { checkpoint().at / 1000 }
 fn stamp(at: Int) -> Text { "{time.Timestamp.of(Moment.from_seconds(at))}" }
@@ -96,20 +97,28 @@ fn pass(seconds: Int) {
   wait(5s)
 }
 
-// Drops a bottle at this place now, and returns its address.
-fn drop_at(ship: TestClient, lat: F64, lon: F64) -> Text {
-  expect upload(ship, [(now(), lat, lon)]).status() == 200
-  "/bottles/{ship.post("/bottles", `{"note":"Ahoy there"}`).text_at("id")}"
+// The body of a drop or a throw.
+fn dated(field: Str, text: Str, at: Int?) -> Text {
+  body = json.object().put(field, text)
+  if at is some(time) { "{body.put("at", stamp(time)).finish()}" } else { "{body.finish()}" }
 }
 
-fn drop_when(ship: TestClient, at: Int) -> Reply {
-  ship.post("/bottles", json.object().put("note", "Ahoy there").put("at", stamp(at)).finish())
+fn drop(ship: TestClient, at: Int? = none, note: Str = "Ahoy there") -> Reply {
+  ship.post("/bottles", dated("note", note, at))
+}
+
+fn address_of(dropped: Reply) -> Text { "/bottles/{dropped.text_at("id")}" }
+
+// Uploads one fix, drops a bottle there and returns its address.
+fn report_drop(ship: TestClient, at: Int, lat: F64 = 0.0, lon: F64 = -140.0) -> Text {
+  expect upload(ship, [(at, lat, lon)]).int_at("added") == 1
+  address_of(drop(ship, at))
 }
 
 test "a bottle drifts while the server is down, and only its author can follow it" with scenarios {
   with_server(() => {
     (ann, bo) = (sign_up("ann"), sign_up("bo"))
-    bottle = drop_at(ann, 0.0, -140.0)
+    bottle = report_drop(ann, now())
     expect ann.get(bottle).text_at("voyages.0.line") == "Ahoy there"
     expect ann.get(bottle).text_at("voyages.0.ship") == "ann"
     expect bo.get(bottle).status() == 404 and bo.get("/bottles").int_at("bottles.size") == 0
@@ -128,14 +137,14 @@ test "a bottle drifts while the server is down, and only its author can follow i
 test "a bottle is dropped from its ship's track, and not on land" with scenarios {
   with_server(() => {
     (ann, time) = (sign_up("ann"), now())
-    expect ann.post("/bottles", `{"note":"Ahoy"}`).contains("no_track")
+    expect drop(ann).contains("no_track")
     _ = upload(ann, [(time - 4 * hour, 0.0, 179.5), (time, 0.0, -179.5), (time - day, 48.9, 2.3)])
-    expect drop_when(ann, time - 5 * hour).contains("no_track")
-    expect drop_when(ann, time + hour).contains("no_track")
-    expect drop_when(ann, time - day).contains("on_land")
-    expect ann.post("/bottles", `{"note":" "}`).status() == 400
+    expect drop(ann, time - 5 * hour).contains("no_track")
+    expect drop(ann, time + hour).contains("no_track")
+    expect drop(ann, time - day).contains("on_land")
+    expect drop(ann, note: " ").status() == 400
 
-    id = drop_when(ann, time - hour).text_at("id")
+    id = drop(ann, time - hour).text_at("id")
     expect ann.get("/bottles/{id}").json_at("voyages.0.thrown.lon") == "-179.75"
   })
 }
@@ -145,7 +154,7 @@ test "a bottle is dropped at the time of a fix that was skipped for a later one"
     (ann, time) = (sign_up("ann"), now() - hour)
     _ = upload(ann, [(time + 30, 0.0, -140.0)])
     expect upload(ann, [(time, 0.0, -140.0)]).int_at("skipped") == 1
-    dropped = drop_when(ann, time)
+    dropped = drop(ann, time)
     expect dropped.status() == 201 and dropped.text_at("position.at") == stamp(time)
   })
 }
@@ -153,28 +162,28 @@ test "a bottle is dropped at the time of a fix that was skipped for a later one"
 test "a bottle that was dropped off a lee shore months ago has stranded" with scenarios {
   with_server(() => {
     ann = sign_up("ann")
-    _ = upload(ann, [(now() - 300 * day, -46.0, -77.0)])
-    bottle = "/bottles/{ann.post("/bottles", `{"note":"Ahoy"}`).text_at("id")}"
+    bottle = report_drop(ann, now() - 300 * day, -46.0, -77.0)
     wait(5s)
     expect ann.get(bottle).text_at("voyages.0.strandings.0.coast") == "South America"
   })
 }
 
 // Ann drops a bottle on the date line, and an hour passes. It's still within 4 miles of there.
-fn drop_on_date_line(ann: TestClient) -> (Text, Int) {
+// Returns its address, and when it was dropped.
+fn adrift_on_date_line(ann: TestClient) -> (Text, Int) {
   dropped = now()
-  bottle = drop_at(ann, 0.0, 180.0)
+  bottle = report_drop(ann, now(), 0.0, 180.0)
   pass(hour)
   (bottle, dropped)
 }
 
-// A single fix at that place.
+// A single fix beside the bottle of `adrift_on_date_line`.
 fn pass_by(ship: TestClient, at: Int) -> Reply { upload(ship, [(at, 0.0, -179.99)]) }
 
 test "the earlier passing wins though it's uploaded days later, and is then final" with scenarios {
   with_server(() => {
     (ann, bo, cy, di) = (sign_up("ann"), sign_up("bo"), sign_up("cy"), sign_up("di"))
-    (bottle, dropped) = drop_on_date_line(ann)
+    (bottle, dropped) = adrift_on_date_line(ann)
     expect pass_by(ann, dropped + 2 * minute).int_at("sightings") == 0
     expect pass_by(bo, dropped + 30 * minute).int_at("sightings") == 1
     expect bo.get(bottle).status() == 404 and ann.get(bottle).text_at("status") == "sighted"
@@ -201,7 +210,7 @@ test "the earlier passing wins though it's uploaded days later, and is then fina
 test "a track that misses the grace period finds nothing" with scenarios {
   with_server(() => {
     (ann, bo) = (sign_up("ann"), sign_up("bo"))
-    (bottle, dropped) = drop_on_date_line(ann)
+    (bottle, dropped) = adrift_on_date_line(ann)
     pass(7 * day)
     expect pass_by(bo, dropped + 30 * minute).int_at("sightings") == 0
     expect ann.get(bottle).text_at("status") == "drifting"
@@ -214,7 +223,7 @@ test "a drop that's reported late is found by a track that came in time" with sc
     _ = pass_by(bo, time)
     pass(20 * day)
     _ = upload(ann, [(time - hour, 0.0, 180.0)])
-    id = drop_when(ann, time - hour).text_at("id")
+    id = drop(ann, time - hour).text_at("id")
     wait(5s)
     expect bo.get("/bottles/{id}").text_at("voyages.0.found.position.at") == stamp(time)
   })
@@ -224,7 +233,7 @@ test "ships that upload together, whatever fails, leave the earliest in the lead
   set_time_limit(5m)
   with_server(() => {
     ships = ["bo", "cy", "di"].map(name => sign_up(name))
-    (_, dropped) = drop_on_date_line(sign_up("ann"))
+    (_, dropped) = adrift_on_date_line(sign_up("ann"))
     times = [30, 10, 20].map(minutes => dropped + minutes * minute)
     replies = simulate(() => tasks.map_index(3, i => pass_by(ships[i], times[i])))
     for i, reply in replies {
@@ -235,29 +244,31 @@ test "ships that upload together, whatever fails, leave the earliest in the lead
   })
 }
 
-// Bo finds Ann's bottle, and has just reported a position in the South Atlantic.
-fn found_by(ann: TestClient, bo: TestClient) -> Text {
-  (bottle, dropped) = drop_on_date_line(ann)
+// Bo passes Ann's bottle on the date line. A week later he holds it, and has just reported a
+// position in the South Atlantic. Returns its address.
+fn find_and_sail_away(ann: TestClient, bo: TestClient) -> Text {
+  (bottle, dropped) = adrift_on_date_line(ann)
   _ = pass_by(bo, dropped + 30 * minute)
   pass(7 * day)
   expect upload(bo, [(now(), -30.0, -20.0)]).int_at("added") == 1
   bottle
 }
 
-fn throw(ship: TestClient, bottle: Str) -> Reply {
-  ship.post("{bottle}/throw", `{"line":"Fair winds"}`)
+fn throw(ship: TestClient, bottle: Str, at: Int? = none, line: Str = "Fair winds") -> Reply {
+  ship.post("{bottle}/throw", dated("line", line, at))
 }
+
+fn sink(caller: TestClient, bottle: Str) -> Reply { caller.post("{bottle}/sink", "") }
 
 test "the finder adds a line and throws the bottle back, and its author can find it"
     with scenarios {
   with_server(() => {
     (ann, bo, cy) = (sign_up("ann"), sign_up("bo"), sign_up("cy"))
-    bottle = found_by(ann, bo)
+    bottle = find_and_sail_away(ann, bo)
     expect throw(cy, bottle).status() == 404
     expect throw(ann, bottle).contains("not_holding")
-    found_at = bo.get(bottle).text_at("position.at")
-    too_early = json.object().put("line", "Hello").put("at", found_at).finish()
-    expect bo.post("{bottle}/throw", too_early).contains("too_early")
+    (found_at, _, _) = fix_in(bo.get(bottle), "position")
+    expect throw(bo, bottle, found_at).contains("too_early")
     expect throw(bo, bottle).text_at("status") == "drifting"
 
     pass(hour)
@@ -275,7 +286,7 @@ test "the finder adds a line and throws the bottle back, and its author can find
 test "the path that a bottle never finished can't be passed on its next voyage" with scenarios {
   with_server(() => {
     (ann, bo, cy, dropped) = (sign_up("ann"), sign_up("bo"), sign_up("cy"), now())
-    expect throw(bo, found_by(ann, bo)).status() == 200
+    expect throw(bo, find_and_sail_away(ann, bo)).status() == 200
     expect pass_by(cy, dropped + 2 * hour).int_at("sightings") == 0
   })
 }
@@ -283,7 +294,7 @@ test "the path that a bottle never finished can't be passed on its next voyage" 
 test "when two of a crew throw the same bottle, only one succeeds" with scenarios {
   with_server(() => {
     (ann, bo) = (sign_up("ann"), sign_up("bo"))
-    bottle = found_by(ann, bo)
+    bottle = find_and_sail_away(ann, bo)
     statuses = simulate(only: [], () => tasks.map_index(2, _ => throw(bo, bottle).status()))
     expect statuses.sorted() == [200, 409]
     expect ann.get(bottle).int_at("voyages.size") == 2
@@ -297,21 +308,36 @@ test "a drop that's retried at the next connection, days later, makes one bottle
   with_server(() => {
     (ann, time) = (sign_up("ann"), now())
     _ = upload(ann, [(time, 0.0, -140.0)])
-    id = drop_when(with_retry_key("ann"), time).text_at("id")
+    id = drop(with_retry_key("ann"), time).text_at("id")
     pass(3 * day)
-    expect drop_when(with_retry_key("ann"), time).text_at("id") == id
+    expect drop(with_retry_key("ann"), time).text_at("id") == id
     expect ann.get("/bottles").int_at("bottles.size") == 1
   })
 }
 
-type Write = upload | drop | throw | sink | strike
+type Write = upload | drop | throw | sink | strike | bar | join | log_in
+
+// Bo holds Ann's bottle, and his latest fix is at `time`.
+fn send(write: Write, bo: TestClient, moderator: TestClient, bottle: Str, time: Int) -> Reply {
+  match write {
+    :upload => upload(bo, [(time - hour, -30.0, -20.0)])
+    :drop => drop(bo, time)
+    :throw => throw(bo, bottle)
+    :sink => sink(moderator, bottle)
+    :strike => strike(moderator, bottle, 0)
+    :bar => bar(moderator, "ann")
+    :join => join_with("cy", none)
+    :log_in => send_login("bo")
+  }
+}
 
 // A crew may be out of touch for as long as its fixes are still taken.
 test "any write that's retried within a year succeeds, and does nothing more" with scenarios {
   set_time_limit(5m)
-  (write, days) = (each(Write.all), each(0, 2, 40, 365))
+  signed_in_writes = Write.all.filter(it => it is not :join | :log_in)
+  (write, days) = (each(signed_in_writes), each(0, 2, 40, 365))
   with_server(() => {
-    (bottle, time) = (found_by(sign_up("ann"), sign_up("bo")), now())
+    (bottle, time) = (find_and_sail_away(sign_up("ann"), sign_up("bo")), now())
     var outcomes = List<(Int, Int, Text)>()
     for delay in [minute, days * day + hour] {
       kill()
@@ -319,14 +345,7 @@ test "any write that's retried within a year succeeds, and does nothing more" wi
       start([])
       wait(5s)
       (bo, moderator) = (with_retry_key("bo"), with_retry_key("mod"))
-      reply = match write {
-        :upload => upload(bo, [(time - hour, -30.0, -20.0)])
-        :drop => drop_when(bo, time)
-        :throw => throw(bo, bottle)
-        :sink => moderator.post("{bottle}/sink", "")
-        :strike => strike(moderator, bottle, 0)
-      }
-
+      reply = send(write, bo, moderator, bottle, time)
       lines = moderator.get("/moderation/lines").json_at("lines")
       outcomes.push((reply.status(), bo.get("/track").int_at("points.size"), lines))
     }
@@ -340,7 +359,7 @@ test "an upload uses up none of its ship's retry keys" with scenarios {
     _ = sign_up("ann")
     (ann, time) = (with_retry_key("ann"), now())
     for at in [time - hour, time] { expect upload(ann, [(at, 0.0, -140.0)]).int_at("added") == 1 }
-    expect drop_when(ann, time).status() == 201
+    expect drop(ann, time).status() == 201
   })
 }
 
@@ -348,7 +367,7 @@ test "whatever fails as a find is confirmed, it's confirmed once and kept" with 
   set_time_limit(5m)
   with_server(() => {
     (ann, bo) = (sign_up("ann"), sign_up("bo"))
-    (bottle, dropped) = drop_on_date_line(ann)
+    (bottle, dropped) = adrift_on_date_line(ann)
     _ = pass_by(bo, dropped + 30 * minute)
     simulate(() => pass(7 * day))
     wait(2m)
@@ -367,10 +386,10 @@ test "whatever fails as a find is confirmed, it's confirmed once and kept" with 
 test "a moderator sinks a bottle, which takes its lines but not its finds" with scenarios {
   with_server(() => {
     (ann, bo, cy) = (sign_up("ann"), sign_up("bo"), sign_up("cy"))
-    bottle = found_by(ann, bo)
+    bottle = find_and_sail_away(ann, bo)
     _ = throw(bo, bottle)
     expect upload(cy, [(now(), -30.0, -20.0)]).int_at("sightings") == 1
-    expect ann.post("{bottle}/sink", "").status() == 403
+    expect sink(ann, bottle).status() == 403
     expect ann.get("/moderation/lines").status() == 403
 
     moderator = log_in("mod")
@@ -378,8 +397,8 @@ test "a moderator sinks a bottle, which takes its lines but not its finds" with 
     expect page.text_at("lines.0.line") == "Fair winds" and page.text_at("lines.0.ship") == "bo"
     expect moderator.get("/moderation/lines?from={page.text_at("next")}").contains("Ahoy there")
     expect moderator.get(bottle).contains("Ahoy there")
-    expect moderator.post("/bottles/nothing/sink", "").status() == 404
-    for _ in 0..2 { expect moderator.post("{bottle}/sink", "").status() == 204 }
+    expect sink(moderator, "/bottles/nothing").status() == 404
+    for _ in 0..2 { expect sink(moderator, bottle).status() == 204 }
 
     expect cy.get("/sightings").int_at("sightings.size") == 0
     pass(8 * day)
@@ -396,12 +415,9 @@ test "a moderator sinks a bottle, which takes its lines but not its finds" with 
 test "a bottle that's thrown as it's sunk stays sunk, with no lines" with scenarios {
   with_server(() => {
     (ann, bo, moderator) = (sign_up("ann"), sign_up("bo"), log_in("mod"))
-    bottle = found_by(ann, bo)
+    bottle = find_and_sail_away(ann, bo)
     (thrown, sunk) = simulate(only: [], () => {
-      tasks.all(
-        () => throw(bo, bottle).status(),
-        () => moderator.post("{bottle}/sink", "").status(),
-      )
+      tasks.all(() => throw(bo, bottle).status(), () => sink(moderator, bottle).status())
     })
 
     expect sunk == 204 and ann.get(bottle).text_at("status") == "sunk"
@@ -427,7 +443,7 @@ test "a ship and its bottle cross the date line without a jump" with scenarios {
       == [(178.0, 178.0, false), (179.5, 179.5, false), (-179.5, 180.5, true)]
     expect points_of(sign_up("bo").get("/track")).is_empty()
 
-    id = drop_when(ann, time).text_at("id")
+    id = drop(ann, time).text_at("id")
     pass(10 * day)
     points = points_of(ann.get("/bottles/{id}/path"))
     last = points[points.size - 1]
@@ -538,7 +554,7 @@ test "a cursor that isn't from the ship's own track gets the first page" with sc
 test "a path ends at each find, and begins again at the throw" with scenarios {
   with_server(() => {
     (ann, bo) = (sign_up("ann"), sign_up("bo"))
-    bottle = found_by(ann, bo)
+    bottle = find_and_sail_away(ann, bo)
     _ = throw(bo, bottle)
     pass(hour)
     points = points_of(ann.get("{bottle}/path"))
@@ -554,9 +570,9 @@ test "at any stage, a bottle is at the end of an unbroken path, and sinks there"
   with_server(() => {
     (ann, bo) = (sign_up("ann"), sign_up("bo"))
     bottle = if status == "stranded" {
-      drop_at(ann, -46.0, -77.0)
+      report_drop(ann, now(), -46.0, -77.0)
     } else {
-      drop_at(ann, 0.0, 180.0)
+      report_drop(ann, now(), 0.0, 180.0)
     }
 
     pass(hour)
@@ -578,7 +594,7 @@ test "at any stage, a bottle is at the end of an unbroken path, and sinks there"
     MapPoint { at, lat, lon, .. } = points[points.size - 1]
     expect json.decode<Position>(story.json_at("position")) == Position { at, lat, lon }
 
-    expect moderator.post("{bottle}/sink", "").status() == 204
+    expect sink(moderator, bottle).status() == 204
     pass(20 * day)
     sunk = moderator.get(bottle)
     expect sunk.text_at("status") == "sunk"
@@ -586,12 +602,6 @@ test "at any stage, a bottle is at the end of an unbroken path, and sinks there"
     expect sunk.int_at("voyages.0.strandings.size") == if status == "stranded" { 1 } else { 0 }
     expect points_of(moderator.get("{bottle}/path")) == points
   })
-}
-
-// Ann reports a bottle that she dropped at time `t`, and gets its address.
-fn report_drop(ann: TestClient, t: Int) -> Text {
-  expect upload(ann, [(t, 0.0, -140.0)]).int_at("added") == 1
-  "/bottles/{drop_when(ann, t).text_at("id")}"
 }
 
 // The Vee dips down to that bottle, though the line between its ends stays far from it.
@@ -773,10 +783,10 @@ test "a drop that's lost with another ship's fix, whatever fails, hides no later
   with_server(() => {
     (ann, bo, cy, t) = (sign_up("ann"), sign_up("bo"), sign_up("cy"), now() / day * day - day)
     _ = upload(ann, [(t, 0.9, -141.0)])
-    _ = simulate(() => tasks.all(() => upload(bo, [(t, 1.9, -141.0)]), () => drop_when(ann, t)))
+    _ = simulate(() => tasks.all(() => upload(bo, [(t, 1.9, -141.0)]), () => drop(ann, t)))
     wait(2m)
     expect upload(cy, [(t + hour, 0.9, -141.0)]).status() == 200
-    expect drop_when(ann, t).status() == 201
+    expect drop(ann, t).status() == 201
     expect sighted_at(cy) == List.filled(ann.get("/bottles").int_at("bottles.size"), t + hour)
   })
 }
@@ -785,21 +795,19 @@ test "a new drop uses the whole track, and an earlier one stays where it went in
   with_server(() => {
     (bo, t) = (sign_up("bo"), now() - 20 * day)
     _ = upload(bo, hat_ends(t))
-    earlier = drop_when(bo, t + 3 * hour).text_at("id")
+    earlier = drop(bo, t + 3 * hour).text_at("id")
     _ = upload(bo, hat_middle(t))
-    later = drop_when(bo, t + 3 * hour).text_at("id")
+    later = drop(bo, t + 3 * hour).text_at("id")
     expect bo.get("/bottles/{earlier}").json_at("voyages.0.thrown.lat").to_float() == 0.0
     expect bo.get("/bottles/{later}").json_at("voyages.0.thrown.lat").to_float() == 2.0
   })
 }
 
-// Tern reports a drop off Chile from so many days ago, and gets the bottle's address.
-fn drop_off_chile(tern: TestClient, days_ago: Int) -> Text {
-  t = now() / hour * hour - days_ago * day
-  _ = upload(tern, [(t, -46.0, -77.0)])
-  id = drop_when(tern, t).text_at("id")
+// The address of a bottle that has drifted for so many days from a lee shore in Chile.
+fn adrift_off_chile(tern: TestClient, days: Int) -> Text {
+  bottle = report_drop(tern, now() / hour * hour - days * day, -46.0, -77.0)
   wait(5s)
-  "/bottles/{id}"
+  bottle
 }
 
 fn fix_of(position: Position) -> (Int, F64, F64) {
@@ -817,7 +825,7 @@ fn path_of(reader: TestClient, bottle: Str) -> List<(Int, F64, F64)> {
 test "a bottle lies ashore for 14 days, and the tide then carries it off" with scenarios {
   with_settings(["GRACE=2160h"], () => {
     tern = sign_up("Tern")
-    bottle = drop_off_chile(tern, days_ago: 60)
+    bottle = adrift_off_chile(tern, days: 60)
     story = tern.get(bottle)
     (s, lat, lon) = fix_in(story, "voyages.0.strandings.0.position")
     expect story.text_at("voyages.0.strandings.0.coast") == "South America" and s < now() - 40 * day
@@ -835,7 +843,7 @@ test "a bottle lies ashore for 14 days, and the tide then carries it off" with s
 
     expect points_of(tern.get("{bottle}/path")).count(point => not point.joined) == 1
 
-    other = drop_off_chile(tern, days_ago: 12)
+    other = adrift_off_chile(tern, days: 12)
     stranded = fix_in(tern.get(other), "position")
     pass(stranded.0 + 5 * day - now())
     ashore = tern.get(other)
@@ -860,7 +868,7 @@ test "a bottle isn't passed while it's ashore, and a passing from before beats o
   is_skua_first = each(false, true)
   with_settings(["GRACE=2160h"], () => {
     (tern, petrel, skua) = (sign_up("Tern"), sign_up("Petrel"), sign_up("Skua"))
-    bottle = drop_off_chile(tern, days_ago: 60)
+    bottle = adrift_off_chile(tern, days: 60)
     (s, lat, lon) = fix_in(tern.get(bottle), "voyages.0.strandings.0.position")
     path = path_of(tern, bottle)
     if is_skua_first { _ = upload(skua, [path[10]]) }
@@ -898,7 +906,7 @@ test "nobody else can tell which ship leads, up to the last seconds of its grace
   set_time_limit(5m)
   two_worlds.run(with_server, worlds => {
     (ann, bo, cy, di) = (sign_up("ann"), sign_up("bo"), sign_up("cy"), sign_up("di"))
-    (bottle, dropped) = drop_on_date_line(ann)
+    (bottle, dropped) = adrift_on_date_line(ann)
     at = dropped + 30 * minute
     outsiders = [ann, di, log_in("mod"), anonymous()]
     _ = worlds.secretly_either(bo, outsiders, () => pass_by(bo, at), () => pass_by(cy, at))
@@ -918,7 +926,7 @@ test "a sighting, a find or washing overboard shows nothing more of the ship's t
     scene => with_settings(["KEEP=12h"], scene),
     worlds => {
       (ann, bo, cy) = (sign_up("ann"), sign_up("bo"), sign_up("cy"))
-      (bottle, dropped) = drop_on_date_line(ann)
+      (bottle, dropped) = adrift_on_date_line(ann)
       at = dropped + 30 * minute
       outsiders = [ann, cy, log_in("mod"), anonymous()]
 
@@ -944,7 +952,7 @@ test "nobody else can tell of a track that passes no bottle first" with scenario
     bottle = report_drop(ann, t)
     _ = upload(cy, [(t + 10 * minute, 0.0, -140.0)])  // No later fix takes this passing away.
     _ = upload(ann, [(t + 20 * minute, 1.9, -140.0)])
-    drifting = "/bottles/{drop_when(ann, t + 20 * minute).text_at("id")}"
+    drifting = address_of(drop(ann, t + 20 * minute))
     outsiders = [ann, cy, log_in("mod"), anonymous()]
 
     // Bo goes between the bottles, replaces that leg, and then passes one of them behind Cy.
@@ -966,7 +974,7 @@ test "the reply to a drop or a throw doesn't show how many ships were nearby" wi
   for crowd in [0, 4] {
     with_server(() => {
       (ann, bo) = (sign_up("ann"), sign_up("bo"))
-      bottle = found_by(ann, bo)
+      bottle = find_and_sail_away(ann, bo)
       move_clock(Duration.from_seconds(day - now() % day))
       pass(5 * day)
       t = now() - 4 * day
@@ -976,7 +984,7 @@ test "the reply to a drop or a throw doesn't show how many ships were nearby" wi
         expect upload(sign_up("near{n}"), moored).int_at("added") == 5_000
       }
 
-      shown = [ann.post("/bottles", `{"note":"Ahoy"}`), throw(bo, bottle)].map(
+      shown = [drop(ann), throw(bo, bottle)].map(
         reply => "{reply.text_at("status")} {reply.json_at("position")}"
       )
       replies.push((shown[0], shown[1]))
@@ -990,10 +998,6 @@ test "the reply to a drop or a throw doesn't show how many ships were nearby" wi
 fn join_with(name: Str, code: Str?) -> Reply {
   field = if code is some(sent) { ",\"code\":{sent}" } else { "" }
   anonymous().post("/join", "\{\"name\":\"{name}\",\"password\":\"{name} password\"{field}}")
-}
-
-fn try_log_in(name: Str) -> Reply {
-  anonymous().post("/login", "name={name}&password={name}+password", :form)
 }
 
 fn refusal(reply: Reply) -> Text { "{reply.status()} {reply.text_at("error")}" }
@@ -1036,7 +1040,7 @@ test "joining needs exactly the code, and a refusal says nothing of the name" wi
       expect taken.status() == 403 and taken.body == free.body
     }
 
-    expect try_log_in("Petrel").status() == 401
+    expect send_login("Petrel").status() == 401
     expect refusal(join_with("Tern", `"fair-winds-7"`)) == "409 taken"
     by_form = anonymous().post("/join", "name=Skua&password=Skua+password&code=fair-winds-7", :form)
     expect by_form.status() == joined.status()
@@ -1055,7 +1059,7 @@ test "a code can be set, changed or removed, and ships that have joined don't ne
     tern = as_user("Tern").with_login(join_with("Tern", `"fair-winds-7"`))
 
     start(["JOIN_CODE=following-seas"])
-    expect tern.get("/bottles").status() == 200 and try_log_in("Tern").status() == 200
+    expect tern.get("/bottles").status() == 200 and send_login("Tern").status() == 200
     expect refusal(join_with("Petrel", `"fair-winds-7"`)) == "403 bad_code"
     expect join_with("Petrel", `"following-seas"`).contains("token")
 
@@ -1069,7 +1073,7 @@ test "nobody joins as (barred), and the code is checked before that" with scenar
     for name in ["(barred)", "(BARRED)", "(Barred) "] {
       expect refusal(join_with(name, `"fair-winds-7"`)) == "400 bad_name"
       expect refusal(join_with(name, none)) == "403 bad_code"
-      expect try_log_in(name).status() == 401
+      expect send_login(name).status() == 401
     }
 
     by_form = "name=%28barred%29&password=long+password&code=fair-winds-7"
@@ -1136,7 +1140,7 @@ test "wrong guesses are limited, even when they come together, and right ones ar
     statuses = tasks.map_index(40, n => join_with("Petrel", "\"guess {n}\"").status())
     expect statuses.sorted() == List.filled(30, 403) + List.filled(10, 429)
     expect join_with("Petrel", `"fair-winds-7"`).status() == 429
-    expect try_log_in("ship0").status() == 200
+    expect send_login("ship0").status() == 200
 
     wait(1m)
     expect join_with("Petrel", `"fair-winds-7"`).contains("token")
@@ -1158,7 +1162,7 @@ fn barred_ships(moderator: TestClient) -> List<Text> {
 test "a barred ship is refused by every route, and its tokens are ended for good" with scenarios {
   with_server(() => {
     (petrel, moderator) = (sign_up("Petrel"), log_in("mod"))
-    bottle = found_by(sign_up("Tern"), petrel)
+    bottle = find_and_sail_away(sign_up("Tern"), petrel)
     for _ in 0..2 { expect bar(moderator, "petrel").status() == 204 }
     if each(false, true) {
       power_loss()
@@ -1170,7 +1174,7 @@ test "a barred ship is refused by every route, and its tokens are ended for good
       expect petrel.call(method, path.replace("/bottles/:id", bottle), "").status() == 401
     }
 
-    expect refusal(try_log_in("Petrel")) == "403 shut_out"
+    expect refusal(send_login("Petrel")) == "403 shut_out"
     expect refusal(join_with("Petrel", none)) == "409 taken"
     expect barred_ships(moderator) == ["Petrel"]
 
@@ -1226,10 +1230,10 @@ test "a story hides a ship's name while it's barred, and nothing else" with scen
   is_sunk = each(false, true)
   with_server(() => {
     (tern, petrel, moderator) = (sign_up("Tern"), sign_up("Petrel"), log_in("mod"))
-    bottle = found_by(tern, petrel)
+    bottle = find_and_sail_away(tern, petrel)
     expect throw(petrel, bottle).status() == 200
     _ = upload(sign_up("Skua"), [(now(), -30.0, -20.0)])  // A sighted bottle stays where it is.
-    if is_sunk { expect moderator.post("{bottle}/sink", "").status() == 204 }
+    if is_sunk { expect sink(moderator, bottle).status() == 204 }
     (story, lines) = (tern.get(bottle).body, moderator.get("/moderation/lines").body)
     expect story.count("Petrel") == 2 and lines.contains("Petrel") != is_sunk
 
@@ -1239,12 +1243,7 @@ test "a story hides a ship's name while it's barred, and nothing else" with scen
         expect reader.get(bottle).body == story.replace("Petrel", "(barred)")
       }
 
-      for (method, path) in served_routes() {
-        if method == "GET" {
-          expect not tern.get(path.replace("/bottles/:id", bottle)).contains("Petrel")
-        }
-      }
-
+      expect not is_shown_anywhere([tern], bottle, "Petrel")
       expect moderator.get("/moderation/lines").body == lines
       kill()
       start([])
@@ -1312,7 +1311,7 @@ test "a ship that logs in and uploads as it's barred, whatever fails, is left no
   with_server(() => {
     (rogue, moderator, time) = (sign_up("rogue"), log_in("mod"), now())
     replies = simulate(() => tasks.map_index(3, i => match i {
-      0 => try_log_in("rogue")
+      0 => send_login("rogue")
       1 => bar(moderator, "rogue")
       else => pass_by(rogue, time)
     }))
@@ -1332,8 +1331,8 @@ test "a ship that logs in and uploads as it's barred, whatever fails, is left no
 fn with_short_keep(scene: fn()) { with_settings(["GRACE=5s", "KEEP=20s"], scene) }
 
 // Petrel is beside Tern's bottle, and its find has just been confirmed. Returns the bottle's
-// address and its `keep_until`.
-fn held_by(tern: TestClient, petrel: TestClient) -> (Text, Int) {
+// address and its `keep_until`. This takes seconds, so it needs `with_short_keep`.
+fn find_and_stay_alongside(tern: TestClient, petrel: TestClient) -> (Text, Int) {
   t = now()
   bottle = report_drop(tern, t - 2 * minute)
   _ = upload(petrel, [(t, 0.0, -140.0), (t + 4 * minute, 0.0, -139.95)])
@@ -1349,10 +1348,6 @@ fn held_by(tern: TestClient, petrel: TestClient) -> (Text, Int) {
 
 // Waits until that second has just begun.
 fn wait_until(at: Int) { wait(Duration.from_ms(at * 1000 - checkpoint().at)) }
-
-fn throw_when(ship: TestClient, bottle: Str, at: Int) -> Reply {
-  ship.post("{bottle}/throw", json.object().put("line", "Fair winds").put("at", stamp(at)).finish())
-}
 
 fn ids_in(page: Reply) -> List<Text> {
   List.filled_by(page.int_at("bottles.size"), i => page.text_at("bottles.{i}.id"))
@@ -1373,7 +1368,7 @@ fn expect_washed(story: Reply, ship: Str, keep_until: Int) {
 test "a bottle that's kept too long washes overboard, for any other ship to find" with scenarios {
   with_short_keep(() => {
     (tern, petrel) = (sign_up("Tern"), sign_up("Petrel"))
-    (bottle, keep_until) = held_by(tern, petrel)
+    (bottle, keep_until) = find_and_stay_alongside(tern, petrel)
     wait_until(keep_until - 1)
     expect tern.get(bottle).text_at("status") == "found" and held_ids(tern).is_empty()
     expect petrel.get("/holding").body == "\{\"bottles\":[{petrel.get(bottle).body}]}"
@@ -1389,7 +1384,7 @@ test "a bottle that's kept too long washes overboard, for any other ship to find
 
       // It has no track for the last of these.
       for at in [keep_until - 1, keep_until - 25, keep_until - day] {
-        expect refusal(throw_when(petrel, bottle, at)) == "409 not_holding"
+        expect refusal(throw(petrel, bottle, at)) == "409 not_holding"
       }
 
       wait(10s)
@@ -1412,29 +1407,31 @@ test "a throw's refusals come in order, and not_holding is first once the bottle
     bottle = report_drop(tern, t - 2 * minute)
     _ = upload(petrel, [(t, 0.0, -140.0), (in_paris, 48.9, 2.3)])
     wait(8s)
-    expect refusal(throw_when(petrel, bottle, before_any_fix)) == "409 no_track"
-    expect refusal(throw_when(petrel, bottle, in_paris)) == "409 on_land"
-    expect refusal(throw_when(petrel, bottle, t)) == "409 too_early"
-    too_long = json.object().put("line", "x".repeat(501)).put("at", stamp(t + 10)).finish()
-    for ship in [petrel, skua] { expect ship.post("{bottle}/throw", too_long).status() == 400 }
+    expect refusal(throw(petrel, bottle, before_any_fix)) == "409 no_track"
+    expect refusal(throw(petrel, bottle, in_paris)) == "409 on_land"
+    expect refusal(throw(petrel, bottle, t)) == "409 too_early"
+    for ship in [petrel, skua] {
+      expect throw(ship, bottle, t + 10, "x".repeat(501)).status() == 400
+    }
+
     expect held_ids(petrel).map(id => "/bottles/{id}") == [bottle]
 
-    expect refusal(throw_when(tern, bottle, before_any_fix)) == "409 no_track"
-    expect refusal(throw_when(tern, bottle, t - 2 * minute)) == "409 not_holding"
+    expect refusal(throw(tern, bottle, before_any_fix)) == "409 no_track"
+    expect refusal(throw(tern, bottle, t - 2 * minute)) == "409 not_holding"
     expect throw(skua, bottle).status() == 404
 
     // Tern isn't holding it, and this is too early for Petrel, but land comes before both.
     for ship in [tern, petrel] {
       _ = upload(ship, [(t - hour, 48.9, 2.3)])
-      expect refusal(throw_when(ship, bottle, t - hour)) == "409 on_land"
+      expect refusal(throw(ship, bottle, t - hour)) == "409 on_land"
     }
 
     wait(20s)
     for at in [before_any_fix, in_paris, t] {
-      expect refusal(throw_when(petrel, bottle, at)) == "409 not_holding"
+      expect refusal(throw(petrel, bottle, at)) == "409 not_holding"
     }
 
-    expect refusal(throw_when(tern, bottle, before_any_fix)) == "409 no_track"
+    expect refusal(throw(tern, bottle, before_any_fix)) == "409 no_track"
   })
 }
 
@@ -1442,30 +1439,30 @@ test "a ship that a bottle washed off gets not_holding first, until it holds the
     with scenarios {
   with_short_keep(() => {
     (tern, petrel) = (sign_up("Tern"), sign_up("Petrel"))
-    (bottle, keep_until) = held_by(tern, petrel)
+    (bottle, keep_until) = find_and_stay_alongside(tern, petrel)
     wait_until(keep_until + 1)
     _ = upload(tern, [(now(), 0.0, -140.0)])
     wait(7s)
-    expect throw_when(tern, bottle, now()).status() == 200
-    expect refusal(throw_when(petrel, bottle, now() - day)) == "409 not_holding"
+    expect throw(tern, bottle, now()).status() == 200
+    expect refusal(throw(petrel, bottle, now() - day)) == "409 not_holding"
 
     wait(7s)
-    expect refusal(throw_when(petrel, bottle, now() - day)) == "409 no_track"
-    expect throw_when(petrel, bottle, now()).status() == 200
+    expect refusal(throw(petrel, bottle, now() - day)) == "409 no_track"
+    expect throw(petrel, bottle, now()).status() == 200
   })
 }
 
 test "a bottle that's thrown in its last second doesn't wash overboard too" with scenarios {
   with_short_keep(() => {
     tern = sign_up("Tern")
-    (bottle, keep_until) = held_by(tern, sign_up("Petrel"))
+    (bottle, keep_until) = find_and_stay_alongside(tern, sign_up("Petrel"))
     petrel = with_retry_key("Petrel")
     wait_until(keep_until - 1)
-    first = throw_when(petrel, bottle, keep_until - 1)
+    first = throw(petrel, bottle, keep_until - 1)
     expect first.status() == 200 and held_ids(petrel).is_empty()
 
     wait(1m)
-    expect throw_when(petrel, bottle, keep_until - 1).body == first.body
+    expect throw(petrel, bottle, keep_until - 1).body == first.body
     story = tern.get(bottle)
     expect story.int_at("voyages.size") == 2 and story.text_at("voyages.1.line") == "Fair winds"
     expect story.body.count(`"washed_overboard":false`) == 2
@@ -1476,8 +1473,8 @@ test "sinking stops a bottle washing overboard, and barring doesn't" with scenar
   is_sunk = each(false, true)
   with_short_keep(() => {
     (tern, petrel, moderator) = (sign_up("Tern"), sign_up("Petrel"), log_in("mod"))
-    (bottle, keep_until) = held_by(tern, petrel)
-    done = if is_sunk { moderator.post("{bottle}/sink", "") } else { bar(moderator, "Petrel") }
+    (bottle, keep_until) = find_and_stay_alongside(tern, petrel)
+    done = if is_sunk { sink(moderator, bottle) } else { bar(moderator, "Petrel") }
     expect done.status() == 204
     if is_sunk { expect held_ids(petrel).is_empty() }
     wait_until(keep_until - 1)
@@ -1518,14 +1515,14 @@ test "a ship's holdings come in pages, soonest first and then by id" with scenar
     for (ship, lat) in [(petrel, 0.0), (skua, 10.0)] { _ = upload(ship, [(t, lat, -140.0)]) }
     _ = upload(tern, [(t - 3 * minute, 10.0, -140.0), (t - 2 * minute, 0.0, -140.0)])
     wait_until(t + 10)
-    oldest = List.filled_by(3, _ => drop_when(tern, t - 2 * minute).text_at("id")).sorted()
+    oldest = List.filled_by(3, _ => drop(tern, t - 2 * minute).text_at("id")).sorted()
     wait(2s)
 
     // These are found later, and have to be thrown sooner.
     start(["KEEP=1m"])
     wait_until(t + 30)
-    newest = List.filled_by(2, _ => drop_when(tern, t - 2 * minute).text_at("id")).sorted()
-    skuas = List.filled_by(2, _ => drop_when(tern, t - 3 * minute).text_at("id")).sorted()
+    newest = List.filled_by(2, _ => drop(tern, t - 2 * minute).text_at("id")).sorted()
+    skuas = List.filled_by(2, _ => drop(tern, t - 3 * minute).text_at("id")).sorted()
     wait(2s)
     expect held_ids(petrel) == newest + oldest and held_ids(skua) == skuas
 
@@ -1554,11 +1551,11 @@ test "throws that come as the time runs out, whatever fails, lead to one new voy
   set_time_limit(5m)
   with_short_keep(() => {
     (tern, petrel) = (sign_up("Tern"), sign_up("Petrel"))
-    (bottle, keep_until) = held_by(tern, petrel)
+    (bottle, keep_until) = find_and_stay_alongside(tern, petrel)
     wait_until(keep_until - 1)
     replies = simulate(() => tasks.map_index(2, i => {
       wait(Duration.from_ms(990 + 10 * i))
-      throw_when(petrel, bottle, keep_until - 1)
+      throw(petrel, bottle, keep_until - 1)
     }))
 
     wait(2m)
@@ -1593,10 +1590,6 @@ fn labels_in(ship: TestClient, list: Str) -> List<(Text?, Text?, Int?)> {
   })
 }
 
-fn drop_note(ship: TestClient, note: Str) -> Reply {
-  ship.post("/bottles", json.object().put("note", note).finish())
-}
-
 fn field_names(object: Str) -> List<Text> { json.decode<Map<Text, json.RawJson>>(object).keys() }
 
 test "a bottle is labeled in its author's list, and not in its story or the drop's reply"
@@ -1604,7 +1597,7 @@ test "a bottle is labeled in its author's list, and not in its story or the drop
   with_server(() => {
     tern = sign_up("Tern")
     _ = upload(tern, [(now(), 0.0, -140.0)])
-    dropped = drop_note(tern, "Ahoy!")
+    dropped = drop(tern, note: "Ahoy!")
     expect field_names(dropped.body) == ["id", "status", "position"]
     expect labels_in(tern, "bottles") == [("Ahoy!", "Tern", 1)]
 
@@ -1635,7 +1628,7 @@ test "an opening is the note's first 40 characters, with nothing trimmed or adde
   with_server(() => {
     tern = sign_up("Tern")
     _ = upload(tern, [(now(), 0.0, -140.0)])
-    expect drop_note(tern, note).status() == 201
+    expect drop(tern, note: note).status() == 201
     expect labels_in(tern, "bottles") == [(opening, "Tern", 1)]
   })
 }
@@ -1644,7 +1637,7 @@ test "a finder's line is counted in a label, and washing overboard isn't" with s
   is_thrown = each(false, true)
   with_short_keep(() => {
     (tern, petrel) = (sign_up("Tern"), sign_up("Petrel"))
-    (bottle, keep_until) = held_by(tern, petrel)
+    (bottle, keep_until) = find_and_stay_alongside(tern, petrel)
     for ship in [tern, petrel] {
       expect labels_in(ship, "bottles") == [("Ahoy there", "Tern", 1)]
     }
@@ -1653,7 +1646,7 @@ test "a finder's line is counted in a label, and washing overboard isn't" with s
       == ["id", "status", "position", "keep_until", "voyages"]
 
     if is_thrown {
-      expect field_names(throw_when(petrel, bottle, now()).body) == ["id", "status", "position"]
+      expect field_names(throw(petrel, bottle, now()).body) == ["id", "status", "position"]
     } else {
       wait_until(keep_until)
     }
@@ -1668,7 +1661,7 @@ test "a finder's line is counted in a label, and washing overboard isn't" with s
     skua = sign_up("Skua")
     _ = upload(skua, [(now(), 0.0, -140.0)])
     wait(8s)
-    expect throw_when(skua, bottle, now()).status() == 200
+    expect throw(skua, bottle, now()).status() == 200
     expect labels_in(skua, "bottles") == [("Ahoy there", "Tern", line_count + 1)]
   })
 }
@@ -1676,14 +1669,14 @@ test "a finder's line is counted in a label, and washing overboard isn't" with s
 test "a label hides a barred author's name, and has no opening once it's sunk" with scenarios {
   with_short_keep(() => {
     (tern, petrel, moderator) = (sign_up("Tern"), sign_up("Petrel"), log_in("mod"))
-    (bottle, _) = held_by(tern, petrel)
-    expect throw_when(petrel, bottle, now()).status() == 200
+    (bottle, _) = find_and_stay_alongside(tern, petrel)
+    expect throw(petrel, bottle, now()).status() == 200
     expect bar(moderator, "Tern").status() == 204
     expect labels_in(petrel, "bottles") == [("Ahoy there", "(barred)", 2)]
     expect unbar(moderator, "Tern").status() == 204
     expect labels_in(petrel, "bottles") == [("Ahoy there", "Tern", 2)]
 
-    expect moderator.post("{bottle}/sink", "").status() == 204
+    expect sink(moderator, bottle).status() == 204
     expect labels_in(petrel, "bottles") == [(none, "Tern", 0)]
     listed = petrel.get("/bottles")
     expect listed.text_at("bottles.0.status") == "sunk" and not listed.contains("opening")
@@ -1694,8 +1687,8 @@ test "an author, an earlier finder and a moderator can tell which bottle they've
     with scenarios {
   with_short_keep(() => {
     (tern, petrel, moderator) = (sign_up("Tern"), sign_up("Petrel"), log_in("mod"))
-    (bottle, _) = held_by(tern, petrel)
-    expect throw_when(petrel, bottle, now()).status() == 200
+    (bottle, _) = find_and_stay_alongside(tern, petrel)
+    expect throw(petrel, bottle, now()).status() == 200
     passed = now()
     _ = upload(tern, [(passed, 0.0, -140.0)])
     expect labels_in(tern, "sightings") == [("Ahoy there", "Tern", 2)]
@@ -1705,13 +1698,13 @@ test "an author, an earlier finder and a moderator can tell which bottle they've
     expect listed.text_at("sightings.0.grace_ends") == stamp(passed + 5)
 
     wait(7s)
-    expect throw_when(tern, bottle, now()).status() == 200
+    expect throw(tern, bottle, now()).status() == 200
     expect labels_in(petrel, "sightings") == [("Ahoy there", "Tern", 3)]
     expect bar(moderator, "Tern").status() == 204
     expect labels_in(petrel, "sightings") == [("Ahoy there", "(barred)", 3)]
 
     wait(7s)
-    expect throw_when(petrel, bottle, now()).status() == 200
+    expect throw(petrel, bottle, now()).status() == 200
     _ = upload(moderator, [(now(), 0.0, -140.0)])
     expect labels_in(moderator, "sightings") == [("Ahoy there", "(barred)", 4)]
   })
@@ -1720,7 +1713,7 @@ test "an author, an earlier finder and a moderator can tell which bottle they've
 test "a bottle that has no line left is still labeled with its author" with scenarios {
   with_short_keep(() => {
     tern = sign_up("Tern")
-    (bottle, keep_until) = held_by(tern, sign_up("Petrel"))
+    (bottle, keep_until) = find_and_stay_alongside(tern, sign_up("Petrel"))
     wait_until(keep_until + 1)
     expect upload(tern, [(now(), 0.0, -140.0)]).int_at("sightings") == 1
     expect strike(log_in("mod"), bottle, 0).status() == 204
@@ -1751,11 +1744,11 @@ test "any other ship gets no label until its find is confirmed" with scenarios {
 test "a label that's read as its bottle is thrown and sunk is from one moment" with scenarios {
   with_short_keep(() => {
     (tern, petrel, moderator) = (sign_up("Tern"), sign_up("Petrel"), log_in("mod"))
-    (bottle, _) = held_by(tern, petrel)
+    (bottle, _) = find_and_stay_alongside(tern, petrel)
     (_, _, pages) = simulate(only: [], () => {
       tasks.all(
-        () => throw_when(petrel, bottle, now()),
-        () => moderator.post("{bottle}/sink", ""),
+        () => throw(petrel, bottle, now()),
+        () => sink(moderator, bottle),
         () => List.filled_by(6, _ => tern.get("/bottles")),
       )
     })
@@ -1793,12 +1786,12 @@ test "a moderator strikes one line, and the bottle goes on as it was" with scena
     (tern, petrel, skua) = (sign_up("Tern"), sign_up("Petrel"), sign_up("Skua"))
     (moderator, t) = (log_in("mod"), now())
     _ = upload(tern, [(t, 0.0, -140.0)])
-    bottle = "/bottles/{drop_note(tern, "Ahoy!").text_at("id")}"
+    bottle = address_of(drop(tern, note: "Ahoy!"))
     _ = upload(petrel, [(t + minute, 0.0, -140.0)])
     pass(8 * day)
     _ = upload(petrel, [(now(), -30.0, -20.0)])
     rude = with_retry_key("Petrel")
-    expect rude.post("{bottle}/throw", `{"line":"Rude"}`).status() == 200
+    expect throw(rude, bottle, line: "Rude").status() == 200
     expect upload(skua, [(now(), -30.0, -20.0)]).int_at("sightings") == 1
     expect moderated_lines(moderator) == [("Rude", 1), ("Ahoy!", 0)]
 
@@ -1809,7 +1802,7 @@ test "a moderator strikes one line, and the bottle goes on as it was" with scena
       start([])
     }
 
-    expect not rude.post("{bottle}/throw", `{"line":"Rude"}`).contains("Rude")
+    expect not throw(rude, bottle, line: "Rude").contains("Rude")
     expect not is_shown_anywhere([tern, petrel, skua, moderator], bottle, "Rude")
     expect tern.get(bottle).body == story.replace(`"line":"Rude",`, "")
     expect labels_in(tern, "bottles") == [("Ahoy!", "Tern", 1)]
@@ -1829,7 +1822,7 @@ test "a moderator strikes one line, and the bottle goes on as it was" with scena
     expect strike(moderator, bottle, 0).status() == 204
     expect labels_in(tern, "bottles") == [(none, "Tern", 1)]
     expect not is_shown_anywhere([tern, petrel, skua, moderator], bottle, "Ahoy!")
-    expect moderator.post("{bottle}/sink", "").status() == 204
+    expect sink(moderator, bottle).status() == 204
     expect strike(moderator, bottle, 2).status() == 204
   })
 }
@@ -1838,7 +1831,7 @@ test "a bottle whose note is struck is held as long, and washes overboard with n
     with scenarios {
   with_short_keep(() => {
     (tern, petrel, moderator) = (sign_up("Tern"), sign_up("Petrel"), log_in("mod"))
-    (bottle, keep_until) = held_by(tern, petrel)
+    (bottle, keep_until) = find_and_stay_alongside(tern, petrel)
     holding = petrel.get("/holding").body
     expect [0, 1].map(voyage => strike(moderator, bottle, voyage).status()) == [204, 404]
     expect petrel.get("/holding").body == holding.replace(`"line":"Ahoy there",`, "")
@@ -1854,7 +1847,7 @@ test "a line that's struck as it's thrown, whatever fails, is gone if the modera
   set_time_limit(5m)
   with_server(() => {
     (ann, bo, moderator) = (sign_up("ann"), sign_up("bo"), log_in("mod"))
-    bottle = found_by(ann, bo)
+    bottle = find_and_sail_away(ann, bo)
     (thrown, struck) =
       simulate(() => tasks.all(() => throw(bo, bottle), () => strike(moderator, bottle, 1)))
     wait(2m)
@@ -1875,8 +1868,8 @@ fn replace_moderator() {
 test "a retired moderator loses its tokens, and is an ordinary ship for good" with scenarios {
   with_server(() => {
     (moderator, tern) = (log_in("mod"), sign_up("Tern"))
-    bottle = drop_at(tern, 0.0, -140.0)
-    own = drop_at(moderator, 10.0, -140.0)
+    bottle = report_drop(tern, now())
+    own = report_drop(moderator, now(), 10.0, -140.0)
     replace_moderator()
     expect moderator.get("/track").status() == 401
 
@@ -1896,7 +1889,7 @@ test "a retired moderator loses its tokens, and is an ordinary ship for good" wi
     expect bar(log_in("newmod"), "mod").status() == 204
 
     start(["RETIRE_MODERATOR=mod"])
-    expect refusal(try_log_in("mod")) == "403 shut_out"
+    expect refusal(send_login("mod")) == "403 shut_out"
   })
 }
 
@@ -1925,8 +1918,8 @@ test "whatever fails as a moderator is retired, it keeps its lead and its find, 
   set_time_limit(5m)
   with_server(() => {
     (tern, moderator) = (sign_up("Tern"), log_in("mod"))
-    held = found_by(tern, moderator)
-    _ = drop_at(tern, -30.0, -20.0)
+    held = find_and_sail_away(tern, moderator)
+    _ = report_drop(tern, now(), -30.0, -20.0)
     (story, leads) = (moderator.get(held).body, sighted_at(moderator))
     simulate(replace_moderator)
 
@@ -1978,27 +1971,12 @@ test "the server is unhealthy from when a full disk refuses an upload until ther
 test "the server is unhealthy just while the disk refuses a write, whichever that was"
     with scenarios {
   set_time_limit(5m)
-  (write, fault) = (each(0..8), each(DiskFault.full, DiskFault.error))
+  (write, fault) = (each(Write.all), each(DiskFault.full, DiskFault.error))
   with_server(() => {
     (ann, bo, moderator) = (sign_up("ann"), sign_up("bo"), log_in("mod"))
-    (bottle, t) = (found_by(ann, bo), now())
-    writes = [
-      bo.new_request(
-        "POST",
-        "/track",
-        "\{\"fixes\":[\{\"at\":\"{stamp(t - hour)}\",\"lat\":0,\"lon\":0}]}",
-      ),
-      bo.new_request("POST", "/bottles", `{"note":"Ahoy"}`),
-      bo.new_request("POST", "{bottle}/throw", `{"line":"Fair winds"}`),
-      moderator.new_request("POST", "{bottle}/sink", ""),
-      moderator.new_request("POST", "{bottle}/strike", `{"voyage":0}`),
-      moderator.new_request("POST", "/moderation/bar", `{"name":"ann"}`),
-      anonymous().new_request("POST", "/join", `{"name":"cy","password":"cy password"}`),
-      anonymous().new_request("POST", "/login", `{"name":"bo","password":"bo password"}`),
-    ]
-
+    (bottle, t) = (find_and_sail_away(ann, bo), now())
     set_disk_fault(fault, optional: true)
-    expected = if writes[write].send().status() >= 500 { 503 } else { 200 }
+    expected = if send(write, bo, moderator, bottle, t).status() >= 500 { 503 } else { 200 }
     wait(29s)
     expect health_status() == expected
 
@@ -2013,12 +1991,12 @@ test "the server is unhealthy just while the disk refuses a write, whichever tha
 fn set_up_ship(name: Str) -> Customer {
   (ship, spare, helper) = (sign_up(name), log_in(name), sign_up("{name}-tender"))
   lat = F64(name.bytes.sum(byte => Int(byte)) % 40) - 20.0
-  note = json.object().put("note", "From {name}").finish()
+  note = "From {name}"
   for crew in [ship, helper] { _ = upload(crew, [(now(), lat, -130.0)]) }
-  found = [0, 1].map(_ => helper.post("/bottles", note).text_at("id"))
+  found = [0, 1].map(_ => drop(helper, note: note).text_at("id"))
   pass(7 * day + hour)
   for crew in [ship, helper] { _ = upload(crew, [(now(), lat, -120.0)]) }
-  for crew in [ship, helper] { _ = crew.post("/bottles", note) }
+  for crew in [ship, helper] { _ = drop(crew, note: note) }
   expect throw(ship, "/bottles/{found[0]}").status() == 200
   moderator = log_in("mod")
   expect strike(moderator, "/bottles/{found[0]}", 1).status() == 204
