@@ -1,47 +1,45 @@
 // These tests run the real server on a simulated network, disk and clock.
 import json
 import tasks
-import time
 import server/access_test { Customer }
 import server/request_search
 import server/scenarios {
-  Checkpoint, DiskFault, Reply, TestClient, anonymous, as_user, becomes_true, checkpoint,
-  consistently, count_files_containing, kill, move_clock, power_loss, run_command, served_routes,
-  set_disk_fault, start, wait,
+  Checkpoint, DiskFault, TestClient, anonymous, as_user, becomes_true, consistently,
+  count_files_containing, kill, move_clock, power_loss, run_command, served_routes, set_disk_fault,
+  start, wait,
 }
 import server/two_worlds
-import ./currents
-import ./globe { Fix, Leg, Place, day, degree, degrees, hour, minute }
-import ./views { Sighting }
+import ./globe { day, degrees, hour, minute }
+import ./scenes/helpers {
+  Write, address_of, adrift_on_date_line, bar, barred_ships, drop, expect_washed,
+  find_and_sail_away, find_and_stay_alongside, fix_in, free_legs, free_position, held_ids, ids_in,
+  is_shown_anywhere, join_with, label_of, labels_in, log_in, now, pass, pass_by, points_of, receipt,
+  refusal, report_drop, send, send_login, sighted_at, sign_up, sink, stamp, strike, throw, unbar,
+  upload, wait_until, with_retry_key,
+}
 import ./wire { MapPoint, Position }
+
+fn with_only_settings(given: [Str], scene: fn()) { scenarios.run(main, settings: given, scene) }
 
 fn with_settings(more: [Str], scene: fn()) {
   usual: List<Str> = ["SEED=1", "MODERATOR_NAME=mod", "MODERATOR_PASSWORD=mod password"]
-  scenarios.run(main, settings: usual + more, scene)
+  with_only_settings(usual + more, scene)
 }
 
 fn with_server(scene: fn()) { with_settings([], scene) }
 
-fn credentials(name: Str) -> Text { "name={name}&password={name}+password" }
+fn with_short_keep(scene: fn()) { with_settings(["GRACE=5s", "KEEP=20s"], scene) }
 
-fn sign_up(name: Str) -> TestClient {
-  as_user(name).with_login(anonymous().post("/join", credentials(name), :form))
-}
-
-fn send_login(name: Str) -> Reply { anonymous().post("/login", credentials(name), :form) }
-
-fn log_in(name: Str) -> TestClient { as_user(name).with_login(send_login(name)) }
-
-fn now() -> Int { checkpoint().at / 1000 }
-fn stamp(at: Int) -> Text { "{time.Timestamp.of(Moment.from_seconds(at))}" }
-
-// Each fix is a time, a latitude and a longitude.
-fn upload(ship: TestClient, fixes: [(Int, F64, F64)]) -> Reply {
-  items = fixes.map(((at, lat, lon)) => {
-    "{json.object().put("at", stamp(at)).put("lat", lat).put("lon", lon).finish()}"
+// Expects the server to refuse to start with this setting, and returns what it printed.
+fn refused_start(setting: Str) -> Text {
+  var printed = ""
+  scenarios.run(main, autostart: false, settings: [setting], () => {
+    refused = run_command("")
+    expect refused.exit_code == 2
+    printed = refused.stderr
   })
 
-  ship.post("/track", "\{\"fixes\":[{items.join(",")}]}")
+  printed
 }
 
 test "an upload survives a crash, and sending it again adds nothing" with scenarios {
@@ -89,30 +87,6 @@ test "an upload with one bad fix is refused whole" with scenarios {
     expect upload(anonymous(), [good]).status() == 401
     expect upload(ann, [good]).int_at("added") == 1
   })
-}
-
-// Moves the clock on, and gives the sea time to catch up.
-fn pass(seconds: Int) {
-  move_clock(Duration.from_seconds(seconds - 5))
-  wait(5s)
-}
-
-// The body of a drop or a throw.
-fn dated(field: Str, text: Str, at: Int?) -> Text {
-  body = json.object().put(field, text)
-  if at is some(time) { "{body.put("at", stamp(time)).finish()}" } else { "{body.finish()}" }
-}
-
-fn drop(ship: TestClient, at: Int? = none, note: Str = "Ahoy there") -> Reply {
-  ship.post("/bottles", dated("note", note, at))
-}
-
-fn address_of(dropped: Reply) -> Text { "/bottles/{dropped.text_at("id")}" }
-
-// Uploads one fix, drops a bottle there and returns its address.
-fn report_drop(ship: TestClient, at: Int, lat: F64 = 0.0, lon: F64 = -140.0) -> Text {
-  expect upload(ship, [(at, lat, lon)]).int_at("added") == 1
-  address_of(drop(ship, at))
 }
 
 test "a bottle drifts while the server is down, and only its author can follow it" with scenarios {
@@ -167,18 +141,6 @@ test "a bottle that was dropped off a lee shore months ago has stranded" with sc
     expect ann.get(bottle).text_at("voyages.0.strandings.0.coast") == "South America"
   })
 }
-
-// Ann drops a bottle on the date line, and an hour passes. It's still within 4 miles of there.
-// Returns its address, and when it was dropped.
-fn adrift_on_date_line(ann: TestClient) -> (Text, Int) {
-  dropped = now()
-  bottle = report_drop(ann, now(), 0.0, 180.0)
-  pass(hour)
-  (bottle, dropped)
-}
-
-// A single fix beside the bottle of `adrift_on_date_line`.
-fn pass_by(ship: TestClient, at: Int) -> Reply { upload(ship, [(at, 0.0, -179.99)]) }
 
 test "the earlier passing wins though it's uploaded days later, and is then final" with scenarios {
   with_server(() => {
@@ -244,22 +206,6 @@ test "ships that upload together, whatever fails, leave the earliest in the lead
   })
 }
 
-// Bo passes Ann's bottle on the date line. A week later he holds it, and has just reported a
-// position in the South Atlantic. Returns its address.
-fn find_and_sail_away(ann: TestClient, bo: TestClient) -> Text {
-  (bottle, dropped) = adrift_on_date_line(ann)
-  _ = pass_by(bo, dropped + 30 * minute)
-  pass(7 * day)
-  expect upload(bo, [(now(), -30.0, -20.0)]).int_at("added") == 1
-  bottle
-}
-
-fn throw(ship: TestClient, bottle: Str, at: Int? = none, line: Str = "Fair winds") -> Reply {
-  ship.post("{bottle}/throw", dated("line", line, at))
-}
-
-fn sink(caller: TestClient, bottle: Str) -> Reply { caller.post("{bottle}/sink", "") }
-
 test "the finder adds a line and throws the bottle back, and its author can find it"
     with scenarios {
   with_server(() => {
@@ -301,9 +247,6 @@ test "when two of a crew throw the same bottle, only one succeeds" with scenario
   })
 }
 
-// Logs in afresh, since a session may not last from one connection to the next.
-fn with_retry_key(name: Str) -> TestClient { log_in(name).with_header("idempotency-key", "first") }
-
 test "a drop that's retried at the next connection, days later, makes one bottle" with scenarios {
   with_server(() => {
     (ann, time) = (sign_up("ann"), now())
@@ -313,22 +256,6 @@ test "a drop that's retried at the next connection, days later, makes one bottle
     expect drop(with_retry_key("ann"), time).text_at("id") == id
     expect ann.get("/bottles").int_at("bottles.size") == 1
   })
-}
-
-type Write = upload | drop | throw | sink | strike | bar | join | log_in
-
-// Bo holds Ann's bottle, and his latest fix is at `time`.
-fn send(write: Write, bo: TestClient, moderator: TestClient, bottle: Str, time: Int) -> Reply {
-  match write {
-    :upload => upload(bo, [(time - hour, -30.0, -20.0)])
-    :drop => drop(bo, time)
-    :throw => throw(bo, bottle)
-    :sink => sink(moderator, bottle)
-    :strike => strike(moderator, bottle, 0)
-    :bar => bar(moderator, "ann")
-    :join => join_with("cy", none)
-    :log_in => send_login("bo")
-  }
 }
 
 // A crew may be out of touch for as long as its fixes are still taken.
@@ -425,10 +352,6 @@ test "a bottle that's thrown as it's sunk stays sunk, with no lines" with scenar
     expect moderator.get("/moderation/lines").int_at("lines.size") == 0
     expect throw(bo, bottle).contains("not_holding")
   })
-}
-
-fn points_of(reply: Reply) -> List<MapPoint> {
-  json.decode<List<MapPoint>>(reply.json_at("points"))
 }
 
 test "a ship and its bottle cross the date line without a jump" with scenarios {
@@ -604,7 +527,8 @@ test "at any stage, a bottle is at the end of an unbroken path, and sinks there"
   })
 }
 
-// The Vee dips down to that bottle, though the line between its ends stays far from it.
+// These tracks are near the bottle from `report_drop(ship, t)`. The Vee dips down to it, though
+// the line between its ends stays far from it.
 fn vee_ends(t: Int) -> List<(Int, F64, F64)> {
   [(t - 9 * hour, 2.0, -142.0), (t + 15 * hour, 2.0, -138.0)]
 }
@@ -620,16 +544,6 @@ fn hat_middle(t: Int) -> List<(Int, F64, F64)> { [(t + 3 * hour, 2.0, -140.0)] }
 
 // This passes the bottle after the Vee does, and after the line between the Hat's ends.
 fn latecomer(t: Int) -> List<(Int, F64, F64)> { [(t + 5 * hour, 0.0, -140.0)] }
-
-fn receipt(reply: Reply) -> (Int, Int, Int) {
-  (reply.int_at("added"), reply.int_at("skipped"), reply.int_at("sightings"))
-}
-
-// When the ship passed each bottle that it leads for.
-fn sighted_at(ship: TestClient) -> List<Int> {
-  sightings = json.decode<List<Sighting>>(ship.get("/sightings").json_at("sightings"))
-  sightings.map(sighting => sighting.position.at.moment().seconds())
-}
 
 test "a fix that's sent between two joined ones can win the lead" with scenarios {
   with_server(() => {
@@ -675,23 +589,6 @@ test "a lead on a line that wasn't sailed passes to the ship that was behind" wi
     wait(4s)
     expect cy.get(bottle).text_at("voyages.0.found.ship") == "cy" and bo.get(bottle).status() == 404
   })
-}
-
-// That bottle's path if nobody sights it, through the watch that `until` is in.
-fn free_legs(t: Int, until: Int) -> List<Leg> {
-  var legs = List<Leg>(), fix = Fix { at: t, place: Place { lat: 0, lon: -140 * degree } }
-  while fix.at < until {
-    :afloat(leg) = currents.drift(1, 0, fix) else panic("it's far from land")
-    legs.push(leg)
-    fix = leg.end
-  }
-
-  legs
-}
-
-fn free_position(t: Int, at: Int) -> (Int, F64, F64) {
-  place = (free_legs(t, at).last() else panic("it's after the drop")).place_at(at)
-  (at, degrees(place.lat), degrees(place.lon))
 }
 
 test "a bottle whose only sighting goes drifts on as if it had had none" with scenarios {
@@ -808,14 +705,6 @@ fn adrift_off_chile(tern: TestClient, days: Int) -> Text {
   bottle = report_drop(tern, now() / hour * hour - days * day, -46.0, -77.0)
   wait(5s)
   bottle
-}
-
-fn fix_of(position: Position) -> (Int, F64, F64) {
-  (position.at.moment().seconds(), position.lat, position.lon)
-}
-
-fn fix_in(reply: Reply, field: Str) -> (Int, F64, F64) {
-  fix_of(json.decode<Position>(reply.json_at(field)))
 }
 
 fn path_of(reader: TestClient, bottle: Str) -> List<(Int, F64, F64)> {
@@ -958,7 +847,7 @@ test "nobody else can tell of a track that passes no bottle first" with scenario
     // Bo goes between the bottles, replaces that leg, and then passes one of them behind Cy.
     _ = worlds.secretly(owner: bo, outsiders, () => {
       _ = upload(bo, [(t - hour, 1.0, -140.0), (t + 2 * hour, 1.0, -140.5)])
-      upload(bo, [(t + hour, 1.2, -140.2)] + latecomer(t))
+      upload(bo, [(t + hour, 1.2, -140.2), (t + 5 * hour, 0.0, -140.0)])
     })
 
     expect sighted_at(cy).size == 1 and ann.get(drifting).text_at("status") == "drifting"
@@ -994,17 +883,7 @@ test "the reply to a drop or a throw doesn't show how many ships were nearby" wi
   expect replies[0] == replies[1] and replies[0].0.contains(`"lat":0.9,"lon":-139.1`)
 }
 
-// `code` is JSON.
-fn join_with(name: Str, code: Str?) -> Reply {
-  field = if code is some(sent) { ",\"code\":{sent}" } else { "" }
-  anonymous().post("/join", "\{\"name\":\"{name}\",\"password\":\"{name} password\"{field}}")
-}
-
-fn refusal(reply: Reply) -> Text { "{reply.status()} {reply.text_at("error")}" }
-
-fn with_join_code(scene: fn()) {
-  scenarios.run(main, settings: ["JOIN_CODE=fair-winds-7"], scene)
-}
+fn with_join_code(scene: fn()) { with_only_settings(["JOIN_CODE=fair-winds-7"], scene) }
 
 test "logging out ends that token, and no other" with scenarios {
   with_server(() => {
@@ -1123,11 +1002,8 @@ test "a ship that has a look-alike name logs in, and is barred by itself" with s
 
 // A scene takes "NAME=" to unset a variable, so test/play.py tries an empty code.
 test "a code of under 8 characters is refused at the start" with scenarios {
-  scenarios.run(main, autostart: false, settings: ["JOIN_CODE={each("short", "ééééééé")}"], () => {
-    refused = run_command("")
-    expect refused.exit_code == 2 and refused.stderr.contains("JOIN_CODE")
-    expect not refused.stderr.contains("short")
-  })
+  printed = refused_start("JOIN_CODE={each("short", "ééééééé")}")
+  expect printed.contains("JOIN_CODE") and not printed.contains("short")
 }
 
 test "wrong guesses are limited, even when they come together, and right ones aren't"
@@ -1145,18 +1021,6 @@ test "wrong guesses are limited, even when they come together, and right ones ar
     wait(1m)
     expect join_with("Petrel", `"fair-winds-7"`).contains("token")
   })
-}
-
-fn bar(caller: TestClient, name: Str) -> Reply {
-  caller.post("/moderation/bar", json.object().put("name", name).finish())
-}
-
-fn unbar(caller: TestClient, name: Str) -> Reply {
-  caller.post("/moderation/unbar", json.object().put("name", name).finish())
-}
-
-fn barred_ships(moderator: TestClient) -> List<Text> {
-  json.decode<List<Text>>(moderator.get("/moderation/barred").json_at("ships"))
 }
 
 test "a barred ship is refused by every route, and its tokens are ended for good" with scenarios {
@@ -1326,43 +1190,6 @@ test "a ship that logs in and uploads as it's barred, whatever fails, is left no
       expect client.get("/track").status() == if is_barred { 401 } else { 200 }
     }
   })
-}
-
-fn with_short_keep(scene: fn()) { with_settings(["GRACE=5s", "KEEP=20s"], scene) }
-
-// Petrel is beside Tern's bottle, and its find has just been confirmed. Returns the bottle's
-// address and its `keep_until`. This takes seconds, so it needs `with_short_keep`.
-fn find_and_stay_alongside(tern: TestClient, petrel: TestClient) -> (Text, Int) {
-  t = now()
-  bottle = report_drop(tern, t - 2 * minute)
-  _ = upload(petrel, [(t, 0.0, -140.0), (t + 4 * minute, 0.0, -139.95)])
-  wait(7s)
-  keep_until = t + 6 + 20  // The grace period's last second is 5 seconds after the passing.
-  for reader in [tern, petrel] {
-    expect reader.get(bottle).text_at("keep_until") == stamp(keep_until)
-    expect reader.get("/bottles").text_at("bottles.0.keep_until") == stamp(keep_until)
-  }
-
-  (bottle, keep_until)
-}
-
-// Waits until that second has just begun.
-fn wait_until(at: Int) { wait(Duration.from_ms(at * 1000 - checkpoint().at)) }
-
-fn ids_in(page: Reply) -> List<Text> {
-  List.filled_by(page.int_at("bottles.size"), i => page.text_at("bottles.{i}.id"))
-}
-
-fn held_ids(ship: TestClient) -> List<Text> { ids_in(ship.get("/holding")) }
-
-fn expect_washed(story: Reply, ship: Str, keep_until: Int) {
-  (_, lat, lon) = fix_in(story, "voyages.0.found.position")
-  expect story.int_at("voyages.size") == 2 and not story.contains("keep_until")
-  expect story.text_at("voyages.0.found.ship") == ship and story.text_at("voyages.1.ship") == ship
-  expect story.json_at("voyages.0.washed_overboard") == "false"
-  expect story.json_at("voyages.1.washed_overboard") == "true"
-  expect not story.json_at("voyages.1").contains("line")
-  expect fix_in(story, "voyages.1.thrown") == (keep_until, lat, lon)
 }
 
 test "a bottle that's kept too long washes overboard, for any other ship to find" with scenarios {
@@ -1540,10 +1367,7 @@ test "a ship's holdings come in pages, soonest first and then by id" with scenar
 }
 
 test "a KEEP that's out of range is refused at the start" with scenarios {
-  scenarios.run(main, autostart: false, settings: ["KEEP={each("0s", "8761h", "soon")}"], () => {
-    refused = run_command("")
-    expect refused.exit_code == 2 and refused.stderr.contains("KEEP")
-  })
+  expect refused_start("KEEP={each("0s", "8761h", "soon")}").contains("KEEP")
 }
 
 test "throws that come as the time runs out, whatever fails, lead to one new voyage"
@@ -1567,26 +1391,6 @@ test "throws that come as the time runs out, whatever fails, lead to one new voy
       expect replies[0].end is not :status(200)
       expect_washed(story, "Petrel", keep_until)
     }
-  })
-}
-
-// A listed bottle's `opening`, `author` and `line_count`.
-fn label_of(item: json.Node) -> (Text?, Text?, Int?) {
-  (item.at("opening").opt_text(), item.at("author").opt_text(), item.at("line_count").opt_int())
-}
-
-// The labels in a ship's "bottles" or "sightings", each of which has to agree with its story.
-fn labels_in(ship: TestClient, list: Str) -> List<(Text?, Text?, Int?)> {
-  page = json.parse(ship.get("/{list}").body)
-  page.at(list).items().map(item => {
-    story = json.parse(ship.get("/bottles/{item.at("id").text()}").body)
-    (voyages, first) = (story.at("voyages").items(), story.at("voyages").item(0))
-    (opening, author, line_count) = label_of(item)
-    expect opening.map(it => it.char_list())
-      == first.at("line").opt_text().map(note => copy note.char_list().first_items(40))
-    expect author == some(first.at("ship").text())
-    expect line_count == some(voyages.filter(it => it.at("line").opt_text() is not none).size)
-    label_of(item)
   })
 }
 
@@ -1764,20 +1568,9 @@ test "a label that's read as its bottle is thrown and sunk is from one moment" w
   })
 }
 
-fn strike(caller: TestClient, bottle: Str, voyage: Int) -> Reply {
-  caller.post("{bottle}/strike", json.object().put("voyage", voyage).finish())
-}
-
 fn moderated_lines(moderator: TestClient) -> List<(Text, Int)> {
   page = json.parse(moderator.get("/moderation/lines").body)
   page.at("lines").items().map(item => (item.at("line").text(), item.at("voyage").int()))
-}
-
-fn is_shown_anywhere(readers: [TestClient], bottle: Str, text: Str) -> Bool {
-  served_routes().any(((method, path)) => {
-    method == "GET"
-      and readers.any(reader => reader.get(path.replace("/bottles/:id", bottle)).contains(text))
-  })
 }
 
 test "a moderator strikes one line, and the bottle goes on as it was" with scenarios {
@@ -1896,7 +1689,7 @@ test "a retired moderator loses its tokens, and is an ordinary ship for good" wi
 test "a moderator is retired by any spelling that logs it in, even if the settings still add it"
     with scenarios {
   (name, spelling) = each(("Étoile", "éTOILE"), ("mod@example.com", "Mod@Example.com"))
-  scenarios.run(main, settings: ["MODERATOR_NAME={name}", "MODERATOR_PASSWORD=a password"], () => {
+  with_only_settings(["MODERATOR_NAME={name}", "MODERATOR_PASSWORD=a password"], () => {
     login = json.object().put("name", spelling).put("password", "a password").finish()
     for status in [200, 403] {
       client = as_user("mod").with_login(anonymous().post("/login", login))
@@ -1907,10 +1700,7 @@ test "a moderator is retired by any spelling that logs it in, even if the settin
 }
 
 test "retiring an unknown name is refused at the start" with scenarios {
-  scenarios.run(main, autostart: false, settings: ["RETIRE_MODERATOR=nobody"], () => {
-    refused = run_command("")
-    expect refused.exit_code == 2 and refused.stderr.contains("RETIRE_MODERATOR")
-  })
+  expect refused_start("RETIRE_MODERATOR=nobody").contains("RETIRE_MODERATOR")
 }
 
 test "whatever fails as a moderator is retired, it keeps its lead and its find, and no token"
@@ -1928,22 +1718,6 @@ test "whatever fails as a moderator is retired, it keeps its lead and its find, 
     expect retired.get("/moderation/lines").status() == 403
     expect leads.size == 1 and sighted_at(retired) == leads
     expect retired.get(held).body == story and throw(retired, held).status() == 200
-  })
-}
-
-test "each list takes a limit of 1 to 1000" with scenarios {
-  with_server(() => {
-    moderator = log_in("mod")
-    lists = [
-      "/track", "/bottles", "/sightings", "/holding", "/moderation/lines", "/moderation/barred",
-    ]
-    for list in lists {
-      for limit in [0, 1001] {
-        expect refusal(moderator.get("{list}?limit={limit}")) == "400 bad_request"
-      }
-
-      for limit in [1, 1000] { expect moderator.get("{list}?limit={limit}").status() == 200 }
-    }
   })
 }
 
@@ -1983,6 +1757,22 @@ test "the server is unhealthy just while the disk refuses a write, whichever tha
     set_disk_fault(:ok)
     wait(29s)
     expect health_status() == 200 and upload(ann, [(now(), 0.0, -140.0)]).status() == 200
+  })
+}
+
+test "each list takes a limit of 1 to 1000" with scenarios {
+  with_server(() => {
+    moderator = log_in("mod")
+    lists = [
+      "/track", "/bottles", "/sightings", "/holding", "/moderation/lines", "/moderation/barred",
+    ]
+    for list in lists {
+      for limit in [0, 1001] {
+        expect refusal(moderator.get("{list}?limit={limit}")) == "400 bad_request"
+      }
+
+      for limit in [1, 1000] { expect moderator.get("{list}?limit={limit}").status() == 200 }
+    }
   })
 }
 
