@@ -9,29 +9,28 @@ import server/scenarios {
   start, wait,
 }
 import server/two_worlds
-import ./globe { day, degrees, hour, minute }
+import ./globe { day, hour, minute }
 import ./scenes/helpers {
   Write, address_of, adrift_on_date_line, bar, barred_ships, drop, expect_washed,
-  find_and_sail_away, find_and_stay_alongside, fix_in, free_legs, free_position, held_ids, ids_in,
-  is_shown_anywhere, join_with, label_of, labels_in, log_in, now, pass, pass_by, points_of, receipt,
-  refusal, report_drop, send, send_login, sighted_at, sign_up, sink, stamp, strike, throw, unbar,
-  upload, wait_until, with_retry_key,
+  find_and_sail_away, find_and_stay_alongside, fix_in, free_position, held_ids, ids_in,
+  is_shown_anywhere, join_with, label_of, labels_in, log_in, now, pass, pass_by, points_of, refusal,
+  report_drop, send, send_login, sighted_at, sign_up, sink, stamp, strike, throw, unbar, upload,
+  wait_until, with_retry_key,
 }
-import ./wire { MapPoint, Position }
 
-fn with_only_settings(given: [Str], scene: fn()) { scenarios.run(main, settings: given, scene) }
+pub fn with_only_settings(given: [Str], scene: fn()) { scenarios.run(main, settings: given, scene) }
 
-fn with_settings(more: [Str], scene: fn()) {
+pub fn with_settings(more: [Str], scene: fn()) {
   usual: List<Str> = ["SEED=1", "MODERATOR_NAME=mod", "MODERATOR_PASSWORD=mod password"]
   with_only_settings(usual + more, scene)
 }
 
-fn with_server(scene: fn()) { with_settings([], scene) }
+pub fn with_server(scene: fn()) { with_settings([], scene) }
 
-fn with_short_keep(scene: fn()) { with_settings(["GRACE=5s", "KEEP=20s"], scene) }
+pub fn with_short_keep(scene: fn()) { with_settings(["GRACE=5s", "KEEP=20s"], scene) }
 
 // Expects the server to refuse to start with this setting, and returns what it printed.
-fn refused_start(setting: Str) -> Text {
+pub fn refused_start(setting: Str) -> Text {
   var printed = ""
   scenarios.run(main, autostart: false, settings: [setting], () => {
     refused = run_command("")
@@ -40,170 +39,6 @@ fn refused_start(setting: Str) -> Text {
   })
 
   printed
-}
-
-test "an upload survives a crash, and sending it again adds nothing" with scenarios {
-  with_server(() => {
-    ann = sign_up("ann")
-    fixes = [(now() - hour, 0.0, 179.9), (now(), 0.0, 180.0)]
-    expect upload(ann, fixes).int_at("added") == 2
-
-    kill()
-    start([])
-    again = upload(ann, fixes)
-    expect again.int_at("added") == 0 and again.int_at("skipped") == 2
-  })
-}
-
-test "a fix is saved in whole seconds of UTC, and 180 east as 180 west" with scenarios {
-  with_server(() => {
-    (tern, yesterday) = (sign_up("Tern"), now() / day * day - day)
-    (date, at) = (copy stamp(yesterday).first_bytes(10), yesterday + 6 * hour + 30 * minute)
-    fix = json.object().put("at", "{date}T12:00:00.9+05:30").put("lat", 0).put("lon", 180).finish()
-    expect tern.post("/track", "\{\"fixes\":[{fix}]}").int_at("added") == 1
-    expect tern.get("/track").text_at("points.0.at") == "{date}T06:30:00Z"
-    expect points_of(tern.get("/track")).map(point => (point.lon, point.map_lon, point.joined))
-      == [(-180.0, -180.0, false)]
-    expect receipt(upload(tern, [(at, 0.0, -180.0)])) == (0, 1, 0)
-  })
-}
-
-test "an upload with one bad fix is refused whole" with scenarios {
-  with_server(() => {
-    ann = sign_up("ann")
-    good = (now() - hour, 0.0, 0.0)
-    for bad in [
-      (now(), 90.1, 0.0),
-      (now(), 0.0, -180.1),
-      (now() + 6 * minute, 0.0, 0.0),
-      (now() - 367 * day, 0.0, 0.0),
-      (-1, 0.0, 0.0),
-      (250_000_000_000, 0.0, 0.0),
-    ] {
-      expect upload(ann, [good, bad]).status() == 400
-    }
-
-    expect upload(ann, []).status() == 400
-    expect upload(anonymous(), [good]).status() == 401
-    expect upload(ann, [good]).int_at("added") == 1
-  })
-}
-
-test "a bottle drifts while the server is down, and only its author can follow it" with scenarios {
-  with_server(() => {
-    (ann, bo) = (sign_up("ann"), sign_up("bo"))
-    bottle = report_drop(ann, now())
-    expect ann.get(bottle).text_at("voyages.0.line") == "Ahoy there"
-    expect ann.get(bottle).text_at("voyages.0.ship") == "ann"
-    expect bo.get(bottle).status() == 404 and bo.get("/bottles").int_at("bottles.size") == 0
-
-    kill()
-    move_clock(480h)
-    start([])
-    wait(5s)
-    listed = ann.get("/bottles")
-    expect listed.text_at("bottles.0.status") == "drifting"
-    expect listed.text_at("bottles.0.position.at") == stamp(now())
-    expect listed.json_at("bottles.0.position.lon").to_float() is some(lon) and lon < -141.0
-  })
-}
-
-test "a bottle is dropped from its ship's track, and not on land" with scenarios {
-  with_server(() => {
-    (ann, time) = (sign_up("ann"), now())
-    expect drop(ann).contains("no_track")
-    _ = upload(ann, [(time - 4 * hour, 0.0, 179.5), (time, 0.0, -179.5), (time - day, 48.9, 2.3)])
-    expect drop(ann, time - 5 * hour).contains("no_track")
-    expect drop(ann, time + hour).contains("no_track")
-    expect drop(ann, time - day).contains("on_land")
-    expect drop(ann, note: " ").status() == 400
-
-    id = drop(ann, time - hour).text_at("id")
-    expect ann.get("/bottles/{id}").json_at("voyages.0.thrown.lon") == "-179.75"
-  })
-}
-
-test "a bottle is dropped at the time of a fix that was skipped for a later one" with scenarios {
-  with_server(() => {
-    (ann, time) = (sign_up("ann"), now() - hour)
-    _ = upload(ann, [(time + 30, 0.0, -140.0)])
-    expect upload(ann, [(time, 0.0, -140.0)]).int_at("skipped") == 1
-    dropped = drop(ann, time)
-    expect dropped.status() == 201 and dropped.text_at("position.at") == stamp(time)
-  })
-}
-
-test "a bottle that was dropped off a lee shore months ago has stranded" with scenarios {
-  with_server(() => {
-    ann = sign_up("ann")
-    bottle = report_drop(ann, now() - 300 * day, -46.0, -77.0)
-    wait(5s)
-    expect ann.get(bottle).text_at("voyages.0.strandings.0.coast") == "South America"
-  })
-}
-
-test "the earlier passing wins though it's uploaded days later, and is then final" with scenarios {
-  with_server(() => {
-    (ann, bo, cy, di) = (sign_up("ann"), sign_up("bo"), sign_up("cy"), sign_up("di"))
-    (bottle, dropped) = adrift_on_date_line(ann)
-    expect pass_by(ann, dropped + 2 * minute).int_at("sightings") == 0
-    expect pass_by(bo, dropped + 30 * minute).int_at("sightings") == 1
-    expect bo.get(bottle).status() == 404 and ann.get(bottle).text_at("status") == "sighted"
-
-    pass(6 * day)
-    expect pass_by(cy, dropped + 20 * minute).int_at("sightings") == 1
-    expect bo.get("/sightings").int_at("sightings.size") == 0
-    grace_ends = dropped + 20 * minute + 7 * day
-    expect cy.get("/sightings").text_at("sightings.0.grace_ends") == stamp(grace_ends)
-
-    pass(grace_ends - now() - 1)
-    expect cy.get(bottle).status() == 404
-    wait(4s)
-    expect cy.get(bottle).text_at("voyages.0.line") == "Ahoy there"
-
-    expect pass_by(di, dropped + 10 * minute).int_at("sightings") == 0
-    pass(8 * day)
-    expect ann.get(bottle).text_at("status") == "found"
-    expect ann.get(bottle).text_at("voyages.0.found.ship") == "cy"
-    expect bo.get(bottle).status() == 404 and di.get(bottle).status() == 404
-  })
-}
-
-test "a track that misses the grace period finds nothing" with scenarios {
-  with_server(() => {
-    (ann, bo) = (sign_up("ann"), sign_up("bo"))
-    (bottle, dropped) = adrift_on_date_line(ann)
-    pass(7 * day)
-    expect pass_by(bo, dropped + 30 * minute).int_at("sightings") == 0
-    expect ann.get(bottle).text_at("status") == "drifting"
-  })
-}
-
-test "a drop that's reported late is found by a track that came in time" with scenarios {
-  with_server(() => {
-    (ann, bo, time) = (sign_up("ann"), sign_up("bo"), now())
-    _ = pass_by(bo, time)
-    pass(20 * day)
-    _ = upload(ann, [(time - hour, 0.0, 180.0)])
-    id = drop(ann, time - hour).text_at("id")
-    wait(5s)
-    expect bo.get("/bottles/{id}").text_at("voyages.0.found.position.at") == stamp(time)
-  })
-}
-
-test "ships that upload together, whatever fails, leave the earliest in the lead" with scenarios {
-  set_time_limit(5m)
-  with_server(() => {
-    ships = ["bo", "cy", "di"].map(name => sign_up(name))
-    (_, dropped) = adrift_on_date_line(sign_up("ann"))
-    times = [30, 10, 20].map(minutes => dropped + minutes * minute)
-    replies = simulate(() => tasks.map_index(3, i => pass_by(ships[i], times[i])))
-    for i, reply in replies {
-      if reply.end is not :status(200) { expect pass_by(ships[i], times[i]).status() == 200 }
-    }
-
-    expect ships.map(ship => ship.get("/sightings").int_at("sightings.size")) == [0, 1, 0]
-  })
 }
 
 test "the finder adds a line and throws the bottle back, and its author can find it"
@@ -290,26 +125,6 @@ test "an upload uses up none of its ship's retry keys" with scenarios {
   })
 }
 
-test "whatever fails as a find is confirmed, it's confirmed once and kept" with scenarios {
-  set_time_limit(5m)
-  with_server(() => {
-    (ann, bo) = (sign_up("ann"), sign_up("bo"))
-    (bottle, dropped) = adrift_on_date_line(ann)
-    _ = pass_by(bo, dropped + 30 * minute)
-    simulate(() => pass(7 * day))
-    wait(2m)
-    expect bo.get(bottle).text_at("voyages.0.found.ship") == "bo"
-
-    // A clock that's set back reopens the grace period, but not the find.
-    power_loss()
-    move_clock(-72h)
-    start([])
-    expect pass_by(sign_up("cy"), dropped + 10 * minute).int_at("sightings") == 0
-    wait(5s)
-    expect ann.get(bottle).text_at("voyages.0.found.ship") == "bo"
-  })
-}
-
 test "a moderator sinks a bottle, which takes its lines but not its finds" with scenarios {
   with_server(() => {
     (ann, bo, cy) = (sign_up("ann"), sign_up("bo"), sign_up("cy"))
@@ -351,436 +166,6 @@ test "a bottle that's thrown as it's sunk stays sunk, with no lines" with scenar
     expect (thrown, ann.get(bottle).int_at("voyages.size")) is (200, 2) | (409, 1)
     expect moderator.get("/moderation/lines").int_at("lines.size") == 0
     expect throw(bo, bottle).contains("not_holding")
-  })
-}
-
-test "a ship and its bottle cross the date line without a jump" with scenarios {
-  with_server(() => {
-    (ann, time) = (sign_up("ann"), now())
-    _ = upload(ann, [
-      (time - 3 * day, 0.0, 178.0),
-      (time - 4 * hour, 0.0, 179.5),
-      (time, 0.0, -179.5),
-    ])
-    expect points_of(ann.get("/track")).map(point => (point.lon, point.map_lon, point.joined))
-      == [(178.0, 178.0, false), (179.5, 179.5, false), (-179.5, 180.5, true)]
-    expect points_of(sign_up("bo").get("/track")).is_empty()
-
-    id = drop(ann, time).text_at("id")
-    pass(10 * day)
-    points = points_of(ann.get("/bottles/{id}/path"))
-    last = points[points.size - 1]
-    expect points.size == 42 and "{last.at}" == stamp(now())
-    expect last.lon > 0.0 and last.map_lon < -180.0
-    for i in 1..points.size {
-      expect points[i].joined and (points[i].map_lon - points[i - 1].map_lon).abs() < 0.33
-    }
-  })
-}
-
-// The points of each page of a ship's track, by following `next`.
-fn pages_of(ship: TestClient, query: Str) -> List<List<MapPoint>> {
-  var reply = ship.get("/track?{query}")
-  var pages: List<List<MapPoint>> = [points_of(reply)]
-  while json.parse(reply.body).at("next").opt_text() is some(next) {
-    reply = ship.get("/track?{query}&from={next}")
-    pages.push(points_of(reply))
-  }
-
-  pages
-}
-
-test "a track that's read in pages crosses the date line in one piece" with scenarios {
-  with_server(() => {
-    (ann, first) = (sign_up("ann"), now() - 7 * day)
-    longitudes = List.filled_by(150, i => 170.0 + F64(i) / 4.0)
-    _ = upload(ann, List.filled_by(150, i => {
-      (
-        first + i * hour,
-        30.0,
-        if longitudes[i] > 180.0 { longitudes[i] - 360.0 } else { longitudes[i] },
-      )
-    }))
-
-    for query in ["", "limit=7", "limit=1000"] {
-      points = pages_of(ann, query).flat_map(page => page)
-      expect points.map(point => point.map_lon) == longitudes
-      expect points.map(point => point.joined) == List.filled_by(150, i => i > 0)
-    }
-  })
-}
-
-// How a ship gets from one fix to the next, along the equator.
-table Hop   | hours: Int | degrees_east: Int | is_joined: Bool {
-  east      | 40         | 35                | true
-  west      | 40         | -35               | true
-  moored    | 1          | 0                 | true
-  long_east | 49         | 170               | false
-  fast_west | 1          | -170              | false
-}
-
-type SmallPage = Int where 1 <= it <= 5
-
-test "pages put end to end are the track that was sailed, whatever their size" (
-  hops: [(Hop, Bool); 9],
-  limit: SmallPage,
-) with scenarios {
-  set_time_limit(5m)
-  with_server(() => {
-    ann = sign_up("ann")
-    var at = now() - 30 * day, lon = 170
-    var sailed: List<(Int, F64, Bool)> = [(at, 170.0, false)]
-    var sent_first: List<(Int, F64, F64)> = [(at, 0.0, 170.0)], sent_later = List<(Int, F64, F64)>()
-    for (hop, is_late) in hops {
-      at += hop.hours * hour
-      lon += hop.degrees_east
-      sailed.push((at, F64(lon), hop.is_joined))
-      fix = (at, 0.0, F64((lon + 180).floor_mod(360) - 180))
-      if is_late { sent_later.push(fix) } else { sent_first.push(fix) }
-    }
-
-    for fixes in [sent_first, sent_later] { _ = upload(ann, fixes) }
-    pages = pages_of(ann, "limit={limit}")
-    points = pages.flat_map(page => page)
-    expect points.map(point => (point.at.moment().seconds(), point.map_lon, point.joined)) == sailed
-    expect pages.all(page => 1 <= page.size <= limit)
-  })
-}
-
-test "the next page goes on from the last one, whatever was uploaded in between" with scenarios {
-  with_server(() => {
-    (ann, t) = (sign_up("ann"), now() - 2 * day)
-    _ = upload(ann, [(t, 0.0, 179.0), (t + 8 * hour, 0.0, -179.0), (t + 16 * hour, 0.0, -177.0)])
-    next = ann.get("/track?limit=2").text_at("next")
-    _ = upload(ann, [
-      (t - hour, 0.0, -179.0),
-      (t + 4 * hour, 0.0, 180.0),
-      (t + 12 * hour, 0.0, -178.0),
-    ])
-    expect points_of(ann.get("/track?from={next}")).map(point => (point.map_lon, point.joined))
-      == [(182.0, true), (183.0, true)]
-  })
-}
-
-test "a cursor that isn't from the ship's own track gets the first page" with scenarios {
-  with_server(() => {
-    (ann, bo, t) = (sign_up("ann"), sign_up("bo"), now() - day)
-    _ = upload(ann, [(t, 0.0, 10.0), (t + hour, 0.0, 10.5)])
-    _ = upload(bo, [(t, 0.0, 20.0), (t + hour, 0.0, 20.5)])
-    others = bo.get("/track?limit=1").text_at("next")
-    for cursor in [others, "nonsense", "_", "-1_0", "{t}_", "{t}_{Int.max_value()}"] {
-      expect ann.get("/track?from={cursor}").body == ann.get("/track").body
-    }
-  })
-}
-
-test "a path ends at each find, and begins again at the throw" with scenarios {
-  with_server(() => {
-    (ann, bo) = (sign_up("ann"), sign_up("bo"))
-    bottle = find_and_sail_away(ann, bo)
-    _ = throw(bo, bottle)
-    pass(hour)
-    points = points_of(ann.get("{bottle}/path"))
-    expect points.map(point => point.joined) == [false, true, false, true]
-    expect "{points[1].at}" == ann.get(bottle).text_at("voyages.0.found.position.at")
-    expect points[2].lon == -20.0
-    expect ann.get("{bottle}/chart").header("content-type").starts_with("image/svg+xml")
-  })
-}
-
-test "at any stage, a bottle is at the end of an unbroken path, and sinks there" with scenarios {
-  status = each("drifting", "stranded", "sighted", "found")
-  with_server(() => {
-    (ann, bo) = (sign_up("ann"), sign_up("bo"))
-    bottle = if status == "stranded" {
-      report_drop(ann, now(), -46.0, -77.0)
-    } else {
-      report_drop(ann, now(), 0.0, 180.0)
-    }
-
-    pass(hour)
-    if status is "sighted" | "found" { _ = pass_by(bo, now()) }
-    pass(match status {
-      "stranded" => 40 * day  // It strands after 32.
-      "found" => 30 * day
-      else => day
-    })
-
-    moderator = log_in("mod")
-    (story, points) = (moderator.get(bottle), points_of(moderator.get("{bottle}/path")))
-    expect story.text_at("status") == status and points.size > 1
-    for i in 1..points.size {
-      (a, b) = (points[i - 1], points[i])
-      expect b.joined and (b.map_lon - a.map_lon).hypot(b.lat - a.lat) < 0.5
-    }
-
-    MapPoint { at, lat, lon, .. } = points[points.size - 1]
-    expect json.decode<Position>(story.json_at("position")) == Position { at, lat, lon }
-
-    expect sink(moderator, bottle).status() == 204
-    pass(20 * day)
-    sunk = moderator.get(bottle)
-    expect sunk.text_at("status") == "sunk"
-      and sunk.json_at("position") == story.json_at("position")
-    expect sunk.int_at("voyages.0.strandings.size") == if status == "stranded" { 1 } else { 0 }
-    expect points_of(moderator.get("{bottle}/path")) == points
-  })
-}
-
-// These tracks are near the bottle from `report_drop(ship, t)`. The Vee dips down to it, though
-// the line between its ends stays far from it.
-fn vee_ends(t: Int) -> List<(Int, F64, F64)> {
-  [(t - 9 * hour, 2.0, -142.0), (t + 15 * hour, 2.0, -138.0)]
-}
-
-fn vee_middle(t: Int) -> List<(Int, F64, F64)> { [(t + 3 * hour, 0.0, -140.0)] }
-
-// The Hat goes around the bottle, though the line between its ends runs over it.
-fn hat_ends(t: Int) -> List<(Int, F64, F64)> {
-  [(t - 9 * hour, 0.0, -142.0), (t + 15 * hour, 0.0, -138.0)]
-}
-
-fn hat_middle(t: Int) -> List<(Int, F64, F64)> { [(t + 3 * hour, 2.0, -140.0)] }
-
-// This passes the bottle after the Vee does, and after the line between the Hat's ends.
-fn latecomer(t: Int) -> List<(Int, F64, F64)> { [(t + 5 * hour, 0.0, -140.0)] }
-
-test "a fix that's sent between two joined ones can win the lead" with scenarios {
-  with_server(() => {
-    (bo, cy, t) = (sign_up("bo"), sign_up("cy"), now() - 2 * day)
-    _ = report_drop(sign_up("ann"), t)
-    _ = upload(cy, latecomer(t))
-    expect receipt(upload(bo, vee_ends(t))) == (2, 0, 0) and sighted_at(cy) == [t + 5 * hour]
-
-    expect receipt(upload(bo, vee_middle(t))) == (1, 0, 1)
-    expect sighted_at(bo) is [at] and (at - t - 90 * minute).abs() < 15 * minute
-    expect sighted_at(cy).is_empty() and points_of(bo.get("/track")).size == 3
-    expect receipt(upload(bo, vee_middle(t))) == (0, 1, 1)
-  })
-}
-
-test "a sighting is at the same second whichever fix comes last" with scenarios {
-  var sightings = List<List<Int>>()
-  for is_split in [false, true] {
-    with_server(() => {
-      (bo, t) = (sign_up("bo"), now() / hour * hour - 2 * day)
-      _ = report_drop(sign_up("ann"), t)
-      if is_split { _ = upload(bo, vee_ends(t)) }
-      expect upload(bo, vee_ends(t) + vee_middle(t)).int_at("sightings") == 1
-      sightings.push(sighted_at(bo))
-    })
-  }
-
-  expect sightings[0] == sightings[1]
-}
-
-test "a lead on a line that wasn't sailed passes to the ship that was behind" with scenarios {
-  with_server(() => {
-    (ann, bo, cy, t) = (sign_up("ann"), sign_up("bo"), sign_up("cy"), now() - 2 * day)
-    bottle = report_drop(ann, t)
-    _ = upload(bo, hat_ends(t))
-    expect sighted_at(bo) is [at] and (at - t - hour).abs() < 15 * minute
-    expect upload(cy, latecomer(t)).int_at("sightings") == 0
-    expect receipt(upload(bo, hat_middle(t))) == (1, 0, 0)
-    expect sighted_at(cy) == [t + 5 * hour]
-
-    pass(t + 7 * day + 5 * hour - now() - 1)
-    expect ann.get(bottle).text_at("status") == "sighted" and bo.get(bottle).status() == 404
-    wait(4s)
-    expect cy.get(bottle).text_at("voyages.0.found.ship") == "cy" and bo.get(bottle).status() == 404
-  })
-}
-
-test "a bottle whose only sighting goes drifts on as if it had had none" with scenarios {
-  with_server(() => {
-    (ann, bo, t) = (sign_up("ann"), sign_up("bo"), now() - 2 * day)
-    if each(false, true) { _ = upload(bo, hat_ends(t)) }  // Then the path ends at the sighting.
-    bottle = report_drop(ann, t)
-    expect upload(bo, hat_ends(t)).int_at("sightings") == 1
-    expect receipt(upload(bo, hat_middle(t))) == (1, 0, 0)
-    expect ann.get(bottle).text_at("status") == "drifting"
-
-    path = points_of(ann.get("{bottle}/path"))
-    starts = free_legs(t, now()).map(leg => leg.start)
-    expect path.map(point => (point.at.moment().seconds(), point.lat, point.lon))
-      == starts.map(fix => (Int(fix.at), degrees(fix.place.lat), degrees(fix.place.lon)))
-        + [free_position(t, now())]
-  })
-}
-
-test "a lost lead passes to a ship that's further along the bottle's path" with scenarios {
-  with_server(() => {
-    (bo, di, t) = (sign_up("bo"), sign_up("di"), now() - 2 * day)
-    if each(false, true) { _ = upload(bo, hat_ends(t)) }  // Then the path ends at the sighting.
-    _ = report_drop(sign_up("ann"), t)
-    expect upload(bo, hat_ends(t)).int_at("sightings") == 1
-    expect upload(di, [free_position(t, t + 30 * hour)]).int_at("sightings") == 0
-    expect receipt(upload(bo, hat_middle(t))) == (1, 0, 0)
-    expect sighted_at(di) == [t + 30 * hour]
-  })
-}
-
-test "a fix that's too late takes no find away, even if the drop is reported later still"
-    with scenarios {
-  var finds = List<Text>()
-  for is_drop_late in [false, true] {
-    with_server(() => {
-      (ann, bo, cy) = (sign_up("ann"), sign_up("bo"), sign_up("cy"))
-      t = now() / hour * hour - 2 * day
-      var bottle = if is_drop_late { "" } else { report_drop(ann, t) }
-      _ = upload(bo, hat_ends(t))
-      _ = upload(cy, latecomer(t))
-      pass(t + 7 * day + 2 * hour - now())
-      if not is_drop_late { finds.push(bo.get(bottle).json_at("voyages.0.found")) }
-
-      expect receipt(upload(bo, hat_middle(t))) == (1, 0, 0)
-      expect points_of(bo.get("/track")).size == 3
-      if is_drop_late { bottle = report_drop(ann, t) }
-      wait(5s)
-      expect ann.get(bottle).text_at("status") == "found" and sighted_at(cy).is_empty()
-      finds.push(bo.get(bottle).json_at("voyages.0.found"))
-    })
-  }
-
-  expect finds[0].contains(`"ship":"bo"`) and finds == [finds[0], finds[0], finds[0]]
-}
-
-test "a fix that's too late gives no passing" with scenarios {
-  with_server(() => {
-    (ann, bo, t) = (sign_up("ann"), sign_up("bo"), now() - 2 * day)
-    bottle = report_drop(ann, t)
-    _ = upload(bo, vee_ends(t))
-    pass(t + 7 * day + 12 * hour - now())
-    expect receipt(upload(bo, vee_middle(t))) == (1, 0, 0)
-    expect ann.get(bottle).text_at("status") == "drifting"
-  })
-}
-
-test "a ship that takes its lead away as others upload, whatever fails, leaves it to the next"
-    with scenarios {
-  set_time_limit(5m)
-  with_server(() => {
-    (ships, t) = (["bo", "cy", "di"].map(name => sign_up(name)), now() - 2 * day)
-    _ = upload(ships[0], hat_ends(t))
-    _ = report_drop(sign_up("ann"), t)
-    logs = [hat_middle(t), latecomer(t), [free_position(t, t + 30 * hour)]]
-    replies = simulate(() => tasks.map_index(3, i => upload(ships[i], logs[i])))
-    for i, reply in replies {
-      if reply.end is not :status(200) { expect upload(ships[i], logs[i]).status() == 200 }
-    }
-
-    expect ships.map(ship => sighted_at(ship)) == [[], [t + 5 * hour], []]
-  })
-}
-
-// A leg that's read into memory and then isn't saved mustn't be counted in place of a later one.
-test "a drop that's lost with another ship's fix, whatever fails, hides no later track"
-    with scenarios {
-  set_time_limit(5m)
-  with_server(() => {
-    (ann, bo, cy, t) = (sign_up("ann"), sign_up("bo"), sign_up("cy"), now() / day * day - day)
-    _ = upload(ann, [(t, 0.9, -141.0)])
-    _ = simulate(() => tasks.all(() => upload(bo, [(t, 1.9, -141.0)]), () => drop(ann, t)))
-    wait(2m)
-    expect upload(cy, [(t + hour, 0.9, -141.0)]).status() == 200
-    expect drop(ann, t).status() == 201
-    expect sighted_at(cy) == List.filled(ann.get("/bottles").int_at("bottles.size"), t + hour)
-  })
-}
-
-test "a new drop uses the whole track, and an earlier one stays where it went in" with scenarios {
-  with_server(() => {
-    (bo, t) = (sign_up("bo"), now() - 20 * day)
-    _ = upload(bo, hat_ends(t))
-    earlier = drop(bo, t + 3 * hour).text_at("id")
-    _ = upload(bo, hat_middle(t))
-    later = drop(bo, t + 3 * hour).text_at("id")
-    expect bo.get("/bottles/{earlier}").json_at("voyages.0.thrown.lat").to_float() == 0.0
-    expect bo.get("/bottles/{later}").json_at("voyages.0.thrown.lat").to_float() == 2.0
-  })
-}
-
-// The address of a bottle that has drifted for so many days from a lee shore in Chile.
-fn adrift_off_chile(tern: TestClient, days: Int) -> Text {
-  bottle = report_drop(tern, now() / hour * hour - days * day, -46.0, -77.0)
-  wait(5s)
-  bottle
-}
-
-fn path_of(reader: TestClient, bottle: Str) -> List<(Int, F64, F64)> {
-  points_of(reader.get("{bottle}/path")).map(it => (it.at.moment().seconds(), it.lat, it.lon))
-}
-
-test "a bottle lies ashore for 14 days, and the tide then carries it off" with scenarios {
-  with_settings(["GRACE=2160h"], () => {
-    tern = sign_up("Tern")
-    bottle = adrift_off_chile(tern, days: 60)
-    story = tern.get(bottle)
-    (s, lat, lon) = fix_in(story, "voyages.0.strandings.0.position")
-    expect story.text_at("voyages.0.strandings.0.coast") == "South America" and s < now() - 40 * day
-    expect story.int_at("voyages.size") == 1 and story.text_at("status") == "drifting"
-    expect not story.contains("refloats_at")
-
-    onward = path_of(tern, bottle).filter(point => point.0 >= s)
-    expect onward[..2] == [(s, lat, lon), (s + 14 * day, lat, lon)]
-    expect onward[onward.size - 1].0 == now() and onward[2].2 < lon
-    for i in 2..onward.size {
-      (a, b) = (onward[i - 1], onward[i])
-      miles = 60.0 * (b.1 - a.1).hypot((b.2 - a.2) * a.1.to_radians().cos())
-      expect miles <= 3.0 * F64(b.0 - a.0) / F64(hour)
-    }
-
-    expect points_of(tern.get("{bottle}/path")).count(point => not point.joined) == 1
-
-    other = adrift_off_chile(tern, days: 12)
-    stranded = fix_in(tern.get(other), "position")
-    pass(stranded.0 + 5 * day - now())
-    ashore = tern.get(other)
-    expect ashore.text_at("status") == "stranded" and ashore.text_at("coast") == "South America"
-    expect ashore.text_at("refloats_at") == stamp(now() + 9 * day)
-    expect fix_in(ashore, "position") == stranded and path_of(tern, other).last() == some(stranded)
-    expect fix_in(ashore, "voyages.0.strandings.0.position") == stranded
-
-    // A ship that lies beside it has it in the second that it refloats.
-    petrel = sign_up("Petrel")
-    pass(9 * day - 2)
-    beside = [-hour, minute].map(after => (now() + after, stranded.1, stranded.2))
-    expect upload(petrel, beside).int_at("sightings") == 0
-    expect tern.get(other).text_at("status") == "stranded"
-    wait(3s)
-    expect sighted_at(petrel) == [stranded.0 + 14 * day]
-  })
-}
-
-test "a bottle isn't passed while it's ashore, and a passing from before beats one from after"
-    with scenarios {
-  is_skua_first = each(false, true)
-  with_settings(["GRACE=2160h"], () => {
-    (tern, petrel, skua) = (sign_up("Tern"), sign_up("Petrel"), sign_up("Skua"))
-    bottle = adrift_off_chile(tern, days: 60)
-    (s, lat, lon) = fix_in(tern.get(bottle), "voyages.0.strandings.0.position")
-    path = path_of(tern, bottle)
-    if is_skua_first { _ = upload(skua, [path[10]]) }
-
-    daily = List.filled_by(14, days => (s + max(hour, days * day), lat, lon))
-    expect upload(petrel, daily).int_at("sightings") == 0
-    _ = upload(petrel, [14, 15].map(days => (s + days * day, lat, lon)))
-    if not is_skua_first {
-      expect sighted_at(petrel) == [s + 14 * day]
-      expect tern.get(bottle).text_at("status") == "sighted"
-      expect tern.get(bottle).int_at("voyages.0.strandings.size") == 1
-      expect path_of(tern, bottle).last_items(2) == [(s, lat, lon), (s + 14 * day, lat, lon)]
-      _ = upload(skua, [path[10]])
-    }
-
-    expect path[10].0 < s and sighted_at(skua) == [path[10].0] and sighted_at(petrel).is_empty()
-    for status in ["sighted", "found"] {
-      reader = log_in("Tern")
-      story = reader.get(bottle)
-      expect story.text_at("status") == status and story.json_at("voyages.0.strandings") == "[]"
-      expect path_of(reader, bottle) == path[..11]
-      pass(40 * day)
-    }
   })
 }
 

@@ -1,5 +1,4 @@
-// What the scenes share. Those helpers that start the server are in main.tests, which can see
-// `main`.
+// What the scenes share. The helpers that start the server are in main.tests, which can see `main`.
 import json
 import time
 import server/scenarios {
