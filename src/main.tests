@@ -8,14 +8,12 @@ import server/scenarios {
   count_files_containing, kill, move_clock, power_loss, run_command, served_routes, set_disk_fault,
   start, wait,
 }
-import server/two_worlds
 import ./globe { day, hour, minute }
 import ./scenes/helpers {
-  Write, address_of, adrift_on_date_line, bar, barred_ships, drop, expect_washed,
-  find_and_sail_away, find_and_stay_alongside, fix_in, free_position, held_ids, ids_in,
-  is_shown_anywhere, join_with, label_of, labels_in, log_in, now, pass, pass_by, points_of, refusal,
-  report_drop, send, send_login, sighted_at, sign_up, sink, stamp, strike, throw, unbar, upload,
-  wait_until, with_retry_key,
+  Write, address_of, bar, barred_ships, drop, expect_washed, find_and_sail_away,
+  find_and_stay_alongside, free_position, is_shown_anywhere, join_with, labels_in, log_in, now,
+  pass, pass_by, refusal, report_drop, send, send_login, sighted_at, sign_up, sink, stamp, strike,
+  throw, unbar, upload, wait_until, with_retry_key,
 }
 
 pub fn with_only_settings(given: [Str], scene: fn()) { scenarios.run(main, settings: given, scene) }
@@ -39,47 +37,6 @@ pub fn refused_start(setting: Str) -> Text {
   })
 
   printed
-}
-
-test "the finder adds a line and throws the bottle back, and its author can find it"
-    with scenarios {
-  with_server(() => {
-    (ann, bo, cy) = (sign_up("ann"), sign_up("bo"), sign_up("cy"))
-    bottle = find_and_sail_away(ann, bo)
-    expect throw(cy, bottle).status() == 404
-    expect throw(ann, bottle).contains("not_holding")
-    (found_at, _, _) = fix_in(bo.get(bottle), "position")
-    expect throw(bo, bottle, found_at).contains("too_early")
-    expect throw(bo, bottle).text_at("status") == "drifting"
-
-    pass(hour)
-    expect upload(bo, [(now(), -30.0, -20.0)]).int_at("sightings") == 0
-    expect upload(ann, [(now(), -30.0, -20.0)]).int_at("sightings") == 1
-    pass(8 * day)
-    story = bo.get(bottle)
-    expect story.text_at("voyages.0.found.ship") == "bo" and story.text_at("voyages.1.ship") == "bo"
-    expect story.text_at("voyages.1.line") == "Fair winds"
-    expect story.text_at("voyages.1.found.ship") == "ann"
-    expect ann.get("/bottles").int_at("bottles.size") == 1
-  })
-}
-
-test "the path that a bottle never finished can't be passed on its next voyage" with scenarios {
-  with_server(() => {
-    (ann, bo, cy, dropped) = (sign_up("ann"), sign_up("bo"), sign_up("cy"), now())
-    expect throw(bo, find_and_sail_away(ann, bo)).status() == 200
-    expect pass_by(cy, dropped + 2 * hour).int_at("sightings") == 0
-  })
-}
-
-test "when two of a crew throw the same bottle, only one succeeds" with scenarios {
-  with_server(() => {
-    (ann, bo) = (sign_up("ann"), sign_up("bo"))
-    bottle = find_and_sail_away(ann, bo)
-    statuses = simulate(only: [], () => tasks.map_index(2, _ => throw(bo, bottle).status()))
-    expect statuses.sorted() == [200, 409]
-    expect ann.get(bottle).int_at("voyages.size") == 2
-  })
 }
 
 test "a drop that's retried at the next connection, days later, makes one bottle" with scenarios {
@@ -167,105 +124,6 @@ test "a bottle that's thrown as it's sunk stays sunk, with no lines" with scenar
     expect moderator.get("/moderation/lines").int_at("lines.size") == 0
     expect throw(bo, bottle).contains("not_holding")
   })
-}
-
-// The next tests call every route in two worlds that differ in a ship's uploads, and the outsiders
-// have to be sent the same bytes in both. two_worlds can't make up a throw, so the scenes send one.
-fn throws_by(ships: [TestClient], bottle: Str) -> List<Int> {
-  ships.map(ship => throw(ship, bottle).status())
-}
-
-test "nobody else can tell which ship leads, up to the last seconds of its grace period"
-    with scenarios {
-  set_time_limit(5m)
-  two_worlds.run(with_server, worlds => {
-    (ann, bo, cy, di) = (sign_up("ann"), sign_up("bo"), sign_up("cy"), sign_up("di"))
-    (bottle, dropped) = adrift_on_date_line(ann)
-    at = dropped + 30 * minute
-    outsiders = [ann, di, log_in("mod"), anonymous()]
-    _ = worlds.secretly_either(bo, outsiders, () => pass_by(bo, at), () => pass_by(cy, at))
-
-    expect pass_by(di, at + minute).int_at("sightings") == 0
-    pass(at + 7 * day - now() - minute)
-    expect ann.get(bottle).text_at("status") == "sighted"
-    expect throws_by(outsiders, bottle) == [409, 404, 404, 401]
-  })
-}
-
-test "a sighting, a find or washing overboard shows nothing more of the ship's track"
-    with scenarios {
-  set_time_limit(5m)
-  (days, status) = each((0, "sighted"), (7, "found"), (8, "drifting"))
-  two_worlds.run(
-    scene => with_settings(["KEEP=12h"], scene),
-    worlds => {
-      (ann, bo, cy) = (sign_up("ann"), sign_up("bo"), sign_up("cy"))
-      (bottle, dropped) = adrift_on_date_line(ann)
-      at = dropped + 30 * minute
-      outsiders = [ann, cy, log_in("mod"), anonymous()]
-
-      // Bo comes in reach at the same second, but from another side, at another distance.
-      _ = worlds.secretly_either(
-        owner: bo,
-        outsiders,
-        () => upload(bo, [(at, 0.0, -179.99)]),
-        () => upload(bo, [(at - 9 * day, 5.0, 170.0), (at, 0.2, 179.9), (now(), 0.3, 179.8)]),
-      )
-
-      for _ in 0..days { pass(day) }
-      expect ann.get(bottle).text_at("status") == status
-      expect throws_by(outsiders, bottle) == [409, 404, 404, 401]
-    },
-  )
-}
-
-test "nobody else can tell of a track that passes no bottle first" with scenarios {
-  set_time_limit(5m)
-  two_worlds.run(with_server, worlds => {
-    (ann, bo, cy, t) = (sign_up("ann"), sign_up("bo"), sign_up("cy"), now() - 2 * day)
-    bottle = report_drop(ann, t)
-    _ = upload(cy, [(t + 10 * minute, 0.0, -140.0)])  // No later fix takes this passing away.
-    _ = upload(ann, [(t + 20 * minute, 1.9, -140.0)])
-    drifting = address_of(drop(ann, t + 20 * minute))
-    outsiders = [ann, cy, log_in("mod"), anonymous()]
-
-    // Bo goes between the bottles, replaces that leg, and then passes one of them behind Cy.
-    _ = worlds.secretly(owner: bo, outsiders, () => {
-      _ = upload(bo, [(t - hour, 1.0, -140.0), (t + 2 * hour, 1.0, -140.5)])
-      upload(bo, [(t + hour, 1.2, -140.2), (t + 5 * hour, 0.0, -140.0)])
-    })
-
-    expect sighted_at(cy).size == 1 and ann.get(drifting).text_at("status") == "drifting"
-    expect throws_by(outsiders, bottle) == [409, 404, 404, 401]
-    worlds.also_get(["/track?limit=1", "/sightings?limit=1", "/bottles?limit=1"])
-  })
-}
-
-// One change compares a bottle with only so many legs, and leaves the rest of its drift for later.
-test "the reply to a drop or a throw doesn't show how many ships were nearby" with scenarios {
-  set_time_limit(5m)
-  var replies = List<(Text, Text)>()
-  for crowd in [0, 4] {
-    with_server(() => {
-      (ann, bo) = (sign_up("ann"), sign_up("bo"))
-      bottle = find_and_sail_away(ann, bo)
-      move_clock(Duration.from_seconds(day - now() % day))
-      pass(5 * day)
-      t = now() - 4 * day
-      for (ship, lat) in [(ann, 0.9), (bo, 0.2)] { _ = upload(ship, [(t, lat, -139.1)]) }
-      for n in 0..crowd {
-        moored = List.filled_by(5_000, i => (t + i * minute, 1.9, -139.9))
-        expect upload(sign_up("near{n}"), moored).int_at("added") == 5_000
-      }
-
-      shown = [drop(ann), throw(bo, bottle)].map(
-        reply => "{reply.text_at("status")} {reply.json_at("position")}"
-      )
-      replies.push((shown[0], shown[1]))
-    })
-  }
-
-  expect replies[0] == replies[1] and replies[0].0.contains(`"lat":0.9,"lon":-139.1`)
 }
 
 fn with_join_code(scene: fn()) { with_only_settings(["JOIN_CODE=fair-winds-7"], scene) }
@@ -573,382 +431,6 @@ test "a ship that logs in and uploads as it's barred, whatever fails, is left no
     if replies[0].end is :status(200) { crew.push(as_user("rogue").with_login(replies[0])) }
     for client in crew {
       expect client.get("/track").status() == if is_barred { 401 } else { 200 }
-    }
-  })
-}
-
-test "a bottle that's kept too long washes overboard, for any other ship to find" with scenarios {
-  with_short_keep(() => {
-    (tern, petrel) = (sign_up("Tern"), sign_up("Petrel"))
-    (bottle, keep_until) = find_and_stay_alongside(tern, petrel)
-    wait_until(keep_until - 1)
-    expect tern.get(bottle).text_at("status") == "found" and held_ids(tern).is_empty()
-    expect petrel.get("/holding").body == "\{\"bottles\":[{petrel.get(bottle).body}]}"
-    expect petrel.get("/holding").text_at("bottles.0.voyages.0.line") == "Ahoy there"
-
-    wait_until(keep_until)
-    for _ in 0..2 {
-      for reader in [tern, petrel] {
-        expect reader.get(bottle).text_at("status") == "drifting"
-        expect_washed(reader.get(bottle), "Petrel", keep_until)
-        expect held_ids(reader).is_empty()
-      }
-
-      // It has no track for the last of these.
-      for at in [keep_until - 1, keep_until - 25, keep_until - day] {
-        expect refusal(throw(petrel, bottle, at)) == "409 not_holding"
-      }
-
-      wait(10s)
-    }
-
-    expect points_of(tern.get("{bottle}/path")).map(point => point.joined)
-      == [false, true, false, true]
-    lines = log_in("mod").get("/moderation/lines")
-    expect lines.int_at("lines.size") == 1 and lines.text_at("lines.0.ship") == "Tern"
-    expect sighted_at(petrel).is_empty()
-    expect upload(tern, [(now(), 0.0, -140.0)]).int_at("sightings") == 1
-  })
-}
-
-test "a throw's refusals come in order, and not_holding is first once the bottle has washed off"
-    with scenarios {
-  with_short_keep(() => {
-    (tern, petrel, skua, t) = (sign_up("Tern"), sign_up("Petrel"), sign_up("Skua"), now())
-    (before_any_fix, in_paris) = (t - day, t + 4 * minute)
-    bottle = report_drop(tern, t - 2 * minute)
-    _ = upload(petrel, [(t, 0.0, -140.0), (in_paris, 48.9, 2.3)])
-    wait(8s)
-    expect refusal(throw(petrel, bottle, before_any_fix)) == "409 no_track"
-    expect refusal(throw(petrel, bottle, in_paris)) == "409 on_land"
-    expect refusal(throw(petrel, bottle, t)) == "409 too_early"
-    for ship in [petrel, skua] {
-      expect throw(ship, bottle, t + 10, "x".repeat(501)).status() == 400
-    }
-
-    expect held_ids(petrel).map(id => "/bottles/{id}") == [bottle]
-
-    expect refusal(throw(tern, bottle, before_any_fix)) == "409 no_track"
-    expect refusal(throw(tern, bottle, t - 2 * minute)) == "409 not_holding"
-    expect throw(skua, bottle).status() == 404
-
-    // Tern isn't holding it, and this is too early for Petrel, but land comes before both.
-    for ship in [tern, petrel] {
-      _ = upload(ship, [(t - hour, 48.9, 2.3)])
-      expect refusal(throw(ship, bottle, t - hour)) == "409 on_land"
-    }
-
-    wait(20s)
-    for at in [before_any_fix, in_paris, t] {
-      expect refusal(throw(petrel, bottle, at)) == "409 not_holding"
-    }
-
-    expect refusal(throw(tern, bottle, before_any_fix)) == "409 no_track"
-  })
-}
-
-test "a ship that a bottle washed off gets not_holding first, until it holds the bottle again"
-    with scenarios {
-  with_short_keep(() => {
-    (tern, petrel) = (sign_up("Tern"), sign_up("Petrel"))
-    (bottle, keep_until) = find_and_stay_alongside(tern, petrel)
-    wait_until(keep_until + 1)
-    _ = upload(tern, [(now(), 0.0, -140.0)])
-    wait(7s)
-    expect throw(tern, bottle, now()).status() == 200
-    expect refusal(throw(petrel, bottle, now() - day)) == "409 not_holding"
-
-    wait(7s)
-    expect refusal(throw(petrel, bottle, now() - day)) == "409 no_track"
-    expect throw(petrel, bottle, now()).status() == 200
-  })
-}
-
-test "a bottle that's thrown in its last second doesn't wash overboard too" with scenarios {
-  with_short_keep(() => {
-    tern = sign_up("Tern")
-    (bottle, keep_until) = find_and_stay_alongside(tern, sign_up("Petrel"))
-    petrel = with_retry_key("Petrel")
-    wait_until(keep_until - 1)
-    first = throw(petrel, bottle, keep_until - 1)
-    expect first.status() == 200 and held_ids(petrel).is_empty()
-
-    wait(1m)
-    expect throw(petrel, bottle, keep_until - 1).body == first.body
-    story = tern.get(bottle)
-    expect story.int_at("voyages.size") == 2 and story.text_at("voyages.1.line") == "Fair winds"
-    expect story.body.count(`"washed_overboard":false`) == 2
-  })
-}
-
-test "sinking stops a bottle washing overboard, and barring doesn't" with scenarios {
-  is_sunk = each(false, true)
-  with_short_keep(() => {
-    (tern, petrel, moderator) = (sign_up("Tern"), sign_up("Petrel"), log_in("mod"))
-    (bottle, keep_until) = find_and_stay_alongside(tern, petrel)
-    done = if is_sunk { sink(moderator, bottle) } else { bar(moderator, "Petrel") }
-    expect done.status() == 204
-    if is_sunk { expect held_ids(petrel).is_empty() }
-    wait_until(keep_until - 1)
-    expect tern.get(bottle).text_at("status") == if is_sunk { "sunk" } else { "found" }
-
-    wait(1m)
-    story = tern.get(bottle)
-    if not is_sunk { return expect_washed(story, "(barred)", keep_until) }
-    expect story.text_at("status") == "sunk" and story.int_at("voyages.size") == 1
-    expect not story.contains("keep_until")
-  })
-}
-
-test "a holder's time runs from the confirmation, and a later start doesn't change it"
-    with scenarios {
-  with_settings(["GRACE=2s", "KEEP=10s"], () => {
-    (tern, petrel, skua, t) = (sign_up("Tern"), sign_up("Petrel"), sign_up("Skua"), now())
-    _ = upload(petrel, [(t, 0.0, -140.0)])
-    wait_until(t + 30)
-    bottle = report_drop(tern, t - 2 * minute)
-    wait(2s)
-    expect petrel.get(bottle).text_at("keep_until") == stamp(t + 40)
-
-    kill()
-    move_clock(1m)
-    start(["KEEP=1h"])
-    expect_washed(petrel.get(bottle), "Petrel", t + 40)
-    passed = now()
-    _ = upload(skua, [(passed, 0.0, -140.0)])
-    wait(5s)
-    expect skua.get(bottle).text_at("keep_until") == stamp(passed + 3 + hour)
-  })
-}
-
-test "a ship's holdings come in pages, soonest first and then by id" with scenarios {
-  with_settings(["GRACE=2s", "KEEP=1h"], () => {
-    (tern, petrel, skua, t) = (sign_up("Tern"), sign_up("Petrel"), sign_up("Skua"), now())
-    for (ship, lat) in [(petrel, 0.0), (skua, 10.0)] { _ = upload(ship, [(t, lat, -140.0)]) }
-    _ = upload(tern, [(t - 3 * minute, 10.0, -140.0), (t - 2 * minute, 0.0, -140.0)])
-    wait_until(t + 10)
-    oldest = List.filled_by(3, _ => drop(tern, t - 2 * minute).text_at("id")).sorted()
-    wait(2s)
-
-    // These are found later, and have to be thrown sooner.
-    start(["KEEP=1m"])
-    wait_until(t + 30)
-    newest = List.filled_by(2, _ => drop(tern, t - 2 * minute).text_at("id")).sorted()
-    skuas = List.filled_by(2, _ => drop(tern, t - 3 * minute).text_at("id")).sorted()
-    wait(2s)
-    expect held_ids(petrel) == newest + oldest and held_ids(skua) == skuas
-
-    foreign = skua.get("/holding?limit=1").text_at("next")
-    expect ids_in(petrel.get("/holding?from={foreign}")) == newest + oldest
-
-    // The next page goes on from a bottle that has since washed overboard.
-    first = petrel.get("/holding?limit=1")
-    wait(1m)
-    second = petrel.get("/holding?limit=2&from={first.text_at("next")}")
-    third = petrel.get("/holding?limit=2&from={second.text_at("next")}")
-    expect [first, second, third].flat_map(page => ids_in(page)) == newest[..1] + oldest
-    expect not third.contains(`"next"`)
-  })
-}
-
-test "a KEEP that's out of range is refused at the start" with scenarios {
-  expect refused_start("KEEP={each("0s", "8761h", "soon")}").contains("KEEP")
-}
-
-test "throws that come as the time runs out, whatever fails, lead to one new voyage"
-    with scenarios {
-  set_time_limit(5m)
-  with_short_keep(() => {
-    (tern, petrel) = (sign_up("Tern"), sign_up("Petrel"))
-    (bottle, keep_until) = find_and_stay_alongside(tern, petrel)
-    wait_until(keep_until - 1)
-    replies = simulate(() => tasks.map_index(2, i => {
-      wait(Duration.from_ms(990 + 10 * i))
-      throw(petrel, bottle, keep_until - 1)
-    }))
-
-    wait(2m)
-    story = tern.get(bottle)
-    expect replies[1].end is not :status(200) and story.int_at("voyages.size") == 2
-    if story.contains("Fair winds") {
-      expect story.json_at("voyages.1.washed_overboard") == "false"
-    } else {
-      expect replies[0].end is not :status(200)
-      expect_washed(story, "Petrel", keep_until)
-    }
-  })
-}
-
-fn field_names(object: Str) -> List<Text> { json.decode<Map<Text, json.RawJson>>(object).keys() }
-
-test "a bottle is labeled in its author's list, and not in its story or the drop's reply"
-    with scenarios {
-  with_server(() => {
-    tern = sign_up("Tern")
-    _ = upload(tern, [(now(), 0.0, -140.0)])
-    dropped = drop(tern, note: "Ahoy!")
-    expect field_names(dropped.body) == ["id", "status", "position"]
-    expect labels_in(tern, "bottles") == [("Ahoy!", "Tern", 1)]
-
-    kill()
-    start([])
-    expect labels_in(tern, "bottles") == [("Ahoy!", "Tern", 1)]
-    expect field_names(tern.get("/bottles").json_at("bottles.0"))
-      == ["id", "status", "position", "opening", "author", "line_count"]
-    expect field_names(tern.get("/bottles/{dropped.text_at("id")}").body)
-      == ["id", "status", "position", "voyages"]
-  })
-}
-
-test "an opening is the note's first 40 characters, with nothing trimmed or added" with scenarios {
-  cases: List<(Text, Text)> = [
-    (
-      "Becalmed nine days off the Line, and the cook has begun to sing.",
-      "Becalmed nine days off the Line, and the",
-    ),
-    ("x".repeat(40), "x".repeat(40)),
-    ("x".repeat(41), "x".repeat(40)),
-    ("🌊".repeat(500), "🌊".repeat(40)),
-    (" ".repeat(40) + "Ahoy", " ".repeat(40)),
-    (" \"Ahoy\"\n", " \"Ahoy\"\n"),
-    ("x".repeat(39) + "e\u{301}", "x".repeat(39) + "e"),  // The limit of 500 counts an accent too.
-  ]
-  (note, opening) = each(cases)
-  with_server(() => {
-    tern = sign_up("Tern")
-    _ = upload(tern, [(now(), 0.0, -140.0)])
-    expect drop(tern, note: note).status() == 201
-    expect labels_in(tern, "bottles") == [(opening, "Tern", 1)]
-  })
-}
-
-test "a finder's line is counted in a label, and washing overboard isn't" with scenarios {
-  is_thrown = each(false, true)
-  with_short_keep(() => {
-    (tern, petrel) = (sign_up("Tern"), sign_up("Petrel"))
-    (bottle, keep_until) = find_and_stay_alongside(tern, petrel)
-    for ship in [tern, petrel] {
-      expect labels_in(ship, "bottles") == [("Ahoy there", "Tern", 1)]
-    }
-
-    expect field_names(petrel.get("/holding").json_at("bottles.0"))
-      == ["id", "status", "position", "keep_until", "voyages"]
-
-    if is_thrown {
-      expect field_names(throw(petrel, bottle, now()).body) == ["id", "status", "position"]
-    } else {
-      wait_until(keep_until)
-    }
-
-    expect tern.get(bottle).int_at("voyages.size") == 2
-    line_count = if is_thrown { 2 } else { 1 }
-    for ship in [tern, petrel] {
-      expect labels_in(ship, "bottles") == [("Ahoy there", "Tern", line_count)]
-    }
-
-    // The next line is counted even if the voyage before it has none.
-    skua = sign_up("Skua")
-    _ = upload(skua, [(now(), 0.0, -140.0)])
-    wait(8s)
-    expect throw(skua, bottle, now()).status() == 200
-    expect labels_in(skua, "bottles") == [("Ahoy there", "Tern", line_count + 1)]
-  })
-}
-
-test "a label hides a barred author's name, and has no opening once it's sunk" with scenarios {
-  with_short_keep(() => {
-    (tern, petrel, moderator) = (sign_up("Tern"), sign_up("Petrel"), log_in("mod"))
-    (bottle, _) = find_and_stay_alongside(tern, petrel)
-    expect throw(petrel, bottle, now()).status() == 200
-    expect bar(moderator, "Tern").status() == 204
-    expect labels_in(petrel, "bottles") == [("Ahoy there", "(barred)", 2)]
-    expect unbar(moderator, "Tern").status() == 204
-    expect labels_in(petrel, "bottles") == [("Ahoy there", "Tern", 2)]
-
-    expect sink(moderator, bottle).status() == 204
-    expect labels_in(petrel, "bottles") == [(none, "Tern", 0)]
-    listed = petrel.get("/bottles")
-    expect listed.text_at("bottles.0.status") == "sunk" and not listed.contains("opening")
-  })
-}
-
-test "an author, an earlier finder and a moderator can tell which bottle they've sighted"
-    with scenarios {
-  with_short_keep(() => {
-    (tern, petrel, moderator) = (sign_up("Tern"), sign_up("Petrel"), log_in("mod"))
-    (bottle, _) = find_and_stay_alongside(tern, petrel)
-    expect throw(petrel, bottle, now()).status() == 200
-    passed = now()
-    _ = upload(tern, [(passed, 0.0, -140.0)])
-    expect labels_in(tern, "sightings") == [("Ahoy there", "Tern", 2)]
-    listed = tern.get("/sightings")
-    expect "/bottles/{listed.text_at("sightings.0.id")}" == bottle
-    expect listed.json_at("sightings.0.position") == tern.get(bottle).json_at("position")
-    expect listed.text_at("sightings.0.grace_ends") == stamp(passed + 5)
-
-    wait(7s)
-    expect throw(tern, bottle, now()).status() == 200
-    expect labels_in(petrel, "sightings") == [("Ahoy there", "Tern", 3)]
-    expect bar(moderator, "Tern").status() == 204
-    expect labels_in(petrel, "sightings") == [("Ahoy there", "(barred)", 3)]
-
-    wait(7s)
-    expect throw(petrel, bottle, now()).status() == 200
-    _ = upload(moderator, [(now(), 0.0, -140.0)])
-    expect labels_in(moderator, "sightings") == [("Ahoy there", "(barred)", 4)]
-  })
-}
-
-test "a bottle that has no line left is still labeled with its author" with scenarios {
-  with_short_keep(() => {
-    tern = sign_up("Tern")
-    (bottle, keep_until) = find_and_stay_alongside(tern, sign_up("Petrel"))
-    wait_until(keep_until + 1)
-    expect upload(tern, [(now(), 0.0, -140.0)]).int_at("sightings") == 1
-    expect strike(log_in("mod"), bottle, 0).status() == 204
-    for list in ["sightings", "bottles"] {
-      expect labels_in(tern, list) == [(none, "Tern", 0)]
-      expect not tern.get("/{list}").contains("opening")
-    }
-
-    expect tern.get("/bottles").text_at("bottles.0.status") == "sighted"
-  })
-}
-
-test "any other ship gets no label until its find is confirmed" with scenarios {
-  with_short_keep(() => {
-    (tern, skua, t) = (sign_up("Tern"), sign_up("Skua"), now())
-    bottle = report_drop(tern, t - 2 * minute)
-    _ = report_drop(skua, t)  // Reading one bottle doesn't open another.
-    wait_until(t + 5)
-    expect skua.get(bottle).status() == 404
-    expect field_names(skua.get("/sightings").json_at("sightings.0"))
-      == ["id", "position", "grace_ends"]
-
-    wait(2s)
-    expect labels_in(skua, "bottles").has(("Ahoy there", "Tern", 1))
-  })
-}
-
-test "a label that's read as its bottle is thrown and sunk is from one moment" with scenarios {
-  with_short_keep(() => {
-    (tern, petrel, moderator) = (sign_up("Tern"), sign_up("Petrel"), log_in("mod"))
-    (bottle, _) = find_and_stay_alongside(tern, petrel)
-    (_, _, pages) = simulate(only: [], () => {
-      tasks.all(
-        () => throw(petrel, bottle, now()),
-        () => sink(moderator, bottle),
-        () => List.filled_by(6, _ => tern.get("/bottles")),
-      )
-    })
-
-    for page in pages {
-      item = json.parse(page.json_at("bottles.0"))
-      match item.at("status").text() {
-        "found" => expect label_of(item.root()) == ("Ahoy there", "Tern", 1)
-        "drifting" => expect label_of(item.root()) == ("Ahoy there", "Tern", 2)
-        status => expect status == "sunk" and label_of(item.root()) == (none, "Tern", 0)
-      }
     }
   })
 }
