@@ -6,25 +6,28 @@
 import os, pathlib, sys, tempfile, time
 
 sys.path.insert(0, str(pathlib.Path(__file__).resolve().parents[1] / "test"))
-from crews import call, drop, join, start, time_of, timed, upload, wait_for
+from crews import drop, join, send_drop, send_upload, serving, timed, upload, wait_for_drift
+
+
+def filling_replies(ships):
+    """Each reply, after the status that it has while there's room."""
+    for ship in ships:
+        yield 200, send_upload(ship, [(time.time(), -30, -20)])
+        for _ in range(1000):
+            yield 201, send_drop(ship, "\U0001F30A" * 500)
 
 
 def fill_memory(ships):
-    try:
-        for ship in ships:
-            upload(ship, [(time.time(), -30, -20)])
-            for _ in range(1000):
-                drop(ship, "\U0001F30A" * 500)
-    except AssertionError as refusal:
-        assert refusal.args[0][1] == 507, refusal
-    else:
-        raise AssertionError("it never filled")
+    for usual, (status, body) in filling_replies(ships):
+        if status == 507:
+            return
+        assert status == usual, (status, body)
+    raise AssertionError("it never filled")
 
 
 with tempfile.TemporaryDirectory() as folder:
     os.chdir(folder)
-    server = start("data", SEED="1", STET_MEMORY="256M")
-    try:
+    with serving("data", SEED="1", STET_MEMORY="256M"):
         dropped = int(time.time()) - 5000 * 60
         tern, sailor, fillers = join("Tern"), join("sailor"), [join(f"filler{n}") for n in range(80)]
         for n in range(30):
@@ -37,10 +40,4 @@ with tempfile.TemporaryDirectory() as folder:
             drop(tern)
         timed("filling memory", lambda: fill_memory(fillers))
         assert upload(sailor, [(dropped, 5, -140.4)])["sightings"] == 0
-
-        now = int(time.time())
-        timed("their drift", lambda: wait_for(
-            lambda: all(time_of(it) >= now for it in call(tern, "/bottles")["bottles"])))
-    finally:
-        server.kill()
-        server.wait()
+        timed("their drift", lambda: wait_for_drift(tern))

@@ -6,7 +6,7 @@
 import os, pathlib, sys, tempfile, time
 
 sys.path.insert(0, str(pathlib.Path(__file__).resolve().parents[1] / "test"))
-from crews import DAY, call, drop_heap, join, start, timed, upload, wait_for
+from crews import DAY, call, drop_heap, join, send, serving, timed, upload, wait_for
 
 # The ship, its fix in seconds after the drops, and how many bottles it then leads for.
 STEPS = [
@@ -24,8 +24,7 @@ STEPS = [
 
 with tempfile.TemporaryDirectory() as folder:
     os.chdir(folder)
-    server = start("data", SEED="1")
-    try:
+    with serving("data", SEED="1"):
         dropped = int(time.time()) - 4 * DAY
         ships = {name: join(name) for name in {step[1] for step in STEPS}}
         timed("100,000 drops", lambda: drop_heap(100, dropped, 0, -140))
@@ -42,6 +41,3 @@ with tempfile.TemporaryDirectory() as folder:
 
             assert timed(f"a fix that {what}", send)["added"] == (0 if what == "is a repeat" else 1)
             wait_for(lambda: send()["sightings"] == leads, 300)
-    finally:
-        server.kill()
-        server.wait()

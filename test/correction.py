@@ -2,10 +2,9 @@
 """One fix takes away a ship's 60,000 leads, and they all go to the ship that was behind it."""
 import time
 
-from crews import DAY, call, drop_heap, join, start, timed, upload, wait_for
+from crews import DAY, call, drop_heap, join, serving, timed, upload, wait_for
 
-server = start("data", SEED="1")
-try:
+with serving("data", SEED="1"):
     dropped = int(time.time()) - DAY
     sailor, behind = join("sailor"), join("behind")
     line, later = [(dropped - 3600, 0, -140), (dropped + 3600, 0, -140)], [(dropped + 600, 0, -140)]
@@ -18,5 +17,3 @@ try:
     assert receipt == {"added": 1, "skipped": 0, "sightings": 0}, receipt
     assert call(sailor, "/sightings")["sightings"] == []
     timed("the new leads", lambda: wait_for(lambda: upload(behind, later)["sightings"] == 60_000, 300))
-finally:
-    server.kill()

@@ -1,8 +1,8 @@
 #!/usr/bin/env python3
 """Draws fleets and drops, and reports them in both orders. The leads and the server's work have to agree."""
-import math, os, random, time
+import math, random, resource, time
 
-from crews import call, join, stamp, start, time_of, upload, wait_for
+from crews import address_of, call, drop, join, serving, upload, wait_for_drift
 
 MINUTES = 3000
 T = int(time.time()) - MINUTES * 60
@@ -32,30 +32,30 @@ def draw_game(seed):
     return logs, drops
 
 
+def cpu_of_ended_servers():
+    usage = resource.getrusage(resource.RUSAGE_CHILDREN)
+    return usage.ru_utime + usage.ru_stime
+
+
 def play(name, logs, drops, are_drops_first):
     """Returns who leads for each bottle and where, and the server's CPU time."""
-    server = start(name, SEED="1")
-    try:
+    cpu_before = cpu_of_ended_servers()
+    with serving(name, SEED="1"):
         tern, ships = join("Tern"), [join(f"ship{n}") for n in range(len(logs))]
         upload(tern, drops)
 
         def send_drops():
-            return [call(tern, "/bottles", {"note": "Ahoy", "at": stamp(at)}, 201)["id"] for at, _, _ in drops]
+            return [drop(tern, at=at) for at, _, _ in drops]
 
         bottles = send_drops() if are_drops_first else []
         for ship, log in zip(ships, logs):
             upload(ship, log)
         bottles = bottles or send_drops()
 
-        now = int(time.time())
-        wait_for(lambda: all(it["status"] == "sighted" or time_of(it) >= now
-                             for it in call(tern, "/bottles?limit=1000")["bottles"]), 300)
-        leads = {bottles.index(it["id"]): (n, it["position"]) for n, ship in enumerate(ships)
+        wait_for_drift(tern, 300, or_status="sighted")
+        leads = {bottles.index(address_of(it)): (n, it["position"]) for n, ship in enumerate(ships)
                  for it in call(ship, "/sightings?limit=1000")["sightings"]}
-    finally:
-        server.kill()
-        usage = os.wait4(server.pid, 0)[2]
-    return leads, usage.ru_utime + usage.ru_stime
+    return leads, cpu_of_ended_servers() - cpu_before
 
 
 for seed in range(5):

@@ -2,7 +2,7 @@
 """Bottles that are reported after 100 ships' dense logs catch up in seconds, to the same sightings."""
 import time
 
-from crews import call, join, seconds, stamp, start, time_of, timed, upload, wait_for
+from crews import address_of, call, drop, join, seconds, serving, timed, upload, wait_for_drift
 
 T = int(time.time()) - 5000 * 60
 
@@ -25,43 +25,30 @@ def drop_bottles(times):
     upload(tern, [(T, 0.4, -140.4)])
     if times[-1] > T:
         upload(tern, [(T + 200 * 60, 0.4, -140.4)])
-    return tern, [call(tern, "/bottles", {"note": "Ahoy", "at": stamp(at)}, 201)["id"] for at in times]
-
-
-def wait_for_drift(tern, limit):
-    now = int(time.time())
-    wait_for(lambda: all(time_of(it) >= now for it in call(tern, "/bottles?limit=1000")["bottles"]), limit)
+    return tern, [drop(tern, at=at) for at in times]
 
 
 def sightings_by(fix, bottles):
     petrel = join("Petrel")
     assert upload(petrel, [fix])["sightings"] == len(bottles)
-    places = {it["id"]: it["position"] for it in call(petrel, "/sightings?limit=1000")["sightings"]}
+    places = {address_of(it): it["position"] for it in call(petrel, "/sightings?limit=1000")["sightings"]}
     return [places[bottle] for bottle in bottles]
 
 
 def compare(name, place, times, limit):
     # None of the ships passes a bottle, so this run can do without them.
-    server = start(name + "_alone", SEED="1")
-    try:
+    with serving(name + "_alone", SEED="1"):
         tern, bottles = drop_bottles(times)
         wait_for_drift(tern, limit)
-        point = call(tern, f"/bottles/{bottles[0]}/path")["points"][-3]
+        point = call(tern, bottles[0] + "/path")["points"][-3]
         fix = (seconds(point["at"]), point["lat"], point["lon"])
         expected = sightings_by(fix, bottles)
-    finally:
-        server.kill()
-        server.wait()
 
-    server = start(name, SEED="1")
-    try:
+    with serving(name, SEED="1"):
         timed("100 logs", lambda: send_logs(place))
         tern, bottles = timed(f"{len(times)} drops", lambda: drop_bottles(times))
         timed("their drift", lambda: wait_for_drift(tern, limit))
         assert sightings_by(fix, bottles) == expected
-    finally:
-        server.kill()
-        server.wait()
 
 
 compare("at_anchor", at_anchor, [T] * 200, 20)

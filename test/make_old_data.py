@@ -1,14 +1,13 @@
 """Made old_data.tar.gz, with $PROGRAM built from the last commit before the tide. It's kept as a record."""
 import json, os, time
 
-from crews import DAY, call, drop, join, start, upload, wait_for
+from crews import DAY, PASSWORD, call, drop, join, log_in, serving, upload, wait_for
 
 os.mkdir("old_data")
-server = start("old_data/data", SEED="1", GRACE="2s", MODERATOR_NAME="mod", MODERATOR_PASSWORD="a long password")
-try:
+with serving("old_data/data", SEED="1", GRACE="2s", MODERATOR_NAME="mod", MODERATOR_PASSWORD=PASSWORD) as server:
     tern, petrel, now = join("Tern"), join("Petrel"), int(time.time())
     join("(barred)")
-    moderator = call(None, "/login", {"name": "mod", "password": "a long password"})["token"]
+    moderator = log_in("mod")
 
     bottles = {}
     for name, days_ago in [("stranded", 125), ("sunk", 100)]:
@@ -24,7 +23,6 @@ try:
 
     replies = {name: {"story": call(tern, it), **call(tern, it + "/path")} for name, it in bottles.items()}
     json.dump(replies, open("old_data/replies.json", "w"))
-finally:
     server.terminate()
     server.wait()
 

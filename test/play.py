@@ -2,25 +2,21 @@
 """Plays a whole game on the built server, and then tries its largest requests and crowds."""
 import time
 
-from crews import DAY, call, drop, join, seconds, start, time_of, timed, upload, wait_for
+from crews import DAY, PASSWORD, address_of, call, drop, expect_refused_start, join, seconds, serving, time_of, timed, upload, wait_for, wait_for_drift
 
 
 def play():
-    server = start("game", SEED="1", GRACE="15s")
-    try:
+    with serving("game", SEED="1", GRACE="15s"):
         ann, bo, cy, now = join("ann"), join("bo"), join("cy"), time.time()
         upload(ann, [(now - 600, 0, 179.99)])
         bottle = drop(ann)
         assert upload(bo, [(now, 0, -179.99)])["sightings"] == 1
         assert upload(cy, [(now - 1, 0, -179.99)])["sightings"] == 1
 
-        server.kill()
-        server.wait()
-        for other in [{"SEED": "2"}, {"GRACE": "9s"}, {"GRACE": "0s"}]:
-            server = start("game", **other)
-            assert server.wait(30) == 2, other
+    for other in [{"SEED": "2"}, {"GRACE": "9s"}, {"GRACE": "0s"}]:
+        expect_refused_start("game", **other)
 
-        server = start("game")
+    with serving("game") as server:
         wait_for(lambda: call(ann, bottle)["status"] == "found")
         assert call(cy, bottle)["voyages"][0]["found"]["ship"] == "cy"
         call(bo, bottle, status=404)
@@ -29,31 +25,20 @@ def play():
         assert [voyage["line"] for voyage in call(ann, bottle)["voyages"]] == ["Ahoy", "Fair winds"]
         server.terminate()
         assert server.wait(30) == 0
-    finally:
-        server.kill()
 
 
 def join_code():
     """The code is whatever the latest start says, and an empty one doesn't mean that there's none."""
     for name, settings, status in [("Tern", {"JOIN_CODE": "8 chars!"}, 403), ("Skua", {}, 200)]:
-        server = start("codes", **settings)
-        try:
-            call(None, "/join", {"name": name, "password": "a long password"}, status)
-            call(None, "/join", {"name": name + " II", "password": "a long password", "code": "8 chars!"}, 200)
-        finally:
-            server.kill()
-            server.wait()
+        with serving("codes", **settings):
+            call(None, "/join", {"name": name, "password": PASSWORD}, status)
+            call(None, "/join", {"name": name + " II", "password": PASSWORD, "code": "8 chars!"}, 200)
     for code in ["", "short"]:
-        server = start("codes", JOIN_CODE=code)
-        try:
-            assert server.wait(30) == 2, code
-        finally:
-            server.kill()
+        expect_refused_start("codes", JOIN_CODE=code)
 
 
 def largest():
-    server = start("large", SEED="1")
-    try:
+    with serving("large", SEED="1"):
         now = time.time()
 
         # The most zones that one upload can touch: a year at top speed, close to the ice.
@@ -73,7 +58,8 @@ def largest():
         old = join("old")
         upload(old, [(now - 365 * DAY, -58, 100)])
         bottle = drop(old, "\U0001F30A" * 500)
-        timed("a year's drift", lambda: wait_for(lambda: len(call(old, bottle + "/path")["points"]) > 1460))
+        timed("a year's drift", lambda: wait_for_drift(old))
+        assert len(call(old, bottle + "/path")["points"]) > 1460
         assert timed("its chart", lambda: call(old, bottle + "/chart")).startswith("<svg")
 
         # All of one ship's bottles in one place, and the densest tracks beside them.
@@ -97,12 +83,7 @@ def largest():
         latecomer = join("latecomer")
         upload(latecomer, [(now - 5000 * 60, 0.9, 179.9)])
         bottle = timed("a drop among 21 such tracks", lambda: drop(latecomer))
-
-        def has_caught_up():
-            story = call(latecomer, bottle)
-            return story["status"] == "sighted" or time_of(story) >= now
-
-        timed("its drift", lambda: wait_for(has_caught_up))
+        timed("its drift", lambda: wait_for_drift(latecomer, address=bottle, or_status="sighted"))
 
         # A ship leads for 1000 bottles by a straight line. Its densest log keeps them all.
         dropped = int(now) - 6 * DAY
@@ -122,21 +103,13 @@ def largest():
             drop(author)
         middle = [(dropped + 3 * 3600, 2, -160)]
         assert timed("a fix that ends 1000 sightings", lambda: upload(sailor, middle))["sightings"] == 0
-
-        def have_all_caught_up():
-            bottles = call(author, "/bottles?limit=1000")["bottles"]
-            return all(it["status"] == "drifting" and time_of(it) >= int(now) for it in bottles)
-
-        timed("their drift", lambda: wait_for(have_all_caught_up))
-    finally:
-        server.kill()
-        server.wait()
+        bottles = timed("their drift", lambda: wait_for_drift(author))
+        assert all(it["status"] == "drifting" for it in bottles)
 
 
 def openings():
     """Each of 1000 bottles with the longest notes has its own opening, in pages of any size."""
-    server = start("openings", SEED="1")
-    try:
+    with serving("openings", SEED="1"):
         # The store ends a page early if its items are too large, so this is the longest name.
         tern = join("Tern" * 16)
         upload(tern, [(time.time(), 0, -140)])
@@ -144,7 +117,7 @@ def openings():
         dropped = {drop(tern, note): note[:40] for note in notes}
 
         def openings_in(items):
-            return [("/bottles/" + it["id"], it["opening"]) for it in items]
+            return [(address_of(it), it["opening"]) for it in items]
 
         whole = openings_in(timed("1000 openings", lambda: call(tern, "/bottles?limit=1000"))["bottles"])
         assert whole == sorted(dropped.items(), reverse=True)
@@ -153,15 +126,11 @@ def openings():
         while "next" in pages[-1]:
             pages.append(call(tern, "/bottles?limit=7&from=" + pages[-1]["next"]))
         assert [openings_in(it["bottles"]) for it in pages] == [whole[i:i + 7] for i in range(0, 1000, 7)]
-    finally:
-        server.kill()
-        server.wait()
 
 
 def holding():
     """A ship holds 1000 bottles with the longest notes, and they all wash overboard together."""
-    server = start("holding", SEED="1", GRACE="2s", KEEP="8760h")
-    try:
+    with serving("holding", SEED="1", GRACE="2s", KEEP="8760h"):
         finder, now = join("finder"), int(time.time())
         upload(finder, [(now, 0, -140)])
 
@@ -181,27 +150,21 @@ def holding():
         assert stories == sorted(stories, key=lambda it: (it["keep_until"], it["id"]))
         assert all(seconds(it["keep_until"]) > now + 365 * DAY for it in stories)
 
-        server.kill()
-        server.wait()
-        server = start("holding", KEEP="1s")
+    with serving("holding", KEEP="1s"):
         author = drop_for_finder("second author")
 
         def have_all_washed_overboard():
             bottles = call(author, "/bottles?limit=1000")["bottles"]
             return all(it["status"] == "drifting" for it in bottles) and all(
-                call(author, "/bottles/" + it["id"])["voyages"][-1]["washed_overboard"] for it in bottles)
+                call(author, address_of(it))["voyages"][-1]["washed_overboard"] for it in bottles)
 
         timed("1000 washed overboard", lambda: wait_for(have_all_washed_overboard))
         assert held() == stories
-    finally:
-        server.kill()
-        server.wait()
 
 
 def crowded():
     """A ship's smallest requests are taken, however many tracks other ships have nearby."""
-    server = start("crowded", SEED="1")
-    try:
+    with serving("crowded", SEED="1"):
         midnight = int(time.time()) // DAY * DAY - DAY
         author, sailor = join("author"), join("sailor")
         upload(author, [(midnight, 0, -140)])
@@ -218,8 +181,6 @@ def crowded():
         for bottle in [first, second]:
             wait_for(lambda: call(author, bottle)["status"] == "sighted")
             assert time_of(call(author, bottle)) == midnight + 60
-    finally:
-        server.kill()
 
 
 play()

@@ -2,7 +2,7 @@
 """Drops 500 bottles around the world a year ago, and looks at what the tide has done with them."""
 import random, time
 
-from crews import DAY, call, join, seconds, stamp, start, time_of, timed, upload, wait_for
+from crews import DAY, address_of, call, join, seconds, send_drop, serving, time_of, timed, upload, wait_for_drift
 
 
 def drop_around_the_world(ship, at):
@@ -13,28 +13,24 @@ def drop_around_the_world(ship, at):
     upload(ship, [(at + i * 60, lat, lon) for i, (lat, lon) in enumerate(places)])
     bottles = []
     for i in range(len(places)):
-        try:
-            bottles.append(call(ship, "/bottles", {"note": "Ahoy", "at": stamp(at + i * 60)}, 201)["id"])
-        except AssertionError as refusal:
-            assert "on_land" in str(refusal), refusal
+        status, reply = send_drop(ship, at=at + i * 60)
+        if status == 201:
+            bottles.append(address_of(reply))
+        else:
+            assert (status, reply["error"]) == (409, "on_land"), reply
         if len(bottles) == 500:
             return bottles
 
 
-server = start("tides", SEED="1")
-try:
+with serving("tides", SEED="1"):
     tern, now = join("Tern"), int(time.time())
     bottles = timed("500 drops", lambda: drop_around_the_world(tern, now - 360 * DAY))
+    timed("their drift", lambda: wait_for_drift(tern, 300, or_status="stranded"))
 
-    def have_caught_up():
-        listed = call(tern, "/bottles?limit=1000")["bottles"]
-        return all(it["status"] == "stranded" or time_of(it) >= now for it in listed)
-
-    timed("their drift", lambda: wait_for(have_caught_up, 300))
     stayed_afloat, coasts = [], set()
     for bottle in bottles:
-        [voyage] = call(tern, f"/bottles/{bottle}")["voyages"]
-        points = call(tern, f"/bottles/{bottle}/path")["points"]
+        [voyage] = call(tern, bottle)["voyages"]
+        points = call(tern, bottle + "/path")["points"]
         assert all(b["joined"] and abs(b["map_lon"] - a["map_lon"]) < 1 for a, b in zip(points, points[1:]))
 
         order = {point["at"]: i for i, point in enumerate(points)}
@@ -52,5 +48,3 @@ try:
     print(f"{sum(stayed_afloat)} of {len(stayed_afloat)} refloatings were followed by 30 days afloat")
     assert len(stayed_afloat) > 100 and sum(stayed_afloat) > len(stayed_afloat) / 2
     assert coasts & {"Fiji", "New Zealand"}, coasts
-finally:
-    server.kill()

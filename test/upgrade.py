@@ -2,30 +2,20 @@
 """Starts the built server on data from before bottles refloated or washed overboard."""
 import json, pathlib, tarfile, time
 
-from crews import DAY, call, seconds, start, time_of, wait_for
+from crews import DAY, address_of, call, log_in, seconds, serving, wait_for_drift
 
 tarfile.open(pathlib.Path(__file__).with_name("old_data.tar.gz")).extractall()
 old = json.load(open("old_data/replies.json"))
-address = {name: "/bottles/" + it["story"]["id"] for name, it in old.items()}
-
-
-def log_in(name):
-    return call(None, "/login", {"name": name, "password": "a long password"})["token"]
-
+address = {name: address_of(it["story"]) for name, it in old.items()}
 
 began = int(time.time())
-server = start("old_data/data")
-try:
+with serving("old_data/data"):
     tern, petrel = log_in("Tern"), log_in("Petrel")
     [held] = call(petrel, "/holding")["bottles"]
     assert held["id"] == old["held"]["story"]["id"]
     assert began <= seconds(held["keep_until"]) - 30 * DAY <= time.time()
 
-    def has_caught_up():
-        story = call(tern, address["stranded"])
-        return story["status"] == "stranded" or time_of(story) >= began
-
-    wait_for(has_caught_up)
+    wait_for_drift(tern, address=address["stranded"], or_status="stranded")
     for name in ["stranded", "sunk"]:
         strandings = call(tern, address[name])["voyages"][0]["strandings"]
         assert strandings[0] == {"coast": "South America", "position": old[name]["story"]["position"]}
@@ -44,10 +34,6 @@ try:
     # A ship that already had this name keeps it.
     assert call(log_in("(BARRED)"), "/bottles")["bottles"] == []
 
-    server.kill()
-    server.wait()
-    time.sleep(1)
-    server = start("old_data/data", KEEP="1h")
+time.sleep(1)
+with serving("old_data/data", KEEP="1h"):
     assert call(petrel, "/holding")["bottles"] == [held]
-finally:
-    server.kill()
