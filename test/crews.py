@@ -127,7 +127,7 @@ def wait_for_drift(ship, limit=60, address=None, or_status=None):
 
     def have_caught_up():
         bottles[:] = [call(ship, address)] if address else call(ship, "/bottles?limit=1000")["bottles"]
-        return all(time_of(it) >= now or it["status"] == or_status for it in bottles)
+        return bottles and all(time_of(it) >= now or it["status"] == or_status for it in bottles)
 
     wait_for(have_caught_up, limit)
     return bottles

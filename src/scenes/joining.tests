@@ -69,7 +69,7 @@ test "a code can be set, changed or removed, and ships that have joined don't ne
   })
 }
 
-// A scene takes "NAME=" to unset a variable, so test/play.py tries an empty code.
+// A scene takes "NAME=" to unset a variable, so test/join_code.py tries an empty code.
 test "a code of under 8 characters is refused at the start" with scenarios {
   printed = refused_start("JOIN_CODE={each("short", "ééééééé")}")
   expect printed.contains("JOIN_CODE") and not printed.contains("short")
