@@ -1,125 +1,244 @@
 # Bottles in the Wake
 
-A message-in-a-bottle game for ships' crews, as an HTTP service. Crews upload their track whenever
-they have a connection, and drop bottles from it. The bottles drift on invented currents, and some
-strand on coasts, until the tide refloats them 14 days later. The first ship to pass within 20
-nautical miles of one that's afloat finds it, even if its track arrives days after another's. The
-finder adds a line and throws it back, or else it washes overboard after a while.
+This is a message-in-a-bottle game for ships' crews, run as an HTTP service. It's made for crews that
+get a connection only now and then.
 
-## Running it
+A crew uploads its ship's track when it can, and drops bottles with notes along it. The bottles drift
+on invented currents. Some strand on a coast, and the tide refloats them 14 days later. The first
+ship to pass within 20 nautical miles of a floating bottle finds it, even if its track arrives days
+after another ship's. The finder adds a line and throws the bottle back.
 
+Start with [a first game](#a-first-game). The later sections are [for crews](#for-crews),
+[for moderators](#for-moderators) and [for the operator](#for-the-operator), and the last says
+[what's proved and what's tested](#whats-proved-and-whats-tested).
+
+## A first game
+
+Paste this into bash, in the project's folder. It needs curl 7.82 or later, GNU `date`, and port 8080.
+A find is usually confirmed a week after the passing, and here `GRACE=5s` shortens that wait.
+
+    # Start a server on a scratch folder, and wait until it's ready.
     stet build
-    MODERATOR_NAME=harbormaster MODERATOR_PASSWORD='choose a long one' tmp/main
+    scratch=$(mktemp -d) url=http://127.0.0.1:8080
+    DATA=$scratch/data GRACE=5s tmp/main 2> $scratch/log &
+    server=$!
+    curl -s -o /dev/null --retry 5 --retry-connrefused $url/healthz
 
-| Setting | Default | |
-|-|-|-|
-| `HOST`, `PORT` | 127.0.0.1, 8080 | Where it listens |
-| `DATA` | data | The folder for its data |
-| `MODERATOR_NAME`, `MODERATOR_PASSWORD` | | Adds a moderator, once for each name |
-| `RETIRE_MODERATOR` | | Makes the moderator of that name an ordinary ship, for good |
-| `JOIN_CODE` | | A code that ships need to join, of 8 characters or more. Any start may change or remove it |
-| `SEED` | random | A whole number that decides the currents |
-| `GRACE` | 168h | How long after a passing its track may arrive, from 1s to 2160h |
-| `KEEP` | 720h | How long a finder may keep a bottle, from 1s to 8760h. Any start may change it, for later finds |
+    field() { sed 's/.*"'$1'":"\([^"]*\)".*/\1/'; }
+    when() { date -u -d "$1" +%FT%TZ; }
+    sign_up() { curl -s $url/join --json '{"name": "'$1'", "password": "a long password"}'; }
+    call() { curl -s -w '\n' -H "Authorization: Bearer $1" "$url$2" "${@:3}"; }
 
-Besides its data, it keeps copies of the tracks that bottles have lately drifted near, in up to a
-sixteenth of its memory limit and 128 MB at most. That's room for 300 ships' logs of 5,000 fixes.
-Where the tracks don't fit, late drops beside them catch up more slowly. It gives the room up while
-memory is over two thirds full.
+    # Two ships join.
+    tern=$(sign_up Tern | field token)
+    petrel=$(sign_up Petrel | field token)
 
-**To replace a moderator,** as when its password has leaked, restart with `RETIRE_MODERATOR` set to
-its name, and with a `MODERATOR_NAME` that no ship or moderator has had, and its password. Changing
-`MODERATOR_PASSWORD` alone does nothing. The name is matched as at login. Before any request is served,
-the old moderator's tokens end and it becomes an ordinary ship. It keeps its password, track and
-bottles, so bar it if it should have none of those. Naming an ordinary ship changes nothing, so the
-setting may stay. An unknown name refuses the start.
+    # Tern reports where it was an hour ago, and drops a bottle there.
+    call $tern /track --json '{"fixes": [{"at": "'$(when '1 hour ago')'", "lat": 0, "lon": -140}]}'
+    bottle=/bottles/$(call $tern /bottles --json '{"note": "Ahoy!"}' | field id)
 
-The first start saves `SEED` and `GRACE`, and a later start that asks for others is refused.
+    # Petrel passes that place now. When the grace period is over, it holds the bottle.
+    call $petrel /track --json '{"fixes": [{"at": "'$(when now)'", "lat": 0, "lon": -140}]}'
+    sleep 8
+    call $petrel /holding
 
-An older build may refuse data that this one has opened. Data from before bottles refloated is
-brought up to date as the server starts. A stranded bottle refloats 14 days after it stranded, and a
-held one gets `KEEP` from that start.
+    # Petrel adds a line and throws it back. Tern reads its story, and saves a chart of it.
+    call $petrel $bottle/throw --json '{"line": "Fair winds!", "at": "'$(when now)'"}'
+    call $tern $bottle
+    call $tern $bottle/chart > tmp/chart.svg
 
-## Playing
+    kill $server
+
+Petrel's upload returns `"sightings":1`, and `/holding` then shows the bottle as `found`, with Tern's
+note. The last reply has two voyages: Tern's, which ended with Petrel's find, and Petrel's.
+
+## For crews
 
 **Other players can learn where your ship was, and when.** A find shows your ship's name, with the
 time and a place within 20 miles of it. And anyone who has joined can invent a drop at any place, up
 to a year ago, and be told which ship passed it first. How quickly the service works also hints at
 how much traffic is near a place. Don't upload a track that you need to keep private.
 
-This signs a ship up, reports where it was a month ago, drops a bottle there and sees where that has
-got to. It uses GNU `date`.
+An account is a ship. A *fix* is the ship's position at one time. Times are RFC 3339, and positions
+are in degrees north and east. The lists and the track come in pages of 100. Pass a reply's `next` as
+`?from=` for the next page, and set the size by `?limit=`, from 1 to 1,000. NOTES.md has the game's
+finer rules.
 
-    url=http://127.0.0.1:8080
-    token=$(curl -s $url/join --json '{"name": "Albatross", "password": "a long password"}' |
-      sed 's/.*"token":"\([^"]*\)".*/\1/')
-    ship() { curl -s -H "Authorization: Bearer $token" "$@"; }
+### Joining
 
-    then=$(date -u -d '30 days ago' +%FT%TZ)
-    ship $url/track --json '{"fixes": [{"at": "'$then'", "lat": 2.5, "lon": -178.0}]}'
-    id=$(ship $url/bottles --json '{"note": "Ahoy!"}' | sed 's/.*"id":"\([^"]*\)".*/\1/')
-    sleep 1
-    ship $url/bottles/$id
-    ship $url/bottles/$id/chart > chart.svg
+`POST /join` and `POST /login` take a `name` and a `password`, and return a bearer `token`.
+`POST /logout` ends the token that it's sent with.
 
-An account is a ship. Times are RFC 3339, and positions are in degrees north and east.
+- A token ends 30 days after its login, so a crew should be ready to log in again. A ship has 20
+  tokens at most, and a 21st ends the one that was least recently used.
+- If the operator has set a join code, `POST /join` also takes exactly that `code`, or gets 403
+  `bad_code`. An address may make 30 wrong guesses, and then one a minute. Past that, even the right
+  code gets 429.
+- Joining gets 400 `bad_name` for three kinds of name, though a ship that already has one keeps it:
+  - It's `(barred)`, matched as at login.
+  - It has a letter from A to Z, in either case, right next to a character from U+0370 to U+052F
+    (Greek and Cyrillic).
+  - It has a character from U+FF01 to U+FF5E (fullwidth).
 
-| Route | |
-|-|-|
-| `POST /join`, `POST /login` | Take a `name` and a `password`, and return a bearer `token`, which `POST /logout` ends |
-| `POST /track` | Takes 1 to 5,000 `fixes`, each with `at`, `lat` and `lon`. Returns how many were `added` and `skipped`, and how many `sightings` the ship now has. Uploads may come in any order, and repeats are harmless. But a fix under a minute from a saved one is skipped, even if it's a correction |
-| `GET /track` | The ship's own track, as `points` |
-| `POST /bottles` | Drops a `note` of up to 500 characters from the ship's track, at the time `at` or else at its latest fix |
-| `GET /sightings` | The bottles that the ship has passed first so far. Each becomes its find after `grace_ends`, unless an earlier passing arrives by then, or the ship's own fixes move it or take it away. One that the ship may already read, as its author, an earlier finder or a moderator, has a label, as below. Any other has only its `id`, `position` and `grace_ends` |
-| `GET /bottles` | The bottles that the ship wrote or found. A `status` is `drifting`, `stranded`, `sighted`, `found` or `sunk`. A `stranded` one has its `coast` and `refloats_at`, and a `found` one its `keep_until`. Each has a label, as below |
-| `GET /holding` | The `bottles` that the ship holds now, soonest `keep_until` first and then by `id`. Each is its whole story, as below |
-| `GET /bottles/:id` | A bottle's status and position, and each voyage with any line, its `strandings` and its finder. A barred ship's name is `(barred)`, even to a moderator |
-| `GET /bottles/:id/path`, `…/chart` | Its travels up to now, as `points` or as an SVG chart |
-| `POST /bottles/:id/throw` | The finder adds a `line` and throws it back. `at` is as for a drop, and has to be after the find's grace period. The throw has to arrive before `keep_until`. If none has, the bottle then begins a new voyage from where it was found, with the holder as its `ship`, no `line`, and `washed_overboard` true |
-| `GET /moderation/lines` | For moderators: all notes and lines, newest first, each with its `bottle` and `voyage` |
-| `POST /bottles/:id/strike` | For moderators: takes a `voyage`, counted from 0 in the story's `voyages`, and erases its line for good. Returns 204, also if there's no line. An unknown bottle or voyage gets 404. Nothing else about the bottle changes |
-| `POST /bottles/:id/sink` | For moderators: ends a bottle's travels and erases its lines |
-| `POST /moderation/bar`, `…/unbar` | For moderators: take a ship's `name`, matched as at login, and return 204, also when repeated. An unknown name gets 404, and a moderator's gets 409 `is_moderator`. Barring ends the ship's tokens for good, and its login gets 403 `shut_out` until it's unbarred |
-| `GET /moderation/barred` | For moderators: the barred ships' names, as `ships`, in the order that they joined |
-| `GET /healthz` | Whether the server is ready. It gets 503 as soon as a write is refused for a failed or full disk. The server then tries a write of about that size every 10 s, and it gets 200 once one is saved. A disk that's only slow refuses nothing, so it isn't reported |
+### Uploading a track
 
-- A token ends 30 days after its login, or when a 21st displaces it: a ship has 20 at most, and loses
-  the one that was least recently used. So a crew should be ready to log in again.
-- **An outage doesn't extend the grace period.** It runs on while the service is stopped or can't save,
-  so a ship whose upload is refused until it's over loses that bottle for good.
-- Joining gets 400 `bad_name` for `(barred)`, for a name with a letter from A to Z, in either case,
-  right next to a character from U+0370 to U+052F (Greek and Cyrillic), and for one with any from
-  U+FF01 to U+FF5E (fullwidth). Ships that already have such names keep them. **Names can still look
-  alike,** as `Gull` and `GuII` do, so copy a name from `GET /moderation/lines` to bar its ship.
-- If `JOIN_CODE` is set, `POST /join` also takes exactly that `code`, or gets 403 `bad_code`. An
-  address may make 30 wrong guesses, and then one a minute. Past that, even the right code gets 429.
-- A label is three fields of a list's item. `opening` is the first 40 characters of the note that the
-  bottle was dropped with, counted in code points as the 500 are, with nothing trimmed or added.
-  `author` is the ship that dropped it, or `(barred)`. `line_count` is how many lines it has now,
-  counting the note. A sunk bottle has no `opening`, and its `line_count` is 0. A bottle whose
-  note is struck has no `opening` either.
-- Each of the `points` has a `map_lon`, which runs on past 180°, so draw with that.
-  A point isn't `joined` to the one before if it begins a voyage or follows a gap.
-- The lists and the track come in pages. Pass a reply's `next` as `?from=`, and `?limit=` up to 1,000.
-  A track's pages, put end to end, give each point once, and the same whatever the `limit`.
-- The reply to a drop or a throw has the bottle's `id`, and shows it `drifting` where it went in.
-  `GET /bottles/:id` says where it has got to.
-- A drop or a throw can get 409 with the `error` `no_track`, `on_land`, `no_bottles_left`,
-  `not_holding` or `too_early`. To make one safe to retry, send an `Idempotency-Key` header.
-  A key is remembered for 366 days, so use a new one for each. `POST /track` ignores it.
+`POST /track` takes 1 to 5,000 `fixes`, each with `at`, `lat` and `lon`. It returns how many were
+`added` and `skipped`, and how many `sightings` the ship now has. Uploads may come in any order, and
+repeats are harmless.
+
+- **A wrong fix can't be corrected.** A fix that's under a minute from a saved one is skipped.
+- An upload is refused whole if a fix is over 366 days old, or over 5 minutes in the future.
 - An upload that adds several fixes gets 422 `over_cpu` if its new track is near over 500,000
   six-hour stretches of bottles' paths, as 5,000 fixes a minute apart are beside 35,000 bottles.
   Send it in parts.
-- An upload that adds one fix is taken among 100,000 bottles, whatever it does to their leads. That
-  took up to 11 s, and other writes wait for it. Beyond that, its limits are 256 MiB and 30 s: a fix
-  that gave up 200,000 leads was taken, and one that gave up 300,000 got 413 `over_memory`. One fix
-  may also be refused for gaining 300,000 leads.
 - If an upload moves or ends hundreds of sightings at once, or any in very crowded water, those
-  bottles may be `drifting` until their leads are worked out again. Its `sightings` leaves them out.
+  bottles may be `drifting` until they're worked out again. Its `sightings` leaves them out.
 
-NOTES.md has the game's finer rules.
+`GET /track` returns the ship's own track, as `points`. Its pages, put end to end, give each point
+once, and the same whatever the `limit`. Each point has a `map_lon`, which runs on past 180°, so draw
+with that. A point isn't `joined` to the one before if it follows a gap.
+
+### Dropping a bottle
+
+`POST /bottles` drops a `note` of up to 500 characters from the ship's track, at the time `at` or else
+at its latest fix. The reply has the bottle's `id`, and shows it `drifting` where it went in.
+
+A drop gets 409 with the `error` `no_bottles_left` once the ship has dropped 1,000, `no_track` if its
+track doesn't cover that time, or `on_land` if the game's chart has land there.
+
+To make a drop or a throw safe to retry, send an `Idempotency-Key` header. A key is remembered for 366
+days, so use a new one for each. `POST /track` ignores it.
+
+### Finding a bottle, and throwing it back
+
+A track counts only if it arrives within the *grace period* after the passing, which is a week unless
+the operator chose otherwise. **An outage doesn't extend the grace period,** so a ship whose upload is
+refused until it's over loses that bottle for good.
+
+`GET /sightings` lists the bottles that the ship has passed first so far. Each has its `id`, `position`
+and `grace_ends`. It becomes the ship's find after `grace_ends`, unless an earlier passing arrives by
+then, or the ship's own fixes move it or take it away. A sighting also has a label, as described below,
+if the ship may already read the bottle.
+
+`GET /holding` lists the `bottles` that the ship holds now, soonest `keep_until` first and then by
+`id`. Each is the bottle's whole story.
+
+`POST /bottles/:id/throw` adds the finder's `line`, of up to 500 characters, and throws the bottle back
+on a new *voyage*. Its `at` and its reply are as for a drop. It gets the first of these that applies:
+
+| Refusal | Why |
+|-|-|
+| 400 | The body isn't valid, as when the line is too long. |
+| 404 | The ship neither wrote nor found this bottle. |
+| 409 `not_holding` | The bottle has washed overboard from this ship, which doesn't hold it now. |
+| 409 `no_track` | The ship's track doesn't cover that time. |
+| 409 `on_land` | The game's chart has land there. |
+| 409 `not_holding` | The ship doesn't hold the bottle. |
+| 409 `too_early` | The throw isn't dated after the find's grace period. |
+
+If no throw has arrived by `keep_until`, the bottle washes overboard. It begins a new voyage from where
+it was found, with the holder as its `ship`, no `line`, and `washed_overboard` true.
+
+### Following a bottle
+
+A bottle can be read by its author, its confirmed finders and the moderators.
+
+| Route | What it returns |
+|-|-|
+| `GET /bottles` | It lists the bottles that the ship wrote or found, each with its status, position and label. |
+| `GET /bottles/:id` | It returns the bottle's *story*: its status and position, and each voyage with any line, its `strandings` and its finder. A barred ship's name is `(barred)`, even to a moderator. |
+| `GET /bottles/:id/path` | It returns the bottle's travels up to now, as `points` like a track's. A point that begins a voyage isn't `joined`. |
+| `GET /bottles/:id/chart` | It draws those travels as an SVG chart. |
+
+A `status` is `drifting`, `stranded`, `sighted`, `found` or `sunk`. A `stranded` bottle has its `coast`
+and `refloats_at`, and a `found` one has its `keep_until`.
+
+A *label* is three fields that tell one bottle from another in a list:
+- `opening` is the first 40 characters of the note that the bottle was dropped with, counted in code
+  points as the 500 are, with nothing trimmed or added. It's left out if the note has been erased.
+- `author` is the ship that dropped the bottle, or `(barred)`.
+- `line_count` is how many lines the bottle has now, counting the note. It's 0 for a sunk bottle.
+
+## For moderators
+
+The operator adds a moderator, which then logs in as a ship does.
+
+| Route | What it does |
+|-|-|
+| `GET /moderation/lines` | It lists all notes and lines, newest first, each with its `ship`, `bottle` and `voyage`. |
+| `POST /bottles/:id/strike` | It takes a `voyage`, counted from 0 in the story's `voyages`, and erases its line for good. Nothing else about the bottle changes. It returns 204, also if there's no line. An unknown bottle or voyage gets 404. |
+| `POST /bottles/:id/sink` | It ends a bottle's travels and any sighting of it, and erases all its lines. That can't be undone. |
+| `POST /moderation/bar`, `…/unbar` | They take a ship's `name`, matched as at login, and return 204, also when repeated. An unknown name gets 404, and a moderator's gets 409 `is_moderator`. Barring ends the ship's tokens for good, and its login gets 403 `shut_out` until it's unbarred. |
+| `GET /moderation/barred` | It lists the barred ships' names, as `ships`, in the order that they joined. |
+
+- **Names can look alike,** as `Gull` and `GuII` do, so copy a name from `GET /moderation/lines` to
+  bar its ship.
+- **Tracks are taken on trust.** A crew that invents one can find bottles with it.
+- A barred crew can join again under another name, unless there's a join code that it doesn't know.
+
+## For the operator
+
+    stet build
+    MODERATOR_NAME=harbormaster MODERATOR_PASSWORD='choose a long one' tmp/main
+
+| Setting | Default | What it does |
+|-|-|-|
+| `HOST`, `PORT` | 127.0.0.1, 8080 | They say where the server listens. |
+| `DATA` | data | It names the folder for the server's data. |
+| `SEED` | random | It's a whole number that decides the currents. |
+| `GRACE` | 168h | It's how long after a passing its track may arrive, from 1s to 2160h. |
+| `KEEP` | 720h | It's how long a finder may keep a bottle, from 1s to 8760h. Any start may change it, for later finds. |
+| `JOIN_CODE` | | Ships need this code to join. It has 8 characters or more, and any start may change or remove it. |
+| `MODERATOR_NAME`, `MODERATOR_PASSWORD` | | They add a moderator, once for each name. |
+| `RETIRE_MODERATOR` | | It makes the moderator of that name an ordinary ship, for good. |
+
+**The first start saves `SEED` and `GRACE`,** and a later start that asks for others is refused.
+
+### Keeping it running
+
+**An outage doesn't extend the grace period.** That runs on while the service is stopped or can't save,
+and crews can lose bottles by it. Keep the clock right too, since a fast one confirms finds early.
+
+`GET /healthz` says whether the server is ready. It gets 503 as soon as a write is refused for a failed
+or full disk. The server then tries a write of about that size every 10 s, and `/healthz` gets 200 once
+one is saved. A disk that's only slow refuses nothing, so it isn't reported.
+
+### Replacing a moderator
+
+To replace a moderator, as when its password has leaked, restart with `RETIRE_MODERATOR` set to its
+name. Also give a `MODERATOR_NAME` that no ship or moderator has had, and its password. Changing
+`MODERATOR_PASSWORD` alone does nothing.
+
+Before any request is served, the old moderator's tokens end and it becomes an ordinary ship. **It
+keeps its password,** track and bottles, so bar it if it should have none of those.
+
+The name is matched as at login. Naming an ordinary ship changes nothing, so the setting may stay. An
+unknown name refuses the start, even if the same start would add it.
+
+### Upgrading
+
+**An older build may refuse data that this one has opened,** so back it up first. Data from before
+bottles refloated is brought up to date as the server starts. A stranded bottle refloats 14 days after
+it stranded, and a held one gets `KEEP` from that start.
+
+### Memory and crowded seas
+
+Besides its data, the server holds copies of the tracks that bottles have lately drifted near. They
+take up to a sixteenth of its memory limit, and 128 MB at most, which is room for 300 ships' logs of
+5,000 fixes. It gives the room up while memory is over two thirds full. Where the tracks don't fit,
+late drops beside them catch up more slowly.
+
+An upload that adds one fix is taken among 100,000 bottles, whatever it does to their sightings. That
+took up to 11 s, and other writes wait for it. Beyond that, its limits are 256 MiB and 30 s. A fix that
+ended 200,000 sightings was taken, and one that ended 300,000 got 413 `over_memory`. One fix may also
+be refused for gaining 300,000.
 
 ## What's proved and what's tested
+
+It's proved that a confirmed find is never taken back, that the earlier of two passings wins whichever
+came in first, and that ships and bottles cross the date line the short way. Finding the passings, the
+drift itself and most of what the routes do are only tested. To check it all, run
+`stet prove --thorough` and `stet test --thorough --scripts`.
 
 A *leg* joins two fixes of a track, and is replaced when a fix arrives from between them. A *passing*
 is a ship's coming within reach of a bottle. The ship with the best passing so far has the *lead*,
@@ -179,7 +298,7 @@ Who sees what:
   near it came. Nor does a refusal to show them.
 - All that they take from any track is the bottle's throws, its finds, and when and where it was
   sighted. A passing's position is the bottle's, and not the ship's. That still gives away where a
-  ship was, as the warning under "Playing" says.
+  ship was, as the warning under "For crews" says.
 - `GET /sightings` has only the ship's own leads, and `GET /track` only its own fixes.
 
 Moderating and joining:
@@ -194,7 +313,8 @@ Moderating and joining:
   settings needs no code.
 
 ### Checked as the server runs
-A change that fails one of these saves nothing.
+The ranges of times, positions and texts are checked as each request comes in. Each change is then
+checked for these rules, and saves nothing if it breaks one.
 - Before a find is confirmed, the saved tracks are searched again for a better passing. The search
   measures distances and picks nearby legs as the first one did, so it would share a mistake in
   those. It goes back over a year in a quiet sea, but in a crowd may cover only the last 6 hours or
@@ -207,35 +327,44 @@ A change that fails one of these saves nothing.
 - No change is made for a barred ship.
 
 ### Only tested
-- Finding the passings: the 20 miles, against great circles, and the search for nearby ships and
-  bottles, against a model of who wins. So it's only tested that a lead is the earliest passing, in
-  games with several bottles and voyages, and that the grace period's end sets off the confirmation.
-- That each route shows a bottle or a track only to those who may read it, and that replies and
-  charts show the right values.
-- That a label agrees with its bottle's story, and that 1,000 long ones fit in a page.
-- That every route, including those that write, sends other ships and moderators the same bytes
-  whoever leads, and whatever else is in a ship's track, in three scenes. The sea's speed isn't
-  hidden.
-- That a barred ship is refused by every route, that its old tokens stay ended, and that its track,
-  its leads and its bottles go on as before.
-- That a strike erases just the line that it names, and that no reply shows that line afterward.
-- That a retired moderator loses its tokens and its powers for good, and keeps its leads and finds.
-- That `GET /healthz` follows the disk, whichever write was refused.
-- Which names are refused at joining.
-- The limit on guesses at the join code, and that no reply, log or file has the code.
-- That a sighting follows its track, and who leads when one goes, against a model that's given the
-  ships' fixes in any order.
-- Joining fixes into tracks in any order. Of two fixes under a minute apart, the first to arrive is
-  kept, so there the order can decide who leads.
-- That late drops catch up in seconds, to the same leads and for about the same work as with the
-  drops first, and that the copies of tracks in memory miss no leg.
-- Where a bottle goes in, the currents and the coasts, and that a bottle sinks at the end of its path.
-- The 14 days ashore, and who leads before, during and after a stranding, against the model. The
-  tide's speed, and that most bottles then stay afloat: it was 520 of 541 times for 500 bottles.
-- That a bottle does refloat, and wash overboard, when its time comes, and that `GET /holding` has
-  all that the ship holds, in order.
-- Reading `KEEP`, and bringing old data up to date, on a sample that the old build wrote.
-- Retries, crashes, disk faults and simultaneous requests, in simulation, and the largest requests
-  and crowds, on the built server. slow/ has the 100,000 bottles and a full memory, and is run by hand.
+Finding bottles:
+- The 20 miles are compared with great circles, and the search for nearby ships and bottles with a
+  model of who wins. So it's only tested that a lead is the earliest passing, in games with several
+  bottles and voyages, and that the grace period's end sets off the confirmation.
+- A sighting follows its track, and the right ship leads when one goes. This is compared with a model
+  that's given the ships' fixes in any order.
+- Fixes are joined into the same track in any order. But of two fixes under a minute apart, the first
+  to arrive is kept, so there the order can decide who leads.
+- Late drops catch up in seconds, to the same leads and for about the same work as with the drops
+  first. The copies of tracks in memory miss no leg.
 
-The ranges of times, positions and texts are checked as each request comes in.
+Drifting, holding and throwing:
+- A bottle goes in where its ship was, follows the currents and the coasts, and sinks at the end of
+  its path.
+- It lies ashore for 14 days, and the model agrees on who leads before, during and after that. The
+  tide keeps to its speed, and most bottles then stay afloat: it was 520 of 541 times for 500 bottles.
+- It does refloat, and wash overboard, when its time comes. `GET /holding` has all that the ship
+  holds, in order.
+- A throw's refusals come in the order given above.
+
+Who sees what:
+- Each route shows a bottle or a track only to those who may read it, and replies and charts show
+  the right values.
+- A label agrees with its bottle's story, and 1,000 long ones fit in a page.
+- In three scenes, every route sends other ships and moderators the same bytes whoever leads, and
+  whatever else is in a ship's track. That includes the routes that write. The sea's speed isn't hidden.
+
+Moderating and joining:
+- A barred ship is refused by every route, and its old tokens stay ended. Its track, its leads and its
+  bottles go on as before.
+- A strike erases just the line that it names, and no reply shows that line afterward.
+- A retired moderator loses its tokens and its powers for good, and keeps its leads and finds.
+- The right names are refused at joining. Guesses at the join code are limited, and no reply, log or
+  file has the code.
+
+Running the server:
+- `GET /healthz` follows the disk, whichever write was refused.
+- `KEEP` is read rightly, and a sample of data that an old build wrote is brought up to date.
+- Retries, crashes, disk faults and simultaneous requests are tried in simulation. The largest requests
+  and crowds are tried on the built server. The scripts in slow/, which are run by hand, try 100,000
+  bottles and a full memory.
